@@ -1,0 +1,170 @@
+// Distinguished names (RFC 4514), such as `cn=Lee\, Ann,ou=People,dc=example`.
+
+import codec
+import unicode
+
+pub type Name {
+  // The name as its file spelled it.
+  pub readonly text: Text,
+  // The same for every spelling of one name. It lists the components from the root down, with a
+  // comma after each, so a name's key begins with the key of each of its ancestors.
+  pub readonly key: List<u8>,
+}
+
+// Returns none if the text isn't a name. The empty text names the root.
+pub fn Name.parse(text: Str) -> Name? {
+  // A C caller would cut such a name short, and so change some other entry.
+  if text.has(0) { return none }
+
+  var scanner = Scanner { rest: text.bytes.trim_start_chars(" ") }
+  var components = List<Text>()
+  if not scanner.rest.is_empty() {
+    components.push(try scanner.component())
+    while scanner.accept(',') { components.push(try scanner.component()) }
+    if not scanner.rest.is_empty() { return none }
+  }
+
+  var key = List<u8>()
+  for component in reverse components {
+    key.extend(component)
+    key.push(',')
+  }
+
+  Name { text, key }
+}
+
+const type_bytes = ascii_set_where(c => c.is_letter() or c.is_digit() or c is '-' | '.' | '_')
+const hex_digits = ascii_set("0123456789abcdefABCDEF")
+
+const self_escaping =
+  ascii_set_where(c => c is ' '..='~' and not c.is_letter() and not c.is_digit())
+
+// A bare semicolon separates components in old names and is data in careless ones. It ends a value
+// here, and nothing accepts it after that, so the name is refused.
+const bare_value_ends = ascii_set(",+;\\")
+const quoted_value_ends = ascii_set("\"\\")
+
+// A key percent-encodes every other byte of a value, so that none can be taken for a separator.
+const kept_in_key = ascii_set_where(c => c is not ',' | '+' | '%')
+
+type Scanner { rest: [u8] }
+
+fn Scanner.accept(edit self, byte: u8) -> Bool {
+  if @rest.first() != byte { return false }
+  @rest = @rest[1..]
+  true
+}
+
+fn Scanner.skip_spaces(edit self) { @rest = @rest.trim_start_chars(" ") }
+
+// Reads a component such as `cn=Ann+uid=7`, and returns its part of a key.
+fn Scanner.component(edit self) -> Text? {
+  first = try @pair()
+  if @rest.first() != '+' { return first }
+
+  var pairs: List<Text> = [first]
+  while @accept('+') { pairs.push(try @pair()) }
+  pairs.sort()  // Their order has no meaning.
+  pairs.join("+")
+}
+
+// Reads `type=value` and the spaces around it, and returns its part of a key.
+fn Scanner.pair(edit self) -> Text? {
+  @skip_spaces()
+  var key = @rest.span(type_bytes).as_str().lower_ascii()
+  if key.is_empty() { return none }
+  @rest = @rest[key.size..]
+  @skip_spaces()
+  if not @accept('=') { return none }
+  @skip_spaces()
+
+  if @accept('#') {
+    encoded = try @hex_value()
+    if ber_string(encoded) is some(value) {
+      add_value(edit key, value)
+    } else {
+      key.add("#{codec.hex(encoded)}")
+    }
+  } else if @accept('"') {
+    add_value(edit key, try @quoted_value())
+  } else {
+    add_value(edit key, try @bare_value())
+  }
+
+  @skip_spaces()
+  key
+}
+
+fn add_value(edit key: Text, value: [u8]) {
+  key.push('=')
+  if value.utf8() is some(text) {
+    key.add_percent_encoded(unicode.fold_simple(text), kept_in_key)
+  } else {
+    key.add_percent_encoded(value, kept_in_key)
+  }
+}
+
+// Spaces at the end of a bare value only count if they're escaped.
+fn Scanner.bare_value(edit self) -> List<u8>? {
+  var value = List<u8>()
+  loop {
+    run = @rest[..@rest.find_in_or_end(bare_value_ends)]
+    @rest = @rest[run.size..]
+    if not @accept('\\') {
+      value.extend(run.trim_end_chars(" "))
+      return value
+    }
+
+    value.extend(run)
+    value.push(try @escaped_byte())
+  }
+}
+
+// Reads what follows an opening quote. Older tools write values this way (RFC 1779).
+fn Scanner.quoted_value(edit self) -> List<u8>? {
+  var value = List<u8>()
+  loop {
+    end = try @rest.find_in(quoted_value_ends)
+    value.extend(@rest[..end])
+    @rest = @rest[end..]
+    if not @accept('\\') { break }
+    value.push(try @escaped_byte())
+  }
+
+  if @accept('"') { value } else { none }
+}
+
+// Reads what follows a backslash, which is a punctuation mark, a space or two hex digits.
+fn Scanner.escaped_byte(edit self) -> u8? {
+  first = try @rest.first()
+  if self_escaping.has(first) {
+    @rest = @rest[1..]
+    return first
+  }
+
+  second = try @rest.get(1)
+  @rest = @rest[2..]
+  u8(try first.to_digit(16)) * 16 + u8(try second.to_digit(16))
+}
+
+fn Scanner.hex_value(edit self) -> List<u8>? {
+  size = @rest.skip(0, hex_digits)
+  if size == 0 { return none }
+  encoded = codec.from_hex(@rest[..size])
+  @rest = @rest[size..]
+  encoded
+}
+
+// A value after `#` is encoded in BER. Returns its contents if it's an OCTET STRING, a UTF8String,
+// a NumericString, a PrintableString or an IA5String, since those can be written as text too.
+fn ber_string(encoded: [u8]) -> [u8]? {
+  if encoded.size < 2 or encoded[0] is not 0x04 | 0x0c | 0x12 | 0x13 | 0x16 { return none }
+  if encoded[1] < 0x80 {
+    return if encoded[1] == encoded.size - 2 { encoded[2..] } else { none }
+  }
+
+  // In the long form, the second byte says how many bytes the size takes.
+  start = 2 + Int(encoded[1]) - 0x80
+  size = codec.hex(try encoded.slice(2, start)).bytes.parse_digits(16)
+  if size == encoded.size - start { encoded[start..] } else { none }
+}

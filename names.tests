@@ -1,0 +1,125 @@
+fn key_of(text: Str) -> List<u8> { (Name.parse(text) else panic("not a name: {text}")).key }
+
+test "a key lists the components from the root down" {
+  expect key_of(`CN=Lee\, Ann,OU=People,DC=example`) == "dc=example,ou=people,cn=lee%2C ann,".bytes
+  expect key_of("").is_empty()
+}
+
+test "spellings of one name have one key" {
+  (a, b) = each(
+    (`cn=Lee\, Ann,dc=x`, `cn=Lee\2C Ann,dc=x`),
+    (`cn=Lee\, Ann,dc=x`, `cn=\4cee\2c\20Ann,dc=x`),
+    (`cn=Lee\, Ann,dc=x`, `cn="Lee, Ann",dc=x`),
+    (`cn=say \"hi\"`, `cn="say \"hi\""`),
+    (`cn=a\\,dc=x`, `cn=a\5c,dc=x`),
+    (`cn=a\=b`, `cn=a=b`),
+    (`cn=\#1`, `cn=\231`),
+    (`cn=\ a\ `, `cn=" a "`),
+    (`cn=Zoë`, `cn=Zo\c3\ab`),
+    (`cn=Zoë`, `CN=ZO\C3\8B`),
+    (`cn=Hi`, `cn=#04024869`),
+    (`cn=Hi`, `cn=#0C81024869`),
+    (`cn=a,dc=x`, ` cn = a , dc = x `),
+    (`cn=a+uid=7,dc=x`, `uid=7 + cn=a,dc=x`),
+    (`cn=`, `cn=""`),
+  )
+
+  expect key_of(a) == key_of(b)
+}
+
+test "different names have different keys" {
+  (a, b) = each(
+    (`cn=a\,dc=x`, `cn=a,dc=x`),
+    (`dc=x\,cn=a`, `cn=a,dc=x`),
+    (`cn=a\+uid=7`, `cn=a+uid=7`),
+    (`cn=a+uid=7`, `cn=a,uid=7`),
+    (`cn=a\\2c`, `cn=a\2c`),
+    (`cn=a%2C`, `cn=a\,`),
+    (`cn=a\ `, `cn=a `),
+    (`cn=\ a`, `cn= a`),
+    (`cn=\#020101`, `cn=#020101`),
+    (`cn=#04034869`, `cn=Hi`),
+    (`cn=\ff`, `cn=\fe`),
+    (`cn=a,ou=b`, `ou=b,cn=a`),
+  )
+
+  expect key_of(a) != key_of(b)
+}
+
+test "a malformed name is refused" {
+  text = each(
+    "Ann",
+    "=a",
+    "cn=a,",
+    ",cn=a",
+    "cn=a,,dc=x",
+    "cn=a+",
+    "cn=Lee, Ann,dc=x",
+    "c n=a",
+    "cn=a;dc=x",
+    `cn=a\`,
+    `cn=a\4`,
+    `cn=a\zz`,
+    `cn="a`,
+    `cn="a"b`,
+    "cn=#",
+    "cn=#123",
+    "cn=#04zz",
+    "cn=a\u{0}b",
+  )
+
+  expect Name.parse(text) is none
+}
+
+type Escaping = where_needed | hex | quotes | ber
+
+fn spell(value: [u8], escaping: Escaping) -> Text {
+  escaped = value
+    .map(byte => match escaping {
+      :where_needed if byte.is_letter() or byte.is_digit() => "{Char(byte)}"
+      :where_needed if byte is ' '..='~' => "\\{Char(byte)}"
+      :quotes if byte is ' '..='~' and byte is not '"' | '\\' => "{Char(byte)}"
+      else => "\\{codec.hex([byte])}"
+    })
+    .join("")
+
+  match escaping {
+    :where_needed | :hex => escaped
+    :quotes => "\"{escaped}\""
+    :ber => "#0482{value.size.hex(4)}{codec.hex(value)}"
+  }
+}
+
+fn spell_name(values: [List<u8>], escaping: Escaping) -> Text {
+  values.map(value => "cn={spell(value, escaping)}").join(",")
+}
+
+test "escaping never changes a key" (values: List<List<u8>>, a: Escaping, b: Escaping) {
+  expect key_of(spell_name(values, a)) == key_of(spell_name(values, b))
+}
+
+// These are the characters that mean something in a name or a key.
+table Mark | text: Str {
+  comma    | ","
+  plus     | "+"
+  percent  | "%"
+  slash    | "\\"
+  space    | " "
+  code     | "2c"
+  pair     | "cn="
+}
+
+fn values_of(marks: [List<Mark>]) -> List<List<u8>> {
+  marks.map(value => value.map(mark => mark.text).join("").into_bytes())
+}
+
+test "one key begins with another only if that names an ancestor, or the entry itself" (
+  a: List<List<Mark>>,
+  b: List<List<Mark>>,
+  escaping: Escaping,
+) {
+  lower = key_of(spell_name(values_of(a), escaping))
+  upper = key_of(spell_name(values_of(b), escaping))
+  expect lower.starts_with(upper) == a.ends_with(b)
+  expect key_of(spell_name(values_of(a + b), escaping)).starts_with(upper)
+}
