@@ -1,0 +1,22 @@
+// Why a pair of files was refused.
+
+// `original` is the export, and `edited` is the copy.
+pub table File | title: Str {
+  original     | "the export"
+  edited       | "the edited copy"
+}
+
+pub table Problem    | explanation: Str {
+  stray_control      | "there's a zero byte or a lone carriage return; save the file as UTF-8"
+  stray_continuation | "the line begins with a space, but there's no line for it to continue"
+  no_colon           | "expected an attribute, a colon and a value"
+  bad_base64         | "the value after :: isn't base64"
+  not_utf8           | "the text isn't UTF-8"
+  url_value          | "a value can't come from a URL; write it in base64"
+}
+
+// Lines count from 1. A folded line has the number of its first part.
+pub data Refusal { file: File, line: Int, problem: Problem }
+
+// Says what's wrong and where, for a person to read. It quotes nothing from the files.
+export fn Refusal.message(self) -> Text { "line {@line} of {@file.title}: {@problem.explanation}" }
