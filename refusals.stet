@@ -13,6 +13,14 @@ pub table Problem    | explanation: Str {
   bad_base64         | "the value after :: isn't base64"
   not_utf8           | "the text isn't UTF-8"
   url_value          | "a value can't come from a URL; write it in base64"
+  bad_version        | "only version 1 of LDIF is known"
+  no_name            | "an entry has to begin with dn:"
+  bad_name           | "the name after dn: is malformed; a comma in a value needs a backslash"
+  second_name        | "there has to be a blank line before dn:"
+  bad_attribute      | "the attribute's name is malformed"
+  change_record      | "this is a change, and not an entry"
+  no_attributes      | "the entry has no attributes"
+  incomplete_search  | "the search that wrote this file didn't succeed, so entries may be missing"
 }
 
 // Lines count from 1. A folded line has the number of its first part.

@@ -1,0 +1,35 @@
+// A directory's entries, as they're held in memory.
+
+import ./names { Name }
+
+// An attribute with its options, such as `cn` or `cn;lang-fr`.
+pub type Attribute {
+  // As its file spelled it.
+  pub readonly text: Text,
+  // The same for every spelling: in lower case, with the options sorted.
+  pub readonly key: Text,
+}
+
+const word_bytes = ascii_set_where(c => c.is_letter() or c.is_digit() or c is '-' | '.' | '_')
+
+// Returns none if it's malformed. That includes `member;range=0-1499`, by which Active Directory
+// says that it has left out some of the values.
+pub fn Attribute.parse(label: [u8]) -> Attribute? {
+  text = try label.utf8()
+  lower = text.lower_ascii()
+  var words = lower.split(';').list()
+  if not words.all(word => is_word(word)) { return none }
+  words[1..].sort()
+  Attribute { text, key: words.join(";") }
+}
+
+fn is_word(word: [u8]) -> Bool {
+  first = word.first() else return false
+  (first.is_letter() or first.is_digit()) and word.skip(0, word_bytes) == word.size
+}
+
+// One value of one attribute. All the fields that spell an attribute the same way share it.
+pub data Field { attribute: Frozen<Attribute>, value: List<u8> }
+
+// The fields are in the file's order, and may repeat. Neither means anything to a directory.
+pub data Entry { name: Name, line: Int, fields: List<Field> }

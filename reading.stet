@@ -1,0 +1,86 @@
+// Reads the entries of an export.
+
+import ./entries { Attribute, Entry, Field }
+import ./lines { Line }
+import ./names { Name }
+import ./refusals { File, Problem, Refusal }
+
+// Returns the entries in the file's order.
+pub fn read_entries(file: File, text: [u8]) -> List<Entry> fails Refusal {
+  var reader = lines.Reader.new(file, text), entries = List<Entry>(), attributes = Attributes()
+  while not reader.is_at_end() {
+    var record: Record = :not_begun
+    reader.read_record(line => {
+      record.add(line, edit attributes) catch problem {
+        fail Refusal { file, line: line.number, problem }
+      }
+    })
+
+    if take record is :entry(entry) {
+      if entry.fields.is_empty() {
+        fail Refusal { file, line: entry.line, problem: :no_attributes }
+      }
+
+      entries.push(entry)
+    }
+  }
+
+  entries
+}
+
+// The attributes that have been seen so far, by their spelling.
+type Attributes = Map<List<u8>, Frozen<Attribute>>
+
+// A record that's being read. Without -L, ldapsearch also writes notes about its search: referrals
+// to other servers, and the result.
+type Record = not_begun | entry(Entry) | search_note
+
+const search_note_labels: List<Text> = ["ref", "result", "text", "control", "pagedresults"]
+
+fn Record.add(edit self, line: Line, edit attributes: Attributes) fails Problem {
+  if self is :not_begun {
+    self = begin_record(line)
+  } else if is_labeled(line, "dn") {
+    // If this were taken for a value, two entries would be merged and one of them deleted.
+    fail :second_name
+  } else if edit self is :entry(entry) {
+    add_field(edit entry, line, edit attributes)
+  } else if not search_note_labels.any(label => is_labeled(line, label)) {
+    fail :no_name
+  } else if is_labeled(line, "result") and line.value.cut(' ').0 != "0" {
+    fail :incomplete_search
+  }
+}
+
+fn begin_record(line: Line) -> Record fails Problem {
+  if is_labeled(line, "dn") {
+    text = line.value.utf8() else fail :not_utf8
+    name = Name.parse(text) else fail :bad_name
+    return :entry(Entry { name, line: line.number, fields: [] })
+  }
+
+  // Any record may have this before it, so that exports can be joined end to end.
+  if is_labeled(line, "version") {
+    if line.value.trim() != "1" { fail :bad_version }
+    return :not_begun
+  }
+
+  if is_labeled(line, "search") or is_labeled(line, "ref") { return :search_note }
+  fail :no_name
+}
+
+fn add_field(edit entry: Entry, line: Line, edit attributes: Attributes) fails Problem {
+  if is_labeled(line, "changetype") {
+    // Active Directory's ldifde writes each entry of an export as an addition.
+    if entry.fields.is_empty() and line.value.trim().equals_no_case_ascii("add") { return }
+    fail :change_record
+  }
+
+  attribute = attributes.get_or_insert_by(line.label, () => {
+    Frozen.of(Attribute.parse(line.label) else fail Problem.bad_attribute)
+  })
+
+  entry.fields.push(Field { attribute, value: line.value })
+}
+
+fn is_labeled(line: Line, keyword: Str) -> Bool { line.label.equals_no_case_ascii(keyword) }
