@@ -33,6 +33,11 @@ pub fn Name.parse(text: Str) -> Name? {
   Name { text, key }
 }
 
+// Says whether this names the other's parent, or any ancestor further up.
+pub fn Name.is_above(self, other: Name) -> Bool {
+  @key.size < other.key.size and other.key.starts_with(@key)
+}
+
 const type_bytes = ascii_set_where(c => c.is_letter() or c.is_digit() or c is '-' | '.' | '_')
 const hex_digits = ascii_set("0123456789abcdefABCDEF")
 

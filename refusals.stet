@@ -21,6 +21,7 @@ pub table Problem    | explanation: Str {
   change_record      | "this is a change, and not an entry"
   no_attributes      | "the entry has no attributes"
   incomplete_search  | "the search that wrote this file didn't succeed, so entries may be missing"
+  duplicate_entry    | "an earlier entry has the same name"
 }
 
 // Lines count from 1. A folded line has the number of its first part.
