@@ -23,6 +23,19 @@ pub fn Attribute.parse(label: [u8]) -> Attribute? {
   Attribute { text, key: words.join(";") }
 }
 
+// The standard schemas (RFC 4519, 2798 and 1274) give these attributes no equality rule.
+const without_equality: List<Text> = [
+  "audio", "enhancedsearchguide", "facsimiletelephonenumber", "jpegphoto", "photo",
+  "preferreddeliverymethod", "searchguide", "teletexterminalidentifier", "telexnumber",
+  "userpkcs12", "usersmimecertificate",
+]
+
+// A directory can't look for one value of an attribute that it can't compare, so it refuses to add
+// or delete one. All the values have to be replaced together.
+pub fn is_replaced_whole(attribute_key: Str) -> Bool {
+  without_equality.has(attribute_key.cut(';').0)
+}
+
 fn is_word(word: [u8]) -> Bool {
   first = word.first() else return false
   (first.is_letter() or first.is_digit()) and word.skip(0, word_bytes) == word.size
