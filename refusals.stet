@@ -22,6 +22,8 @@ pub table Problem    | explanation: Str {
   no_attributes      | "the entry has no attributes"
   incomplete_search  | "the search that wrote this file didn't succeed, so entries may be missing"
   duplicate_entry    | "an earlier entry has the same name"
+  ancestor_deleted   | "this entry is under one that the edited copy deletes"
+  ancestor_added     | "this entry is under one that the edited copy adds, so that one exists already"
 }
 
 // Lines count from 1. A folded line has the number of its first part.

@@ -1,0 +1,63 @@
+// Makes a directory from words such as `ou=a,dc=x/blue`, which is a name and a description.
+fn directory_of(file: refusals.File, words: Str) -> Directory {
+  Directory.read(
+    file,
+    words.words()
+      .map(word => {
+        (name, description) = word.cut('/')
+        "dn: {name}\ndescription: {description else ""}\n\n"
+      })
+      .join(""),
+  )
+}
+
+fn Plan.steps(self) -> Text {
+  (
+    @added.map(entry => "+{entry.name.text}")
+      + @modified.map(entry => "~{entry.name.text}")
+      + @deleted.map(entry => "-{entry.name.text}")
+  ).join(" ")
+}
+
+// Returns the steps of the changes, and of their reversal.
+fn steps_between(before: Str, after: Str) -> (Text, Text) {
+  original = directory_of(:original, before)
+  edited = directory_of(:edited, after)
+  plan = Plan.between(original, edited)
+  (plan.steps(), plan.reversed().steps())
+}
+
+test "parents are added first and deleted last, whatever the files' order" {
+  (changes, undo) =
+    steps_between("ou=a cn=1,ou=a o=x/red o=y/red", "o=y/blue cn=2,ou=b ou=b o=x/blue")
+  expect changes == "+ou=b +cn=2,ou=b ~o=x ~o=y -cn=1,ou=a -ou=a"
+  expect undo == "+ou=a +cn=1,ou=a ~o=y ~o=x -cn=2,ou=b -ou=b"
+}
+
+test "a new spelling of a name isn't a step" {
+  expect steps_between(`cn=a\,b`, `CN=a\2cb`) == ("", "")
+  expect steps_between(`cn=a\,b/red`, `CN=a\2cb/blue`) == (`~cn=a\,b`, `~cn=a\,b`)
+}
+
+test "an export needn't include the parents of its entries" {
+  expect steps_between("cn=1,ou=a", "cn=2,ou=b").0 == "+cn=2,ou=b -cn=1,ou=a"
+}
+
+test "an escaped comma doesn't make a child" {
+  expect steps_between(`ou=a cn=1\,ou=a`, `cn=1\,ou=a`).0 == "-ou=a"
+}
+
+test "an entry can't be deleted from above one that stays or is new" {
+  expect steps_between(
+    "o=x ou=a cn=1,ou=a",
+    each("o=x cn=1,ou=a", "o=x cn=2,cn=3,ou=a"),
+  ) fails Refusal { file: :edited, line: 4, problem: :ancestor_deleted }
+}
+
+test "an entry can't be added above one that exists" {
+  expect steps_between("cn=1,ou=a", each("ou=a cn=1,ou=a", "ou=a")) fails Refusal {
+    file: :original,
+    line: 1,
+    problem: :ancestor_added,
+  }
+}
