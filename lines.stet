@@ -78,3 +78,38 @@ fn decode_value(encoded: [u8]) -> List<u8> fails Problem {
   if plain.utf8() is none { fail :not_utf8 }
   copy plain
 }
+
+// Appends a line, folded if it's long. It's all printable ASCII if the label is.
+pub fn write(edit out: List<u8>, label: Str, value: [u8]) {
+  start = out.size
+  out.extend(label)
+  if value.is_empty() {
+    out.push(':')
+  } else if is_safe_as_plain(value) {
+    out.extend(": ")
+    out.extend(value)
+  } else {
+    out.extend(":: ")
+    out.extend(codec.base64(value))
+  }
+
+  if out.size - start > max_width {
+    overflow = out.split_off(start + max_width)
+    for part in overflow.chunks(max_width - 1) {
+      out.extend("\n ")
+      out.extend(part)
+    }
+  }
+
+  out.push('\n')
+}
+
+const max_width = 76
+const printable = ascii_set_where(c => c is ' '..='~')
+
+// This is a little stricter than the RFC, since other readers trim tabs and spaces at either end.
+fn is_safe_as_plain(value: [u8]) -> Bool {
+  value.skip(0, printable) == value.size
+    and value.first() is not some(' ' | ':' | '<')
+    and value.last() != ' '
+}

@@ -61,3 +61,47 @@ test "a bad line is refused with its number" {
 test "text in another encoding is refused" {
   expect read_all(concat(["cn: Zo", [0xeb]])) fails Refusal { problem: :not_utf8, .. }
 }
+
+fn written(label: Str, value: [u8]) -> Text {
+  var out = List<u8>()
+  write(edit out, label, value)
+  out.utf8_lossy()
+}
+
+test "a value is written in base64 unless it's safe as it is" {
+  expect written("cn", "Ann: <Lee>") == "cn: Ann: <Lee>\n"
+  expect written("cn", "") == "cn:\n"
+  value = each(" a", "a ", ":a", "<a", "\ta", "a\nb: c", "a\r", "a\u{0}", "Zoë", "\u{7f}")
+  expect written("cn", value) == "cn:: {codec.base64(value)}\n"
+}
+
+test "a line is folded after 76 columns" {
+  full = "a".repeat(72)
+  expect written("cn", full) == "cn: {full}\n"
+  expect written("cn", "{full}{full}bcd e") == "cn: {full}\n {full}bcd\n  e\n"
+}
+
+fn expect_reads_back(value: [u8]) {
+  text = written("cn", value)
+  expect text.lines().all(line => line.size <= 76 and line.bytes.all(byte => byte is ' '..='~'))
+
+  var reader = Reader.new(:edited, text), values = List<List<u8>>()
+  reader.read_record(line => values.push(line.value))
+  expect values == [copy value] and reader.is_at_end()
+}
+
+test "any value reads back exactly" (piece: List<u8>, copies: u8) {
+  expect_reads_back(piece)
+  expect_reads_back(piece.repeat(copies))
+}
+
+test "every byte reads back from either end of a value, and from beside a fold" {
+  for byte in 0..256 {
+    for size in [0, 1, 71, 72, 73, 146, 147] {
+      filler = "a".repeat(size)
+      expect_reads_back(concat([[u8(byte)], filler]))
+      expect_reads_back(concat([filler, [u8(byte)]]))
+      expect_reads_back(concat([filler, [u8(byte)], "z"]))
+    }
+  }
+}
