@@ -1,3 +1,153 @@
 expect same_name(`cn=Lee\, Ann,dc=example`, `CN=Lee\2c Ann, DC=example`) == true
 expect same_name(`cn=Lee\, Ann,dc=example`, `cn=Lee,dc=example`) == false
 expect same_name(`cn=Lee, Ann,dc=example`, `cn=Lee,dc=example`) is none
+
+const export_text = """
+  version: 1
+
+  # Staff
+  dn: cn=Lee\\, Ann,ou=People,dc=example
+  cn: Lee, Ann
+  description:: ICBpbmRlbnRlZA==
+  jpegPhoto:: /9j/AA==
+
+  dn: ou=Temps,dc=example
+  ou: Temps
+
+  dn: cn=Bob,ou=Temps,
+   dc=example
+  cn: Bob
+  objectGUID:: AAr/IA==
+
+  dn: cn=Desk,dc=example
+  member: cn=Lee\\, Ann,ou=People,dc=example
+  member: cn=Bob,ou=Temps,dc=example
+  """
+
+const edited_text = """
+  dn: cn=Desk,dc=example
+  member: cn=Zoë,ou=Interns,dc=example
+  member: cn=Lee\\, Ann,ou=People,dc=example
+
+  dn: cn=Zoë,ou=Interns,dc=example
+  cn: Zoë
+  sn: Ray
+  CN: Zoe
+  cn: Zoe
+
+  dn: ou=Interns,dc=example
+  ou: Interns
+
+  dn: cn="Lee, Ann", ou=People, dc=example
+  cn: Lee, Ann
+  description: indented
+  mail: ann@example.com
+  """
+
+test "the changes add, then modify, then delete" {
+  files = compare(export_text, edited_text)
+  expect (files.added, files.modified, files.deleted) == (2, 2, 2)
+  expect files.changes.utf8_lossy() == """
+    version: 1
+
+    dn: ou=Interns,dc=example
+    changetype: add
+    ou: Interns
+
+    dn:: Y249Wm/DqyxvdT1JbnRlcm5zLGRjPWV4YW1wbGU=
+    changetype: add
+    cn:: Wm/Dqw==
+    cn: Zoe
+    sn: Ray
+
+    dn: cn=Desk,dc=example
+    changetype: modify
+    delete: member
+    member: cn=Bob,ou=Temps,dc=example
+    -
+    add: member
+    member:: Y249Wm/DqyxvdT1JbnRlcm5zLGRjPWV4YW1wbGU=
+    -
+
+    dn: cn=Lee\\, Ann,ou=People,dc=example
+    changetype: modify
+    delete: description
+    description:: ICBpbmRlbnRlZA==
+    -
+    add: description
+    description: indented
+    -
+    replace: jpegPhoto
+    -
+    add: mail
+    mail: ann@example.com
+    -
+
+    dn: cn=Bob,ou=Temps,dc=example
+    changetype: delete
+
+    dn: ou=Temps,dc=example
+    changetype: delete
+
+    """
+}
+
+test "the reversal undoes each step, from the last to the first" {
+  expect compare(export_text, edited_text).undo.utf8_lossy() == """
+    version: 1
+
+    dn: ou=Temps,dc=example
+    changetype: add
+    ou: Temps
+
+    dn: cn=Bob,ou=Temps,dc=example
+    changetype: add
+    cn: Bob
+    objectGUID:: AAr/IA==
+
+    dn: cn=Lee\\, Ann,ou=People,dc=example
+    changetype: modify
+    delete: description
+    description: indented
+    -
+    add: description
+    description:: ICBpbmRlbnRlZA==
+    -
+    delete: mail
+    mail: ann@example.com
+    -
+    replace: jpegPhoto
+    jpegPhoto:: /9j/AA==
+    -
+
+    dn: cn=Desk,dc=example
+    changetype: modify
+    delete: member
+    member:: Y249Wm/DqyxvdT1JbnRlcm5zLGRjPWV4YW1wbGU=
+    -
+    add: member
+    member: cn=Bob,ou=Temps,dc=example
+    -
+
+    dn:: Y249Wm/DqyxvdT1JbnRlcm5zLGRjPWV4YW1wbGU=
+    changetype: delete
+
+    dn: ou=Interns,dc=example
+    changetype: delete
+
+    """
+}
+
+test "a copy that wasn't edited gives files with no records" {
+  text = each("", export_text, edited_text)
+  files = compare(text, text)
+  expect (files.added, files.modified, files.deleted) == (0, 0, 0)
+  expect files.changes == "version: 1\n".bytes and files.undo == files.changes
+}
+
+test "a refusal says which file is at fault" {
+  expect compare("oops", edited_text) fails Refusal { file: :original, line: 1, problem: :no_colon }
+  expect compare(export_text, "oops") fails Refusal { file: :edited, line: 1, problem: :no_colon }
+  expect Refusal { file: :edited, line: 7, problem: :no_attributes }.message()
+    == "line 7 of the edited copy: the entry has no attributes"
+}
