@@ -1,0 +1,94 @@
+// A small caller: compares an export with an edited copy, and saves the changes and their reversal.
+// It exits with 0 if it saved both, 1 if it saved neither, and 2 if its arguments are wrong.
+#define _POSIX_C_SOURCE 200809L
+
+#include "ldif.h"
+
+#include <fcntl.h>
+#include <stdio.h>
+#include <stdlib.h>
+#include <unistd.h>
+
+// Reads to the end, so that a pipe will do. The caller frees `contents->data`, even on a failure.
+static bool load(const char *path, ldif_Bytes *contents) {
+  FILE *file = fopen(path, "rb");
+  uint8_t *data = NULL;
+  size_t size = 0, capacity = 0;
+  while (file && size == capacity) {
+    capacity = capacity ? 2 * capacity : 1 << 16;
+    uint8_t *larger = realloc(data, capacity);
+    if (!larger) break;
+    data = larger;
+    size += fread(data + size, 1, capacity - size, file);
+  }
+
+  bool is_whole = file && feof(file) && !ferror(file);
+  if (!is_whole) perror(path);
+  if (file) fclose(file);
+  *contents = (ldif_Bytes){data, size};
+  return is_whole;
+}
+
+// The file has to be new, since an earlier reversal may still be needed. Only its owner may read
+// it, since it can hold passwords.
+static bool save(const char *path, ldif_U8List contents) {
+  int file = open(path, O_WRONLY | O_CREAT | O_EXCL, 0600);
+  if (file < 0) {
+    perror(path);
+    return false;
+  }
+
+  size_t done = 0;
+  while (done < contents.size) {
+    ssize_t written = write(file, contents.data + done, contents.size - done);
+    if (written < 0) break;
+    done += (size_t)written;
+  }
+
+  bool is_saved = done == contents.size && fsync(file) == 0;
+  if (close(file) != 0) is_saved = false;
+  if (!is_saved) {
+    perror(path);
+    unlink(path);
+  }
+  return is_saved;
+}
+
+// The reversal is saved first, so that there's never a change file without one.
+static bool save_both(const ldif_ChangeFiles *files, const char *changes_path, const char *undo_path) {
+  if (!save(undo_path, files->undo)) return false;
+  if (save(changes_path, files->changes)) return true;
+  unlink(undo_path);
+  return false;
+}
+
+static bool compare(ldif_Bytes original, ldif_Bytes edited, const char *changes_path, const char *undo_path) {
+  ldif_ChangeFilesOrRefusal result = ldif_compare(original, edited);
+  if (result.kind == ldif_ChangeFilesOrRefusal_failed) {
+    ldif_Text message = ldif_Refusal_message(&result.failed);
+    fprintf(stderr, "%.*s\n", (int)message.size, message.data);
+    ldif_drop_Text(&message);
+    return false;
+  }
+
+  bool is_saved = save_both(&result.ok, changes_path, undo_path);
+  if (is_saved) {
+    printf("%lld added, %lld modified, %lld deleted\n", (long long)result.ok.added,
+           (long long)result.ok.modified, (long long)result.ok.deleted);
+  }
+  ldif_drop_ChangeFiles(&result.ok);
+  return is_saved;
+}
+
+int main(int argc, char **argv) {
+  if (argc != 5) {
+    fputs("usage: ldifdiff EXPORT EDITED CHANGES UNDO\n", stderr);
+    return 2;
+  }
+
+  ldif_Bytes original = {0}, edited = {0};
+  bool is_done = load(argv[1], &original) && load(argv[2], &edited) && compare(original, edited, argv[3], argv[4]);
+  free((void *)original.data);
+  free((void *)edited.data);
+  return is_done ? 0 : 1;
+}

@@ -1,0 +1,40 @@
+#!/bin/sh
+# Builds the library for C, and tests it through its header and through the small caller.
+set -e
+work=$(mktemp -d)
+trap 'rm -rf "$work"' EXIT
+
+stet build --lib c ldif.stet -o "$work/c"
+for program in api_test ldifdiff; do
+  cc -O2 -Wall -Wextra -iquote "$work/c" "hosts/c/$program.c" "$work/c/libldif.a" -pthread -o "$work/$program"
+done
+
+"$work/api_test"
+
+cp examples/*.ldif "$work"
+cd "$work"
+
+# Expects an exit code and the start of a message, and that neither new file is left behind.
+expect_failure() {
+  code=$1 message=$2 status=0
+  shift 2
+  ./ldifdiff "$@" 2> errors || status=$?
+  test "$status" = "$code"
+  grep -q "^$message" errors
+  test ! -e new-changes
+  test ! -e new-undo
+}
+
+test "$(./ldifdiff export.ldif edited.ldif got-changes got-undo)" = "2 added, 2 modified, 1 deleted"
+test "$(stat -c %a got-undo)" = 600
+
+printf 'dn: cn=Lee, Ann\ncn: Ann\n' > bad.ldif
+expect_failure 1 "line 1 of the edited copy: the name" export.ldif bad.ldif new-changes new-undo
+expect_failure 1 "missing.ldif: " export.ldif missing.ldif new-changes new-undo
+expect_failure 1 "c: " export.ldif c new-changes new-undo
+expect_failure 1 "got-undo: " edited.ldif export.ldif new-changes got-undo
+expect_failure 1 "got-changes: " edited.ldif export.ldif got-changes new-undo
+expect_failure 2 "usage: " export.ldif
+
+cmp got-changes changes.ldif
+cmp got-undo undo.ldif
