@@ -1,0 +1,104 @@
+"""Runs the caller that's named as the argument on large files, and applies what it writes."""
+import base64
+import random
+import subprocess
+import sys
+import tempfile
+import time
+from collections import defaultdict
+from pathlib import Path
+
+
+def line(label, value):
+    if value.isascii() and value.decode().isprintable() and value == value.strip():
+        text = label + b": " + value
+    else:
+        text = label + b":: " + base64.b64encode(value)
+    return b"\n ".join(text[at : at + 70] for at in range(0, len(text), 70)) + b"\n"
+
+
+def ldif(directory):
+    return b"\n".join(
+        line(b"dn", name) + b"".join(line(*field) for field in fields)
+        for name, fields in directory.items()
+    )
+
+
+def parse_line(text):
+    label, _, value = text.partition(b":")
+    return label, base64.b64decode(value[1:]) if value.startswith(b":") else value.strip()
+
+
+def modified(fields, lines):
+    values, verb = defaultdict(set), None
+    for label, value in fields:
+        values[label].add(value)
+    for label, value in lines:
+        if verb is None:
+            verb = label
+            if verb == b"replace":
+                values[value].clear()
+        elif label == b"-":
+            verb = None
+        elif verb == b"delete":
+            values[label].remove(value)
+        else:
+            assert value not in values[label]
+            values[label].add(value)
+    return {(label, value) for label in values for value in values[label]}
+
+
+def applied(directory, changes):
+    directory = dict(directory)
+    for record in changes.replace(b"\n ", b"").split(b"\n\n")[1:]:
+        (_, name), (_, change_type), *lines = map(parse_line, record.splitlines())
+        if change_type == b"add":
+            assert name not in directory
+            directory[name] = set(lines)
+        elif change_type == b"delete":
+            del directory[name]
+        else:
+            directory[name] = modified(directory[name], lines)
+    return directory
+
+
+def check(title, before, after):
+    with tempfile.TemporaryDirectory() as folder:
+        paths = [Path(folder, name) for name in ("export", "edited", "changes", "undo")]
+        size = paths[0].write_bytes(ldif(before)) + paths[1].write_bytes(ldif(after))
+        start = time.monotonic()
+        subprocess.run([sys.argv[1], *paths], check=True, stdout=subprocess.DEVNULL, timeout=60)
+        print(f"{title}: {size / 1e6:.0f} MB in {time.monotonic() - start:.2f} s")
+        assert applied(before, paths[2].read_bytes()) == after
+        assert applied(after, paths[3].read_bytes()) == before
+
+
+def name_of(number):
+    return b"cn=Person\\, %d,ou=Site %d,ou=People,dc=example,dc=com" % (number, number % 50)
+
+
+def person(number, revision):
+    fields = {(b"attribute%d" % i, b"value %d of person %d" % (i, number)) for i in range(8)}
+    guid = random.Random(number).randbytes(16)
+    return fields | {(b"objectGUID", guid), (b"description", b"  revision %d" % revision)}
+
+
+def group(numbers):
+    return {b"cn=Everyone": {(b"member", name_of(number)) for number in numbers}}
+
+
+def wide_entry(numbers):
+    return {b"cn=Wide": {(b"photo;x-%d" % number, b"a") for number in numbers}}
+
+
+def photo(seed):
+    return {b"cn=Ann": {(b"jpegPhoto", random.Random(seed).randbytes(10_000_000))}}
+
+
+company = {name_of(n): person(n, 0) for n in range(100_000)}
+check("a company", company, {name_of(n): person(n, n % 10 == 0) for n in range(1000, 101_000)})
+check("everyone leaves", company, {})
+check("a large group", group(range(300_000)), group(range(100_000, 400_000)))
+check("many attributes", wide_entry(range(100_000)), wide_entry(range(50_000, 150_000)))
+check("a large photo", photo(1), photo(2))
+check("a deep name", {b"ou=a," * 500_000 + b"dc=x": {(b"ou", b"a")}}, {})
