@@ -1,6 +1,8 @@
 // Compares an LDIF export of a directory with an edited copy, and writes a change file and the file
 // that undoes it.
 
+must not panic
+
 import ./directories { Directory }
 import ./names { Name }
 import ./plans { Plan }
@@ -21,6 +23,8 @@ pub data ChangeFiles {
 // Compares the contents of an export with those of an edited copy. An entry that the copy leaves
 // out is deleted. It keeps no state, so several threads may call it at once.
 export fn compare(original: [u8], edited: [u8]) -> ChangeFiles fails Refusal {
+  claim terminates
+
   before = Directory.read(:original, original)
   after = Directory.read(:edited, edited)
   plan = Plan.between(before, after)
@@ -34,4 +38,8 @@ export fn compare(original: [u8], edited: [u8]) -> ChangeFiles fails Refusal {
 }
 
 // Says whether two distinguished names are of the same entry. Returns none if either is malformed.
-export fn same_name(a: Str, b: Str) -> Bool? { (try Name.parse(a)).key == (try Name.parse(b)).key }
+export fn same_name(a: Str, b: Str) -> Bool? {
+  claim terminates
+
+  (try Name.parse(a)).key == (try Name.parse(b)).key
+}

@@ -10,9 +10,11 @@ pub data Line { number: Int, label: [u8], value: List<u8> }
 pub type Reader {
   pub readonly file: File,
   rest: [u8],
-  lines_read: Int = 0,
+  line_number: Int = 1,
   unfolded: List<u8> = [],
 }
+  // Each line takes at least a byte, so the count can't overflow.
+  claim @line_number + @rest.size <= 1 << 57
 
 pub fn Reader.new(file: File, text: [u8]) -> Reader {
   Reader { file, rest: text.strip_prefix("\u{feff}") else text }
@@ -24,8 +26,8 @@ pub fn Reader.is_at_end(self) -> Bool { @rest.is_empty() }
 // no lines to pass, since comments are left out.
 pub fn Reader.read_record(edit self, visit: fn(Line) fails Refusal) fails Refusal {
   while not @rest.is_empty() {
+    number = @line_number
     first = @next_part()
-    number = @lines_read
     if first.trim_start_chars(indentation).is_empty() { return }
     if first[0] == ' ' { fail @refusal(number, :stray_continuation) }
 
@@ -59,7 +61,7 @@ fn Reader.refusal(self, line: Int, problem: Problem) -> Refusal {
 fn Reader.next_part(edit self) -> [u8] {
   (part, rest) = @rest.cut('\n')
   @rest = rest else []
-  @lines_read += 1
+  if rest is not none { @line_number += 1 }
   part.strip_suffix("\r") else part
 }
 

@@ -20,7 +20,12 @@ pub fn Name.parse(text: Str) -> Name? {
   var components = List<Text>()
   if not scanner.rest.is_empty() {
     components.push(try scanner.component())
-    while scanner.accept(',') { components.push(try scanner.component()) }
+    while scanner.accept(',') {
+      decreases scanner.rest.size
+
+      components.push(try scanner.component())
+    }
+
     if not scanner.rest.is_empty() { return none }
   }
 
@@ -64,17 +69,26 @@ fn Scanner.skip_spaces(edit self) { @rest = @rest.trim_start_chars(" ") }
 
 // Reads a component such as `cn=Ann+uid=7`, and returns its part of a key.
 fn Scanner.component(edit self) -> Text? {
+  claim @rest.size <= old @rest.size
+
   first = try @pair()
   if @rest.first() != '+' { return first }
 
   var pairs: List<Text> = [first]
-  while @accept('+') { pairs.push(try @pair()) }
+  while @accept('+') {
+    decreases @rest.size
+
+    pairs.push(try @pair())
+  }
+
   pairs.sort()  // Their order has no meaning.
   pairs.join("+")
 }
 
 // Reads `type=value` and the spaces around it, and returns its part of a key.
 fn Scanner.pair(edit self) -> Text? {
+  claim @rest.size <= old @rest.size
+
   @skip_spaces()
   var key = @rest.span(type_bytes).as_str().lower_ascii()
   if key.is_empty() { return none }
