@@ -46,3 +46,14 @@ pub data Field { attribute: Frozen<Attribute>, value: List<u8> }
 
 // The fields are in the file's order, and may repeat. Neither means anything to a directory.
 pub data Entry { name: Name, line: Int, fields: List<Field> }
+
+// Whether one of the fields has the same attribute and value as this one.
+pub spec fn holds(fields: [Field], field: Field) -> Bool {
+  any other in fields {
+    other.attribute.key == field.attribute.key and other.value == field.value
+  }
+}
+
+pub spec fn same_values(a: [Field], b: [Field]) -> Bool {
+  (every field in a { holds(b, field) }) and (every field in b { holds(a, field) })
+}

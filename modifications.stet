@@ -1,6 +1,6 @@
 // The difference between two versions of one entry.
 
-import ./entries { Field, is_replaced_whole }
+import ./entries { Field, holds, is_replaced_whole, same_values }
 
 // Values to remove and then values to add. If an attribute is replaced whole and has changed, all
 // of its old values are removed, and all of its new ones are added.
@@ -8,6 +8,10 @@ pub data Modification { removed: List<Field>, added: List<Field> }
 
 // Values are compared byte for byte, in any order. Returns none if they're the same.
 pub fn Modification.between(before: [Field], after: [Field]) -> Modification? {
+  claim (result is none) == same_values(before, after)
+  claim if result is some(change) { turns(before, change.removed, change.added, after) }
+  claim if result is some(change) { turns(after, change.added, change.removed, before) }
+
   if before == after { return none }  // Most entries aren't edited.
 
   lost = missing_from(after, before)
@@ -26,11 +30,19 @@ pub fn Modification.reversed(take self) -> Modification {
 
 // Returns the fields of `wanted` whose values `present` lacks.
 fn missing_from(present: [Field], wanted: [Field]) -> List<Field> {
+  claim every field: Field {
+    holds(result, field) == (holds(wanted, field) and not holds(present, field))
+  }
+
   held = Set.of(present.map(field => (field.attribute.key[..], field.value[..])))
   wanted.filter(field => not held.has((field.attribute.key[..], field.value[..])))
 }
 
 fn add_replaced_keys(edit keys: Set<Text>, fields: [Field]) {
+  claim every key: Text {
+    keys.has(key) == ((old keys).has(key) or (is_replaced_whole(key) and mentions(fields, key)))
+  }
+
   for field in fields {
     if is_replaced_whole(field.attribute.key) { keys.add(field.attribute.key) }
   }
@@ -38,6 +50,29 @@ fn add_replaced_keys(edit keys: Set<Text>, fields: [Field]) {
 
 // Widens the changed fields to all of the entry's fields for each attribute that's replaced.
 fn widened(changed: [Field], replaced: Set<Text>, all: [Field]) -> List<Field> {
+  claim every field: Field {
+    holds(result, field)
+      == if replaced.has(field.attribute.key) { holds(all, field) } else { holds(changed, field) }
+  }
+
   changed.filter(field => not replaced.has(field.attribute.key))
     + all.filter(field => replaced.has(field.attribute.key))
+}
+
+// Whether a directory that holds `before` accepts these removals and additions, and then holds
+// exactly `after`. No value is removed only to be put back, unless it's replaced whole.
+pub spec fn turns(before: [Field], removed: [Field], added: [Field], after: [Field]) -> Bool {
+  every field: Field {
+    if is_replaced_whole(field.attribute.key)
+        and (mentions(removed, field.attribute.key) or mentions(added, field.attribute.key)) {
+      holds(added, field) == holds(after, field)
+    } else {
+      holds(removed, field) == (holds(before, field) and not holds(after, field))
+        and holds(added, field) == (holds(after, field) and not holds(before, field))
+    }
+  }
+}
+
+spec fn mentions(fields: [Field], attribute_key: Str) -> Bool {
+  any field in fields { field.attribute.key == attribute_key }
 }
