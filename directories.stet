@@ -7,11 +7,28 @@ import ./refusals { File, Refusal }
 
 // The entries are sorted by key, so each is followed directly by all of its descendants.
 pub type Directory { pub readonly file: File, pub readonly entries: List<Entry> }
+  claim is_in_order(@entries)
+
+pub spec fn is_in_order(entries: [Entry]) -> Bool {
+  every j in 0..entries.size {
+    every i in 0..j { entries[i].name.key.less(entries[j].name.key) }
+  }
+}
+
+pub spec fn Directory.has(self, name: Name) -> Bool {
+  any entry in @entries { entry.name.key == name.key }
+}
+
+pub spec fn Directory.has_descendant_of(self, name: Name) -> Bool {
+  any entry in @entries { name.is_above(entry.name) }
+}
 
 pub fn Directory.read(file: File, text: [u8]) -> Directory fails Refusal {
   var entries = reading.read_entries(file, text)
   entries.sort_by(entry => entry.name.key[..])
   for i in 1..entries.size {
+    invariant is_in_order(entries[..min(i, entries.size)])
+
     if entries[i - 1].name.key == entries[i].name.key {
       fail Refusal { file, line: entries[i].line, problem: :duplicate_entry }
     }
@@ -23,6 +40,9 @@ pub fn Directory.read(file: File, text: [u8]) -> Directory fails Refusal {
 pub fn Directory.find(self, name: Name) -> read Entry? {
   from self
 
+  claim (result is not none) == @has(name)
+  claim if result is some(found) { @entries.has(found) and found.name.key == name.key }
+
   entry = try @first_from(name)
   if entry.name.key == name.key { entry } else { none }
 }
@@ -31,12 +51,34 @@ pub fn Directory.find(self, name: Name) -> read Entry? {
 pub fn Directory.first_in_subtree(self, name: Name) -> read Entry? {
   from self
 
+  claim (result is not none) == (@has(name) or @has_descendant_of(name))
+  claim if result is some(found) { name.is_above(found.name) == not @has(name) }
+
+  spec first = @first_from(name)
+  prove every other in @entries {
+    if other.name.key.starts_with(name.key) {
+      first is some(found) and found.name.key.starts_with(name.key)
+    }
+  } by {
+    names.subtrees_are_contiguous(
+      name.key,
+      if first is some(found) { found.name.key } else { name.key },
+      other.name.key,
+    )
+  }
+
   entry = try @first_from(name)
   if entry.name.key.starts_with(name.key) { entry } else { none }
 }
 
 fn Directory.first_from(self, name: Name) -> read Entry? {
   from self
+
+  claim if result is some(found) { @entries.has(found) and not found.name.key.less(name.key) }
+  claim every entry in @entries {
+    entry.name.key.less(name.key)
+      or (result is some(found) and not entry.name.key.less(found.name.key))
+  }
 
   @entries.get(@entries.partition_point(entry => entry.name.key.less(name.key)))
 }
