@@ -9,7 +9,7 @@ import ./refusals { File, Refusal }
 pub type Directory { pub readonly file: File, pub readonly entries: List<Entry> }
   claim is_in_order(@entries)
 
-pub spec fn is_in_order(entries: [Entry]) -> Bool {
+spec fn is_in_order(entries: [Entry]) -> Bool {
   every j in 0..entries.size {
     every i in 0..j { entries[i].name.key.less(entries[j].name.key) }
   }

@@ -1,8 +1,8 @@
 // The steps that turn one directory into another, and their order.
 
 import ./directories { Directory }
-import ./entries { Entry }
-import ./modifications { Modification }
+import ./entries { Entry, same_values }
+import ./modifications { Modification, turns }
 import ./names { Name }
 import ./refusals { Problem, Refusal }
 
@@ -15,8 +15,22 @@ pub type Plan {
   pub readonly modified: List<ModifiedEntry>,
   pub readonly deleted: List<read Entry>,
 }
+  // Parents are added before their children, and deleted after them.
+  claim every j in 0..@added.size {
+    every i in 0..j { not @added[i].name.key.starts_with(@added[j].name.key) }
+  }
+  claim every j in 0..@deleted.size {
+    every i in 0..j { not @deleted[j].name.key.starts_with(@deleted[i].name.key) }
+  }
+  // No entry is modified twice.
+  claim every j in 0..@modified.size {
+    every i in 0..j { @modified[i].name.key != @modified[j].name.key }
+  }
 
 pub fn Plan.between(original: Directory, edited: Directory) -> Plan fails Refusal {
+  claim fails == (leaves_orphan(original, edited) or leaves_orphan(edited, original))
+  claim if succeeds { result.turns(original, edited) }
+
   var deleted = subtrees_missing_from(edited, original, :ancestor_deleted)
   deleted.reverse()
   added = subtrees_missing_from(original, edited, :ancestor_added)
@@ -25,6 +39,10 @@ pub fn Plan.between(original: Directory, edited: Directory) -> Plan fails Refusa
 
 // Returns the plan that undoes this one, step by step from the last to the first.
 pub fn Plan.reversed(self) -> Plan {
+  claim every before: Directory, after: Directory {
+    if @turns(before, after) { result.turns(after, before) }
+  }
+
   Plan {
     added: @deleted.reversed(),
     modified: @modified.reversed().map(entry => {
@@ -44,6 +62,14 @@ fn subtrees_missing_from(
 ) -> List<read Entry> fails Refusal {
   from wanted
 
+  claim fails == leaves_orphan(wanted, present)
+  claim if succeeds { are_all_missing(result, present, wanted) }
+  claim if succeeds {
+    every j in 0..result.size {
+      every i in 0..j { not result[i].name.key.starts_with(result[j].name.key) }
+    }
+  }
+
   var missing = List<read Entry>()
   for entry in wanted.entries {
     match present.first_in_subtree(entry.name) {
@@ -61,6 +87,11 @@ fn subtrees_missing_from(
 fn modified_entries(original: Directory, edited: Directory) -> List<ModifiedEntry> {
   from original
 
+  claim are_all_modified(result, original, edited)
+  claim every j in 0..result.size {
+    every i in 0..j { result[i].name.key != result[j].name.key }
+  }
+
   original.entries.filter_map(before => {
     after = try edited.find(before.name)
     ModifiedEntry {
@@ -68,4 +99,46 @@ fn modified_entries(original: Directory, edited: Directory) -> List<ModifiedEntr
       modification: try Modification.between(before.fields, after.fields),
     }
   })
+}
+
+// Whether the plan's steps are exactly those that make `after` out of `before`.
+pub spec fn Plan.turns(self, before: Directory, after: Directory) -> Bool {
+  are_all_missing(@added, before, after)
+    and are_all_modified(@modified, before, after)
+    and are_all_missing(@deleted, after, before)
+}
+
+// Whether these are the entries of `wanted` that `present` lacks, with all of their values.
+spec fn are_all_missing(missing: [read Entry], present: Directory, wanted: Directory) -> Bool {
+  (every entry in missing { wanted.entries.has(entry) and not present.has(entry.name) })
+    and (every entry in wanted.entries {
+      present.has(entry.name) or any other in missing { other == entry }
+    })
+}
+
+// Whether these are the entries whose values differ, each with a modification that mends it.
+spec fn are_all_modified(modified: [ModifiedEntry], before: Directory, after: Directory) -> Bool {
+  (every step in modified { before.has(step.name) and after.has(step.name) })
+    and (every a in before.entries {
+      every b in after.entries {
+        if a.name.key == b.name.key { is_modified_rightly(modified, a, b) }
+      }
+    })
+}
+
+spec fn is_modified_rightly(modified: [ModifiedEntry], a: Entry, b: Entry) -> Bool {
+  (any step in modified { step.name.key == a.name.key }) != same_values(a.fields, b.fields)
+    and (every step in modified {
+      if step.name.key == a.name.key {
+        turns(a.fields, step.modification.removed, step.modification.added, b.fields)
+          and turns(b.fields, step.modification.added, step.modification.removed, a.fields)
+      }
+    })
+}
+
+// Whether going from `before` to `after` deletes an entry from above one that's still there.
+spec fn leaves_orphan(before: Directory, after: Directory) -> Bool {
+  any entry in before.entries {
+    not after.has(entry.name) and after.has_descendant_of(entry.name)
+  }
 }
