@@ -85,16 +85,8 @@ fn decode_value(encoded: [u8]) -> List<u8> fails Problem {
 pub fn write(edit out: List<u8>, label: Str, value: [u8]) {
   start = out.size
   out.extend(label)
-  if value.is_empty() {
-    out.push(':')
-  } else if is_safe_as_plain(value) {
-    out.extend(": ")
-    out.extend(value)
-  } else {
-    out.extend(":: ")
-    out.extend(codec.base64(value))
-  }
-
+  out.push(':')
+  encode_value(edit out, value)
   if out.size - start > max_width {
     overflow = out.split_off(start + max_width)
     for part in overflow.chunks(max_width - 1) {
@@ -109,9 +101,30 @@ pub fn write(edit out: List<u8>, label: Str, value: [u8]) {
 const max_width = 76
 const printable = ascii_set_where(c => c is ' '..='~')
 
+// Appends what follows a line's first colon.
+fn encode_value(edit out: List<u8>, value: [u8]) {
+  if value.is_empty() { return }
+  if is_safe_as_plain(value) {
+    out.push(' ')
+    out.extend(value)
+  } else {
+    out.extend(": ")
+    out.extend(codec.base64(value))
+  }
+}
+
 // This is a little stricter than the RFC, since other readers trim tabs and spaces at either end.
 fn is_safe_as_plain(value: [u8]) -> Bool {
   value.skip(0, printable) == value.size
     and value.first() is not some(' ' | ':' | '<')
     and value.last() != ' '
+}
+
+// Any value is encoded with no line break or other control byte, and decodes to the same bytes.
+pub fn value_survives_encoding(value: [u8]) -> Bool {
+  claim succeeds and result
+
+  var encoded = List<u8>()
+  encode_value(edit encoded, value)
+  encoded.all(byte => byte is ' '..='~') and decode_value(encoded) == value
 }
