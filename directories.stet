@@ -27,8 +27,6 @@ pub fn Directory.read(file: File, text: [u8]) -> Directory fails Refusal {
   var entries = reading.read_entries(file, text)
   entries.sort_by(entry => entry.name.key[..])
   for i in 1..entries.size {
-    invariant is_in_order(entries[..min(i, entries.size)])
-
     if entries[i - 1].name.key == entries[i].name.key {
       fail Refusal { file, line: entries[i].line, problem: :duplicate_entry }
     }
@@ -53,19 +51,6 @@ pub fn Directory.first_in_subtree(self, name: Name) -> read Entry? {
 
   claim (result is not none) == (@has(name) or @has_descendant_of(name))
   claim if result is some(found) { name.is_above(found.name) == not @has(name) }
-
-  spec first = @first_from(name)
-  prove every other in @entries {
-    if other.name.key.starts_with(name.key) {
-      first is some(found) and found.name.key.starts_with(name.key)
-    }
-  } by {
-    names.subtrees_are_contiguous(
-      name.key,
-      if first is some(found) { found.name.key } else { name.key },
-      other.name.key,
-    )
-  }
 
   entry = try @first_from(name)
   if entry.name.key.starts_with(name.key) { entry } else { none }

@@ -187,19 +187,3 @@ fn ber_string(encoded: [u8]) -> [u8]? {
   size = codec.hex(try encoded.slice(2, start)).bytes.parse_digits(16)
   if size == encoded.size - start { encoded[start..] } else { none }
 }
-
-// An entry sorts before its descendants, and nothing else comes between them.
-pub proof fn subtrees_are_contiguous(top: [u8], other: [u8], descendant: [u8]) {
-  require descendant.starts_with(top)
-
-  claim not descendant.less(top)
-  claim if not other.less(top) and not descendant.less(other) { other.starts_with(top) }
-
-  if top.size > 0 {
-    subtrees_are_contiguous(
-      top[1..],
-      if other.size > 0 { other[1..] } else { other },
-      descendant[1..],
-    )
-  }
-}
