@@ -20,3 +20,38 @@
 4. Names that differ only in escaping are the same entry, and different names never are.
 5. A file that can't be understood is refused, with its line. It never yields a guess, and never
    crashes the tool.
+
+## Other rules
+
+### Names
+- Escaping covers `\,`, `\2C`, quoted values, and strings in `#` hex. Unescaped spaces around `,`,
+  `+` and `=` don't count, and nor does the order of `cn=a+uid=7`. An escaped space does count.
+- Types are compared by spelling, apart from case, so `cn`, `commonName` and `2.5.4.3` differ.
+- A name with a bare `;` or a zero byte is refused, and so is a file that has one name twice.
+- A modified entry is named as the export spelled it. A new spelling isn't a change.
+- An entry's parent needn't be in either file. But deleting an entry from above one that's in the
+  copy is refused, and so is adding one above an entry that's in the export.
+
+### Values
+- An attribute's values are a set, so their order and any repeats aren't changes, and aren't
+  restored. They're compared byte for byte, even if they hold names, as `member` does.
+- An attribute's case, and the order of its options, don't count.
+- The library has no schema. It's for the directory to refuse an edit that breaks one, such as
+  removing the value that an entry is named by.
+
+### Reading
+- Files are UTF-8, with LF or CR LF, and may begin with a byte order mark. `version: 1` is optional.
+- Spaces at the end of a plain value are kept. Those at its start are only kept in base64.
+- A value from a URL (`:<`) is refused, as is base64 that's cut short.
+- `changetype: add` straight after `dn:` is ignored, since ldifde exports that. Any other change
+  record is refused, and so is an entry with no attributes.
+- ldapsearch's referrals and its result are skipped. An export that admits to being incomplete, by
+  a result other than 0 or by `;range=`, is refused.
+
+### Writing
+- Each file has its additions, then its modifications, then its deletions. It's ASCII, folded at 76
+  columns, and is just `version: 1` if nothing changed.
+- A modification names the values that it deletes and adds, so it keeps others that were added since
+  the export. The exceptions are the standard attributes that a directory can't compare, such as
+  `jpegPhoto`, which are replaced whole. entries.stet lists them.
+- The small caller saves both files or neither, and only their owner may read them.
