@@ -151,3 +151,39 @@ test "a refusal says which file is at fault" {
   expect Refusal { file: :edited, line: 7, problem: :no_attributes }.message()
     == "line 7 of the edited copy: the entry has no attributes"
 }
+
+// Returns the operations that give an attribute a second value, and those that take it away again.
+fn operations_for_second_value(label: Str) -> (Text, Text) {
+  original = "dn: dc=x\n{label}: a\n"
+  files = compare(original, "{original}{label}: b\n")
+  start = "version: 1\n\ndn: dc=x\nchangetype: modify\n"
+  (files.changes.utf8_lossy().trim_prefix(start), files.undo.utf8_lossy().trim_prefix(start))
+}
+
+test "each attribute with no equality rule is replaced whole, whatever its options" {
+  attribute = each(
+    "audio",
+    "enhancedSearchGuide",
+    "facsimileTelephoneNumber",
+    "jpegPhoto",
+    "photo",
+    "preferredDeliveryMethod",
+    "searchGuide",
+    "teletexTerminalIdentifier",
+    "telexNumber",
+    "userPKCS12",
+    "userSMIMECertificate",
+  )
+
+  label = attribute + each("", ";binary", ";x-old;Binary")
+  (changes, undo) = operations_for_second_value(label)
+  expect changes == "replace: {label}\n{label}: a\n{label}: b\n-\n"
+  expect undo == "replace: {label}\n{label}: a\n-\n"
+}
+
+test "any other attribute has just its changed values named" {
+  label = each("member", "telephoneNumber", "userCertificate;binary", "photoURL", "cn;photo")
+  (changes, undo) = operations_for_second_value(label)
+  expect changes == "add: {label}\n{label}: b\n-\n"
+  expect undo == "delete: {label}\n{label}: b\n-\n"
+}

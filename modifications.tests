@@ -37,6 +37,11 @@ test "an attribute that a directory can't compare is replaced whole" {
     == modification("cn=x jpegPhoto=a", "cn=y jpegPhoto=a jpegPhoto=b")
 }
 
+test "replacing an attribute leaves alone the same one with other options" {
+  expect between("jpegPhoto=a jpegPhoto;binary=b", "jpegPhoto=a jpegPhoto;binary=c")
+    == modification("jpegPhoto;binary=b", "jpegPhoto;binary=c")
+}
+
 test "a reversal swaps what's removed and what's added" {
   expect modification("cn=a", "cn=b sn=c").reversed() == modification("cn=b sn=c", "cn=a")
 }
