@@ -50,6 +50,47 @@ test "an export from ldapsearch is read" {
   expect describe(text) == "dc=x[dc=x]"
 }
 
+test "a paged export from ldapsearch is read" {
+  text = """
+    dn: dc=x
+    dc: x
+
+    # search reference
+    ref: ldap://one.example/dc=other
+    ref: ldap://two.example/dc=other
+
+    # search result
+    search: 2
+    result: 0 Success
+    control: 1.2.840.113556.1.4.319 false MA0CAQAECAIAAAAAAAAA
+    pagedresults: cookie=AgAAAAAAAAA=
+    # extended LDIF
+    # with pagedResults control: size=1
+
+    dn: dc=y
+    dc: y
+
+    # search result
+    search: 3
+    result: 0 Success
+    text: last page
+    control: 1.2.840.113556.1.4.319 false MAUCAQAEAA==
+    pagedresults: cookie=
+    """
+
+  expect describe(text) == "dc=x[dc=x]dc=y[dc=y]"
+}
+
+test "a search that ends with any result but 0 is refused, even after a good page" {
+  text = "search: 2\nresult: 0 Success\n\nsearch: 3\nresult: {each(1..=123)} Trouble"
+  expect refusal_of(text) == Refusal { file: :original, line: 5, problem: :incomplete_search }
+}
+
+test "exports can be joined end to end, and their keywords may have any case" {
+  text = "version: 1\ndn: dc=x\ndc: x\n\nVersion: 1 \nDN: dc=y\nchangeType: Add \ndc: y"
+  expect describe(text) == "dc=x[dc=x]dc=y[dc=y]"
+}
+
 test "a bad record is refused with its line" {
   (text, line, problem) = each(
     ("version: 2", 1, Problem.bad_version),
