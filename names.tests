@@ -22,6 +22,8 @@ test "spellings of one name have one key" {
     (`cn=a,dc=x`, ` cn = a , dc = x `),
     (`cn=a+uid=7,dc=x`, `uid=7 + cn=a,dc=x`),
     (`cn=`, `cn=""`),
+    (`2.5.4.3=a`, `2.5.4.3=\61`),
+    (`site_code-2=a`, `SITE_CODE-2=a`),
   )
 
   expect key_of(a) == key_of(b)
@@ -39,6 +41,13 @@ test "different names have different keys" {
     (`cn=\ a`, `cn= a`),
     (`cn=\#020101`, `cn=#020101`),
     (`cn=#04034869`, `cn=Hi`),
+    (`cn=#0481034869`, `cn=Hi`),
+    (`cn=#0481014869`, `cn=Hi`),
+    (`cn=#020101`, `cn=#020102`),
+    ("cn=a\t", "cn=a"),
+    ("cn=\ta", "cn=a"),
+    (`cn=a`, `commonName=a`),
+    (`cn=a`, `2.5.4.3=a`),
     (`cn=\ff`, `cn=\fe`),
     (`cn=a,ou=b`, `ou=b,cn=a`),
   )
@@ -69,6 +78,21 @@ test "a malformed name is refused" {
   )
 
   expect Name.parse(text) is none
+}
+
+test "a value in hex is the same as its text just if its tag is a string's" {
+  // OCTET STRING, UTF8String, NumericString, PrintableString and IA5String, as X.680 numbers them.
+  string_tags = [4, 12, 18, 19, 22]
+  tag = each(0..256)
+  expect (key_of("uid=#{tag.hex(2)}023432") == key_of("uid=42")) == string_tags.has(tag)
+}
+
+test "a value in hex has its size in one byte only up to 127" {
+  size = each(0, 1, 126, 127, 128, 129, 255)
+  value = "a".repeat(size)
+  sized = "{size.hex(2)}{codec.hex(value)}"
+  expect (key_of("cn=#04{sized}") == key_of("cn={value}")) == (size <= 127)
+  expect key_of("cn=#0481{sized}") == key_of("cn={value}")
 }
 
 type Escaping = where_needed | hex | quotes | ber
