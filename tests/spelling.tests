@@ -1,0 +1,125 @@
+// Draws names, and spells them in all the ways that shouldn't matter.
+
+import codec
+import random { Rng }
+import /ldif
+import ./plain_names { Pair, Place }
+
+pub fn pick<T: Copy>(edit rng: Rng, items: [T]) -> T { items[rng.below(items.size)] }
+
+// These mean something in a name, a key or a line, or sort on either side of a comma.
+const pieces: List<Text> = [
+  "a",
+  "a",
+  "b",
+  "é",
+  " ",
+  "!",
+  "-",
+  ",",
+  "+",
+  "=",
+  ";",
+  "#",
+  "\"",
+  "\\",
+  "%2c",
+  "2c",
+  ",ou=a",
+  "+ou=a",
+  ":",
+  "<",
+  "\n",
+  "\u{0}",
+]
+
+pub fn draw_component(edit rng: Rng) -> List<Pair> {
+  List.filled_by(pick(edit rng, [1, 1, 1, 2, 3]), _ => draw_pair(edit rng)).sorted()
+}
+
+fn draw_pair(edit rng: Rng) -> Pair {
+  var value = List<u8>()
+  for _ in 0..rng.below(3) { value.extend(pick(edit rng, pieces)) }
+  if rng.chance(0.05) { value.extend("long ".repeat(30)) }
+  if rng.chance(0.05) { value = [u8(rng.between(0x80, 0xff))] }  // This isn't UTF-8.
+  Pair { kind: pick(edit rng, ["ou", "ou", "o", "2.5.4.3"]), value }
+}
+
+pub fn spell(place: Place, edit rng: Rng) -> Text {
+  var components = List<Text>()
+  for component in reverse place {
+    var pairs = component.map(pair => spell_pair(pair, edit rng))
+    rng.shuffle(edit pairs)
+    components.push(pairs.join("+"))
+  }
+
+  components.join(",")
+}
+
+fn spell_pair(pair: Pair, edit rng: Rng) -> Text {
+  space = pick(edit rng, ["", "", " "])
+  kind = pick(edit rng, [pair.kind, pair.kind.upper_ascii()])
+  value = pick(edit rng, [pair.value, pair.value.upper_ascii().replace("é", "É")])
+  spelled = match rng.below(4) {
+    0 => "#0481{value.size.hex(2)}{codec.hex(value)}"
+    1 => "\"{escaped(value, `"\`, edit rng)}\""
+    else => escaped(value, `"\ #+,;`, edit rng)
+  }
+
+  "{space}{kind}{space}={space}{spelled}{space}"
+}
+
+// Escapes the special bytes and the unprintable ones, and a few more for no reason.
+fn escaped(value: [u8], special: [u8], edit rng: Rng) -> Text {
+  if value.utf8() is some(plain) and not value.any(byte => byte == 0 or special.has(byte)) {
+    if rng.chance(0.5) { return plain }
+  }
+
+  var text = ""
+  for byte in value {
+    if byte is not ' '..='~' or rng.chance(0.25) {
+      text.add("\\{pick(edit rng, [codec.hex([byte]), codec.hex([byte]).upper_ascii()])}")
+    } else {
+      if special.has(byte) { text.push('\\') }
+      text.push_char(Char(byte))
+    }
+  }
+
+  text
+}
+
+fn draw_place(edit rng: Rng) -> Place {
+  List.filled_by(rng.below(3), _ => draw_component(edit rng))
+}
+
+test "two spellings are the same name just if they were made from the same one" (seed: u32) {
+  var rng = random.new(seed)
+  for _ in 0..20 {
+    place = draw_place(edit rng)
+    other = draw_place(edit rng)
+    text = spell(place, edit rng)
+    expect plain_names.parse(text) == place
+    expect ldif.same_name(text, spell(place, edit rng)) == true
+    expect ldif.same_name(text, spell(other, edit rng)) == (place == other)
+  }
+}
+
+test "a mistyped name is refused or understood, as the plain parser says" (seed: u32) {
+  var rng = random.new(seed)
+  for _ in 0..20 {
+    place = draw_place(edit rng)
+    var bytes = spell(place, edit rng).into_bytes()
+    for _ in 0..3 {
+      at = rng.below(bytes.size + 1)
+      if at < bytes.size and rng.chance(0.5) {
+        bytes.remove(at)
+      } else {
+        bytes.insert(at, pick(edit rng, "\"\\ #+,;=0aZ\t\u{0}".bytes))
+      }
+
+      mistyped = bytes.utf8_lossy()
+      expect ldif.same_name(mistyped, spell(place, edit rng))
+        == plain_names.parse(mistyped).map(parsed => parsed == place)
+    }
+  }
+}
