@@ -3,7 +3,25 @@
 import codec
 import random
 import /ldif
-import ./server { Contents, Kind, Node, Values }
+import ./plain_names { Place }
+import ./server { Contents, Kind, Values }
+
+// These names are chosen to be mistaken for one another.
+table Node     | parent_name: Str | spelling: Str               | other_spelling: Str {
+  root         | ""               | `dc=x`                      | `DC=\78`
+  unit         | "root"           | `ou=a,dc=x`                 | `ou="a", dc=x`
+  child        | "unit"           | `cn=b,ou=a,dc=x`            | `cn=#040162,ou=a,dc=x`
+  grandchild   | "child"          | `cn=é+uid=1,cn=b,ou=a,dc=x` | `uid=1+cn=\C3\A9,cn=b,ou=a,dc=x`
+  false_child  | "root"           | `cn=b\,ou=a,dc=x`           | `cn=b\2cou\3Da,dc=x`
+  spaced_unit  | "root"           | `ou=a\ ,dc=x`               | `ou=a\20,dc=x`
+  spaced_child | "spaced_unit"    | `cn=b,ou=a\ ,dc=x`          | `cn=b,ou="a ",dc=x`
+}
+
+fn Node.parent(self) -> Node? { Node.from_name(@parent_name) }
+
+fn Node.place(self) -> Place {
+  plain_names.parse(@spelling) else panic("bad name: {@spelling}")
+}
 
 // A few fixed values make the two files overlap.
 type Value = word | indented | empty | long | bytes(List<u8>)
@@ -32,18 +50,19 @@ fn contents_of(facts: [Fact]) -> Contents {
   for fact in facts {
     var next: Node? = fact.node
     while next is some(node) {
-      contents.get_or_insert(node, Values()).add((Kind.class, concat(["top"])))
+      contents.get_or_insert(node.place(), Values()).add((Kind.class, concat(["top"])))
       next = node.parent()
     }
 
-    contents[fact.node].add((fact.kind, fact.value.contents()))
+    contents[fact.node.place()].add((fact.kind, fact.value.contents()))
   }
 
   contents
 }
 
 fn file_of(contents: Contents, style: Style) -> List<u8> {
-  var rng = random.new(style.seed), out = List<u8>(), nodes = contents.keys()
+  var rng = random.new(style.seed), out = List<u8>()
+  var nodes = Node.all.filter(node => contents.has(node.place()))
   rng.shuffle(edit nodes)
   for node in nodes {
     add_line(
@@ -52,7 +71,7 @@ fn file_of(contents: Contents, style: Style) -> List<u8> {
       if style.other_spellings { node.other_spelling } else { node.spelling },
       style,
     )
-    var values = contents[node].keys()
+    var values = contents[node.place()].keys()
     if rng.below(2) == 0 { values.push(values[0]) }
     rng.shuffle(edit values)
     for (kind, value) in values {
@@ -103,13 +122,28 @@ fn expect_round_trip(facts: [Fact], export_style: Style, copy_style: Style) {
   expect undone == changed.reversed()
 
   // There's one record for each entry that differs, and none for any other.
-  for node in Node.all {
-    expect changed.count(other => other == node) == Int(before.get(node) != after.get(node))
+  for place in before.keys() + after.keys() + changed {
+    expect changed.count(other => other == place) == Int(before.get(place) != after.get(place))
   }
 
-  expect files.added == after.count((node, _) => not before.has(node))
-  expect files.deleted == before.count((node, _) => not after.has(node))
+  expect files.added == after.count((place, _) => not before.has(place))
+  expect files.deleted == before.count((place, _) => not after.has(place))
   expect files.modified == changed.size - files.added - files.deleted
+  expect_partial_reversals(before, files)
+}
+
+// If only the first n changes were applied, the last n records of the reversal undo them. That's so
+// for every n if each record is undone by its own opposite.
+fn expect_partial_reversals(before: Contents, files: ldif.ChangeFiles) {
+  opposites = server.records_of(files.undo).reversed()
+  var directory = copy before
+  for i, record in server.records_of(files.changes) {
+    earlier = copy directory
+    _ = server.apply_record(edit directory, record)
+    var restored = copy directory
+    _ = server.apply_record(edit restored, opposites[i])
+    expect restored == earlier
+  }
 }
 
 test "the changes make the edited copy, and the reversal restores the export" (
@@ -134,12 +168,13 @@ test "every edit of an attribute with two values is made and undone" {
 
 test "someone who joins a group after the export survives the changes and the reversal" {
   files = ldif.compare("dn: dc=x\ndescription: Ann", "dn: dc=x\ndescription: Bob")
-  joined =
-    Map.of_pairs([(Node.root, Set.of(["Ann", "Cy"].map(name => (Kind.note, concat([name])))))])
+  joined = Map.of_pairs([
+    (Node.root.place(), Set.of(["Ann", "Cy"].map(name => (Kind.note, concat([name]))))),
+  ])
 
   var directory = copy joined
   _ = server.apply(edit directory, files.changes)
-  expect directory[:root].has((Kind.note, concat(["Cy"])))
+  expect directory[Node.root.place()].has((Kind.note, concat(["Cy"])))
   _ = server.apply(edit directory, files.undo)
   expect directory == joined
 }

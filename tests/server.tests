@@ -2,55 +2,52 @@
 // of the library's code, and fails the test at any record that a real server would refuse.
 
 import codec
-
-// The entries that may exist. The names are chosen to be mistaken for one another.
-pub table Node | parent_name: Str | spelling: Str               | other_spelling: Str {
-  root         | ""               | `dc=x`                      | `DC=\78`
-  unit         | "root"           | `ou=a,dc=x`                 | `ou="a", dc=x`
-  child        | "unit"           | `cn=b,ou=a,dc=x`            | `cn=#040162,ou=a,dc=x`
-  grandchild   | "child"          | `cn=é+uid=1,cn=b,ou=a,dc=x` | `uid=1+cn=\C3\A9,cn=b,ou=a,dc=x`
-  false_child  | "root"           | `cn=b\,ou=a,dc=x`           | `cn=b\2cou\3Da,dc=x`
-  spaced_unit  | "root"           | `ou=a\ ,dc=x`               | `ou=a\20,dc=x`
-  spaced_child | "spaced_unit"    | `cn=b,ou=a\ ,dc=x`          | `cn=b,ou="a ",dc=x`
-}
-
-pub fn Node.parent(self) -> Node? { Node.from_name(@parent_name) }
+import ./plain_names { Place }
 
 pub table Kind | spelling: Str             | other_spelling: Str       | has_equality: Bool {
   class        | "objectClass"             | "objectclass"             | true
   note         | "description"             | "DESCRIPTION"             | true
   french_note  | "description;lang-fr;x-a" | "description;X-A;lang-FR" | true
   photo        | "jpegPhoto"               | "jpegphoto"               | false
+  binary_photo | "jpegPhoto;binary"        | "JPEGPHOTO;Binary"        | false
 }
 
 pub type Values = Set<(Kind, List<u8>)>
-pub type Contents = Map<Node, Values>
+pub type Contents = Map<Place, Values>
 
 type Line = (Text, List<u8>)
 
+// Only an entry at the top of the tree can do without a parent.
+pub fn lacks_parent(contents: Contents, place: Place) -> Bool {
+  place.size > 1 and not contents.has(place[..place.size - 1])
+}
+
 // Returns the names of the entries that it changed.
-pub fn apply(edit contents: Contents, file: [u8]) -> List<Node> {
+pub fn apply(edit contents: Contents, file: [u8]) -> List<Place> {
+  records_of(file).map(record => apply_record(edit contents, record))
+}
+
+pub fn records_of(file: [u8]) -> List<Text> {
   text = file.utf8() else panic("a change file has to be text")
-  expect text.bytes.is_ascii() and text.ends_with("\n")
+  expect text.bytes.all(byte => byte is '\n' | ' '..='~') and text.ends_with("\n")
+  expect text.lines().all(line => line.size <= 76)
   records = text.replace("\n ", "").split_text("\n\n")
   expect records[0].trim_end() == "version: 1"
+  records[1..].map(record => copy record)
+}
 
-  var changed = List<Node>()
-  for record in records[1..] {
-    lines = record.lines().map(parse_line)
-    expect lines[0].0 == "dn" and lines[1].0 == "changetype"
-    node = node_named(lines[0].1.utf8_lossy())
-    match lines[1].1.utf8_lossy() {
-      "add" => add(edit contents, node, lines[2..])
-      "modify" => modify(edit contents[node], lines[2..])
-      "delete" => delete(edit contents, node, lines[2..])
-      else => panic("unknown change type")
-    }
-
-    changed.push(node)
+pub fn apply_record(edit contents: Contents, record: Str) -> Place {
+  lines = record.lines().map(parse_line)
+  expect lines[0].0 == "dn" and lines[1].0 == "changetype"
+  place = plain_names.parse(lines[0].1.utf8_lossy()) else panic("bad name in {record}")
+  match lines[1].1.utf8_lossy() {
+    "add" => add(edit contents, place, lines[2..])
+    "modify" => modify(edit contents[place], lines[2..])
+    "delete" => delete(edit contents, place, lines[2..])
+    else => panic("unknown change type")
   }
 
-  changed
+  place
 }
 
 fn parse_line(line: Str) -> Line {
@@ -65,28 +62,23 @@ fn parse_line(line: Str) -> Line {
   (label, copy plain.bytes)
 }
 
-fn node_named(name: Str) -> Node {
-  Node.all.first_where(node => name == node.spelling or name == node.other_spelling)
-    else panic("unknown name: {name}")
-}
-
 fn kind_named(label: Str) -> Kind {
   Kind.all.first_where(kind => label == kind.spelling or label == kind.other_spelling)
     else panic("unknown attribute: {label}")
 }
 
-fn add(edit contents: Contents, node: Node, lines: [Line]) {
-  expect not contents.has(node) and not lines.is_empty()
-  if node.parent() is some(parent) { expect contents.has(parent) }
+fn add(edit contents: Contents, place: Place, lines: [Line]) {
+  expect not contents.has(place) and not lines.is_empty()
+  expect not lacks_parent(contents, place)
 
   var values = Values()
   for (label, value) in lines { expect values.add((kind_named(label), value)) }
-  contents[node] = values
+  contents[place] = values
 }
 
-fn delete(edit contents: Contents, node: Node, lines: [Line]) {
-  expect lines.is_empty() and not contents.any((other, _) => other.parent() == node)
-  expect contents.swap_remove(node) is not none
+fn delete(edit contents: Contents, place: Place, lines: [Line]) {
+  expect lines.is_empty() and contents.swap_remove(place) is not none
+  expect not contents.any((other, _) => other.starts_with(place))
 }
 
 fn modify(edit values: Values, lines: [Line]) {
