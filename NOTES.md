@@ -30,7 +30,8 @@
 - A name with a bare `;` or a zero byte is refused, and so is a file that has one name twice.
 - A modified entry is named as the export spelled it. A new spelling isn't a change.
 - An entry's parent needn't be in either file. But deleting an entry from above one that's in the
-  copy is refused, and so is adding one above an entry that's in the export.
+  copy is refused, and so is adding one above an entry that's in the export. A subtree that's added
+  or deleted can't skip a level either, since the directory would stop partway through the changes.
 
 ### Values
 - An attribute's values are a set, so their order and any repeats aren't changes, and aren't

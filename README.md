@@ -59,8 +59,8 @@ Two files of 100,000 entries each, 84 MB in all, take about a second and 300 MB.
   differ, and leave each with exactly the edited copy's values. The planned reversal does the same
   in the other direction.
 - In both plans, parents are added before their children and deleted after them. A pair of files
-  that were read is refused exactly when either plan would delete an entry from above one that stays
-  or is new.
+  that were read is refused exactly when either plan would delete an entry from above one that
+  stays, is new, or is only known as the parent of another.
 - Any value, including binary data and leading spaces, is encoded in printable ASCII that decodes
   to the same bytes.
 

@@ -41,7 +41,7 @@ pub fn Directory.find(self, name: Name) -> read Entry? {
   claim (result is not none) == @has(name)
   claim if result is some(found) { @entries.has(found) and found.name.key == name.key }
 
-  entry = try @first_from(name)
+  entry = try @first_from(name.key)
   if entry.name.key == name.key { entry } else { none }
 }
 
@@ -52,18 +52,24 @@ pub fn Directory.first_in_subtree(self, name: Name) -> read Entry? {
   claim (result is not none) == (@has(name) or @has_descendant_of(name))
   claim if result is some(found) { name.is_above(found.name) == not @has(name) }
 
-  entry = try @first_from(name)
+  entry = try @first_from(name.key)
   if entry.name.key.starts_with(name.key) { entry } else { none }
 }
 
-fn Directory.first_from(self, name: Name) -> read Entry? {
+pub fn Directory.has_parent_of(self, name: Name) -> Bool {
+  claim result == any entry in @entries { entry.name.key == name.parent_key() }
+
+  key = name.parent_key()
+  @first_from(key) is some(entry) and entry.name.key == key
+}
+
+fn Directory.first_from(self, key: [u8]) -> read Entry? {
   from self
 
-  claim if result is some(found) { @entries.has(found) and not found.name.key.less(name.key) }
+  claim if result is some(found) { @entries.has(found) and not found.name.key.less(key) }
   claim every entry in @entries {
-    entry.name.key.less(name.key)
-      or (result is some(found) and not entry.name.key.less(found.name.key))
+    entry.name.key.less(key) or (result is some(found) and not entry.name.key.less(found.name.key))
   }
 
-  @entries.get(@entries.partition_point(entry => entry.name.key.less(name.key)))
+  @entries.get(@entries.partition_point(entry => entry.name.key.less(key)))
 }

@@ -43,6 +43,12 @@ pub fn Name.is_above(self, other: Name) -> Bool {
   @key.size < other.key.size and other.key.starts_with(@key)
 }
 
+// Returns the key without its last component. The root has none, so it's taken as its own parent.
+pub fn Name.parent_key(self) -> [u8] {
+  comma = (@key.strip_suffix(",") else @key).find_last(',') else return []
+  @key[..=comma]
+}
+
 const type_bytes = ascii_set_where(c => c.is_letter() or c.is_digit() or c is '-' | '.' | '_')
 const hex_digits = ascii_set("0123456789abcdefABCDEF")
 

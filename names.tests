@@ -5,6 +5,11 @@ test "a key lists the components from the root down" {
   expect key_of("").is_empty()
 }
 
+test "a parent's key leaves out just the first component" {
+  expect Name.parse(`cn=a\,b+uid=7,ou=c,dc=x`)?.parent_key() == key_of("ou=c,dc=x")
+  expect Name.parse(each(`dc=x\,y`, ""))?.parent_key() == key_of("")
+}
+
 test "spellings of one name have one key" {
   (a, b) = each(
     (`cn=Lee\, Ann,dc=x`, `cn=Lee\2C Ann,dc=x`),

@@ -28,7 +28,7 @@ pub type Plan {
   }
 
 pub fn Plan.between(original: Directory, edited: Directory) -> Plan fails Refusal {
-  claim fails == (leaves_orphan(original, edited) or leaves_orphan(edited, original))
+  claim fails == has_no_plan(original, edited)
   claim if succeeds { result.turns(original, edited) }
 
   var deleted = subtrees_missing_from(edited, original, :ancestor_deleted)
@@ -54,7 +54,7 @@ pub fn Plan.reversed(self) -> Plan {
 
 // Returns the entries of `wanted` that `present` lacks, with parents first. One of the two plans
 // will delete them, and a directory only deletes an entry with nothing under it. So this fails
-// with `problem` if `present` has a descendant of one.
+// with `problem` if `present` has a descendant of one, and also if a descendant is in neither file.
 fn subtrees_missing_from(
   present: Directory,
   wanted: Directory,
@@ -62,7 +62,7 @@ fn subtrees_missing_from(
 ) -> List<read Entry> fails Refusal {
   from wanted
 
-  claim fails == leaves_orphan(wanted, present)
+  claim fails == (leaves_orphan(wanted, present) or skips_level(wanted, present))
   claim if succeeds { are_all_missing(result, present, wanted) }
   claim if succeeds {
     every j in 0..result.size {
@@ -81,7 +81,60 @@ fn subtrees_missing_from(
     }
   }
 
+  refuse_skipped_levels(missing, wanted)
   missing
+}
+
+// Fails if an entry is under another of these, and the directory lacks its parent.
+fn refuse_skipped_levels(subtrees: [read Entry], directory: Directory) fails Refusal {
+  proved require every j in 0..subtrees.size {
+    every i in 0..j { subtrees[i].name.key.less(subtrees[j].name.key) }
+  }
+
+  claim fails == any lower in subtrees {
+    not directory.has_parent_of(lower.name)
+      and any upper in subtrees { upper.name.is_above(lower.name) }
+  }
+
+  var top = 0  // Where the latest subtree begins.
+  for i, entry in subtrees {
+    invariant 0 <= top <= i and (top < i or i == 0)
+    invariant every k in 0..i {
+      every j in i..subtrees.size {
+        if subtrees[k].name.is_above(subtrees[j].name) {
+          subtrees[top].name.is_above(subtrees[j].name)
+        }
+      }
+    }
+
+    invariant every j in 0..i {
+      every k in 0..j {
+        if subtrees[k].name.is_above(subtrees[j].name) { directory.has_parent_of(subtrees[j].name) }
+      }
+    }
+
+    if not subtrees[top].name.is_above(entry.name) {
+      prove every j in i..subtrees.size {
+        top == i or not subtrees[top].name.is_above(subtrees[j].name)
+      } by {
+        subtrees_are_contiguous(subtrees[top].name.key, entry.name.key, subtrees[j].name.key)
+      }
+
+      top = i
+    } else if not directory.has_parent_of(entry.name) {
+      fail Refusal { file: directory.file, line: entry.line, problem: :missing_parent }
+    }
+  }
+}
+
+proof fn subtrees_are_contiguous(top: [u8], other: [u8], descendant: [u8]) {
+  claim if descendant.starts_with(top) and not other.less(top) and not descendant.less(other) {
+    other.starts_with(top)
+  }
+
+  if top.size > 0 and other.size > 0 and descendant.size > 0 {
+    subtrees_are_contiguous(top[1..], other[1..], descendant[1..])
+  }
 }
 
 fn modified_entries(original: Directory, edited: Directory) -> List<ModifiedEntry> {
@@ -136,9 +189,26 @@ spec fn is_modified_rightly(modified: [ModifiedEntry], a: Entry, b: Entry) -> Bo
     })
 }
 
+// Whether the changes or their reversal would have to delete an entry that has another under it.
+pub spec fn has_no_plan(original: Directory, edited: Directory) -> Bool {
+  leaves_orphan(original, edited)
+    or leaves_orphan(edited, original)
+    or skips_level(original, edited)
+    or skips_level(edited, original)
+}
+
 // Whether going from `before` to `after` deletes an entry from above one that's still there.
 spec fn leaves_orphan(before: Directory, after: Directory) -> Bool {
   any entry in before.entries {
     not after.has(entry.name) and after.has_descendant_of(entry.name)
+  }
+}
+
+// Whether it deletes an entry from above one that `before` leaves out, though it has its child.
+spec fn skips_level(before: Directory, after: Directory) -> Bool {
+  any lower in before.entries {
+    not before.has_parent_of(lower.name) and any upper in before.entries {
+      not after.has(upper.name) and upper.name.is_above(lower.name)
+    }
   }
 }

@@ -61,3 +61,23 @@ test "an entry can't be added above one that exists" {
     problem: :ancestor_added,
   }
 }
+
+test "a subtree can't be added or deleted with a level left out" {
+  subtree = "o=x ou=a ou=1,ou=a cn=3,ou=2,ou=a"
+  expect steps_between("", subtree) fails Refusal {
+    file: :edited,
+    line: 10,
+    problem: :missing_parent,
+  }
+
+  expect steps_between(subtree, "") fails Refusal {
+    file: :original,
+    line: 10,
+    problem: :missing_parent,
+  }
+}
+
+test "a level may be left out under an entry that stays" {
+  expect steps_between("ou=a cn=1,ou=2,ou=a", "ou=a cn=3,ou=2,ou=a").0
+    == "+cn=3,ou=2,ou=a -cn=1,ou=2,ou=a"
+}

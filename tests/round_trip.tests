@@ -1,10 +1,12 @@
 // Applies the library's files to a model of a server, for generated pairs of directories.
 
-import codec
-import random
+import random { Rng }
 import /ldif
+import /refusals { Problem }
+import ./exports { Style }
 import ./plain_names { Place }
 import ./server { Contents, Kind, Values }
+import ./spelling { pick }
 
 // These names are chosen to be mistaken for one another.
 table Node     | parent_name: Str | spelling: Str               | other_spelling: Str {
@@ -29,11 +31,6 @@ type Presence = export_only | copy_only | both
 
 // One value of one entry, which exists along with its ancestors in either file or in both.
 type Fact { node: Node, kind: Kind, value: Value, presence: Presence }
-
-type Width = Int where 2 <= it <= 90
-
-// The choices that a file's writer has, none of which should matter.
-type Style { other_spellings: Bool, always_base64: Bool, crlf: Bool, width: Width, seed: u8 }
 
 fn Value.contents(self) -> List<u8> {
   match self {
@@ -61,59 +58,20 @@ fn contents_of(facts: [Fact]) -> Contents {
 }
 
 fn file_of(contents: Contents, style: Style) -> List<u8> {
-  var rng = random.new(style.seed), out = List<u8>()
-  var nodes = Node.all.filter(node => contents.has(node.place()))
-  rng.shuffle(edit nodes)
-  for node in nodes {
-    add_line(
-      edit out,
-      "dn",
-      if style.other_spellings { node.other_spelling } else { node.spelling },
-      style,
-    )
-    var values = contents[node.place()].keys()
-    if rng.below(2) == 0 { values.push(values[0]) }
-    rng.shuffle(edit values)
-    for (kind, value) in values {
-      add_line(
-        edit out,
-        if rng.below(2) == 0 { kind.other_spelling } else { kind.spelling },
-        value,
-        style,
-      )
-    }
-
-    out.extend(line_end(style))
-  }
-
-  out
-}
-
-fn line_end(style: Style) -> Str {
-  if style.crlf { "\r\n" } else { "\n" }
-}
-
-fn add_line(edit out: List<u8>, label: Str, value: [u8], style: Style) {
-  is_plain = not style.always_base64
-    and value.utf8() is not none
-    and value.first() != ' '
-    and not value.any(byte => byte is 0 | '\r' | '\n')
-
-  line = if is_plain {
-    concat([label, ": ", value])
-  } else {
-    concat([label, ":: ", codec.base64(value)])
-  }
-
-  for part in line.chunks(style.width) { out.extend(concat([part, line_end(style), " "])) }
-  _ = out.pop()
+  exports.file_of(contents, style, place => {
+    node = Node.all.first_where(node => node.place() == place) else panic("not a fixed name")
+    copy if style.other_spellings { node.other_spelling } else { node.spelling }
+  })
 }
 
 fn expect_round_trip(facts: [Fact], export_style: Style, copy_style: Style) {
   before = contents_of(facts.filter(fact => fact.presence != :copy_only))
   after = contents_of(facts.filter(fact => fact.presence != :export_only))
   files = ldif.compare(file_of(before, export_style), file_of(after, copy_style))
+  expect_made_and_undone(before, after, files)
+}
 
+fn expect_made_and_undone(before: Contents, after: Contents, files: ldif.ChangeFiles) {
   var directory = copy before
   changed = server.apply(edit directory, files.changes)
   expect directory == after
@@ -177,4 +135,95 @@ test "someone who joins a group after the export survives the changes and the re
   expect directory[Node.root.place()].has((Kind.note, concat(["Cy"])))
   _ = server.apply(edit directory, files.undo)
   expect directory == joined
+}
+
+// An entry with no presence is in neither file. The directory has it all the same, and it stays.
+type Tree = Map<Place, Presence?>
+
+// An entry mostly comes or goes with its parent, so that most pairs of files are accepted.
+fn draw_tree(edit rng: Rng) -> Tree {
+  var tree = Tree()
+  for _ in 0..rng.below(16) {
+    parent = pick(edit rng, tree.keys() + [Place()])
+    var presence: Presence? = pick(edit rng, Presence.all)
+    if rng.chance(0.4) { presence = none }
+    if tree.get(parent) is some(some(:export_only | :copy_only)) and rng.chance(0.85) {
+      presence = tree[parent]
+    }
+
+    tree[parent + [spelling.draw_component(edit rng)]] = presence
+  }
+
+  // The files give no sign of an entry that's left out, unless one that's in them is under it.
+  shown = tree.keys().filter(place => tree[place] is not none)
+  tree.retain((place, _) => shown.any(other => other.starts_with(place)))
+  tree
+}
+
+fn draw_values(edit rng: Rng) -> Values {
+  Set.of(List.filled_by(rng.between(1, 4), _ => {
+    value = pick(edit rng, [Value.word, :indented, :empty, :long, :bytes([0, 0xff])])
+    (pick(edit rng, Kind.all), value.contents())
+  }))
+}
+
+// Returns the directory as it is, and as it's meant to be.
+fn draw_contents(tree: Tree, edit rng: Rng) -> (Contents, Contents) {
+  var before = Contents(), after = Contents()
+  for place, presence in tree {
+    var values = draw_values(edit rng)
+    if presence != :copy_only { before[place] = values }
+    if presence == :both and rng.chance(0.7) {
+      values.retain(_ => rng.chance(0.5))
+      values.add_all(draw_values(edit rng))
+    }
+
+    if presence != :export_only { after[place] = values }
+  }
+
+  (before, after)
+}
+
+fn partial_file(take contents: Contents, tree: Tree, style: Style, edit rng: Rng) -> List<u8> {
+  contents.retain((place, _) => tree[place] is not none)
+  exports.file_of(contents, style, place => spelling.spell(place, edit rng))
+}
+
+fn has_orphan(contents: Contents) -> Bool {
+  contents.any((place, _) => server.lacks_parent(contents, place))
+}
+
+// The files have to be refused just if no directory could be as one of them says. Returns the
+// problem if they were.
+fn check_drawn_tree(seed: u32, export_style: Style, copy_style: Style) -> Problem? {
+  var rng = random.new(seed)
+  tree = draw_tree(edit rng)
+  (before, after) = draw_contents(tree, edit rng)
+  original = partial_file(before, tree, export_style, edit rng)
+  edited = partial_file(after, tree, copy_style, edit rng)
+  files = ldif.compare(original, edited) catch refusal {
+    expect has_orphan(before) or has_orphan(after)
+    return refusal.problem
+  }
+
+  expect_made_and_undone(before, after, files)
+  expect not has_orphan(before) and not has_orphan(after)
+  none
+}
+
+test "drawn names make the round trip, in files that leave out some of their ancestors" (
+  seed: u32,
+  export_style: Style,
+  copy_style: Style,
+) {
+  _ = check_drawn_tree(seed, export_style, copy_style)
+}
+
+test "most drawn trees are accepted, and some are refused for each reason" {
+  style = Style { other_spellings: false, always_base64: false, crlf: false, width: 76, seed: 0 }
+  problems = List.filled_by(300, seed => check_drawn_tree(u32(seed), style, style))
+  expect problems.count(problem => problem is none) > 150
+  for problem in [Problem.ancestor_added, :ancestor_deleted, :missing_parent] {
+    expect problems.has(problem)
+  }
 }
