@@ -10,6 +10,14 @@ pub type Width = Int where 2 <= it <= 90
 // The choices that a file's writer has, none of which should matter.
 pub data Style { other_spellings: Bool, always_base64: Bool, crlf: Bool, width: Width, seed: u8 }
 
+pub const plain_style = Style {
+  other_spellings: false,
+  always_base64: false,
+  crlf: false,
+  width: 76,
+  seed: 0,
+}
+
 pub fn file_of(contents: Contents, style: Style, spell: fn(Place) -> Text) -> List<u8> {
   var rng = random.new(style.seed), out = List<u8>(), places = contents.keys()
   rng.shuffle(edit places)
@@ -29,11 +37,11 @@ pub fn file_of(contents: Contents, style: Style, spell: fn(Place) -> Text) -> Li
   out
 }
 
-fn line_end(style: Style) -> Str {
+pub fn line_end(style: Style) -> Str {
   if style.crlf { "\r\n" } else { "\n" }
 }
 
-fn add_line(edit out: List<u8>, label: Str, value: [u8], style: Style) {
+pub fn add_line(edit out: List<u8>, label: Str, value: [u8], style: Style) {
   is_plain = not style.always_base64
     and value.utf8() is not none
     and value.first() != ' '
@@ -45,6 +53,10 @@ fn add_line(edit out: List<u8>, label: Str, value: [u8], style: Style) {
     concat([label, ":: ", codec.base64(value)])
   }
 
+  add_folded(edit out, line, style)
+}
+
+pub fn add_folded(edit out: List<u8>, line: [u8], style: Style) {
   for part in line.chunks(style.width) { out.extend(concat([part, line_end(style), " "])) }
   _ = out.pop()
 }

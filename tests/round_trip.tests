@@ -3,7 +3,7 @@
 import random { Rng }
 import /ldif
 import /refusals { Problem }
-import ./exports { Style }
+import ./exports { Style, plain_style }
 import ./plain_names { Place }
 import ./server { Contents, Kind, Values }
 import ./spelling { pick }
@@ -120,8 +120,7 @@ test "every edit of an attribute with two values is made and undone" {
     Fact { node: :child, kind, value: :bytes([0, 0xff, '\n']), presence: each(Presence.all) },
   ]
 
-  style = Style { other_spellings: false, always_base64: false, crlf: false, width: 76, seed: 0 }
-  expect_round_trip(facts, style, Style { ..style, other_spellings: true })
+  expect_round_trip(facts, plain_style, Style { ..plain_style, other_spellings: true })
 }
 
 test "someone who joins a group after the export survives the changes and the reversal" {
@@ -220,8 +219,7 @@ test "drawn names make the round trip, in files that leave out some of their anc
 }
 
 test "most drawn trees are accepted, and some are refused for each reason" {
-  style = Style { other_spellings: false, always_base64: false, crlf: false, width: 76, seed: 0 }
-  problems = List.filled_by(300, seed => check_drawn_tree(u32(seed), style, style))
+  problems = List.filled_by(300, seed => check_drawn_tree(u32(seed), plain_style, plain_style))
   expect problems.count(problem => problem is none) > 150
   for problem in [Problem.ancestor_added, :ancestor_deleted, :missing_parent] {
     expect problems.has(problem)
