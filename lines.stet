@@ -1,5 +1,7 @@
 // The lines of LDIF (RFC 2849): folding, comments and the encoding of values.
 
+part proofs/lines
+
 import codec
 import ./refusals { File, Problem, Refusal }
 
@@ -26,27 +28,44 @@ pub fn Reader.is_at_end(self) -> Bool { @rest.is_empty() }
 // no lines to pass, since comments are left out.
 pub fn Reader.read_record(edit self, visit: fn(Line) fails Refusal) fails Refusal {
   while not @rest.is_empty() {
-    number = @line_number
-    first = @next_part()
-    if first.trim_start_chars(indentation).is_empty() { return }
-    if first[0] == ' ' { fail @refusal(number, :stray_continuation) }
+    if not @read_line(visit) { return }
+  }
+}
 
-    @unfolded.clear()
-    @unfolded.extend(first)
-    while @rest.first() == ' ' {
-      @rest = @rest[1..]
-      @unfolded.extend(@next_part())
-    }
+// Passes the next line to `visit`, unless it's a comment or blank. Returns false if it's blank.
+fn Reader.read_line(edit self, visit: fn(Line) fails Refusal) -> Bool fails Refusal {
+  number = @line_number
+  first = @next_part()
+  if first.trim_start_chars(indentation).is_empty() { return false }
+  if first[0] == ' ' { fail @refusal(number, :stray_continuation) }
 
-    // Comments are checked too. A file whose lines end in CR alone could otherwise pass for one
-    // long comment, and all of its entries would be deleted.
-    if @unfolded.find_in(stray_controls) is not none { fail @refusal(number, :stray_control) }
-    if first[0] == '#' { continue }
+  @unfold(first)
 
-    (label, after_colon) = @unfolded.cut(':')
-    encoded = after_colon else fail @refusal(number, :no_colon)
-    value = decode_value(encoded) catch problem { fail @refusal(number, problem) }
-    visit(Line { number, label, value })
+  // Comments are checked too. A file whose lines end in CR alone could otherwise pass for one
+  // long comment, and all of its entries would be deleted.
+  if @unfolded.find_in(stray_controls) is not none { fail @refusal(number, :stray_control) }
+  if first[0] == '#' { return true }
+
+  (label, after_colon) = @unfolded.cut(':')
+  encoded = after_colon else fail @refusal(number, :no_colon)
+  value = decode_value(encoded) catch problem { fail @refusal(number, problem) }
+  visit(Line { number, label, value })
+  true
+}
+
+// Reads the rest of a line that begins with `first`.
+fn Reader.unfold(edit self, first: [u8]) {
+  claim @file == old @file and @rest.size <= old @rest.size
+  claim @unfolded == first + continued(old @rest) and @rest == after_continuations(old @rest)
+
+  @unfolded.clear()
+  @unfolded.extend(first)
+  while @rest.first() == ' ' {
+    invariant @unfolded + continued(@rest) == first + continued(old @rest)
+    invariant after_continuations(@rest) == after_continuations(old @rest)
+
+    @rest = @rest[1..]
+    @unfolded.extend(@next_part())
   }
 }
 
@@ -59,6 +78,8 @@ fn Reader.refusal(self, line: Int, problem: Problem) -> Refusal {
 
 // Reads up to the next LF or CR LF.
 fn Reader.next_part(edit self) -> [u8] {
+  claim result == first_part(old @rest) and @rest == after_part(old @rest)
+
   (part, rest) = @rest.cut('\n')
   @rest = rest else []
   if rest is not none { @line_number += 1 }
@@ -67,6 +88,18 @@ fn Reader.next_part(edit self) -> [u8] {
 
 // Decodes what follows a line's first colon.
 fn decode_value(encoded: [u8]) -> List<u8> fails Problem {
+  claim every value: List<u8> {
+    if encoded == value_bytes(value) { succeeds and result == value }
+  }
+
+  prove every value: List<u8> {
+    if encoded == value_bytes(value) and encoded.first() == ':' {
+      codec.base64_decoded_strict(encoded[1..].trim(), codec.base64_standard) == value
+    }
+  } by {
+    base64_reads_back(value)
+  }
+
   if encoded.strip_prefix(":") is some(digits) {
     return codec.from_base64_exact(digits.trim(), codec.base64_standard) else fail :bad_base64
   }
@@ -83,13 +116,25 @@ fn decode_value(encoded: [u8]) -> List<u8> fails Problem {
 
 // Appends a line, folded if it's long. It's all printable ASCII if the label is.
 pub fn write(edit out: List<u8>, label: Str, value: [u8]) {
+  claim out == old out + line_bytes(label, value)
+
   start = out.size
   out.extend(label)
   out.push(':')
   encode_value(edit out, value)
+  spec line = label.bytes + ":" + value_bytes(value)
+  prove out == old out + line
   if out.size - start > max_width {
     overflow = out.split_off(start + max_width)
-    for part in overflow.chunks(max_width - 1) {
+    prove overflow == line[76..]
+    prove out == old out + line[..76]
+    for i, part in overflow.chunks(max_width - 1) {
+      invariant out + "\n" + continuations(overflow[min(75 * i, overflow.size)..])
+        == old out + line_bytes(label, value)
+
+      prove part == overflow[75 * i..min(75 * (i + 1), overflow.size)]
+      prove continuations(overflow[75 * i..])
+        == [' '] + part + "\n" + continuations(overflow[min(75 * (i + 1), overflow.size)..])
       out.extend("\n ")
       out.extend(part)
     }
@@ -103,6 +148,8 @@ const printable = ascii_set_where(c => c is ' '..='~')
 
 // Appends what follows a line's first colon.
 fn encode_value(edit out: List<u8>, value: [u8]) {
+  claim out == old out + value_bytes(value)
+
   if value.is_empty() { return }
   if is_safe_as_plain(value) {
     out.push(' ')
@@ -115,6 +162,8 @@ fn encode_value(edit out: List<u8>, value: [u8]) {
 
 // This is a little stricter than the RFC, since other readers trim tabs and spaces at either end.
 fn is_safe_as_plain(value: [u8]) -> Bool {
+  claim result == is_plain(value)
+
   value.skip(0, printable) == value.size
     and value.first() is not some(' ' | ':' | '<')
     and value.last() != ' '
@@ -127,4 +176,54 @@ pub fn value_survives_encoding(value: [u8]) -> Bool {
   var encoded = List<u8>()
   encode_value(edit encoded, value)
   encoded.all(byte => byte is ' '..='~') and decode_value(encoded) == value
+}
+
+// A line that's written reads back with the same label and value, however it was folded. The reader
+// stops just where the line ends, so no value can add a line of its own or swallow the next one.
+pub fn line_survives_writing(label: Str, value: [u8], following: [u8]) -> Bool {
+  claim if is_label(label) and following.first() != ' ' { succeeds and result }
+
+  var text = List<u8>()
+  write(edit text, label, value)
+  text.extend(following)
+  proof if is_label(label) and following.first() != ' ' { folds_read_back(label, value, following) }
+
+  var reader = Reader.new(:edited, text), is_same = false
+  _ = reader.read_line(line => { is_same = line.label == label.bytes and line.value == value })
+  is_same and reader.rest == following
+}
+
+// The bytes of one line of a change file, with its folds and its line break.
+pub spec fn line_bytes(label: [u8], value: [u8]) -> List<u8> {
+  opaque
+
+  line = label + ":" + value_bytes(value)
+  end = min(line.size, 76)
+  line[..end] + "\n" + continuations(line[end..])
+}
+
+spec fn continuations(overflow: [u8]) -> List<u8> {
+  decreases overflow.size
+
+  if overflow.is_empty() { return [] }
+  end = min(overflow.size, 75)
+  [' '] + overflow[..end] + "\n" + continuations(overflow[end..])
+}
+
+spec fn value_bytes(value: [u8]) -> List<u8> {
+  if value.is_empty() { return [] }
+  if is_plain(value) { [' '] + value } else { [':', ' '] + codec.standard_base64_of(value) }
+}
+
+spec fn is_plain(value: [u8]) -> Bool {
+  is_printable(value) and value.first() is not some(' ' | ':' | '<') and value.last() != ' '
+}
+
+spec fn is_printable(bytes: [u8]) -> Bool {
+  every byte in bytes { ' ' <= byte <= '~' }
+}
+
+// Whether a line can begin with this, and not be taken for a comment or a continuation.
+pub spec fn is_label(label: [u8]) -> Bool {
+  is_printable(label) and not label.has(':') and label.first() is not none | some(' ' | '#')
 }

@@ -88,6 +88,7 @@ fn expect_reads_back(value: [u8]) {
   var reader = Reader.new(:edited, text), values = List<List<u8>>()
   reader.read_record(line => values.push(line.value))
   expect values == [copy value] and reader.is_at_end()
+  expect line_survives_writing("cn", value, "sn: next\n")
 }
 
 test "any value reads back exactly" (piece: List<u8>, copies: u8) {
