@@ -1,11 +1,14 @@
 // Writes a plan as an LDIF change file.
 
-import ./entries { Entry, Field, is_replaced_whole }
+import ./entries { Entry, Field, holds, is_replaced_whole }
+import ./layout { keys_of, label_of, values_of }
 import ./lines
 import ./names { Name }
 import ./plans { ModifiedEntry, Plan }
 
 pub fn change_file(plan: Plan) -> List<u8> {
+  claim result == layout.file_bytes(plan)
+
   var out = List<u8>()
   lines.write(edit out, "version", "1")
   for entry in plan.added { write_addition(edit out, entry) }
@@ -15,41 +18,66 @@ pub fn change_file(plan: Plan) -> List<u8> {
 }
 
 fn begin_record(edit out: List<u8>, name: Name, change_type: Str) {
+  claim out == old out + layout.heading_bytes(name, change_type)
+
   out.push('\n')
   lines.write(edit out, "dn", name.text)
   lines.write(edit out, "changetype", change_type)
 }
 
 fn write_addition(edit out: List<u8>, entry: Entry) {
+  claim out == old out + layout.addition_bytes(entry)
+
   begin_record(edit out, entry.name, "add")
-  for _, group in by_attribute([], entry.fields) {
-    for value in group.added { lines.write(edit out, group.label, value) }
+  groups = by_attribute([], entry.fields)
+  prove groups.keys() == keys_of(entry.fields)
+  for key, group in groups {
+    prove group.label.bytes == label_of(entry.fields, key)
+    prove group.added.keys() == values_of(entry.fields, key)
+    write_values(edit out, group.label, group.added)
+  }
+}
+
+fn write_modification(edit out: List<u8>, entry: ModifiedEntry) {
+  claim out == old out + layout.modification_bytes(entry)
+
+  begin_record(edit out, entry.name, "modify")
+  for key, group in by_attribute(entry.modification.removed, entry.modification.added) {
+    write_attribute(edit out, key, group)
   }
 }
 
 // Naming each value leaves alone whatever else the attribute has gained since the export. Deletions
 // come first, since the directory may think that an old value and its new one are equal.
-fn write_modification(edit out: List<u8>, entry: ModifiedEntry) {
-  begin_record(edit out, entry.name, "modify")
-  for key, group in by_attribute(entry.modification.removed, entry.modification.added) {
-    if is_replaced_whole(key) {
-      write_operation(edit out, "replace", group.label, group.added)
-      continue
-    }
+fn write_attribute(edit out: List<u8>, key: Str, group: Group) {
+  claim out
+    == old out + layout.attribute_bytes(key, group.label, group.removed.keys(), group.added.keys())
 
-    // A deletion that named no values would delete them all.
-    if not group.removed.is_empty() {
-      write_operation(edit out, "delete", group.label, group.removed)
-    }
-
-    if not group.added.is_empty() { write_operation(edit out, "add", group.label, group.added) }
+  if is_replaced_whole(key) {
+    write_operation(edit out, "replace", group.label, group.added)
+    return
   }
+
+  // A deletion that named no values would delete them all.
+  if not group.removed.is_empty() {
+    write_operation(edit out, "delete", group.label, group.removed)
+  }
+
+  if not group.added.is_empty() { write_operation(edit out, "add", group.label, group.added) }
 }
 
 fn write_operation(edit out: List<u8>, operation: Str, label: Str, values: Set<[u8]>) {
+  claim out == old out + layout.operation_bytes(operation, label, values.keys())
+
   lines.write(edit out, operation, label)
-  for value in values { lines.write(edit out, label, value) }
+  write_values(edit out, label, values)
   out.extend("-\n")
+}
+
+fn write_values(edit out: List<u8>, label: Str, values: Set<[u8]>) {
+  claim out == old out + layout.values_bytes(label, values.keys())
+
+  for value in values { lines.write(edit out, label, value) }
 }
 
 // The values of one attribute. A directory refuses a record that gives the same value twice.
@@ -57,16 +85,33 @@ type Group { label: Str, removed: Set<[u8]> = Set(), added: Set<[u8]> = Set() }
 
 // Returns a group for each attribute's key, in the order that they first appear.
 fn by_attribute(removed: [Field], added: [Field]) -> Map<Str, Group> {
+  claim result.keys() == keys_of(removed + added)
+  claim are_grouped(result, removed, added)
+
   var groups = Map<Str, Group>()
-  for field in removed {
+  for i, field in removed {
+    invariant groups.keys() == keys_of(removed[..i])
+    invariant are_grouped(groups, removed[..i], [])
+
     edit group = groups.get_or_insert(field.attribute.key, Group { label: field.attribute.text })
     group.removed.add(field.value)
   }
 
-  for field in added {
+  for i, field in added {
+    invariant groups.keys() == keys_of(removed + added[..i])
+    invariant are_grouped(groups, removed, added[..i])
+
     edit group = groups.get_or_insert(field.attribute.key, Group { label: field.attribute.text })
     group.added.add(field.value)
   }
 
   groups
+}
+
+spec fn are_grouped(groups: Map<Str, Group>, removed: [Field], added: [Field]) -> Bool {
+  every key, group in groups {
+    group.label.bytes == label_of(removed + added, key)
+      and group.removed.keys() == values_of(removed, key)
+      and group.added.keys() == values_of(added, key)
+  }
 }
