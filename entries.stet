@@ -1,5 +1,6 @@
 // A directory's entries, as they're held in memory.
 
+import ./lines { is_label }
 import ./names { Name }
 
 // An attribute with its options, such as `cn` or `cn;lang-fr`.
@@ -9,6 +10,7 @@ pub type Attribute {
   // The same for every spelling: in lower case, with the options sorted.
   pub readonly key: Text,
 }
+  claim is_label(@text)
 
 const word_bytes = ascii_set_where(c => c.is_letter() or c.is_digit() or c is '-' | '.' | '_')
 
@@ -19,6 +21,11 @@ pub fn Attribute.parse(label: [u8]) -> Attribute? {
   lower = text.lower_ascii()
   var words = lower.split(';').list()
   if not words.all(word => is_word(word)) { return none }
+  proof words_cover_the_text(lower)
+  prove every i in 0..text.size { ' ' <= text[i] <= '~' and text[i] != ':' } by {
+    prove lower[i] == ';' or word_bytes.has(lower[i])
+  }
+
   words[1..].sort()
   Attribute { text, key: words.join(";") }
 }
@@ -39,6 +46,23 @@ pub fn is_replaced_whole(attribute_key: Str) -> Bool {
 fn is_word(word: [u8]) -> Bool {
   first = word.first() else return false
   (first.is_letter() or first.is_digit()) and word.skip(0, word_bytes) == word.size
+}
+
+proof fn words_cover_the_text(text: [u8]) {
+  require every word in text.parts(';') { word.skip(0, word_bytes) == word.size }
+  decreases text.size
+
+  claim every byte in text { byte == ';' or word_bytes.has(byte) }
+
+  (word, after_word) = text.cut(';')
+  parts_one(word, ';')
+  if after_word is some(rest) {
+    parts_join(word, ';', rest)
+    prove text == word + [';'] + rest
+    words_cover_the_text(rest)
+  }
+
+  prove text.parts(';')[0] == word
 }
 
 // One value of one attribute. All the fields that spell an attribute the same way share it.

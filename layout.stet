@@ -1,9 +1,9 @@
 // What a plan's change file has to hold, byte for byte. It's only for claims: writing.stet is
 // proved to write this, and mustn't share its code.
 
-import ./entries { Entry, Field, is_replaced_whole }
-import ./lines { line_bytes }
-import ./modifications { Modification }
+import ./entries { Entry, Field, holds, is_replaced_whole }
+import ./lines { is_label, line_bytes }
+import ./modifications { Modification, turns }
 import ./names { Name }
 import ./plans { ModifiedEntry, Plan }
 
@@ -33,6 +33,8 @@ pub spec fn modification_bytes(entry: ModifiedEntry) -> List<u8> {
 }
 
 pub spec fn attribute_bytes(key: Str, label: [u8], lost: [[u8]], gained: [[u8]]) -> List<u8> {
+  opaque
+
   operations_on(key, lost, gained).flat_map(step => operation_bytes(step.verb, label, step.values))
 }
 
@@ -75,6 +77,8 @@ pub spec fn keys_of(fields: [Field]) -> List<Str> {
 
 // The first spelling of an attribute.
 pub spec fn label_of(fields: [Field], key: Str) -> [u8] {
+  claim if keys_of(fields).has(key) { is_label(result) }
+
   first = fields.first_where(field => field.attribute.key == key) else return []
   first.attribute.text.bytes
 }
@@ -95,4 +99,39 @@ pub spec fn values_of(fields: [Field], key: Str) -> List<[u8]> {
   } else {
     earlier + [last.value[..]]
   }
+}
+
+// A directory that follows a modification's operations refuses no value in them, and ends up with
+// just the values that were wanted.
+pub proof fn operations_leave_the_right_values(
+  before: [Field],
+  change: Modification,
+  after: [Field],
+  field: Field,
+) {
+  require turns(before, change.removed, change.added, after)
+
+  spec key = field.attribute.key
+  spec operations = operations_on(key, values_of(change.removed, key), values_of(change.added, key))
+  claim if keys_of(change.removed + change.added).has(key) {
+    is_held_after(operations, field.value, holds(before, field)) == holds(after, field)
+  } else {
+    holds(before, field) == holds(after, field)
+  }
+}
+
+// Whether an attribute has this value after these operations, by section 4.6 of RFC 4511. It's none
+// if one of them adds the value when it's there, or deletes it when it isn't.
+spec fn is_held_after(operations: [Operation], value: [u8], was_held: Bool) -> Bool? {
+  first = operations.first() else return was_held
+  is_named = first.values.has(value)
+  is_held = match first.verb {
+    "replace" => is_named
+    "add" if not (is_named and was_held) => was_held or is_named
+    "delete" if first.values.is_empty() => false
+    "delete" if was_held or not is_named => was_held and not is_named
+    else => return none
+  }
+
+  is_held_after(operations[1..], value, is_held)
 }

@@ -42,7 +42,13 @@ fn write_modification(edit out: List<u8>, entry: ModifiedEntry) {
   claim out == old out + layout.modification_bytes(entry)
 
   begin_record(edit out, entry.name, "modify")
-  for key, group in by_attribute(entry.modification.removed, entry.modification.added) {
+  change = entry.modification
+  groups = by_attribute(change.removed, change.added)
+  prove groups.keys() == keys_of(change.removed + change.added)
+  for key, group in groups {
+    prove group.label.bytes == label_of(change.removed + change.added, key)
+    prove group.removed.keys() == values_of(change.removed, key)
+    prove group.added.keys() == values_of(change.added, key)
     write_attribute(edit out, key, group)
   }
 }
