@@ -24,6 +24,13 @@ pub spec fn Directory.has_descendant_of(self, name: Name) -> Bool {
 }
 
 pub fn Directory.read(file: File, text: [u8]) -> Directory fails Refusal {
+  // No entry is lost, and the only new reason to refuse the file is a name that's used twice.
+  claim if reading.read_entries(file, text) fails refusal { fails refusal }
+  claim if reading.read_entries(file, text) returns found {
+    succeeds == found.all_distinct(entry => entry.name.key)
+      and (fails or is_permutation(result.entries, found))
+  }
+
   var entries = reading.read_entries(file, text)
   entries.sort_by(entry => entry.name.key[..])
   for i in 1..entries.size {

@@ -4,6 +4,7 @@
 must not panic
 
 import ./directories { Directory }
+import ./layout
 import ./names { Name }
 import ./plans { Plan }
 import ./refusals { Refusal }
@@ -25,6 +26,27 @@ pub data ChangeFiles {
 export fn compare(original: [u8], edited: [u8]) -> ChangeFiles fails Refusal {
   claim terminates
 
+  // A file that can't be read is refused, for the reader's reason.
+  claim if Directory.read(:original, original) fails refusal { fails refusal }
+  claim if Directory.read(:original, original) succeeds
+      and Directory.read(:edited, edited) fails refusal {
+    fails refusal
+  }
+
+  // Two that can are only refused if there's no safe plan. Otherwise the changes are a plan that
+  // makes the copy, the reversal is one that restores the export, and the counts are exact.
+  claim if Directory.read(:original, original) returns was
+      and Directory.read(:edited, edited) returns wanted {
+    fails == plans.has_no_plan(was, wanted)
+      and if succeeds and Plan.between(was, wanted) returns steps {
+        is_change_file(result.changes, steps, was, wanted)
+          and is_change_file(result.undo, steps.reversed(), wanted, was)
+          and result.added == plans.missing_count(was, wanted)
+          and result.modified == plans.modified_count(was, wanted)
+          and result.deleted == plans.missing_count(wanted, was)
+      }
+  }
+
   before = Directory.read(:original, original)
   after = Directory.read(:edited, edited)
   plan = Plan.between(before, after)
@@ -35,6 +57,10 @@ export fn compare(original: [u8], edited: [u8]) -> ChangeFiles fails Refusal {
     modified: plan.modified.size,
     deleted: plan.deleted.size,
   }
+}
+
+spec fn is_change_file(file: [u8], plan: Plan, before: Directory, after: Directory) -> Bool {
+  file == layout.file_bytes(plan) and plan.turns(before, after)
 }
 
 // Says whether two distinguished names are of the same entry. Returns none if either is malformed.

@@ -30,6 +30,9 @@ pub type Plan {
 pub fn Plan.between(original: Directory, edited: Directory) -> Plan fails Refusal {
   claim fails == has_no_plan(original, edited)
   claim if succeeds { result.turns(original, edited) }
+  claim if succeeds { result.added.size == missing_count(original, edited) }
+  claim if succeeds { result.modified.size == modified_count(original, edited) }
+  claim if succeeds { result.deleted.size == missing_count(edited, original) }
 
   var deleted = subtrees_missing_from(edited, original, :ancestor_deleted)
   deleted.reverse()
@@ -64,6 +67,7 @@ fn subtrees_missing_from(
 
   claim fails == (leaves_orphan(wanted, present) or skips_level(wanted, present))
   claim if succeeds { are_all_missing(result, present, wanted) }
+  claim if succeeds { result.size == missing_count(present, wanted) }
   claim if succeeds {
     every j in 0..result.size {
       every i in 0..j { not result[i].name.key.starts_with(result[j].name.key) }
@@ -141,6 +145,7 @@ fn modified_entries(original: Directory, edited: Directory) -> List<ModifiedEntr
   from original
 
   claim are_all_modified(result, original, edited)
+  claim result.size == modified_count(original, edited)
   claim every j in 0..result.size {
     every i in 0..j { result[i].name.key != result[j].name.key }
   }
@@ -159,6 +164,22 @@ pub spec fn Plan.turns(self, before: Directory, after: Directory) -> Bool {
   are_all_missing(@added, before, after)
     and are_all_modified(@modified, before, after)
     and are_all_missing(@deleted, after, before)
+}
+
+// The number of entries of `wanted` that `present` lacks.
+pub spec fn missing_count(present: Directory, wanted: Directory) -> Int {
+  wanted.entries.count(entry => not present.has(entry.name))
+}
+
+// The number of entries that are in both directories, with different values.
+pub spec fn modified_count(before: Directory, after: Directory) -> Int {
+  before.entries.count(entry => is_edited_in(after, entry))
+}
+
+spec fn is_edited_in(directory: Directory, entry: Entry) -> Bool {
+  any other in directory.entries {
+    other.name.key == entry.name.key and not same_values(entry.fields, other.fields)
+  }
 }
 
 // Whether these are the entries of `wanted` that `present` lacks, with all of their values.
