@@ -1,6 +1,7 @@
 // The entries of one file, indexed by name.
 
 import ./entries { Entry }
+import ./lines { is_line_of }
 import ./names { Name }
 import ./reading
 import ./refusals { File, Refusal }
@@ -23,12 +24,21 @@ pub spec fn Directory.has_descendant_of(self, name: Name) -> Bool {
   any entry in @entries { name.is_above(entry.name) }
 }
 
+pub spec fn Directory.is_blamed_by(self, refusal: Refusal) -> Bool {
+  refusal.file == @file and any entry in @entries { entry.line == refusal.line }
+}
+
 pub fn Directory.read(file: File, text: [u8]) -> Directory fails Refusal {
   // No entry is lost, and the only new reason to refuse the file is a name that's used twice.
   claim if reading.read_entries(file, text) fails refusal { fails refusal }
   claim if reading.read_entries(file, text) returns found {
     succeeds == found.all_distinct(entry => entry.name.key)
       and (fails or is_permutation(result.entries, found))
+  }
+
+  claim if fails refusal { refusal.file == file and is_line_of(text, refusal.line) }
+  claim if succeeds {
+    result.file == file and every entry in result.entries { is_line_of(text, entry.line) }
   }
 
   var entries = reading.read_entries(file, text)
@@ -57,7 +67,9 @@ pub fn Directory.first_in_subtree(self, name: Name) -> read Entry? {
   from self
 
   claim (result is not none) == (@has(name) or @has_descendant_of(name))
-  claim if result is some(found) { name.is_above(found.name) == not @has(name) }
+  claim if result is some(found) {
+    @entries.has(found) and name.is_above(found.name) == not @has(name)
+  }
 
   entry = try @first_from(name.key)
   if entry.name.key.starts_with(name.key) { entry } else { none }

@@ -5,6 +5,7 @@ must not panic
 
 import ./directories { Directory }
 import ./layout
+import ./lines
 import ./names { Name }
 import ./plans { Plan }
 import ./refusals { Refusal }
@@ -25,6 +26,11 @@ pub data ChangeFiles {
 // out is deleted. It keeps no state, so several threads may call it at once.
 export fn compare(original: [u8], edited: [u8]) -> ChangeFiles fails Refusal {
   claim terminates
+
+  // A refusal gives a line that its file has.
+  claim if fails refusal {
+    lines.is_line_of(if refusal.file == :original { original } else { edited }, refusal.line)
+  }
 
   // A file that can't be read is refused, for the reader's reason.
   claim if Directory.read(:original, original) fails refusal { fails refusal }

@@ -14,12 +14,17 @@ pub type Reader {
   rest: [u8],
   line_number: Int = 1,
   unfolded: List<u8> = [],
+  pub readonly text: ProofOnly<List<u8>>,
 }
   // Each line takes at least a byte, so the count can't overflow.
   claim @line_number + @rest.size <= 1 << 57
+  // It has counted just the line breaks that it has passed.
+  claim @line_number >= 1 and @line_number + @rest.count_of('\n') == 1 + @text.count_of('\n')
+
+pub spec fn is_line_of(text: [u8], number: Int) -> Bool { 1 <= number <= 1 + text.count_of('\n') }
 
 pub fn Reader.new(file: File, text: [u8]) -> Reader {
-  Reader { file, rest: text.strip_prefix("\u{feff}") else text }
+  Reader { file, rest: text.strip_prefix("\u{feff}") else text, text: proof_only(text) }
 }
 
 pub fn Reader.is_at_end(self) -> Bool { @rest.is_empty() }
@@ -55,7 +60,7 @@ fn Reader.read_line(edit self, visit: fn(Line) fails Refusal) -> Bool fails Refu
 
 // Reads the rest of a line that begins with `first`.
 fn Reader.unfold(edit self, first: [u8]) {
-  claim @file == old @file and @rest.size <= old @rest.size
+  claim @file == old @file and @text == old @text and @rest.size <= old @rest.size
   claim @unfolded == first + continued(old @rest) and @rest == after_continuations(old @rest)
 
   @unfolded.clear()

@@ -29,6 +29,10 @@ pub type Plan {
 
 pub fn Plan.between(original: Directory, edited: Directory) -> Plan fails Refusal {
   claim fails == has_no_plan(original, edited)
+  claim if fails refusal {
+    original.is_blamed_by(refusal) or edited.is_blamed_by(refusal)
+  }
+
   claim if succeeds { result.turns(original, edited) }
   claim if succeeds { result.added.size == missing_count(original, edited) }
   claim if succeeds { result.modified.size == modified_count(original, edited) }
@@ -66,6 +70,10 @@ fn subtrees_missing_from(
   from wanted
 
   claim fails == (leaves_orphan(wanted, present) or skips_level(wanted, present))
+  claim if fails refusal {
+    present.is_blamed_by(refusal) or wanted.is_blamed_by(refusal)
+  }
+
   claim if succeeds { are_all_missing(result, present, wanted) }
   claim if succeeds { result.size == missing_count(present, wanted) }
   claim if succeeds {
@@ -98,6 +106,10 @@ fn refuse_skipped_levels(subtrees: [read Entry], directory: Directory) fails Ref
   claim fails == any lower in subtrees {
     not directory.has_parent_of(lower.name)
       and any upper in subtrees { upper.name.is_above(lower.name) }
+  }
+
+  claim if fails refusal {
+    refusal.file == directory.file and any entry in subtrees { entry.line == refusal.line }
   }
 
   var top = 0  // Where the latest subtree begins.

@@ -1,16 +1,28 @@
 // Reads the entries of an export.
 
 import ./entries { Attribute, Entry, Field }
-import ./lines { Line }
+import ./lines { Line, is_line_of }
 import ./names { Name }
 import ./refusals { File, Problem, Refusal }
 
 // Returns the entries in the file's order.
 pub fn read_entries(file: File, text: [u8]) -> List<Entry> fails Refusal {
+  claim if fails refusal { refusal.file == file and is_line_of(text, refusal.line) }
+  claim if succeeds {
+    every entry in result { is_line_of(text, entry.line) and not entry.fields.is_empty() }
+  }
+
   var reader = lines.Reader.new(file, text), entries = List<Entry>(), attributes = Attributes()
   while not reader.is_at_end() {
+    invariant reader.file == file and reader.text == text
+    invariant every entry in entries {
+      is_line_of(text, entry.line) and not entry.fields.is_empty()
+    }
+
     var record: Record = :not_begun
     reader.read_record(line => {
+      invariant if record is :entry(entry) { is_line_of(text, entry.line) }
+
       record.add(line, edit attributes) catch problem {
         fail Refusal { file, line: line.number, problem }
       }
