@@ -11,7 +11,7 @@ pub data Line { number: Int, label: [u8], value: List<u8> }
 // Reads a file one record at a time. A record is a run of lines with no blank line in it.
 pub type Reader {
   pub readonly file: File,
-  rest: [u8],
+  pub readonly rest: [u8],
   line_number: Int = 1,
   unfolded: List<u8> = [],
   pub readonly text: ProofOnly<List<u8>>,
@@ -32,7 +32,11 @@ pub fn Reader.is_at_end(self) -> Bool { @rest.is_empty() }
 // Passes each line of the next record to `visit`, and reads the blank line after it. There may be
 // no lines to pass, since comments are left out.
 pub fn Reader.read_record(edit self, visit: fn(Line) fails Refusal) fails Refusal {
+  claim @rest.size < old @rest.size or @rest.is_empty()
+
   while not @rest.is_empty() {
+    decreases @rest.size
+
     if not @read_line(visit) { return }
   }
 }

@@ -14,6 +14,7 @@ pub fn read_entries(file: File, text: [u8]) -> List<Entry> fails Refusal {
 
   var reader = lines.Reader.new(file, text), entries = List<Entry>(), attributes = Attributes()
   while not reader.is_at_end() {
+    decreases reader.rest.size
     invariant reader.file == file and reader.text == text
     invariant every entry in entries {
       is_line_of(text, entry.line) and not entry.fields.is_empty()
