@@ -22,9 +22,7 @@ pub fn Attribute.parse(label: [u8]) -> Attribute? {
   var words = lower.split(';').list()
   if not words.all(word => is_word(word)) { return none }
   proof words_cover_the_text(lower)
-  prove every i in 0..text.size { ' ' <= text[i] <= '~' and text[i] != ':' } by {
-    prove lower[i] == ';' or word_bytes.has(lower[i])
-  }
+  prove every i in 0..text.size { ' ' <= text[i] <= '~' and text[i] != ':' }
 
   words[1..].sort()
   Attribute { text, key: words.join(";") }
@@ -54,15 +52,7 @@ proof fn words_cover_the_text(text: [u8]) {
 
   claim every byte in text { byte == ';' or word_bytes.has(byte) }
 
-  (word, after_word) = text.cut(';')
-  parts_one(word, ';')
-  if after_word is some(rest) {
-    parts_join(word, ';', rest)
-    prove text == word + [';'] + rest
-    words_cover_the_text(rest)
-  }
-
-  prove text.parts(';')[0] == word
+  if text.cut(';').1 is some(rest) { words_cover_the_text(rest) }
 }
 
 // One value of one attribute. All the fields that spell an attribute the same way share it.

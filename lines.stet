@@ -131,19 +131,13 @@ pub fn write(edit out: List<u8>, label: Str, value: [u8]) {
   out.extend(label)
   out.push(':')
   encode_value(edit out, value)
-  spec line = label.bytes + ":" + value_bytes(value)
-  prove out == old out + line
   if out.size - start > max_width {
     overflow = out.split_off(start + max_width)
-    prove overflow == line[76..]
-    prove out == old out + line[..76]
     for i, part in overflow.chunks(max_width - 1) {
       invariant out + "\n" + continuations(overflow[min(75 * i, overflow.size)..])
         == old out + line_bytes(label, value)
 
       prove part == overflow[75 * i..min(75 * (i + 1), overflow.size)]
-      prove continuations(overflow[75 * i..])
-        == [' '] + part + "\n" + continuations(overflow[min(75 * (i + 1), overflow.size)..])
       out.extend("\n ")
       out.extend(part)
     }

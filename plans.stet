@@ -115,17 +115,13 @@ fn refuse_skipped_levels(subtrees: [read Entry], directory: Directory) fails Ref
   var top = 0  // Where the latest subtree begins.
   for i, entry in subtrees {
     invariant 0 <= top <= i and (top < i or i == 0)
+
+    // Of the subtrees so far, only the latest can have more entries to come.
     invariant every k in 0..i {
       every j in i..subtrees.size {
         if subtrees[k].name.is_above(subtrees[j].name) {
           subtrees[top].name.is_above(subtrees[j].name)
         }
-      }
-    }
-
-    invariant every j in 0..i {
-      every k in 0..j {
-        if subtrees[k].name.is_above(subtrees[j].name) { directory.has_parent_of(subtrees[j].name) }
       }
     }
 

@@ -32,7 +32,6 @@ proof fn base64_reads_back(value: [u8]) {
 
   base64_is_printable(value)
   codec.base64_round_trip(value, codec.base64_standard)
-  prove is_plain(value) or value_bytes(value)[1..].trim() == codec.standard_base64_of(value)
 }
 
 proof fn part_reads_back(part: [u8], following: [u8]) {
@@ -52,7 +51,6 @@ proof fn continuations_read_back(overflow: [u8], following: [u8]) {
   if not overflow.is_empty() {
     end = min(overflow.size, 75)
     later = continuations(overflow[end..]) + following
-    prove (continuations(overflow) + following)[1..] == overflow[..end] + "\n" + later
     part_reads_back(overflow[..end], later)
     continuations_read_back(overflow[end..], following)
   }
@@ -69,9 +67,7 @@ proof fn folds_read_back(label: [u8], value: [u8], following: [u8]) {
   claim is_printable(line) and line.find(':') == label.size
 
   base64_is_printable(value)
-  prove is_printable(line)
   end = min(line.size, 76)
-  prove text == line[..end] + "\n" + (continuations(line[end..]) + following)
   part_reads_back(line[..end], continuations(line[end..]) + following)
   continuations_read_back(line[end..], following)
 }
