@@ -102,3 +102,7 @@ check("a large group", group(range(300_000)), group(range(100_000, 400_000)))
 check("many attributes", wide_entry(range(100_000)), wide_entry(range(50_000, 150_000)))
 check("a large photo", photo(1), photo(2))
 check("a deep name", {b"ou=a," * 500_000 + b"dc=x": {(b"ou", b"a")}}, {})
+
+units = [b"ou=Site %d," % site for site in range(50)] + [b""]
+parents = {unit + b"ou=People,dc=example,dc=com": {(b"objectClass", b"top")} for unit in units}
+check("a whole new subtree", {}, company | parents)
