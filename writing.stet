@@ -1,6 +1,6 @@
 // Writes a plan as an LDIF change file.
 
-import ./entries { Entry, Field, holds, is_replaced_whole }
+import ./entries { Entry, Field, is_replaced_whole }
 import ./layout { keys_of, label_of, values_of }
 import ./lines
 import ./names { Name }
