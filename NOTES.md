@@ -11,6 +11,9 @@
 - **Who leaves out the attributes that the directory keeps for itself,** such as `entryUUID`? The
   library has no schema, so it treats them like any other, and the directory may refuse them when
   a deleted entry is added back. The tool should export only what it may write.
+- **May a subtree that's added or deleted skip a level?** SPEC.md doesn't say. It's refused, since a
+  directory won't add an entry with no parent, or delete one that still has a child. A server that
+  keeps the lower entry in a separate database might allow it, and there it takes two edits.
 
 ## Rules that must always hold
 1. Applying the changes makes the directory match the edited copy, and touches nothing else.
@@ -31,7 +34,7 @@
 - A modified entry is named as the export spelled it. A new spelling isn't a change.
 - An entry's parent needn't be in either file. But deleting an entry from above one that's in the
   copy is refused, and so is adding one above an entry that's in the export. A subtree that's added
-  or deleted can't skip a level either, since the directory would stop partway through the changes.
+  or deleted can't skip a level either.
 
 ### Values
 - An attribute's values are a set, so their order and any repeats aren't changes, and aren't

@@ -54,24 +54,45 @@ Two files of 100,000 entries each, 84 MB in all, take about a second and 300 MB.
 
 ## What's proved
 
-- No contents of the two files can make `ldif_compare` panic or loop forever.
-- Given the entries that were read, the planned steps add, modify and delete exactly those that
-  differ, and leave each with exactly the edited copy's values. The planned reversal does the same
-  in the other direction.
-- In both plans, parents are added before their children and deleted after them. A pair of files
-  that were read is refused exactly when either plan would delete an entry from above one that
-  stays, is new, or is only known as the parent of another.
-- Any value, including binary data and leading spaces, is encoded in printable ASCII that decodes
-  to the same bytes.
+For any contents of the two files:
 
-Those proofs take each name's parsed form as given, along with the list of attributes that are
-replaced whole.
+- `ldif_compare` doesn't panic or loop forever.
+- A refusal gives the number of a line that its file has. If a file can't be read, the refusal names
+  that file, or the export if neither can.
+
+Given the entries that were read from them:
+
+- The change file is, byte for byte, what [layout.stet](layout.stet) lays out for a plan that adds,
+  modifies and deletes exactly the entries that differ. The reversal is the same for the other
+  direction, and the three counts are exact.
+- An addition has each of its entry's values once. A modification's operations leave exactly the
+  values that are wanted, and never add one that's there or delete one that isn't.
+- In both files, parents are added before their children and deleted after them.
+- The files are refused exactly when one has a name twice, or when either direction would delete an
+  entry from above one that stays, is new, or is only known as the parent of another.
+
+And for each line that's written:
+
+- Any value, including binary data and leading spaces, is encoded in printable ASCII. However its
+  line is folded, the library's own reader gets the same label and bytes back, and stops just where
+  the line ends. So no value can add a line of its own.
+
+The proofs take some things as given: which names and attributes are the same, which name is
+another's parent, and which attributes are replaced whole. The layout, and what an operation does
+to a directory, are our reading of RFC 2849 and RFC 4511.
 
 ## What's only tested
 
-- Parsing names, and so which names are the same and which is another's parent.
-- Folding and unfolding lines, reading them into entries, and refusing malformed files.
-- Writing the plans out as records. Both files are applied to a strict model of a server, for
-  generated pairs of directories ([tests/](tests)). They haven't been tried on a real server.
+- Names: which are the same, and which is another's parent. Drawn names, in all kinds of escaping
+  and with typing mistakes, are compared with a plain parser
+  ([tests/spelling.tests](tests/spelling.tests)).
+- Reading a file into entries, and refusing a malformed one at the right line. Drawn exports are
+  damaged, and compared with a plain reader ([tests/damage.tests](tests/damage.tests)). Damage that
+  leaves valid LDIF, such as a file that's cut short between entries, is read as an edit.
+- Which spellings of an attribute are the same, and which attributes are replaced whole.
+- That a directory accepts the files as a whole, and that the reversal's last n records undo the
+  first n changes. They're applied to a strict model of a server, for drawn trees whose files leave
+  out some ancestors ([tests/round_trip.tests](tests/round_trip.tests)). They haven't been tried on
+  a real server.
 - The C interface and the small caller, with several threads and with large files
   ([test/hosts.sh](test/hosts.sh), which needs cc and python3).
