@@ -187,3 +187,9 @@ test "any other attribute has just its changed values named" {
   expect changes == "add: {label}\n{label}: b\n-\n"
   expect undo == "delete: {label}\n{label}: b\n-\n"
 }
+
+test "a certificate that's added without ;binary can't wipe out the one that has it" {
+  original = "dn: cn=Ann\nuserSMIMECertificate;binary:: AAE=\n"
+  edited = "{original}userSMIMECertificate:: AAI=\n"
+  expect compare(original, edited) fails Refusal { file: :edited, line: 1, .. }
+}
