@@ -123,6 +123,43 @@ test "every edit of an attribute with two values is made and undone" {
   expect_round_trip(facts, plain_style, Style { ..plain_style, other_spellings: true })
 }
 
+// Whether a file has a value, and if so whether its label has the option `binary`.
+type Labeling = absent | plain | binary | both_ways
+
+// Returns a file whose one entry has the value i as `labelings[i]` says, and what that file means.
+fn labeled_entry(kind: Kind, labelings: [Labeling]) -> (Text, Contents) {
+  var file = "dn: dc=x\nobjectClass: top\n", values = Set.of([(Kind.class, concat(["top"]))])
+  for i, labeling in labelings {
+    if labeling is :plain | :both_ways { file.add("{kind.spelling}: {i}\n") }
+    if labeling is :binary | :both_ways { file.add("{kind.other_spelling};Binary: {i}\n") }
+    if labeling != :absent { values.add((kind, concat(["{i}"]))) }
+  }
+
+  (file, Map.of_pairs([(Node.root.place(), values)]))
+}
+
+fn is_mixed(labelings: [Labeling]) -> Bool {
+  labelings.has(:both_ways) or (labelings.has(:plain) and labelings.has(:binary))
+}
+
+test "an edit is made and undone whichever values have ;binary, unless one file mixes the two" {
+  kind = each(Kind.note, :french_note, :photo, :old_photo)
+  was = [each(Labeling.all), each(Labeling.all)]
+  wanted = [each(Labeling.all), each(Labeling.all)]
+  (original, before) = labeled_entry(kind, was)
+  (edited, after) = labeled_entry(kind, wanted)
+  files = ldif.compare(original, edited) catch refusal {
+    expect was != wanted and is_mixed(if refusal.file == :original { was } else { wanted })
+    return
+  }
+
+  var directory = copy before
+  _ = server.apply(edit directory, files.changes)
+  expect directory == after
+  _ = server.apply(edit directory, files.undo)
+  expect directory == before
+}
+
 test "someone who joins a group after the export survives the changes and the reversal" {
   files = ldif.compare("dn: dc=x\ndescription: Ann", "dn: dc=x\ndescription: Bob")
   joined = Map.of_pairs([

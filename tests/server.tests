@@ -9,7 +9,7 @@ pub table Kind | spelling: Str             | other_spelling: Str       | has_equ
   note         | "description"             | "DESCRIPTION"             | true
   french_note  | "description;lang-fr;x-a" | "description;X-A;lang-FR" | true
   photo        | "jpegPhoto"               | "jpegphoto"               | false
-  binary_photo | "jpegPhoto;binary"        | "JPEGPHOTO;Binary"        | false
+  old_photo    | "jpegPhoto;x-old"         | "JPEGPHOTO;X-Old"         | false
 }
 
 pub type Values = Set<(Kind, List<u8>)>
@@ -62,8 +62,10 @@ fn parse_line(line: Str) -> Line {
   (label, copy plain.bytes)
 }
 
+// The option `binary` says how values are sent, and not which attribute they're of (RFC 4522).
 fn kind_named(label: Str) -> Kind {
-  Kind.all.first_where(kind => label == kind.spelling or label == kind.other_spelling)
+  plain = label.split(';').filter(word => word.lower_ascii() != "binary").join(";")
+  Kind.all.first_where(kind => plain == kind.spelling or plain == kind.other_spelling)
     else panic("unknown attribute: {label}")
 }
 
