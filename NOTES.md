@@ -40,6 +40,8 @@
 - An attribute's values are a set, so their order and any repeats aren't changes, and aren't
   restored. They're compared byte for byte, even if they hold names, as `member` does.
 - An attribute's case, and the order of its options, don't count.
+- An edit to an attribute is refused if either file's entry has it both with and without `;binary`,
+  since servers disagree on whether that's one attribute or two.
 - The library has no schema. It's for the directory to refuse an edit that breaks one, such as
   removing the value that an entry is named by.
 

@@ -69,7 +69,8 @@ Given the entries that were read from them:
   values that are wanted, and never add one that's there or delete one that isn't.
 - In both files, parents are added before their children and deleted after them.
 - The files are refused exactly when one has a name twice, or when either direction would delete an
-  entry from above one that stays, is new, or is only known as the parent of another.
+  entry from above one that stays, is new, or is only known as the parent of another, or would
+  change an attribute that an entry has both with and without `;binary`.
 
 And for each line that's written:
 

@@ -9,6 +9,8 @@ pub type Attribute {
   pub readonly text: Text,
   // The same for every spelling: in lower case, with the options sorted.
   pub readonly key: Text,
+  // If it has the option `binary`, the key that it would have without that.
+  key_without_binary: Text?,
 }
   claim is_label(@text)
 
@@ -25,7 +27,12 @@ pub fn Attribute.parse(label: [u8]) -> Attribute? {
   prove every i in 0..text.size { ' ' <= text[i] <= '~' and text[i] != ':' }
 
   words[1..].sort()
-  Attribute { text, key: words.join(";") }
+  others = words[..1] + words[1..].filter(option => option != "binary")
+  Attribute {
+    text,
+    key: words.join(";"),
+    key_without_binary: if others.size < words.size { others.join(";") } else { none },
+  }
 }
 
 // The standard schemas (RFC 4519, 2798 and 1274) give these attributes no equality rule.
@@ -60,6 +67,22 @@ pub data Field { attribute: Frozen<Attribute>, value: List<u8> }
 
 // The fields are in the file's order, and may repeat. Neither means anything to a directory.
 pub data Entry { name: Name, line: Int, fields: List<Field> }
+
+// Returns both keys of each attribute that's here with the option `binary` and also without it.
+pub fn mixed_binary_keys(fields: [Field]) -> Set<Text> {
+  var mixed = Set<Text>()
+  if fields.all(field => field.attribute.key_without_binary is none) { return mixed }
+
+  keys = Set.of(fields.map(field => field.attribute.key[..]))
+  for field in fields {
+    if field.attribute.key_without_binary is some(plain) and keys.has(plain) {
+      mixed.add(plain)
+      mixed.add(field.attribute.key)
+    }
+  }
+
+  mixed
+}
 
 // Whether one of the fields has the same attribute and value as this one.
 pub spec fn holds(fields: [Field], field: Field) -> Bool {

@@ -191,5 +191,16 @@ test "any other attribute has just its changed values named" {
 test "a certificate that's added without ;binary can't wipe out the one that has it" {
   original = "dn: cn=Ann\nuserSMIMECertificate;binary:: AAE=\n"
   edited = "{original}userSMIMECertificate:: AAI=\n"
-  expect compare(original, edited) fails Refusal { file: :edited, line: 1, .. }
+  expect compare(original, edited) fails Refusal { file: :edited, line: 1, problem: :mixed_binary }
+  expect compare(edited, original) fails Refusal {
+    file: :original,
+    line: 1,
+    problem: :mixed_binary,
+  }
+}
+
+test "an attribute may be both with and without ;binary, so long as it isn't edited" {
+  original = "dn: cn=Ann\nuserCertificate;binary:: AAE=\nuserCertificate:: AAE=\n"
+  expect compare(original, "{original}{each("mail", "userCertificate;x-old")}: a\n").modified == 1
+  expect compare(original, "").deleted == 1
 }

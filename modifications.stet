@@ -28,6 +28,15 @@ pub fn Modification.reversed(take self) -> Modification {
   Modification { removed: take @added, added: take @removed }
 }
 
+// Says whether the two versions differ in one of these attributes.
+pub fn differ_in(keys: Set<Text>, a: [Field], b: [Field]) -> Bool {
+  claim result == any field in a + b {
+    keys.has(field.attribute.key) and holds(a, field) != holds(b, field)
+  }
+
+  (missing_from(a, b) + missing_from(b, a)).any(field => keys.has(field.attribute.key))
+}
+
 // Returns the fields of `wanted` whose values `present` lacks.
 fn missing_from(present: [Field], wanted: [Field]) -> List<Field> {
   claim every field: Field {

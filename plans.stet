@@ -1,8 +1,8 @@
 // The steps that turn one directory into another, and their order.
 
 import ./directories { Directory }
-import ./entries { Entry, same_values }
-import ./modifications { Modification, turns }
+import ./entries { Entry, mixed_binary_keys, same_values }
+import ./modifications { Modification, differ_in, turns }
 import ./names { Name }
 import ./refusals { Problem, Refusal }
 
@@ -41,6 +41,8 @@ pub fn Plan.between(original: Directory, edited: Directory) -> Plan fails Refusa
   var deleted = subtrees_missing_from(edited, original, :ancestor_deleted)
   deleted.reverse()
   added = subtrees_missing_from(original, edited, :ancestor_added)
+  refuse_mixed_binary(original, edited)
+  refuse_mixed_binary(edited, original)
   Plan { added, modified: modified_entries(original, edited), deleted }
 }
 
@@ -149,6 +151,22 @@ proof fn subtrees_are_contiguous(top: [u8], other: [u8], descendant: [u8]) {
   }
 }
 
+// `photo` and `photo;binary` are one attribute by RFC 4522, but two on some servers. If an entry
+// has both, no change to either is right for every server, and replacing one may wipe out the
+// other.
+fn refuse_mixed_binary(directory: Directory, other: Directory) fails Refusal {
+  claim fails == changes_mixed_binary(directory, other)
+  claim if fails refusal { directory.is_blamed_by(refusal) }
+
+  for entry in directory.entries {
+    mixed = mixed_binary_keys(entry.fields)
+    if mixed.is_empty() { continue }
+    if other.find(entry.name) is some(version) and differ_in(mixed, entry.fields, version.fields) {
+      fail Refusal { file: directory.file, line: entry.line, problem: :mixed_binary }
+    }
+  }
+}
+
 fn modified_entries(original: Directory, edited: Directory) -> List<ModifiedEntry> {
   from original
 
@@ -218,12 +236,23 @@ spec fn is_modified_rightly(modified: [ModifiedEntry], a: Entry, b: Entry) -> Bo
     })
 }
 
-// Whether the changes or their reversal would have to delete an entry that has another under it.
+// Whether the changes or their reversal would have to delete an entry that has another under it, or
+// change an attribute that one file has both with and without `;binary`.
 pub spec fn has_no_plan(original: Directory, edited: Directory) -> Bool {
   leaves_orphan(original, edited)
     or leaves_orphan(edited, original)
     or skips_level(original, edited)
     or skips_level(edited, original)
+    or changes_mixed_binary(original, edited)
+    or changes_mixed_binary(edited, original)
+}
+
+spec fn changes_mixed_binary(before: Directory, after: Directory) -> Bool {
+  any a in before.entries {
+    any b in after.entries {
+      a.name.key == b.name.key and differ_in(mixed_binary_keys(a.fields), a.fields, b.fields)
+    }
+  }
 }
 
 // Whether going from `before` to `after` deletes an entry from above one that's still there.

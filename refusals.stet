@@ -25,6 +25,7 @@ pub table Problem    | explanation: Str {
   ancestor_deleted   | "this entry is under one that the edited copy deletes"
   ancestor_added     | "this entry is under one that the edited copy adds, so that one exists already"
   missing_parent     | "this entry's parent is in neither file, yet an ancestor is added or deleted"
+  mixed_binary       | "this entry has an edited attribute both with and without ;binary"
 }
 
 // Lines count from 1. A folded line has the number of its first part.
