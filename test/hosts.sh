@@ -37,5 +37,13 @@ expect_failure 1 "got-undo: " edited.ldif export.ldif new-changes got-undo
 expect_failure 1 "got-changes: " edited.ldif export.ldif got-changes new-undo
 expect_failure 2 "usage: " export.ldif
 
+# A limit on the size of files kills the caller partway through a group's members.
+{ echo "dn: cn=Staff"; seq -f "member: cn=Person %g" 1000; } > group.ldif
+status=0
+(ulimit -c 0; ulimit -f 4; exec ./ldifdiff /dev/null group.ldif new-changes new-undo) || status=$?
+test "$(kill -l "$status")" = XFSZ
+test ! -e new-changes
+test ! -e new-undo
+
 cmp got-changes changes.ldif
 cmp got-undo undo.ldif
