@@ -60,4 +60,6 @@
 - A modification names the values that it deletes and adds, so it keeps others that were added since
   the export. The exceptions are the standard attributes that a directory can't compare, such as
   `jpegPhoto`, which are replaced whole. entries.stet lists them.
-- The small caller saves both files or neither, and only their owner may read them.
+- The small caller saves both files or neither, and only their owner may read them. If it's killed,
+  it may leave drafts with `.part-` in their names, or a whole reversal alone, but never part of a
+  file under either name. It needs a file system that has hard links.

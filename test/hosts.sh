@@ -37,6 +37,9 @@ expect_failure 1 "c: " export.ldif c new-changes new-undo
 expect_failure 1 "got-undo: " edited.ldif export.ldif new-changes got-undo
 expect_failure 1 "got-changes: " edited.ldif export.ldif got-changes new-undo
 expect_failure 2 "usage: " export.ldif
+expect_failure 1 "new-undo: " export.ldif edited.ldif new-undo new-undo
+expect_failure 1 "missing/changes: " export.ldif edited.ldif missing/changes new-undo
+test -z "$(ls | grep -F .part-)"
 
 # A limit on the size of files kills the caller partway through a group's members.
 { echo "dn: cn=Staff"; seq -f "member: cn=Person %g" 1000; } > group.ldif

@@ -4,9 +4,13 @@
 
 #include "ldif.h"
 
+#include <errno.h>
 #include <fcntl.h>
+#include <libgen.h>
+#include <limits.h>
 #include <stdio.h>
 #include <stdlib.h>
+#include <string.h>
 #include <unistd.h>
 
 // Reads to the end, so that a pipe will do. The caller frees `contents->data`, even on a failure.
@@ -29,12 +33,23 @@ static bool load(const char *path, ldif_Bytes *contents) {
   return is_whole;
 }
 
-// The file has to be new, since an earlier reversal may still be needed. Only its owner may read
-// it, since it can hold passwords.
-static bool save(const char *path, ldif_U8List contents) {
-  int file = open(path, O_WRONLY | O_CREAT | O_EXCL, 0600);
+// A file is written under another name until it's whole, since one that's cut short can still be
+// valid LDIF.
+typedef struct {
+  const char *path;
+  char draft_path[PATH_MAX];
+} Output;
+
+// mkstemp lets only the owner read the file, which matters since it can hold passwords.
+static bool write_draft(Output *output, ldif_U8List contents) {
+  int file = -1;
+  if (snprintf(output->draft_path, PATH_MAX, "%s.part-XXXXXX", output->path) < PATH_MAX) {
+    file = mkstemp(output->draft_path);
+  } else {
+    errno = ENAMETOOLONG;
+  }
   if (file < 0) {
-    perror(path);
+    perror(output->path);
     return false;
   }
 
@@ -48,18 +63,50 @@ static bool save(const char *path, ldif_U8List contents) {
   bool is_saved = done == contents.size && fsync(file) == 0;
   if (close(file) != 0) is_saved = false;
   if (!is_saved) {
-    perror(path);
-    unlink(path);
+    perror(output->path);
+    unlink(output->draft_path);
   }
   return is_saved;
 }
 
-// The reversal is saved first, so that there's never a change file without one.
-static bool save_both(const ldif_ChangeFiles *files, const char *changes_path, const char *undo_path) {
-  if (!save(undo_path, files->undo)) return false;
-  if (save(changes_path, files->changes)) return true;
-  unlink(undo_path);
+static bool sync_folder(const Output *output) {
+  char path[PATH_MAX];
+  int folder = open(dirname(strcpy(path, output->draft_path)), O_RDONLY);
+  if (folder < 0) return false;
+  bool is_synced = fsync(folder) == 0;
+  close(folder);
+  return is_synced;
+}
+
+// Gives a draft its real name. That has to be new, since an earlier reversal may still be needed,
+// so this can't use rename.
+static bool publish(const Output *output) {
+  bool is_linked = link(output->draft_path, output->path) == 0;
+  if (is_linked && sync_folder(output)) return true;
+  perror(output->path);
+  if (is_linked) unlink(output->path);
   return false;
+}
+
+// The reversal goes first, so that there's never a change file without one.
+static bool publish_both(const Output *changes, const Output *undo) {
+  if (!publish(undo)) return false;
+  if (publish(changes)) return true;
+  unlink(undo->path);
+  return false;
+}
+
+static bool save_both(const ldif_ChangeFiles *files, const char *changes_path, const char *undo_path) {
+  Output changes = {.path = changes_path}, undo = {.path = undo_path};
+  if (!write_draft(&undo, files->undo)) return false;
+
+  bool is_saved = false;
+  if (write_draft(&changes, files->changes)) {
+    is_saved = publish_both(&changes, &undo);
+    unlink(changes.draft_path);
+  }
+  unlink(undo.draft_path);
+  return is_saved;
 }
 
 static bool compare(ldif_Bytes original, ldif_Bytes edited, const char *changes_path, const char *undo_path) {
