@@ -204,3 +204,13 @@ test "an attribute may be both with and without ;binary, so long as it isn't edi
   expect compare(original, "{original}{each("mail", "userCertificate;x-old")}: a\n").modified == 1
   expect compare(original, "").deleted == 1
 }
+
+test "a paged export that stops after a good page doesn't delete the later pages' entries" {
+  first = "dn: cn=Ann\ncn: Ann\n\nsearch: 2\nresult: 0 Success\npagedresults: cookie=AgAAAAAAAAA=\n"
+  last = "dn: cn=Bob\ncn: Bob\n\nsearch: 3\nresult: 0 Success\npagedresults: cookie=\n"
+  expect compare("{first}\n{last}", first) fails Refusal {
+    file: :edited,
+    line: 6,
+    problem: :incomplete_search,
+  }
+}
