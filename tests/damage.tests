@@ -25,7 +25,9 @@ fn draw_export(style: Style, edit rng: Rng) -> Export {
   var file = Export {}
   if rng.chance(0.2) { file.pieces.push(concat(["\u{feff}"])) }
   if rng.chance(0.5) { file.add("version", "1", style) }
-  for number in 0..rng.between(1, 4) {
+  count = rng.between(1, 4)
+  is_paged = rng.chance(0.3)
+  for number in 0..count {
     if rng.chance(0.3) { file.add("# filter", "(objectClass=*)", style) }
     name = spelling.spell([spelling.draw_component(edit rng)], edit rng)
     file.starts.push(file.pieces.size)
@@ -38,10 +40,16 @@ fn draw_export(style: Style, edit rng: Rng) -> Export {
     }
 
     file.end_record(style)
-    if rng.chance(0.3) {
+    if is_paged or rng.chance(0.3) {
       file.add("search", "2", style)
       file.add("result", "0 Success", style)
       file.add(pick(edit rng, ["ref", "text", "control", "pagedresults"]), "a note", style)
+      if is_paged {
+        estimate = pick(edit rng, ["", "estimate={count} "])
+        cookie = if number < count - 1 { codec.base64(rng.bytes(8)) } else { "" }
+        file.add("pagedresults", "{estimate}cookie={cookie}", style)
+      }
+
       file.end_record(style)
     }
   }

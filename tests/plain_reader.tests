@@ -14,11 +14,22 @@ data Line { number: Int, bytes: List<u8> }
 
 fn Line.fault(self, problem: Problem) -> Fault { Fault { lines: [@number], problem } }
 
-// Fails at the first fault in the file, and looks for repeated names last.
+// Fails at the first fault in the file. Then it looks for a missing page, and for repeated names.
 pub fn entries_of(file: [u8]) -> List<Entry> fails Fault {
-  entries = unfold(file)
-    .split_where(line => line.bytes.all(byte => byte is ' ' | '\t'))
-    .filter_map(record => entry_of(record))
+  var entries = List<Entry>(), pages = List<Line>()
+  for record in unfold(file).split_where(line => line.bytes.all(byte => byte is ' ' | '\t')) {
+    if entry_of(record) is some(entry) {
+      entries.push(entry)
+    } else {
+      pages.extend(record.filter(line => line.bytes.lower_ascii().starts_with("pagedresults:")))
+    }
+  }
+
+  // Only the last page of a search has an empty cookie (RFC 2696).
+  if pages.last() is some(last) and field_of(last) is some((_, note)) {
+    cookie = note.cut_bytes("cookie=").1 else []
+    if not cookie.trim().is_empty() { fail last.fault(:incomplete_search) }
+  }
 
   places = entries.map(entry => plain_names.parse(entry.name))
   var repeats = List<Int>()
