@@ -13,9 +13,11 @@ pub fn read_entries(file: File, text: [u8]) -> List<Entry> fails Refusal {
   }
 
   var reader = lines.Reader.new(file, text), entries = List<Entry>(), attributes = Attributes()
+  var promise_line: Int? = none  // Where the latest page of a search said that another follows.
   while not reader.is_at_end() {
     decreases reader.rest.size
     invariant reader.file == file and reader.text == text
+    invariant if promise_line is some(number) { is_line_of(text, number) }
     invariant every entry in entries {
       is_line_of(text, entry.line) and not entry.fields.is_empty()
     }
@@ -23,9 +25,14 @@ pub fn read_entries(file: File, text: [u8]) -> List<Entry> fails Refusal {
     var record: Record = :not_begun
     reader.read_record(line => {
       invariant if record is :entry(entry) { is_line_of(text, entry.line) }
+      invariant if promise_line is some(number) { is_line_of(text, number) }
 
       record.add(line, edit attributes) catch problem {
         fail Refusal { file, line: line.number, problem }
+      }
+
+      if record is :search_note and is_labeled(line, "pagedresults") {
+        promise_line = if promises_another_page(line) { line.number } else { none }
       }
     })
 
@@ -38,6 +45,7 @@ pub fn read_entries(file: File, text: [u8]) -> List<Entry> fails Refusal {
     }
   }
 
+  if promise_line is some(line) { fail Refusal { file, line, problem: :incomplete_search } }
   entries
 }
 
@@ -94,6 +102,11 @@ fn add_field(edit entry: Entry, line: Line, edit attributes: Attributes) fails P
   })
 
   entry.fields.push(Field { attribute, value: line.value })
+}
+
+// Each page of a search but the last ends with a cookie, for asking for the next (RFC 2696).
+fn promises_another_page(line: Line) -> Bool {
+  line.value.cut_bytes("cookie=").1 is some(cookie) and not cookie.trim().is_empty()
 }
 
 fn is_labeled(line: Line, keyword: Str) -> Bool { line.label.equals_no_case_ascii(keyword) }

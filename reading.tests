@@ -86,6 +86,14 @@ test "a search that ends with any result but 0 is refused, even after a good pag
   expect refusal_of(text) == Refusal { file: :original, line: 5, problem: :incomplete_search }
 }
 
+test "only a search's last page says whether it finished" {
+  page = "search: 2\nresult: 0 Success\npagedresults: {each("", "estimate=9 ")}cookie="
+  expect refusal_of("{page}Ag==\n\n{page}\n") is none
+  expect refusal_of("dn: dc=x\npagedresults: cookie=Ag==") is none
+  expect refusal_of("{page}\n\n{page}Ag==\n\ndn: dc=x\ndc: x")
+    == Refusal { file: :original, line: 7, problem: :incomplete_search }
+}
+
 test "exports can be joined end to end, and their keywords may have any case" {
   text = "version: 1\ndn: dc=x\ndc: x\n\nVersion: 1 \nDN: dc=y\nchangeType: Add \ndc: y"
   expect describe(text) == "dc=x[dc=x]dc=y[dc=y]"

@@ -20,7 +20,7 @@ pub table Problem    | explanation: Str {
   bad_attribute      | "the attribute's name is malformed"
   change_record      | "this is a change, and not an entry"
   no_attributes      | "the entry has no attributes"
-  incomplete_search  | "the search that wrote this file didn't succeed, so entries may be missing"
+  incomplete_search  | "the search that wrote this file didn't finish, so entries may be missing"
   duplicate_entry    | "an earlier entry has the same name"
   ancestor_deleted   | "this entry is under one that the edited copy deletes"
   ancestor_added     | "this entry is under one that the edited copy adds, so that one exists already"
