@@ -163,12 +163,20 @@ fn operations_for_second_value(label: Str) -> (Text, Text) {
 test "each attribute with no equality rule is replaced whole, whatever its options" {
   attribute = each(
     "audio",
+    "bootParameter",
+    "dSAQuality",
     "enhancedSearchGuide",
     "facsimileTelephoneNumber",
     "jpegPhoto",
+    "nisNetgroupTriple",
+    "otherMailbox",
+    "personalSignature",
     "photo",
     "preferredDeliveryMethod",
     "searchGuide",
+    "singleLevelQuality",
+    "subtreeMaximumQuality",
+    "subtreeMinimumQuality",
     "teletexTerminalIdentifier",
     "telexNumber",
     "userPKCS12",
