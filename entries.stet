@@ -35,11 +35,13 @@ pub fn Attribute.parse(label: [u8]) -> Attribute? {
   }
 }
 
-// The standard schemas (RFC 4519, 2798 and 1274) give these attributes no equality rule.
+// The standard schemas (RFC 4519, 2798, 2307 and 1274) give these attributes no equality rule.
 const without_equality: List<Text> = [
-  "audio", "enhancedsearchguide", "facsimiletelephonenumber", "jpegphoto", "photo",
-  "preferreddeliverymethod", "searchguide", "teletexterminalidentifier", "telexnumber",
-  "userpkcs12", "usersmimecertificate",
+  "audio", "bootparameter", "dsaquality", "enhancedsearchguide", "facsimiletelephonenumber",
+  "jpegphoto", "nisnetgrouptriple", "othermailbox", "personalsignature", "photo",
+  "preferreddeliverymethod", "searchguide", "singlelevelquality", "subtreemaximumquality",
+  "subtreeminimumquality", "teletexterminalidentifier", "telexnumber", "userpkcs12",
+  "usersmimecertificate",
 ]
 
 // A directory can't look for one value of an attribute that it can't compare, so it refuses to add
