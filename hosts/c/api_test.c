@@ -48,6 +48,7 @@ static void test_names(void) {
   CHECK(same.is_some && same.value);
   CHECK(different.is_some && !different.value);
   CHECK(!same_name("cn=a,b", "cn=a").is_some);
+  CHECK(!same_name("cn=Zo\xeb", "cn=a").is_some && !same_name("cn=a", "cn=Zo\xeb").is_some);
 }
 
 static void *compare_many_times(void *unused) {
