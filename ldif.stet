@@ -70,8 +70,10 @@ spec fn is_change_file(file: [u8], plan: Plan, before: Directory, after: Directo
 }
 
 // Says whether two distinguished names are of the same entry. Returns none if either is malformed.
-export fn same_name(a: Str, b: Str) -> Bool? {
+export fn same_name(a: [u8], b: [u8]) -> Bool? {
   claim terminates
 
-  (try Name.parse(a)).key == (try Name.parse(b)).key
+  first = try Name.parse(a.utf8() else panic("not UTF-8"))
+  second = try Name.parse(b.utf8() else panic("not UTF-8"))
+  first.key == second.key
 }

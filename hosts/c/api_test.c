@@ -11,9 +11,7 @@
 
 static ldif_Bytes bytes(const char *text) { return (ldif_Bytes){(const uint8_t *)text, strlen(text)}; }
 
-static ldif_BoolOrNone same_name(const char *a, const char *b) {
-  return ldif_same_name((ldif_Str){a, strlen(a)}, (ldif_Str){b, strlen(b)});
-}
+static ldif_BoolOrNone same_name(const char *a, const char *b) { return ldif_same_name(bytes(a), bytes(b)); }
 
 static bool holds(ldif_U8List list, const char *text) {
   return list.size == strlen(text) && memcmp(list.data, text, list.size) == 0;
