@@ -44,10 +44,11 @@ int main(void) {
 - The reversal is for a directory that has had all of the changes. If only the first n records were
   applied, apply just its last n.
 - A refusal has a `file`, a `line` and a `problem`. [refusals.stet](refusals.stet) lists them.
-- `ldif_same_name` says whether two names, in UTF-8, are of the same entry.
+- `ldif_same_name` says whether two names are of the same entry. It gives no answer if either is
+  malformed, or isn't UTF-8.
 - No result ends in a zero byte, so use its `size`.
-- A call aborts the process if memory runs out, or if `ldif_same_name` is given text that isn't
-  UTF-8. To carry on instead, use `ldif_TRY`, as [hosts/c/api_test.c](hosts/c/api_test.c) does.
+- A call aborts the process if memory runs out. To carry on instead, use `ldif_TRY`, as
+  [hosts/c/api_test.c](hosts/c/api_test.c) does.
 
 Two files of 100,000 entries each, 84 MB in all, take about a second and 300 MB.
 [NOTES.md](NOTES.md) has the finer rules, and the open questions.
@@ -56,7 +57,7 @@ Two files of 100,000 entries each, 84 MB in all, take about a second and 300 MB.
 
 For any contents of the two files:
 
-- `ldif_compare` doesn't panic or loop forever.
+- `ldif_compare` doesn't panic or loop forever. Nor does `ldif_same_name`, for any two names.
 - A refusal gives the number of a line that its file has. If a file can't be read, the refusal names
   that file, or the export if neither can.
 

@@ -69,11 +69,10 @@ spec fn is_change_file(file: [u8], plan: Plan, before: Directory, after: Directo
   file == layout.file_bytes(plan) and plan.turns(before, after)
 }
 
-// Says whether two distinguished names are of the same entry. Returns none if either is malformed.
+// Says whether two distinguished names are of the same entry. Returns none if either is malformed,
+// or isn't UTF-8. It takes bytes because a Str that isn't UTF-8 would abort a caller in C.
 export fn same_name(a: [u8], b: [u8]) -> Bool? {
   claim terminates
 
-  first = try Name.parse(a.utf8() else panic("not UTF-8"))
-  second = try Name.parse(b.utf8() else panic("not UTF-8"))
-  first.key == second.key
+  (try Name.parse(try a.utf8())).key == (try Name.parse(try b.utf8())).key
 }
