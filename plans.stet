@@ -116,6 +116,7 @@ fn refuse_skipped_levels(subtrees: [read Entry], directory: Directory) fails Ref
 
   var top = 0  // Where the latest subtree begins.
   for i, entry in subtrees {
+    // After the first pass, the top is an entry that has been seen.
     invariant 0 <= top <= i and (top < i or i == 0)
 
     // Of the subtrees so far, only the latest can have more entries to come.
