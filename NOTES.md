@@ -4,7 +4,11 @@
 - **Does case matter in a name?** SPEC.md only speaks of escaping. Directories ignore case in
   `cn`, `ou`, `dc` and `uid`, so `CN=Ann` and `cn=ann` are one entry here too. Otherwise a change
   of case would delete an account. The price is that a file can't hold two entries whose names
-  differ only in case.
+  differ only in case, and that where case does count, as in `automountKey`, a new case is ignored.
+- **Should names match in every way that a directory matches them?** Here `cn=Ann Lee` differs from
+  the same name with two spaces, with a tab after it, or with `commonName`, and an accent differs
+  from the same one typed as two characters. Such an edit is an addition and a deletion. A directory
+  that sees one name refuses the addition, and a tool that carried on would delete the account.
 - **Should a new name be a rename?** SPEC.md lists additions, changes and deletions, so an entry
   whose name was edited is added under the new name and deleted under the old one. It loses
   whatever the export didn't show, such as its password.
@@ -14,6 +18,18 @@
 - **May a subtree that's added or deleted skip a level?** SPEC.md doesn't say. It's refused, since a
   directory won't add an entry with no parent, or delete one that still has a child. A server that
   keeps the lower entry in a separate database might allow it, and there it takes two edits.
+- **Should a copy that may be damaged be refused?** An empty one deletes everything, and one that's
+  cut short deletes the rest, or changes the value that it ends in. With no blank line before it, a
+  joined file's `version: 1` or a search's `result:` becomes an attribute of the entry above. All of
+  that is valid LDIF, so it's read as an edit. The library could instead ask for a final line break,
+  or take a limit on deletions.
+- **Should an entry be added after those that it names?** Additions are in the order of their names,
+  so a new group in `ou=Groups` comes before its new member in `ou=People`. So does a reversal's, if
+  both were deleted. A directory that checks members refuses that. Adding the members afterwards
+  would suit it, but not one that refuses an empty group.
+- **What if the export hides an attribute's values?** A `userPassword` that's typed into the copy is
+  added beside any that the export didn't show, so the old one still works. Replacing it instead
+  would lose a value that the reversal can't restore.
 
 ## Rules that must always hold
 1. Applying the changes makes the directory match the edited copy, and touches nothing else.
@@ -27,8 +43,9 @@
 ## Other rules
 
 ### Names
-- Escaping covers `\,`, `\2C`, quoted values, and strings in `#` hex. Unescaped spaces around `,`,
-  `+` and `=` don't count, and nor does the order of `cn=a+uid=7`. An escaped space does count.
+- Escaping covers `\,`, `\2C`, quoted values, and strings in `#` hex, apart from rare encodings such
+  as BMPString and TeletexString. Unescaped spaces around `,`, `+` and `=` don't count, and nor does
+  the order of `cn=a+uid=7`. An escaped space does count.
 - Types are compared by spelling, apart from case, so `cn`, `commonName` and `2.5.4.3` differ.
 - A name with a bare `;` or a zero byte is refused, and so is a file that has one name twice.
 - A modified entry is named as the export spelled it. A new spelling isn't a change.
@@ -39,7 +56,8 @@
 ### Values
 - An attribute's values are a set, so their order and any repeats aren't changes, and aren't
   restored. They're compared byte for byte, even if they hold names, as `member` does.
-- An attribute's case, and the order of its options, don't count.
+- An attribute's case, and the order of its options, don't count. An alias such as `fax` is taken
+  for another attribute.
 - An edit to an attribute is refused if either file's entry has it both with and without `;binary`,
   since servers disagree on whether that's one attribute or two.
 - The library has no schema. It's for the directory to refuse an edit that breaks one, such as
