@@ -41,6 +41,8 @@ int main(void) {
 
 - An entry that the copy leaves out is deleted, so an empty copy deletes everything. Show staff the
   counts `added`, `modified` and `deleted` before you apply the changes.
+- Stop at the first record that the directory refuses. A later one may delete the entry that it was
+  meant to replace.
 - The reversal is for a directory that has had all of the changes. If only the first n records were
   applied, apply just its last n.
 - A refusal has a `file`, a `line` and a `problem`. [refusals.stet](refusals.stet) lists them.
@@ -69,19 +71,25 @@ Given the entries that were read from them:
 - An addition has each of its entry's values once. A modification's operations leave exactly the
   values that are wanted, and never add one that's there or delete one that isn't.
 - In both files, parents are added before their children and deleted after them.
-- The files are refused exactly when one has a name twice, or when either direction would delete an
-  entry from above one that stays, is new, or is only known as the parent of another, or would
-  change an attribute that an entry has both with and without `;binary`.
+- The files are refused in just these cases:
+  - One of them has a name twice.
+  - The changes or the reversal would delete an entry that still has another under it, as far as
+    the files show.
+  - An edited attribute is both with and without `;binary` in one file's entry.
 
 And for each line that's written:
 
-- Any value, including binary data and leading spaces, is encoded in printable ASCII. However its
-  line is folded, the library's own reader gets the same label and bytes back, and stops just where
-  the line ends. So no value can add a line of its own.
+- Any value, including binary data and leading spaces, is encoded in printable ASCII. The library's
+  own reader unfolds that line to the same label and bytes, and stops just where it ends. So no
+  value can add a line of its own.
 
 The proofs take some things as given: which names and attributes are the same, which name is
-another's parent, and which attributes are replaced whole. The layout, and what an operation does
-to a directory, are our reading of RFC 2849 and RFC 4511.
+another's parent, and which attributes are replaced whole or mix `;binary`. The layout, and what an
+operation does to a directory, are our reading of RFC 2849 and RFC 4511.
+
+They also assume that the directory holds just what the export shows, and compares values byte for
+byte. A real one may refuse a record, as when `A@example.com` is added beside `a@example.com`. And
+the reversal can't restore what the export left out, such as a deleted account's password.
 
 ## What's only tested
 
@@ -91,10 +99,11 @@ to a directory, are our reading of RFC 2849 and RFC 4511.
 - Reading a file into entries, and refusing a malformed one at the right line. Drawn exports are
   damaged, and compared with a plain reader ([tests/damage.tests](tests/damage.tests)). Damage that
   leaves valid LDIF, such as a file that's cut short between entries, is read as an edit.
-- Which spellings of an attribute are the same, and which attributes are replaced whole.
+- Which spellings of an attribute are the same, and finding those that mix `;binary`.
+- That the listed attributes are replaced whole. The list hasn't been checked against a schema.
 - That a directory accepts the files as a whole, and that the reversal's last n records undo the
   first n changes. They're applied to a strict model of a server, for drawn trees whose files leave
   out some ancestors ([tests/round_trip.tests](tests/round_trip.tests)). They haven't been tried on
   a real server.
-- The C interface and the small caller, with several threads and with large files
+- The C interface and the small caller, with several threads, large files and a kill while it saves
   ([test/hosts.sh](test/hosts.sh), which needs cc and python3).
