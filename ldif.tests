@@ -222,3 +222,15 @@ test "a paged export that stops after a good page doesn't delete the later pages
     problem: :incomplete_search,
   }
 }
+
+const ann: Text = "dn: cn=Ann Lee,dc=x\nmail: ann@example.com\n"
+
+test "a stray space in a name doesn't delete the account" {
+  edited = ann.replace("Ann Lee", each("Ann  Lee", "Ann Lee\t", `Ann Lee\ `))
+  expect compare(ann, edited) fails Refusal { file: :edited, line: 1, .. }
+}
+
+test "a name that loses its space altogether is another entry" {
+  files = compare(ann, ann.replace("Ann Lee", "AnnLee"))
+  expect (files.added, files.modified, files.deleted) == (1, 0, 1)
+}
