@@ -114,3 +114,18 @@ fn string_in(encoded: [u8]) -> List<u8>? {
 
   none
 }
+
+// The name as a directory matches it (RFC 4518): a run of spaces and tabs in a value is one space,
+// and there's none at either end.
+pub fn without_spacing(place: Place) -> Place {
+  place.map(pairs => {
+    pairs.map(pair => Pair { ..pair, value: squeezed(pair) }).sorted()
+  })
+}
+
+fn squeezed(pair: Pair) -> List<u8> {
+  if pair.is_opaque { return pair.value }
+  var value = pair.value.replace("\t", " ")
+  while value.contains("  ") { value = value.replace("  ", " ") }
+  copy value.trim_chars(" ")
+}
