@@ -5,10 +5,6 @@
   `cn`, `ou`, `dc` and `uid`, so `CN=Ann` and `cn=ann` are one entry here too. Otherwise a change
   of case would delete an account. The price is that a file can't hold two entries whose names
   differ only in case, and that where case does count, as in `automountKey`, a new case is ignored.
-- **Should names match in every way that a directory matches them?** Here `cn=Ann Lee` differs from
-  the same name with two spaces, with a tab after it, or with `commonName`, and an accent differs
-  from the same one typed as two characters. Such an edit is an addition and a deletion. A directory
-  that sees one name refuses the addition, and a tool that carried on would delete the account.
 - **Should a new name be a rename?** SPEC.md lists additions, changes and deletions, so an entry
   whose name was edited is added under the new name and deleted under the old one. It loses
   whatever the export didn't show, such as its password.
@@ -46,6 +42,9 @@
 - Escaping covers `\,`, `\2C`, quoted values, and strings in `#` hex, apart from rare encodings such
   as BMPString and TeletexString. Unescaped spaces around `,`, `+` and `=` don't count, and nor does
   the order of `cn=a+uid=7`. An escaped space does count.
+- The files are refused if a name to be added and a name to be deleted differ only in spacing. That
+  is, they match once each run of spaces and tabs in a value, escaped or not, counts as one space,
+  and as none at either end. The refusal gives the first such entry in the copy.
 - Types are compared by spelling, apart from case, so `cn`, `commonName` and `2.5.4.3` differ.
 - A name with a bare `;` or a zero byte is refused, and so is a file that has one name twice.
 - A modified entry is named as the export spelled it. A new spelling isn't a change.

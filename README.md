@@ -42,7 +42,9 @@ int main(void) {
 - An entry that the copy leaves out is deleted, so an empty copy deletes everything. Show staff the
   counts `added`, `modified` and `deleted` before you apply the changes.
 - Stop at the first record that the directory refuses. A later one may delete the entry that it was
-  meant to replace.
+  meant to replace, since a directory matches some names that stay different here: an alias such as
+  `commonName` for `cn`, an accent that's typed as two characters, and rare hex encodings such as
+  BMPString. An edit of just a name's spacing is refused.
 - The reversal is for a directory that has had all of the changes. If only the first n records were
   applied, apply just its last n.
 - A refusal has a `file`, a `line` and a `problem`. [refusals.stet](refusals.stet) lists them.
@@ -73,6 +75,7 @@ Given the entries that were read from them:
 - In both files, parents are added before their children and deleted after them.
 - The files are refused in just these cases:
   - One of them has a name twice.
+  - A name to be added and a name to be deleted differ only in spacing.
   - The changes or the reversal would delete an entry that still has another under it, as far as
     the files show.
   - An edited attribute is both with and without `;binary` in one file's entry.
@@ -83,9 +86,10 @@ And for each line that's written:
   own reader unfolds that line to the same label and bytes, and stops just where it ends. So no
   value can add a line of its own.
 
-The proofs take some things as given: which names and attributes are the same, which name is
-another's parent, and which attributes are replaced whole or mix `;binary`. The layout, and what an
-operation does to a directory, are our reading of RFC 2849 and RFC 4511.
+The proofs take some things as given: which names and attributes are the same, which names differ
+only in spacing, which name is another's parent, and which attributes are replaced whole or mix
+`;binary`. The layout, and what an operation does to a directory, are our reading of RFC 2849 and
+RFC 4511.
 
 They also assume that the directory holds just what the export shows, and compares values byte for
 byte. A real one may refuse a record, as when `A@example.com` is added beside `a@example.com`. And
@@ -96,6 +100,8 @@ the reversal can't restore what the export left out, such as a deleted account's
 - Names: which are the same, and which is another's parent. Drawn names, in all kinds of escaping
   and with typing mistakes, are compared with a plain parser
   ([tests/spelling.tests](tests/spelling.tests)).
+- Which names differ only in spacing, and that the first in the copy is blamed
+  ([tests/spacing.tests](tests/spacing.tests)).
 - Reading a file into entries, and refusing a malformed one at the right line. Drawn exports are
   damaged, and compared with a plain reader ([tests/damage.tests](tests/damage.tests)). Damage that
   leaves valid LDIF, such as a file that's cut short between entries, is read as an edit.

@@ -227,7 +227,7 @@ const ann: Text = "dn: cn=Ann Lee,dc=x\nmail: ann@example.com\n"
 
 test "a stray space in a name doesn't delete the account" {
   edited = ann.replace("Ann Lee", each("Ann  Lee", "Ann Lee\t", `Ann Lee\ `))
-  expect compare(ann, edited) fails Refusal { file: :edited, line: 1, .. }
+  expect compare(ann, edited) fails Refusal { file: :edited, line: 1, problem: :respaced_name }
 }
 
 test "a name that loses its space altogether is another entry" {

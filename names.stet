@@ -49,6 +49,24 @@ pub fn Name.parent_key(self) -> [u8] {
   @key[..=comma]
 }
 
+// Returns a key that's also the same for names that differ in spacing. A run of spaces and tabs in
+// a value counts as one space, and as none at either end.
+pub fn Name.key_without_spacing(self) -> List<u8> {
+  components = @key.split(',').map(component => {
+    // The pairs are sorted again, since their spacing may have decided their order.
+    component.split('+').map(pair_without_spacing).sorted().join("+")
+  })
+
+  components.join(",")
+}
+
+fn pair_without_spacing(pair: [u8]) -> List<u8> {
+  (kind, after_equals) = pair.cut('=')
+  value = after_equals else return copy pair
+  words = value.split_where(byte => byte is ' ' | '\t').filter(word => not word.is_empty())
+  concat([kind, "=", words.join(" ")])
+}
+
 const type_bytes = ascii_set_where(c => c.is_letter() or c.is_digit() or c is '-' | '.' | '_')
 const hex_digits = ascii_set("0123456789abcdefABCDEF")
 

@@ -152,3 +152,18 @@ test "one key begins with another only if that names an ancestor, or the entry i
   expect lower.starts_with(upper) == a.ends_with(b)
   expect key_of(spell_name(values_of(a + b), escaping)).starts_with(upper)
 }
+
+test "spacing doesn't count in a key without it, even where it decides the order of the pairs" {
+  (a, b, is_same) = each(
+    (`cn=a b,ou=c d`, `cn=" a \09b",ou=c  d\20`, true),
+    (`cn=a+cn=b`, `cn=a+cn=\ b`, true),
+    (`cn=a b`, `cn=#040461202062`, true),
+    (`cn=`, `cn=\ `, true),
+    (`cn=a=b`, `cn=a= b`, false),
+    (`cn=a\,b`, `cn=a\, b`, false),
+    (`cn=a b`, `cn=a\0ab`, false),
+    (`cn=#020120`, `cn=#020109`, false),
+  )
+
+  expect (Name.parse(a)?.key_without_spacing() == Name.parse(b)?.key_without_spacing()) == is_same
+}

@@ -4,7 +4,7 @@ import ./directories { Directory }
 import ./entries { Entry, mixed_binary_keys, same_values }
 import ./modifications { Modification, differ_in, turns }
 import ./names { Name }
-import ./refusals { Problem, Refusal }
+import ./refusals { File, Problem, Refusal }
 
 pub data ModifiedEntry { name: read Name, modification: Modification }
 
@@ -38,12 +38,16 @@ pub fn Plan.between(original: Directory, edited: Directory) -> Plan fails Refusa
   claim if succeeds { result.modified.size == modified_count(original, edited) }
   claim if succeeds { result.deleted.size == missing_count(edited, original) }
 
-  var deleted = subtrees_missing_from(edited, original, :ancestor_deleted)
-  deleted.reverse()
-  added = subtrees_missing_from(original, edited, :ancestor_added)
+  added = entries_missing_from(original, edited)
+  deleted = entries_missing_from(edited, original)
+
+  // This comes first, since a stray space in a parent's name also leaves its children as orphans.
+  refuse_respaced_names(added, deleted, edited.file)
+  refuse_partial_subtrees(deleted, edited, original, :ancestor_deleted)
+  refuse_partial_subtrees(added, original, edited, :ancestor_added)
   refuse_mixed_binary(original, edited)
   refuse_mixed_binary(edited, original)
-  Plan { added, modified: modified_entries(original, edited), deleted }
+  Plan { added, modified: modified_entries(original, edited), deleted: deleted.reversed() }
 }
 
 // Returns the plan that undoes this one, step by step from the last to the first.
@@ -61,49 +65,77 @@ pub fn Plan.reversed(self) -> Plan {
   }
 }
 
-// Returns the entries of `wanted` that `present` lacks, with parents first. One of the two plans
-// will delete them, and a directory only deletes an entry with nothing under it. So this fails
-// with `problem` if `present` has a descendant of one, and also if a descendant is in neither file.
-fn subtrees_missing_from(
+// Returns the entries of `wanted` that `present` lacks.
+fn entries_missing_from(present: Directory, wanted: Directory) -> List<read Entry> {
+  from wanted
+
+  claim are_all_missing(result, present, wanted) and is_sorted_by_key(result)
+  claim result.size == missing_count(present, wanted)
+
+  var missing = List<read Entry>()
+  for entry in wanted.entries {
+    if present.find(entry.name) is none { missing.push(entry) }
+  }
+
+  missing
+}
+
+spec fn is_sorted_by_key(entries: [read Entry]) -> Bool {
+  every j in 0..entries.size {
+    every i in 0..j { entries[i].name.key.less(entries[j].name.key) }
+  }
+}
+
+// A directory takes two names that differ only in spacing for one. It would refuse to add the new
+// one, and might then delete the entry.
+fn refuse_respaced_names(added: [read Entry], deleted: [read Entry], file: File) fails Refusal {
+  claim fails == any entry in added {
+    any other in deleted {
+      entry.name.key_without_spacing() == other.name.key_without_spacing()
+    }
+  }
+
+  claim if fails refusal {
+    refusal.file == file and any entry in added { entry.line == refusal.line }
+  }
+
+  if added.is_empty() or deleted.is_empty() { return }
+
+  keys = Set.of(deleted.map(entry => entry.name.key_without_spacing()))
+  respaced = added.filter(entry => keys.has(entry.name.key_without_spacing()))
+  if respaced.map(entry => entry.line).min() is some(line) {
+    fail Refusal { file, line, problem: :respaced_name }
+  }
+}
+
+// One of the two plans will delete the missing entries, and a directory only deletes an entry with
+// nothing under it. So this fails with `problem` if `present` has a descendant of one, and also if
+// a descendant is in neither file.
+fn refuse_partial_subtrees(
+  missing: [read Entry],
   present: Directory,
   wanted: Directory,
   problem: Problem,
-) -> List<read Entry> fails Refusal {
-  from wanted
+) fails Refusal {
+  proved require are_all_missing(missing, present, wanted), is_sorted_by_key(missing)
 
   claim fails == (leaves_orphan(wanted, present) or skips_level(wanted, present))
   claim if fails refusal {
     present.is_blamed_by(refusal) or wanted.is_blamed_by(refusal)
   }
 
-  claim if succeeds { are_all_missing(result, present, wanted) }
-  claim if succeeds { result.size == missing_count(present, wanted) }
-  claim if succeeds {
-    every j in 0..result.size {
-      every i in 0..j { not result[i].name.key.starts_with(result[j].name.key) }
-    }
-  }
-
-  var missing = List<read Entry>()
-  for entry in wanted.entries {
-    match present.first_in_subtree(entry.name) {
-      none => missing.push(entry)
-      some(first) if entry.name.is_above(first.name) => {
-        fail Refusal { file: present.file, line: first.line, problem }
-      }
-      some(_) => {}
+  for entry in missing {
+    if present.first_in_subtree(entry.name) is some(first) {
+      fail Refusal { file: present.file, line: first.line, problem }
     }
   }
 
   refuse_skipped_levels(missing, wanted)
-  missing
 }
 
 // Fails if an entry is under another of these, and the directory lacks its parent.
 fn refuse_skipped_levels(subtrees: [read Entry], directory: Directory) fails Refusal {
-  proved require every j in 0..subtrees.size {
-    every i in 0..j { subtrees[i].name.key.less(subtrees[j].name.key) }
-  }
+  proved require is_sorted_by_key(subtrees)
 
   claim fails == any lower in subtrees {
     not directory.has_parent_of(lower.name)
@@ -237,10 +269,10 @@ spec fn is_modified_rightly(modified: [ModifiedEntry], a: Entry, b: Entry) -> Bo
     })
 }
 
-// Whether the changes or their reversal would have to delete an entry that has another under it, or
-// change an attribute that one file has both with and without `;binary`.
+// Whether the changes or their reversal would have to do something that isn't safe.
 pub spec fn has_no_plan(original: Directory, edited: Directory) -> Bool {
-  leaves_orphan(original, edited)
+  respaces_name(original, edited)
+    or leaves_orphan(original, edited)
     or leaves_orphan(edited, original)
     or skips_level(original, edited)
     or skips_level(edited, original)
@@ -248,6 +280,18 @@ pub spec fn has_no_plan(original: Directory, edited: Directory) -> Bool {
     or changes_mixed_binary(edited, original)
 }
 
+// Whether going from `before` to `after` deletes a name, and adds it with other spacing.
+spec fn respaces_name(before: Directory, after: Directory) -> Bool {
+  any a in before.entries {
+    any b in after.entries {
+      not after.has(a.name)
+        and not before.has(b.name)
+        and a.name.key_without_spacing() == b.name.key_without_spacing()
+    }
+  }
+}
+
+// Whether it changes an attribute that `before` has both with and without `;binary`.
 spec fn changes_mixed_binary(before: Directory, after: Directory) -> Bool {
   any a in before.entries {
     any b in after.entries {

@@ -81,3 +81,16 @@ test "a level may be left out under an entry that stays" {
   expect steps_between("ou=a cn=1,ou=2,ou=a", "ou=a cn=3,ou=2,ou=a").0
     == "+cn=3,ou=2,ou=a -cn=1,ou=2,ou=a"
 }
+
+test "a stray space in a parent's name is blamed, and not the child that it leaves behind" {
+  expect steps_between("ou=a cn=1,ou=a", `cn=1,ou=a ou=a\20`) fails Refusal {
+    file: :edited,
+    line: 4,
+    problem: :respaced_name,
+  }
+}
+
+test "a name may be added or deleted beside one that stays, whatever their spacing" {
+  expect steps_between("ou=a", `ou=a ou=a\20`) == (`+ou=a\20`, `-ou=a\20`)
+  expect steps_between(`ou=a ou=a\20`, "ou=a") == (`-ou=a\20`, `+ou=a\20`)
+}

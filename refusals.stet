@@ -26,6 +26,7 @@ pub table Problem    | explanation: Str {
   ancestor_added     | "this entry is under one that the edited copy adds, so that one exists already"
   missing_parent     | "this entry's parent is in neither file, yet an ancestor is added or deleted"
   mixed_binary       | "this entry has an edited attribute both with and without ;binary"
+  respaced_name      | "this name differs only in spacing from one that the edited copy deletes"
 }
 
 // Lines count from 1. A folded line has the number of its first part.

@@ -4,7 +4,7 @@ import random { Rng }
 import /ldif
 import /refusals { Problem }
 import ./exports { Style, plain_style }
-import ./plain_names { Place }
+import ./plain_names { Place, without_spacing }
 import ./server { Contents, Kind, Values }
 import ./spelling { pick }
 
@@ -67,11 +67,22 @@ fn file_of(contents: Contents, style: Style) -> List<u8> {
 fn expect_round_trip(facts: [Fact], export_style: Style, copy_style: Style) {
   before = contents_of(facts.filter(fact => fact.presence != :copy_only))
   after = contents_of(facts.filter(fact => fact.presence != :export_only))
-  files = ldif.compare(file_of(before, export_style), file_of(after, copy_style))
+  files = ldif.compare(file_of(before, export_style), file_of(after, copy_style)) catch refusal {
+    expect refusal.problem == :respaced_name and respaces_name(before, after)
+    return
+  }
+
   expect_made_and_undone(before, after, files)
 }
 
+fn respaces_name(before: Contents, after: Contents) -> Bool {
+  deleted = before.keys().filter(place => not after.has(place)).map(without_spacing)
+  after.any((place, _) => not before.has(place) and deleted.has(without_spacing(place)))
+}
+
 fn expect_made_and_undone(before: Contents, after: Contents, files: ldif.ChangeFiles) {
+  expect not respaces_name(before, after)
+
   var directory = copy before
   changed = server.apply(edit directory, files.changes)
   expect directory == after
@@ -229,8 +240,8 @@ fn has_orphan(contents: Contents) -> Bool {
   contents.any((place, _) => server.lacks_parent(contents, place))
 }
 
-// The files have to be refused just if no directory could be as one of them says. Returns the
-// problem if they were.
+// The files have to be refused just if no directory could be as one of them says, or they change a
+// name's spacing. Returns the problem if they were.
 fn check_drawn_tree(seed: u32, export_style: Style, copy_style: Style) -> Problem? {
   var rng = random.new(seed)
   tree = draw_tree(edit rng)
@@ -238,7 +249,8 @@ fn check_drawn_tree(seed: u32, export_style: Style, copy_style: Style) -> Proble
   original = partial_file(before, tree, export_style, edit rng)
   edited = partial_file(after, tree, copy_style, edit rng)
   files = ldif.compare(original, edited) catch refusal {
-    expect has_orphan(before) or has_orphan(after)
+    expect (refusal.problem == :respaced_name) == respaces_name(before, after)
+    expect refusal.problem == :respaced_name or has_orphan(before) or has_orphan(after)
     return refusal.problem
   }
 

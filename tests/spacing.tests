@@ -41,8 +41,8 @@ fn file_of(places: [Place], edit rng: Rng) -> Text {
 fn check_drawn_spacing(seed: u32) -> Bool {
   var rng = random.new(seed)
   depth = rng.between(1, 2)  // They're all as deep, so none is under another.
-  names = List.filled_by(3, _ => List.filled_by(depth, _ => spelling.draw_component(edit rng)))
-  places = Set.of(List.filled_by(6, _ => respaced(pick(edit rng, names), edit rng))).keys()
+  names = List.filled_by(2, _ => List.filled_by(depth, _ => spelling.draw_component(edit rng)))
+  places = Set.of(List.filled_by(10, _ => respaced(pick(edit rng, names), edit rng))).keys()
   before = places.filter(_ => rng.chance(0.6))
   after = places.filter(_ => rng.chance(0.6))
   original = file_of(before, edit rng)
@@ -51,8 +51,12 @@ fn check_drawn_spacing(seed: u32) -> Bool {
   deleted = before.filter(place => not after.has(place)).map(without_spacing)
   first = after.find_where(place => not before.has(place) and deleted.has(without_spacing(place)))
   if first is some(at) {
-    expect ldif.compare(original, edited) fails Refusal { file: :edited, line, .. }
-      and line == 3 + 3 * at
+    expect ldif.compare(original, edited) fails Refusal {
+      file: :edited,
+      line: 3 + 3 * at,
+      problem: :respaced_name,
+    }
+
     return true
   }
 
