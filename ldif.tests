@@ -234,3 +234,18 @@ test "a name that loses its space altogether is another entry" {
   files = compare(ann, ann.replace("Ann Lee", "AnnLee"))
   expect (files.added, files.modified, files.deleted) == (1, 0, 1)
 }
+
+test "a file that's cut off in a line isn't read as an edit" {
+  cut = ann.trim_suffix("ple.com\n")
+  expect compare(ann, cut) fails Refusal { file: :edited, line: 2, .. }
+  expect compare(cut, ann) fails Refusal { file: :original, line: 2, .. }
+}
+
+test "a copy that failed to save doesn't delete everything" {
+  expect compare(each(ann, ""), "") fails Refusal { file: :edited, line: 1, .. }
+}
+
+test "an export may be empty, and a copy may have just its version" {
+  expect compare("", ann).added == 1
+  expect compare(ann, "version: 1\n").deleted == 1
+}
