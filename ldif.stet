@@ -32,6 +32,9 @@ export fn compare(original: [u8], edited: [u8]) -> ChangeFiles fails Refusal {
     lines.is_line_of(if refusal.file == :original { original } else { edited }, refusal.line)
   }
 
+  // No changes come of a file that stops inside a line, or of a copy with no bytes.
+  claim if succeeds { (original.is_empty() or original.last() == '\n') and edited.last() == '\n' }
+
   // A file that can't be read is refused, for the reader's reason.
   claim if Directory.read(:original, original) fails refusal { fails refusal }
   claim if Directory.read(:original, original) succeeds

@@ -94,6 +94,24 @@ test "a bad line in an entry is refused, with the number of its first part" (
   }
 }
 
+test "a file that's cut off at any byte inside a line is refused at that line" (
+  seed: u32,
+  style: Style,
+) {
+  var rng = random.new(seed)
+  sound = draw_export(style, edit rng).pieces.flatten()
+  file = pick(edit rng, File.all)
+  var line = 1
+  for at, byte in sound {
+    if byte == '\n' {
+      line += 1
+    } else {
+      refusal = refusal_of(file, sound[..=at], sound)
+      expect refusal?.file == file and refusal?.line == line
+    }
+  }
+}
+
 // Loses, repeats or moves a line, as someone might while cutting and pasting.
 fn damage_lines(edit pieces: List<List<u8>>, edit rng: Rng) {
   at = rng.below(pieces.size)
