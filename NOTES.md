@@ -14,11 +14,6 @@
 - **May a subtree that's added or deleted skip a level?** SPEC.md doesn't say. It's refused, since a
   directory won't add an entry with no parent, or delete one that still has a child. A server that
   keeps the lower entry in a separate database might allow it, and there it takes two edits.
-- **Should a copy that may be damaged be refused?** An empty one deletes everything, and one that's
-  cut short deletes the rest, or changes the value that it ends in. With no blank line before it, a
-  joined file's `version: 1` or a search's `result:` becomes an attribute of the entry above. All of
-  that is valid LDIF, so it's read as an edit. The library could instead ask for a final line break,
-  or take a limit on deletions.
 - **Should an entry be added after those that it names?** Additions are in the order of their names,
   so a new group in `ou=Groups` comes before its new member in `ou=People`. So does a reversal's, if
   both were deleted. A directory that checks members refuses that. Adding the members afterwards
@@ -64,6 +59,12 @@
 
 ### Reading
 - Files are UTF-8, with LF or CR LF, and may begin with a byte order mark. `version: 1` is optional.
+- A file whose last line has no line break is refused before any other fault in it is looked for.
+  The refusal gives that very line, even if it continues a folded one. A lone CR isn't a line break,
+  and a byte order mark alone counts as a line. A file in UTF-16 is told to be saved as UTF-8.
+- A copy of no bytes is refused at line 1. An export may have none.
+- Inside an entry, `version:`, `result:` and a search's other notes are attributes, so a lost blank
+  line adds them to the entry above.
 - Spaces at the end of a plain value are kept. Those at its start are only kept in base64.
 - A value from a URL (`:<`) is refused, as is base64 that's cut short.
 - `changetype: add` straight after `dn:` is ignored, since ldifde exports that. Any other change

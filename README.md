@@ -39,8 +39,10 @@ int main(void) {
 }
 ```
 
-- An entry that the copy leaves out is deleted, so an empty copy deletes everything. Show staff the
-  counts `added`, `modified` and `deleted` before you apply the changes.
+- An entry that the copy leaves out is deleted, so a copy of just `version: 1` deletes everything.
+  A copy of no bytes is refused, and so is either file if its last line has no line break. But a cut
+  at a line's end can't be told from an edit, so show staff the counts `added`, `modified` and
+  `deleted` before you apply the changes.
 - Stop at the first record that the directory refuses. A later one may delete the entry that it was
   meant to replace, since a directory matches some names that stay different here: an alias such as
   `commonName` for `cn`, an accent that's typed as two characters, and rare hex encodings such as
@@ -64,6 +66,7 @@ For any contents of the two files:
 - `ldif_compare` doesn't panic or loop forever. Nor does `ldif_same_name`, for any two names.
 - A refusal gives the number of a line that its file has. If a file can't be read, the refusal names
   that file, or the export if neither can.
+- A file whose last line has no line break is refused, and so is a copy of no bytes.
 
 Given the entries that were read from them:
 
@@ -104,7 +107,7 @@ the reversal can't restore what the export left out, such as a deleted account's
   ([tests/spacing.tests](tests/spacing.tests)).
 - Reading a file into entries, and refusing a malformed one at the right line. Drawn exports are
   damaged, and compared with a plain reader ([tests/damage.tests](tests/damage.tests)). Damage that
-  leaves valid LDIF, such as a file that's cut short between entries, is read as an edit.
+  leaves valid LDIF, such as a file that's cut short at a line's end, is read as an edit.
 - Which spellings of an attribute are the same, and finding those that mix `;binary`.
 - That the listed attributes are replaced whole. The list hasn't been checked against a schema.
 - That a directory accepts the files as a whole, and that the reversal's last n records undo the

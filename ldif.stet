@@ -33,7 +33,9 @@ export fn compare(original: [u8], edited: [u8]) -> ChangeFiles fails Refusal {
   }
 
   // No changes come of a file that stops inside a line, or of a copy with no bytes.
-  claim if succeeds { (original.is_empty() or original.last() == '\n') and edited.last() == '\n' }
+  claim if succeeds {
+    (original.is_empty() or original.last() == '\n') and edited.last() == '\n'
+  }
 
   // A file that can't be read is refused, for the reader's reason.
   claim if Directory.read(:original, original) fails refusal { fails refusal }

@@ -22,6 +22,7 @@ const export_text = """
   dn: cn=Desk,dc=example
   member: cn=Lee\\, Ann,ou=People,dc=example
   member: cn=Bob,ou=Temps,dc=example
+
   """
 
 const edited_text = """
@@ -42,6 +43,7 @@ const edited_text = """
   cn: Lee, Ann
   description: indented
   mail: ann@example.com
+
   """
 
 test "the changes add, then modify, then delete" {
@@ -139,15 +141,20 @@ test "the reversal undoes each step, from the last to the first" {
 }
 
 test "a copy that wasn't edited gives files with no records" {
-  text = each("", export_text, edited_text)
+  text = each("version: 1\n", export_text, edited_text)
   files = compare(text, text)
   expect (files.added, files.modified, files.deleted) == (0, 0, 0)
   expect files.changes == "version: 1\n".bytes and files.undo == files.changes
 }
 
 test "a refusal says which file is at fault" {
-  expect compare("oops", edited_text) fails Refusal { file: :original, line: 1, problem: :no_colon }
-  expect compare(export_text, "oops") fails Refusal { file: :edited, line: 1, problem: :no_colon }
+  expect compare("oops\n", edited_text) fails Refusal {
+    file: :original,
+    line: 1,
+    problem: :no_colon,
+  }
+
+  expect compare(export_text, "oops\n") fails Refusal { file: :edited, line: 1, problem: :no_colon }
   expect Refusal { file: :edited, line: 7, problem: :no_attributes }.message()
     == "line 7 of the edited copy: the entry has no attributes"
 }
@@ -210,7 +217,7 @@ test "a certificate that's added without ;binary can't wipe out the one that has
 test "an attribute may be both with and without ;binary, so long as it isn't edited" {
   original = "dn: cn=Ann\nuserCertificate;binary:: AAE=\nuserCertificate:: AAE=\n"
   expect compare(original, "{original}{each("mail", "userCertificate;x-old")}: a\n").modified == 1
-  expect compare(original, "").deleted == 1
+  expect compare(original, "version: 1\n").deleted == 1
 }
 
 test "a paged export that stops after a good page doesn't delete the later pages' entries" {
@@ -237,12 +244,12 @@ test "a name that loses its space altogether is another entry" {
 
 test "a file that's cut off in a line isn't read as an edit" {
   cut = ann.trim_suffix("ple.com\n")
-  expect compare(ann, cut) fails Refusal { file: :edited, line: 2, .. }
-  expect compare(cut, ann) fails Refusal { file: :original, line: 2, .. }
+  expect compare(ann, cut) fails Refusal { file: :edited, line: 2, problem: :cut_short }
+  expect compare(cut, ann) fails Refusal { file: :original, line: 2, problem: :cut_short }
 }
 
 test "a copy that failed to save doesn't delete everything" {
-  expect compare(each(ann, ""), "") fails Refusal { file: :edited, line: 1, .. }
+  expect compare(each(ann, ""), "") fails Refusal { file: :edited, line: 1, problem: :empty_copy }
 }
 
 test "an export may be empty, and a copy may have just its version" {

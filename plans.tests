@@ -1,14 +1,11 @@
 // Makes a directory from words such as `ou=a,dc=x/blue`, which is a name and a description.
 fn directory_of(file: refusals.File, words: Str) -> Directory {
-  Directory.read(
-    file,
-    words.words()
-      .map(word => {
-        (name, description) = word.cut('/')
-        "dn: {name}\ndescription: {description else ""}\n\n"
-      })
-      .join(""),
-  )
+  records = words.words().map(word => {
+    (name, description) = word.cut('/')
+    "dn: {name}\ndescription: {description else ""}\n\n"
+  })
+
+  Directory.read(file, "{records.join("")}\n")
 }
 
 fn Plan.steps(self) -> Text {

@@ -12,6 +12,12 @@ pub fn read_entries(file: File, text: [u8]) -> List<Entry> fails Refusal {
     every entry in result { is_line_of(text, entry.line) and not entry.fields.is_empty() }
   }
 
+  claim if succeeds {
+    text.last() == '\n' or (text.is_empty() and file == :original)
+  }
+
+  refuse_if_cut_short(file, text)
+
   var reader = lines.Reader.new(file, text), entries = List<Entry>(), attributes = Attributes()
   var promise_line: Int? = none  // Where the latest page of a search said that another follows.
   while not reader.is_at_end() {
@@ -47,6 +53,17 @@ pub fn read_entries(file: File, text: [u8]) -> List<Entry> fails Refusal {
 
   if promise_line is some(line) { fail Refusal { file, line, problem: :incomplete_search } }
   entries
+}
+
+// What's left of a file after a failed save is often valid LDIF, and would be read as an edit.
+fn refuse_if_cut_short(file: File, text: [u8]) fails Refusal {
+  if text.is_empty() {
+    if file == :edited { fail Refusal { file, line: 1, problem: :empty_copy } }
+  } else if text.last() != '\n' {
+    // In UTF-16 a line break ends in a zero byte, so adding another wouldn't help.
+    problem = if text.ends_with("\n\u{0}") { Problem.stray_control } else { :cut_short }
+    fail Refusal { file, line: 1 + text.count(byte => byte == '\n'), problem }
+  }
 }
 
 // The attributes that have been seen so far, by their spelling.

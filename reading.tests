@@ -15,13 +15,13 @@ fn refusal_of(text: Str) -> Refusal? {
 }
 
 test "entries are read in order" {
-  text = "version: 1\ndn: dc=x\ndc: x\n\n\n# Zoë\nDN:: Y249Wm/DqyxkYz14\ncn: Zoë\nCN;lang-en: Zoe"
+  text = "version: 1\ndn: dc=x\ndc: x\n\n\n# Zoë\nDN:: Y249Wm/DqyxkYz14\ncn: Zoë\nCN;lang-en: Zoe\n"
   expect describe(text) == "dc=x[dc=x]cn=Zoë,dc=x[cn=Zoë;CN;lang-en=Zoe]"
   expect describe(each("", "\n", "# nothing\n", "version: 1\n")) == ""
 }
 
 test "keywords for the top of a record are attributes inside an entry" {
-  expect describe("dn: dc=x\nversion: 7\nref: a\nresult: 4") == "dc=x[version=7;ref=a;result=4]"
+  expect describe("dn: dc=x\nversion: 7\nref: a\nresult: 4\n") == "dc=x[version=7;ref=a;result=4]"
 }
 
 test "an export from ldifde is read" {
@@ -45,6 +45,7 @@ test "an export from ldapsearch is read" {
     result: 0 Success
 
     # numEntries: 1
+
     """
 
   expect describe(text) == "dc=x[dc=x]"
@@ -76,26 +77,27 @@ test "a paged export from ldapsearch is read" {
     text: last page
     control: 1.2.840.113556.1.4.319 false MAUCAQAEAA==
     pagedresults: cookie=
+
     """
 
   expect describe(text) == "dc=x[dc=x]dc=y[dc=y]"
 }
 
 test "a search that ends with any result but 0 is refused, even after a good page" {
-  text = "search: 2\nresult: 0 Success\n\nsearch: 3\nresult: {each(1..=123)} Trouble"
+  text = "search: 2\nresult: 0 Success\n\nsearch: 3\nresult: {each(1..=123)} Trouble\n"
   expect refusal_of(text) == Refusal { file: :original, line: 5, problem: :incomplete_search }
 }
 
 test "only a search's last page says whether it finished" {
   page = "search: 2\nresult: 0 Success\npagedresults: {each("", "estimate=9 ")}cookie="
   expect refusal_of("{page}Ag==\n\n{page}\n") is none
-  expect refusal_of("dn: dc=x\npagedresults: cookie=Ag==") is none
-  expect refusal_of("{page}\n\n{page}Ag==\n\ndn: dc=x\ndc: x")
+  expect refusal_of("dn: dc=x\npagedresults: cookie=Ag==\n") is none
+  expect refusal_of("{page}\n\n{page}Ag==\n\ndn: dc=x\ndc: x\n")
     == Refusal { file: :original, line: 7, problem: :incomplete_search }
 }
 
 test "exports can be joined end to end, and their keywords may have any case" {
-  text = "version: 1\ndn: dc=x\ndc: x\n\nVersion: 1 \nDN: dc=y\nchangeType: Add \ndc: y"
+  text = "version: 1\ndn: dc=x\ndc: x\n\nVersion: 1 \nDN: dc=y\nchangeType: Add \ndc: y\n"
   expect describe(text) == "dc=x[dc=x]dc=y[dc=y]"
 }
 
@@ -115,5 +117,19 @@ test "a bad record is refused with its line" {
     ("dn: dc=x\ndc: x\n\nsearch: 2\nresult: 4 Size limit exceeded", 5, Problem.incomplete_search),
   )
 
-  expect refusal_of(text) == Refusal { file: :original, line, problem }
+  expect refusal_of("{text}\n") == Refusal { file: :original, line, problem }
+}
+
+test "a last line with no line break is refused, whatever kind of line it is" {
+  last = each("cn: a", "cn: a\r", "cn", "cn:: QQ", "# a note", " folded", " ", "\t", "\u{0}\u{0}")
+  expect refusal_of("dn: dc=x\ndc: x\n{last}")
+    == Refusal { file: :original, line: 3, problem: :cut_short }
+}
+
+test "a file in UTF-16 is refused for its encoding, and not for its last line" {
+  text = "dn: dc=x\r\ndc: x\r\n".bytes.flat_map(byte => [byte, 0])
+  expect read_entries(:original, concat([[0xff, 0xfe], text])) fails Refusal {
+    problem: :stray_control,
+    ..,
+  }
 }

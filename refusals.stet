@@ -27,9 +27,12 @@ pub table Problem    | explanation: Str {
   missing_parent     | "this entry's parent is in neither file, yet an ancestor is added or deleted"
   mixed_binary       | "this entry has an edited attribute both with and without ;binary"
   respaced_name      | "this name differs only in spacing from one that the edited copy deletes"
+  cut_short          | "the file may be cut short; if it isn't, its last line needs a line break"
+  empty_copy         | "the file is empty, so it may not have been saved"
 }
 
-// Lines count from 1. A folded line has the number of its first part.
+// Lines count from 1. A folded line has the number of its first part, unless the file stops inside
+// it.
 pub data Refusal { file: File, line: Int, problem: Problem }
 
 // Says what's wrong and where, for a person to read. It quotes nothing from the files.

@@ -106,8 +106,7 @@ test "a file that's cut off at any byte inside a line is refused at that line" (
     if byte == '\n' {
       line += 1
     } else {
-      refusal = refusal_of(file, sound[..=at], sound)
-      expect refusal?.file == file and refusal?.line == line
+      expect refusal_of(file, sound[..=at], sound) == Refusal { file, line, problem: :cut_short }
     }
   }
 }
@@ -127,17 +126,18 @@ const typos: List<Text> = ["\n", "\n\n", "\n ", "\r", " ", "\t", ":", ":<", "#",
 
 fn damage_bytes(edit bytes: List<u8>, edit rng: Rng) {
   rest = bytes.split_off(rng.below(bytes.size + 1))
-  match rng.below(6) {
-    0 => {}  // The file is cut short.
+  match rng.below(7) {
+    0 => if rng.chance(0.1) { bytes.clear() }  // The file is cut short, or nothing is saved.
     1 => bytes.extend(rest[min(rng.between(1, 3), rest.size)..])
     2 => bytes.extend(concat([rng.bytes(1), rest[min(1, rest.size)..]]))
+    3 => bytes.push('\n')  // It's cut short, and an editor then ends its last line.
     else => bytes.extend(concat([pick(edit rng, typos), rest]))
   }
 }
 
 // Writes entries so that there's only one way to read them.
 fn plain_file(entries: [Entry]) -> Text {
-  var file = ""
+  var file = "version: 1\n"
   for entry in entries {
     file.add("\ndn:: {codec.base64(entry.name)}\n")
     for (label, value) in entry.fields { file.add("{label}:: {codec.base64(value)}\n") }
@@ -155,6 +155,13 @@ fn check_damaged_file(seed: u32, style: Style) -> Problem? {
   if has_damaged_lines { damage_lines(edit pieces, edit rng) }
   var damaged = pieces.flatten()
   for _ in Int(has_damaged_lines)..rng.between(1, 2) { damage_bytes(edit damaged, edit rng) }
+
+  if damaged.is_empty() {
+    expect refusal_of(:edited, damaged, sound)
+      == Refusal { file: :edited, line: 1, problem: :empty_copy }
+    expect ldif.compare(damaged, plain_file([])).changes.utf8_lossy() == "version: 1\n"
+    return :empty_copy
+  }
 
   entries = plain_reader.entries_of(damaged) catch fault {
     for file in File.all {

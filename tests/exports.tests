@@ -20,6 +20,7 @@ pub const plain_style = Style {
 
 pub fn file_of(contents: Contents, style: Style, spell: fn(Place) -> Text) -> List<u8> {
   var rng = random.new(style.seed), out = List<u8>(), places = contents.keys()
+  if places.is_empty() { add_line(edit out, "version", "1", style) }
   rng.shuffle(edit places)
   for place in places {
     add_line(edit out, "dn", spell(place), style)

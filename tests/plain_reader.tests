@@ -14,8 +14,14 @@ data Line { number: Int, bytes: List<u8> }
 
 fn Line.fault(self, problem: Problem) -> Fault { Fault { lines: [@number], problem } }
 
-// Fails at the first fault in the file. Then it looks for a missing page, and for repeated names.
+// Fails if the last line has no line break, and otherwise at the first fault in the file. Then it
+// looks for a missing page, and for repeated names.
 pub fn entries_of(file: [u8]) -> List<Entry> fails Fault {
+  parts = file.split('\n').list()
+  unfinished = Line { number: parts.size, bytes: parts[parts.size - 1] }
+  if unfinished.bytes == [0] and parts.size > 1 { fail unfinished.fault(:stray_control) }
+  if not unfinished.bytes.is_empty() { fail unfinished.fault(:cut_short) }
+
   var entries = List<Entry>(), pages = List<Line>()
   for record in unfold(file).split_where(line => line.bytes.all(byte => byte is ' ' | '\t')) {
     if entry_of(record) is some(entry) {

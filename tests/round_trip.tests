@@ -172,7 +172,7 @@ test "an edit is made and undone whichever values have ;binary, unless one file 
 }
 
 test "someone who joins a group after the export survives the changes and the reversal" {
-  files = ldif.compare("dn: dc=x\ndescription: Ann", "dn: dc=x\ndescription: Bob")
+  files = ldif.compare("dn: dc=x\ndescription: Ann\n", "dn: dc=x\ndescription: Bob\n")
   joined = Map.of_pairs([
     (Node.root.place(), Set.of(["Ann", "Cy"].map(name => (Kind.note, concat([name]))))),
   ])

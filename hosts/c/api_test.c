@@ -23,7 +23,7 @@ static void test_files_outlive_the_input(void) {
   char *input = malloc(sizeof entry);
   CHECK(input);
   memcpy(input, entry, sizeof entry);
-  ldif_ChangeFilesOrRefusal result = ldif_compare(bytes(input), (ldif_Bytes){NULL, 0});
+  ldif_ChangeFilesOrRefusal result = ldif_compare(bytes(input), bytes("version: 1\n"));
   memset(input, 0, sizeof entry);
   free(input);
 
@@ -39,6 +39,11 @@ static void test_refusal(void) {
   CHECK(result.kind == ldif_ChangeFilesOrRefusal_failed);
   CHECK(result.failed.file == ldif_File_edited && result.failed.line == 2);
   CHECK(result.failed.problem == ldif_Problem_not_utf8);
+
+  result = ldif_compare((ldif_Bytes){NULL, 0}, (ldif_Bytes){NULL, 0});
+  CHECK(result.kind == ldif_ChangeFilesOrRefusal_failed);
+  CHECK(result.failed.file == ldif_File_edited && result.failed.line == 1);
+  CHECK(result.failed.problem == ldif_Problem_empty_copy);
 }
 
 static void test_names(void) {
@@ -63,7 +68,8 @@ static void test_threads(void) {
 static void test_the_caller_survives_a_lack_of_memory(void) {
   static char large[4 << 20] = "dn: cn=Ann\ncn: ";
   size_t start = strlen(large);
-  memset(large + start, 'a', sizeof large - start - 1);
+  memset(large + start, 'a', sizeof large - start - 2);
+  large[sizeof large - 2] = '\n';
 
   ldif_Heap heap = {.limit = 1 << 20};
   CHECK(ldif_TRY(&heap, ldif_compare(bytes(large), bytes(entry))) == ldif_OUT_OF_MEMORY);

@@ -18,7 +18,7 @@ def line(label, value):
 
 
 def ldif(directory):
-    return b"\n".join(
+    return b"version: 1\n" + b"\n".join(
         line(b"dn", name) + b"".join(line(*field) for field in fields)
         for name, fields in directory.items()
     )

@@ -47,4 +47,4 @@ def check(original, edited):
 # Each of the two files has a turn at being the longer.
 group = "dn: cn=Staff\nmember: cn=Ann\nmember: cn=Bob\n"
 check("", group)
-check(group, "")
+check(group, "version: 1\n")
