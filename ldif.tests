@@ -256,3 +256,18 @@ test "an export may be empty, and a copy may have just its version" {
   expect compare("", ann).added == 1
   expect compare(ann, "version: 1\n").deleted == 1
 }
+
+test "a password that's typed into the copy isn't added beside a hidden one" {
+  expect compare(ann, "{ann}userPassword: new\n") fails Refusal { file: :edited, line: 1, .. }
+}
+
+test "a password that the export shows can be changed, and put back" {
+  files = compare("{ann}userPassword: old\n", "{ann}userPassword: new\n")
+  expect (files.added, files.modified, files.deleted) == (0, 1, 0)
+  expect files.undo.ends_with("userPassword: new\n-\nadd: userPassword\nuserPassword: old\n-\n")
+}
+
+test "a new entry may have a password" {
+  files = compare("", "{ann}userPassword: new\n")
+  expect files.added == 1 and files.changes.ends_with("userPassword: new\n")
+}
