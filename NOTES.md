@@ -18,9 +18,6 @@
   so a new group in `ou=Groups` comes before its new member in `ou=People`. So does a reversal's, if
   both were deleted. A directory that checks members refuses that. Adding the members afterwards
   would suit it, but not one that refuses an empty group.
-- **What if the export hides an attribute's values?** A `userPassword` that's typed into the copy is
-  added beside any that the export didn't show, so the old one still works. Replacing it instead
-  would lose a value that the reversal can't restore.
 
 ## Rules that must always hold
 1. Applying the changes makes the directory match the edited copy, and touches nothing else.
@@ -54,6 +51,8 @@
   for another attribute.
 - An edit to an attribute is refused if either file's entry has it both with and without `;binary`,
   since servers disagree on whether that's one attribute or two.
+- The files are refused if an entry that's in both has `userPassword`, with any options, in the copy
+  and none in the export, which may hide one. The refusal gives the first such entry in the copy.
 - The library has no schema. It's for the directory to refuse an edit that breaks one, such as
   removing the value that an entry is named by.
 

@@ -49,6 +49,8 @@ int main(void) {
   BMPString. An edit of just a name's spacing is refused.
 - The reversal is for a directory that has had all of the changes. If only the first n records were
   applied, apply just its last n.
+- Set a password in the directory itself, unless the entry is new or the export shows its
+  `userPassword`. One that's typed into the copy is otherwise refused.
 - A refusal has a `file`, a `line` and a `problem`. [refusals.stet](refusals.stet) lists them.
 - `ldif_same_name` says whether two names are of the same entry. It gives no answer if either is
   malformed, or isn't UTF-8.
@@ -79,6 +81,7 @@ Given the entries that were read from them:
 - The files are refused in just these cases:
   - One of them has a name twice.
   - A name to be added and a name to be deleted differ only in spacing.
+  - An entry that's in both has a password in the copy, and none in the export.
   - The changes or the reversal would delete an entry that still has another under it, as far as
     the files show.
   - An edited attribute is both with and without `;binary` in one file's entry.
@@ -90,9 +93,9 @@ And for each line that's written:
   value can add a line of its own.
 
 The proofs take some things as given: which names and attributes are the same, which names differ
-only in spacing, which name is another's parent, and which attributes are replaced whole or mix
-`;binary`. The layout, and what an operation does to a directory, are our reading of RFC 2849 and
-RFC 4511.
+only in spacing, which name is another's parent, and which attributes are passwords, are replaced
+whole or mix `;binary`. The layout, and what an operation does to a directory, are our reading of
+RFC 2849 and RFC 4511.
 
 They also assume that the directory holds just what the export shows, and compares values byte for
 byte. A real one may refuse a record, as when `A@example.com` is added beside `a@example.com`. And
@@ -109,6 +112,8 @@ the reversal can't restore what the export left out, such as a deleted account's
   damaged, and compared with a plain reader ([tests/damage.tests](tests/damage.tests)). Damage that
   leaves valid LDIF, such as a file that's cut short at a line's end, is read as an edit.
 - Which spellings of an attribute are the same, and finding those that mix `;binary`.
+- Which attributes are passwords, and that the first entry to gain one is blamed
+  ([tests/passwords.tests](tests/passwords.tests)).
 - That the listed attributes are replaced whole. The list hasn't been checked against a schema.
 - That a directory accepts the files as a whole, and that the reversal's last n records undo the
   first n changes. They're applied to a strict model of a server, for drawn trees whose files leave

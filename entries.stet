@@ -70,6 +70,10 @@ pub data Field { attribute: Frozen<Attribute>, value: List<u8> }
 // The fields are in the file's order, and may repeat. Neither means anything to a directory.
 pub data Entry { name: Name, line: Int, fields: List<Field> }
 
+pub fn Entry.has_password(self) -> Bool {
+  @fields.any(field => field.attribute.key.cut(';').0 == "userpassword")
+}
+
 // Returns both keys of each attribute that's here with the option `binary` and also without it.
 pub fn mixed_binary_keys(fields: [Field]) -> Set<Text> {
   var mixed = Set<Text>()

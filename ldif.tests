@@ -258,7 +258,11 @@ test "an export may be empty, and a copy may have just its version" {
 }
 
 test "a password that's typed into the copy isn't added beside a hidden one" {
-  expect compare(ann, "{ann}userPassword: new\n") fails Refusal { file: :edited, line: 1, .. }
+  expect compare(ann, "{ann}userPassword: new\n") fails Refusal {
+    file: :edited,
+    line: 1,
+    problem: :hidden_password,
+  }
 }
 
 test "a password that the export shows can be changed, and put back" {

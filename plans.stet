@@ -43,6 +43,7 @@ pub fn Plan.between(original: Directory, edited: Directory) -> Plan fails Refusa
 
   // This comes first, since a stray space in a parent's name also leaves its children as orphans.
   refuse_respaced_names(added, deleted, edited.file)
+  refuse_hidden_passwords(original, edited)
   refuse_partial_subtrees(deleted, edited, original, :ancestor_deleted)
   refuse_partial_subtrees(added, original, edited, :ancestor_added)
   refuse_mixed_binary(original, edited)
@@ -105,6 +106,23 @@ fn refuse_respaced_names(added: [read Entry], deleted: [read Entry], file: File)
   respaced = added.filter(entry => keys.has(entry.name.key_without_spacing()))
   if respaced.map(entry => entry.line).min() is some(line) {
     fail Refusal { file, line, problem: :respaced_name }
+  }
+}
+
+// If the export hides an entry's password, adding another would leave the old one working, and
+// replacing it would lose a value that the reversal can't restore.
+fn refuse_hidden_passwords(original: Directory, edited: Directory) fails Refusal {
+  claim fails == adds_first_password(original, edited)
+  claim if fails refusal { edited.is_blamed_by(refusal) }
+
+  lines = edited.entries.filter_map(after => {
+    if not after.has_password() { return none }
+    before = try original.find(after.name)
+    if before.has_password() { none } else { after.line }
+  })
+
+  if lines.min() is some(line) {
+    fail Refusal { file: edited.file, line, problem: :hidden_password }
   }
 }
 
@@ -272,6 +290,7 @@ spec fn is_modified_rightly(modified: [ModifiedEntry], a: Entry, b: Entry) -> Bo
 // Whether the changes or their reversal would have to do something that isn't safe.
 pub spec fn has_no_plan(original: Directory, edited: Directory) -> Bool {
   respaces_name(original, edited)
+    or adds_first_password(original, edited)
     or leaves_orphan(original, edited)
     or leaves_orphan(edited, original)
     or skips_level(original, edited)
@@ -287,6 +306,15 @@ spec fn respaces_name(before: Directory, after: Directory) -> Bool {
       not after.has(a.name)
         and not before.has(b.name)
         and a.name.key_without_spacing() == b.name.key_without_spacing()
+    }
+  }
+}
+
+// Whether it gives a password to an entry that `before` shows with none.
+spec fn adds_first_password(before: Directory, after: Directory) -> Bool {
+  any a in before.entries {
+    any b in after.entries {
+      a.name.key == b.name.key and b.has_password() and not a.has_password()
     }
   }
 }

@@ -185,6 +185,12 @@ test "the damage reaches every problem that one file can have" {
   var seen = Set<Problem?>()
   for seed in 0..2000 { seen.add(check_damaged_file(u32(seed), plain_style)) }
   expect seen.has(none)
-  expect Problem.all.filter(problem => not seen.has(problem))
-    == [:ancestor_deleted, :ancestor_added, :missing_parent, :mixed_binary, :respaced_name]
+  expect Problem.all.filter(problem => not seen.has(problem)) == [
+    :ancestor_deleted,
+    :ancestor_added,
+    :missing_parent,
+    :mixed_binary,
+    :respaced_name,
+    :hidden_password,
+  ]
 }

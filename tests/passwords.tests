@@ -34,9 +34,12 @@ fn expect_no_second_password(accounts: [Account]) {
     edited.add(record_of("UID={number}\\2d{i}", copied))
   }
 
-  if risky_lines.first() is some(first) {
-    expect ldif.compare(original, edited) fails Refusal { file: :edited, line, .. }
-      and line == first
+  if risky_lines.first() is some(line) {
+    expect ldif.compare(original, edited) fails Refusal {
+      file: :edited,
+      line,
+      problem: :hidden_password,
+    }
   } else {
     expect ldif.compare(original, edited).modified == accounts.count(account => {
       account.exported != account.copied
