@@ -275,3 +275,56 @@ test "a new entry may have a password" {
   files = compare("", "{ann}userPassword: new\n")
   expect files.added == 1 and files.changes.ends_with("userPassword: new\n")
 }
+
+// Returns the first part of each record's name, such as `cn=Desk`.
+fn order_of(file: [u8]) -> Text {
+  file.utf8_lossy().lines().filter_map(line => (try line.strip_prefix("dn: ")).cut(',').0).join(" ")
+}
+
+const team = """
+  dn: cn=All,ou=Groups,dc=x
+  member: cn=Desk,ou=Groups,dc=x
+
+  dn: cn=Desk,ou=Groups,dc=x
+  member: UID=\\61nn, ou=People,dc=x
+
+  dn: uid=ann,ou=People,dc=x
+  manager: uid=zoe,ou=People,dc=x
+
+  dn: uid=zoe,ou=People,dc=x
+  manager: uid=zoe,ou=People,dc=x
+
+  """
+
+test "a group is added after its members, and a person after their manager" {
+  files = compare("", team)
+  expect order_of(files.changes) == "uid=zoe uid=ann cn=Desk cn=All"
+  expect order_of(files.undo) == "cn=All cn=Desk uid=ann uid=zoe"
+  expect files.changes.contains("\nmember: UID=\\61nn, ou=People,dc=x\n")
+}
+
+test "a deleted team is put back with its members first" {
+  files = compare(team, "version: 1\n")
+  expect order_of(files.changes) == "cn=All cn=Desk uid=ann uid=zoe"
+  expect order_of(files.undo) == "uid=zoe uid=ann cn=Desk cn=All"
+}
+
+test "a group that names its own child comes before it, and after its other members" {
+  edited = """
+    dn: cn=A,dc=x
+    member: cn=B,cn=A,dc=x
+    member: cn=C,dc=x
+    member: not a name
+
+    dn: cn=B,cn=A,dc=x
+    cn: B
+
+    dn: cn=C,dc=x
+    cn: C
+
+    """
+
+  files = compare("", edited)
+  expect order_of(files.changes) == "cn=C cn=A cn=B"
+  expect order_of(files.undo) == "cn=B cn=A cn=C"
+}
