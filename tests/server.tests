@@ -39,7 +39,7 @@ pub fn records_of(file: [u8]) -> List<Text> {
 pub fn apply_record(edit contents: Contents, record: Str) -> Place {
   lines = record.lines().map(parse_line)
   expect lines[0].0 == "dn" and lines[1].0 == "changetype"
-  place = plain_names.parse(lines[0].1.utf8_lossy()) else panic("bad name in {record}")
+  place = place_of(record)
   match lines[1].1.utf8_lossy() {
     "add" => add(edit contents, place, lines[2..])
     "modify" => modify(edit contents[place], lines[2..])
@@ -48,6 +48,11 @@ pub fn apply_record(edit contents: Contents, record: Str) -> Place {
   }
 
   place
+}
+
+pub fn place_of(record: Str) -> Place {
+  name = parse_line(record.cut('\n').0).1
+  plain_names.parse(name.utf8_lossy()) else panic("bad name in {record}")
 }
 
 fn parse_line(line: Str) -> Line {
