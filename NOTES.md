@@ -14,18 +14,19 @@
 - **May a subtree that's added or deleted skip a level?** SPEC.md doesn't say. It's refused, since a
   directory won't add an entry with no parent, or delete one that still has a child. A server that
   keeps the lower entry in a separate database might allow it, and there it takes two edits.
-- **Should an entry be added after those that it names?** Additions are in the order of their names,
-  so a new group in `ou=Groups` comes before its new member in `ou=People`. So does a reversal's, if
-  both were deleted. A directory that checks members refuses that. Adding the members afterwards
-  would suit it, but not one that refuses an empty group.
+- **Does a `uniqueMember` with a UID name its entry?** RFC 4517 lets the name be followed by one, as
+  in `uid=ann,dc=x#'01'B`. Here the whole value is matched as a name, so that one isn't Ann's, and
+  its group may be added before her.
 
 ## Rules that must always hold
 1. Applying the changes makes the directory match the edited copy, and touches nothing else.
 2. Applying the changes and then the reversal restores every value exactly, including binary
    values and leading spaces.
-3. In both files, parents are added before their children and deleted after them.
-4. Names that differ only in escaping are the same entry, and different names never are.
-5. A file that can't be understood is refused, with its line. It never yields a guess, and never
+3. In both files, parents are added before their children and deleted after them, whatever the
+   entries name.
+4. Outside a ring, no entry is added before a new entry that it names, in either file.
+5. Names that differ only in escaping are the same entry, and different names never are.
+6. A file that can't be understood is refused, with its line. It never yields a guess, and never
    crashes the tool.
 
 ## Other rules
@@ -74,6 +75,12 @@
 ### Writing
 - Each file has its additions, then its modifications, then its deletions. It's ASCII, folded at 76
   columns, and is just `version: 1` if nothing changed.
+- An entry names another by a value of `member`, `uniqueMember`, `manager`, `owner` or `managedBy`,
+  with any options. Those are matched as names, so escaping and case don't count. A value that isn't
+  a name, or names the entry itself, has no bearing on the order.
+- Additions are in the order of their names, from the root down, if that keeps rules 3 and 4.
+  Otherwise what an entry needs is moved ahead of it, and a ring's entries go together, in the order
+  of their names. Deletions are in the opposite order to the other file's additions.
 - A modification names the values that it deletes and adds, so it keeps others that were added since
   the export. The exceptions are the standard attributes that a directory can't compare, such as
   `jpegPhoto`, which are replaced whole. entries.stet lists them.

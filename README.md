@@ -47,6 +47,11 @@ int main(void) {
   meant to replace, since a directory matches some names that stay different here: an alias such as
   `commonName` for `cn`, an accent that's typed as two characters, and rare hex encodings such as
   BMPString. An edit of just a name's spacing is refused.
+- An entry is added after the new entries that it names in `member`, `uniqueMember`, `manager`,
+  `owner` or `managedBy`, and deleted before them. That can't be done in a *ring*, where entries lead
+  back to one another by those names and by their parents, as when two groups name each other or one
+  names its own child. Parents still come first, but the references within a ring may be out of
+  order, and a directory that checks them will refuse one.
 - The reversal is for a directory that has had all of the changes. If only the first n records were
   applied, apply just its last n.
 - Set a password in the directory itself, unless the entry is new or the export shows its
@@ -77,7 +82,10 @@ Given the entries that were read from them:
   direction, and the three counts are exact.
 - An addition has each of its entry's values once. A modification's operations leave exactly the
   values that are wanted, and never add one that's there or delete one that isn't.
-- In both files, parents are added before their children and deleted after them.
+- In both files, parents are added before their children and deleted after them, whatever the
+  entries name.
+- In both files, an entry is added after the added entries that it names, and deleted before the
+  deleted ones, unless the two are in a ring.
 - The files are refused in just these cases:
   - One of them has a name twice.
   - A name to be added and a name to be deleted differ only in spacing.
@@ -93,9 +101,9 @@ And for each line that's written:
   value can add a line of its own.
 
 The proofs take some things as given: which names and attributes are the same, which names differ
-only in spacing, which name is another's parent, and which attributes are passwords, are replaced
-whole or mix `;binary`. The layout, and what an operation does to a directory, are our reading of
-RFC 2849 and RFC 4511.
+only in spacing, which name is another's parent, which entries an entry names, and which attributes
+are passwords, are replaced whole or mix `;binary`. The layout, and what an operation does to a
+directory, are our reading of RFC 2849 and RFC 4511.
 
 They also assume that the directory holds just what the export shows, and compares values byte for
 byte. A real one may refuse a record, as when `A@example.com` is added beside `a@example.com`. And
@@ -112,6 +120,8 @@ the reversal can't restore what the export left out, such as a deleted account's
   damaged, and compared with a plain reader ([tests/damage.tests](tests/damage.tests)). Damage that
   leaves valid LDIF, such as a file that's cut short at a line's end, is read as an edit.
 - Which spellings of an attribute are the same, and finding those that mix `;binary`.
+- Which entries an entry names, and that records stay in the order of their names if that will do
+  ([tests/references.tests](tests/references.tests)).
 - Which attributes are passwords, and that the first entry to gain one is blamed
   ([tests/passwords.tests](tests/passwords.tests)).
 - That the listed attributes are replaced whole. The list hasn't been checked against a schema.

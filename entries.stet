@@ -11,8 +11,20 @@ pub type Attribute {
   pub readonly key: Text,
   // If it has the option `binary`, the key that it would have without that.
   key_without_binary: Text?,
+  role: Role,
 }
   claim is_label(@text)
+
+// A directory may check that each value of a reference names an entry that it has.
+type Role = password | reference | other
+
+fn role_of(name: Str) -> Role {
+  match name {
+    "userpassword" => :password
+    "member" | "uniquemember" | "manager" | "owner" | "managedby" => :reference
+    else => :other
+  }
+}
 
 const word_bytes = ascii_set_where(c => c.is_letter() or c.is_digit() or c is '-' | '.' | '_')
 
@@ -32,6 +44,7 @@ pub fn Attribute.parse(label: [u8]) -> Attribute? {
     text,
     key: words.join(";"),
     key_without_binary: if others.size < words.size { others.join(";") } else { none },
+    role: role_of(lower.cut(';').0),
   }
 }
 
@@ -70,8 +83,14 @@ pub data Field { attribute: Frozen<Attribute>, value: List<u8> }
 // The fields are in the file's order, and may repeat. Neither means anything to a directory.
 pub data Entry { name: Name, line: Int, fields: List<Field> }
 
-pub fn Entry.has_password(self) -> Bool {
-  @fields.any(field => field.attribute.key.cut(';').0 == "userpassword")
+pub fn Entry.has_password(self) -> Bool { @fields.any(field => field.attribute.role == :password) }
+
+// Returns the keys of the entries that it refers to. A value that isn't a name refers to none.
+pub fn Entry.named_keys(self) -> List<List<u8>> {
+  @fields.filter_map(field => {
+    if field.attribute.role != :reference { return none }
+    (try Name.parse(try field.value.utf8())).key
+  })
 }
 
 // Returns both keys of each attribute that's here with the option `binary` and also without it.

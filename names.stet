@@ -10,6 +10,7 @@ pub type Name {
   // comma after each, so a name's key begins with the key of each of its ancestors.
   pub readonly key: List<u8>,
 }
+  claim @key.is_empty() or @key.last() == ','
 
 // Returns none if the text isn't a name. The empty text names the root.
 pub fn Name.parse(text: Str) -> Name? {
@@ -45,6 +46,11 @@ pub fn Name.is_above(self, other: Name) -> Bool {
 
 // Returns the key without its last component. The root has none, so it's taken as its own parent.
 pub fn Name.parent_key(self) -> [u8] {
+  claim @key.starts_with(result) and (result.size < @key.size or @key.is_empty())
+  claim every other: Name {
+    if other.is_above(self) { result.starts_with(other.key) }
+  }
+
   comma = (@key.strip_suffix(",") else @key).find_last(',') else return []
   @key[..=comma]
 }

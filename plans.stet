@@ -4,6 +4,7 @@ import ./directories { Directory }
 import ./entries { Entry, mixed_binary_keys, same_values }
 import ./modifications { Modification, differ_in, turns }
 import ./names { Name }
+import ./ordering { has_every_level, has_named_first, is_sorted_by_key }
 import ./refusals { File, Problem, Refusal }
 
 pub data ModifiedEntry { name: read Name, modification: Modification }
@@ -22,6 +23,8 @@ pub type Plan {
   claim every j in 0..@deleted.size {
     every i in 0..j { not @deleted[j].name.key.starts_with(@deleted[i].name.key) }
   }
+  // Outside a ring, an entry is added after those that it names, and deleted before them.
+  claim has_named_first(@added) and has_named_first(@deleted.reversed())
   // No entry is modified twice.
   claim every j in 0..@modified.size {
     every i in 0..j { @modified[i].name.key != @modified[j].name.key }
@@ -48,7 +51,11 @@ pub fn Plan.between(original: Directory, edited: Directory) -> Plan fails Refusa
   refuse_partial_subtrees(added, original, edited, :ancestor_added)
   refuse_mixed_binary(original, edited)
   refuse_mixed_binary(edited, original)
-  Plan { added, modified: modified_entries(original, edited), deleted: deleted.reversed() }
+  Plan {
+    added: ordering.for_adding(added),
+    modified: modified_entries(original, edited),
+    deleted: ordering.for_adding(deleted).reversed(),
+  }
 }
 
 // Returns the plan that undoes this one, step by step from the last to the first.
@@ -79,12 +86,6 @@ fn entries_missing_from(present: Directory, wanted: Directory) -> List<read Entr
   }
 
   missing
-}
-
-spec fn is_sorted_by_key(entries: [read Entry]) -> Bool {
-  every j in 0..entries.size {
-    every i in 0..j { entries[i].name.key.less(entries[j].name.key) }
-  }
 }
 
 // A directory takes two names that differ only in spacing for one. It would refuse to add the new
@@ -141,6 +142,8 @@ fn refuse_partial_subtrees(
   claim if fails refusal {
     present.is_blamed_by(refusal) or wanted.is_blamed_by(refusal)
   }
+
+  claim if succeeds { has_every_level(missing) }
 
   for entry in missing {
     if present.first_in_subtree(entry.name) is some(first) {

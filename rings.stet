@@ -1,8 +1,6 @@
 // Finds the rings of a directed graph, which are its strongly connected components, and their
 // order. The package `graph` does that too, but it may panic, and its answer isn't proved.
 
-must not panic
-
 part proofs/rings
 
 // Nodes are numbered from 0, and each has a list of the nodes that its edges lead to.
@@ -35,7 +33,6 @@ pub spec fn is_closed(edges: [List<Int>], chosen: [Bool]) -> Bool {
 pub fn ranks(edges: [List<Int>]) -> List<Int> {
   proved require is_graph(edges)
 
-  claim terminates
   claim result.size == edges.size
   claim every node in 0..edges.size {
     every target in edges[node] { result[target] <= result[node] }

@@ -54,6 +54,7 @@ def applied(directory, changes):
         (_, name), (_, change_type), *lines = map(parse_line, record.splitlines())
         if change_type == b"add":
             assert name not in directory
+            assert all(value in directory for label, value in lines if label == b"manager")
             directory[name] = set(lines)
         elif change_type == b"delete":
             del directory[name]
@@ -87,6 +88,11 @@ def group(numbers):
     return {b"cn=Everyone": {(b"member", name_of(number)) for number in numbers}}
 
 
+def chain(label, numbers):
+    """Each person names the next, and the last is named but isn't in it."""
+    return {name_of(a): {(label, name_of(b))} for a, b in zip(numbers, numbers[1:])}
+
+
 def wide_entry(numbers):
     return {b"cn=Wide": {(b"photo;x-%d" % number, b"a") for number in numbers}}
 
@@ -106,3 +112,8 @@ check("a deep name", {b"ou=a," * 500_000 + b"dc=x": {(b"ou", b"a")}}, {})
 units = [b"ou=Site %d," % site for site in range(50)] + [b""]
 parents = {unit + b"ou=People,dc=example,dc=com": {(b"objectClass", b"top")} for unit in units}
 check("a whole new subtree", {}, company | parents)
+
+boss = {name_of(0): person(0, 0)}
+managers = chain(b"manager", range(200_000, -1, -1))
+ring = chain(b"owner", [*range(200_001, 400_000), 200_001])
+check("a long chain replaces a ring", boss | ring, boss | managers | group(range(200_000)))
