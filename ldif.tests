@@ -328,3 +328,14 @@ test "a group that names its own child comes before it, and after its other memb
   expect order_of(files.changes) == "cn=C cn=A cn=B"
   expect order_of(files.undo) == "cn=B cn=A cn=C"
 }
+
+test "a sorted export is read" {
+  notes = """
+    search: 2
+    result: 0 Success
+    control: 1.2.840.113556.1.4.474 false MAMKAQA=
+    sortResult: (0) Success
+    """
+
+  expect compare("{ann}\n{notes}\n", ann).changes == "version: 1\n".bytes
+}
