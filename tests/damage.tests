@@ -34,7 +34,8 @@ fn draw_export(style: Style, edit rng: Rng) -> Export {
     file.add(pick(edit rng, ["dn", "DN"]), "{name},dc={number}", style)
     if rng.chance(0.2) { file.add("changetype", "add", style) }
     for _ in 0..rng.between(1, 3) {
-      label = pick(edit rng, ["cn", "CN;lang-fr", "2.5.4.3", "ref", "version", "text"])
+      label =
+        pick(edit rng, ["cn", "CN;lang-fr", "2.5.4.3", "ref", "version", "text", "sortResult"])
       value = pick(edit rng, ["", "Ann", "Zoë", "  indented", "a: b\r\n"])
       file.add(label, value.repeat(pick(edit rng, [1, 1, 30])), style)
     }
@@ -44,6 +45,10 @@ fn draw_export(style: Style, edit rng: Rng) -> Export {
       file.add("search", "2", style)
       file.add("result", "0 Success", style)
       file.add(pick(edit rng, ["ref", "text", "control", "pagedresults"]), "a note", style)
+      if rng.chance(0.3) {
+        file.add(pick(edit rng, ["sortResult", "SORTRESULT"]), "(0) Success", style)
+      }
+
       if is_paged {
         estimate = pick(edit rng, ["", "estimate={count} "])
         cookie = if number < count - 1 { codec.base64(rng.bytes(8)) } else { "" }

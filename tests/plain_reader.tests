@@ -112,7 +112,7 @@ fn check_search_notes(lines: [Line]) fails Fault {
   for line in lines {
     (label, value) = field_of(line) else continue
     match label {
-      "ref" | "text" | "control" | "pagedresults" => {}
+      "ref" | "text" | "control" | "pagedresults" | "sortresult" => {}
       "result" if value == "0".bytes or value.starts_with("0 ") => {}
       "result" => fail line.fault(:incomplete_search)
       "dn" => fail line.fault(:second_name)
