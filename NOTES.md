@@ -69,8 +69,9 @@
 - A value from a URL (`:<`) is refused, as is base64 that's cut short.
 - `changetype: add` straight after `dn:` is ignored, since ldifde exports that. Any other change
   record is refused, and so is an entry with no attributes.
-- ldapsearch's referrals and its result are skipped. A file that admits to being incomplete is
-  refused: by a result other than 0, by `;range=`, or by a cookie in its last `pagedresults:` line.
+- ldapsearch's referrals and its result are skipped, along with a `sortResult:`, whatever that says.
+  A file that admits to being incomplete is refused: by a result other than 0, by `;range=`, or by a
+  cookie in its last `pagedresults:` line.
 
 ### Writing
 - Each file has its additions, then its modifications, then its deletions. It's ASCII, folded at 76

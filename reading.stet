@@ -73,7 +73,9 @@ type Attributes = Map<List<u8>, Frozen<Attribute>>
 // to other servers, and the result.
 type Record = not_begun | entry(Entry) | search_note
 
-const search_note_labels: List<Text> = ["ref", "result", "text", "control", "pagedresults"]
+const search_note_labels: List<Text> = [
+  "ref", "result", "text", "control", "pagedresults", "sortResult",
+]
 
 fn Record.add(edit self, line: Line, edit attributes: Attributes) fails Problem {
   if self is :not_begun {
