@@ -1,22 +1,11 @@
 # Notes
 
 ## Open questions
-- **Does case matter in a name?** SPEC.md only speaks of escaping. Directories ignore case in
-  `cn`, `ou`, `dc` and `uid`, so `CN=Ann` and `cn=ann` are one entry here too. Otherwise a change
-  of case would delete an account. The price is that a file can't hold two entries whose names
-  differ only in case, and that where case does count, as in `automountKey`, a new case is ignored.
-- **Should a new name be a rename?** SPEC.md lists additions, changes and deletions, so an entry
-  whose name was edited is added under the new name and deleted under the old one. It loses
-  whatever the export didn't show, such as its password.
-- **Who leaves out the attributes that the directory keeps for itself,** such as `entryUUID`? The
-  library has no schema, so it treats them like any other, and the directory may refuse them when
-  a deleted entry is added back. The tool should export only what it may write.
-- **May a subtree that's added or deleted skip a level?** SPEC.md doesn't say. It's refused, since a
-  directory won't add an entry with no parent, or delete one that still has a child. A server that
-  keeps the lower entry in a separate database might allow it, and there it takes two edits.
 - **Does a `uniqueMember` with a UID name its entry?** RFC 4517 lets the name be followed by one, as
   in `uid=ann,dc=x#'01'B`. Here the whole value is matched as a name, so that one isn't Ann's, and
   its group may be added before her.
+- **Should other hidden values be refused too?** Only `userPassword` is, and only if the export shows
+  the entry with none. A value of `authPassword`, say, is added beside any that the export hides.
 
 ## Rules that must always hold
 1. Applying the changes makes the directory match the edited copy, and touches nothing else.
@@ -25,13 +14,17 @@
 3. In both files, parents are added before their children and deleted after them, whatever the
    entries name.
 4. Outside a ring, no entry is added before a new entry that it names, in either file.
-5. Names that differ only in escaping are the same entry, and different names never are.
+5. Names that differ only in escaping or case are the same entry, and different names never are.
 6. A file that can't be understood is refused, with its line. It never yields a guess, and never
    crashes the tool.
 
 ## Other rules
 
 ### Names
+- Case doesn't count in a name. So a file can't hold two entries whose names differ only in case,
+  and where a directory does count it, as in `automountKey`, a new case is ignored.
+- There are no renames. An entry whose name was edited is added under the new name and deleted under
+  the old one, and loses whatever the export didn't show, such as its password.
 - Escaping covers `\,`, `\2C`, quoted values, and strings in `#` hex, apart from rare encodings such
   as BMPString and TeletexString. Unescaped spaces around `,`, `+` and `=` don't count, and nor does
   the order of `cn=a+uid=7`. An escaped space does count.
@@ -56,6 +49,9 @@
   and none in the export, which may hide one. The refusal gives the first such entry in the copy.
 - The library has no schema. It's for the directory to refuse an edit that breaks one, such as
   removing the value that an entry is named by.
+- The attributes that the directory keeps for itself, such as `entryUUID`, are treated like any
+  other, and it may refuse them when a deleted entry is added back. The tool should export only what
+  it may write.
 
 ### Reading
 - Files are UTF-8, with LF or CR LF, and may begin with a byte order mark. `version: 1` is optional.
