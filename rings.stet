@@ -50,7 +50,6 @@ pub fn ranks(edges: [List<Int>]) -> List<Int> {
 
   while not search.pending.is_empty() or not search.groups.is_empty() {
     decreases (search.unseen_count(), search.pending.size + search.groups.size)
-    invariant search.edges == edges
 
     if search.groups.last()?.pending_start == search.pending.size {
       search.rank_last_group()

@@ -33,8 +33,6 @@ proof fn ancestors_rank_no_higher(
   if entries[upper].name.is_above(entries[lower].name) {
     if entries.find_where(entry => entry.name.key == entries[lower].name.parent_key())
         is some(parent) {
-      prove needed[lower].has(parent)
-      prove entries[parent].name.key.starts_with(entries[upper].name.key)
       ancestors_rank_no_higher(entries, needed, ranks, upper, parent)
     }
   }
