@@ -4,8 +4,8 @@
 - **Does a `uniqueMember` with a UID name its entry?** RFC 4517 lets the name be followed by one, as
   in `uid=ann,dc=x#'01'B`. Here the whole value is matched as a name, so that one isn't Ann's, and
   its group may be added before her.
-- **Should other hidden values be refused too?** Only `userPassword` is, and only if the export shows
-  the entry with none. A value of `authPassword`, say, is added beside any that the export hides.
+- **Should other hidden values be refused too?** Only `userPassword` is, and only if the export has
+  none for the entry. A value of `authPassword`, say, is added beside any that the export hides.
 
 ## Rules that must always hold
 1. Applying the changes makes the directory match the edited copy, and touches nothing else.
@@ -13,7 +13,8 @@
    values and leading spaces.
 3. In both files, parents are added before their children and deleted after them, whatever the
    entries name.
-4. Outside a ring, no entry is added before a new entry that it names, in either file.
+4. Outside a ring, no entry is added before a new entry that it names, in either file. README.md
+   says what a ring is.
 5. Names that differ only in escaping or case are the same entry, and different names never are.
 6. A file that can't be understood is refused, with its line. It never yields a guess, and never
    crashes the tool.

@@ -48,10 +48,10 @@ int main(void) {
   `commonName` for `cn`, an accent that's typed as two characters, and rare hex encodings such as
   BMPString. An edit of just a name's spacing is refused.
 - An entry is added after the new entries that it names in `member`, `uniqueMember`, `manager`,
-  `owner` or `managedBy`, and deleted before them. That can't be done in a *ring*, where entries lead
-  back to one another by those names and by their parents, as when two groups name each other or one
-  names its own child. Parents still come first, but the references within a ring may be out of
-  order, and a directory that checks them will refuse one.
+  `owner` or `managedBy`, and deleted before them. That can't be done in a *ring*, where the entries
+  that a file adds lead back to one another by those names and by their parents, as when two groups
+  name each other or one names its own child. Parents still come first, but the references within a
+  ring may be out of order, and a directory that checks them will refuse the record.
 - The reversal is for a directory that has had all of the changes. If only the first n records were
   applied, apply just its last n.
 - Set a password in the directory itself, unless the entry is new or the export shows its
@@ -84,8 +84,8 @@ Given the entries that were read from them:
   values that are wanted, and never add one that's there or delete one that isn't.
 - In both files, parents are added before their children and deleted after them, whatever the
   entries name.
-- In both files, an entry is added after the added entries that it names, and deleted before the
-  deleted ones, unless the two are in a ring.
+- In both files, an entry that names another is added after it if both are added, and deleted before
+  it if both are deleted, unless the two are in one ring.
 - The files are refused in just these cases:
   - One of them has a name twice.
   - A name to be added and a name to be deleted differ only in spacing.

@@ -29,7 +29,7 @@ pub table Problem    | explanation: Str {
   respaced_name      | "this name differs only in spacing from one that the edited copy deletes"
   cut_short          | "the file may be cut short; if it isn't, its last line needs a line break"
   empty_copy         | "the file is empty, so it may not have been saved"
-  hidden_password    | "the export may hide an old password; set the password in the directory itself"
+  hidden_password    | "set the password in the directory itself; the export may hide an old one"
 }
 
 // Lines count from 1. A folded line has the number of its first part, unless the file stops inside

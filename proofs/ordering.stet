@@ -11,6 +11,7 @@ spec fn are_needed_positions(needed: [List<Int>], entries: [read Entry]) -> Bool
   }
 }
 
+// An entry only needs its parent, but no level is missing, so that covers all of its ancestors.
 proof fn ancestors_rank_no_higher(
   entries: [read Entry],
   needed: [List<Int>],

@@ -35,6 +35,9 @@ expect_failure 1 "line 1 of the edited copy: the name" export.ldif bad.ldif new-
 printf 'dn: cn=Ann\nmail: ann@exam' > cut.ldif
 expect_failure 1 "line 2 of the export: the file may be cut short; .* needs a line break" cut.ldif edited.ldif new-changes new-undo
 expect_failure 1 "line 1 of the edited copy: the file is empty" export.ldif /dev/null new-changes new-undo
+printf 'dn: cn=Ann\ncn: Ann\n' > ann.ldif
+{ cat ann.ldif; echo "userPassword: new"; } > reset.ldif
+expect_failure 1 "line 1 of the edited copy: set the password in the directory itself" ann.ldif reset.ldif new-changes new-undo
 expect_failure 1 "missing.ldif: " export.ldif missing.ldif new-changes new-undo
 expect_failure 1 "c: " export.ldif c new-changes new-undo
 expect_failure 1 "got-undo: " edited.ldif export.ldif new-changes got-undo
