@@ -1,11 +1,11 @@
 # Notes
 
 ## Open questions
-- **Does a `uniqueMember` with a UID name its entry?** RFC 4517 lets the name be followed by one, as
-  in `uid=ann,dc=x#'01'B`. Here the whole value is matched as a name, so that one isn't Ann's, and
-  its group may be added before her.
-- **Should other hidden values be refused too?** Only `userPassword` is, and only if the export has
-  none for the entry. A value of `authPassword`, say, is added beside any that the export hides.
+- **May a rename take a name that differs only in spacing from one that another entry gives up?**
+  Here it's refused, and so is adding such a name beside a rename, since a directory takes the two
+  names for one.
+- **Is a half-renamed name an old one?** If Sales becomes Trade and its Ann Lee becomes Ann Fox,
+  `cn=Ann Lee,ou=Trade` counts here as an old name, and `cn=Ann Fox,ou=Sales` as a new one.
 
 ## Rules that must always hold
 1. Applying the changes makes the directory match the edited copy, and touches nothing else.
@@ -18,26 +18,58 @@
 5. Names that differ only in escaping or case are the same entry, and different names never are.
 6. A file that can't be understood is refused, with its line. It never yields a guess, and never
    crashes the tool.
+7. An entry whose ID is in both files is never added or deleted, and no rename is guessed without
+   an ID.
+8. Every record applies in its turn, no entry is ever without its parent, and the reversal's last n
+   records exactly undo the first n changes.
+9. In the changes, outside a ring, an entry is added only once the renamed entries that it names
+   have their new names.
 
 ## Other rules
 
 ### Names
 - Case doesn't count in a name. So a file can't hold two entries whose names differ only in case,
   and where a directory does count it, as in `automountKey`, a new case is ignored.
-- There are no renames. An entry whose name was edited is added under the new name and deleted under
-  the old one, and loses whatever the export didn't show, such as its password.
 - Escaping covers `\,`, `\2C`, quoted values, and strings in `#` hex, apart from rare encodings such
   as BMPString and TeletexString. Unescaped spaces around `,`, `+` and `=` don't count, and nor does
   the order of `cn=a+uid=7`. An escaped space does count.
-- The files are refused if a name to be added and a name to be deleted differ only in spacing. That
-  is, they match once each run of spaces and tabs in a value, escaped or not, counts as one space,
-  and as none at either end. The refusal gives the first such entry in the copy.
+- The files are refused if a name that one entry gets, by an addition or a rename, differs only in
+  spacing from one that another gives up. That is, they match once each run of spaces and tabs in a
+  value, escaped or not, counts as one space, and as none at either end. The refusal gives the first
+  such entry in the copy.
 - Types are compared by spelling, apart from case, so `cn`, `commonName` and `2.5.4.3` differ.
 - A name with a bare `;` or a zero byte is refused, and so is a file that has one name twice.
-- A modified entry is named as the export spelled it. A new spelling isn't a change.
+- A modified entry is named as the export spelled it, apart from what a rename has changed. A new
+  spelling isn't a change.
 - An entry's parent needn't be in either file. But deleting an entry from above one that's in the
-  copy is refused, and so is adding one above an entry that's in the export. A subtree that's added
-  or deleted can't skip a level either.
+  copy is refused, and so is adding or renaming one to be above an entry that's in the export. A
+  subtree that's added or deleted can't skip a level either, even above an entry that moves in or
+  out.
+
+### IDs and renames
+- `entryUUID` and `objectGUID` count in any case and with any options. An ID is just its bytes,
+  whichever of the two holds it, and the same value twice is one value.
+- An entry whose ID isn't in the other file matches by name, allowing for renames above it.
+- An entry under a renamed one has a record of its own only if its first component or its parent
+  changes too.
+- `newrdn` is spelled as in the copy, or in the reversal as in the export, without the spaces around
+  it. `newsuperior` is only written if the parent changes.
+- `deleteoldrdn` is 0 if the entry is to keep an old naming value that its new name lacks, and
+  otherwise 1. An ID that's a naming value is always kept.
+- A naming value has to be in an attribute with no options. One in `#` hex that isn't a string is
+  never found, so its entry can't be renamed.
+- With `follows_renames`, a rewritten reference stands for any spelling of its new name in the same
+  attribute of the copy. Other references are compared byte for byte.
+- These are refused, in this order, and before spacing and passwords. Each refusal gives the first
+  entry at fault in its file, and the export's if both have one.
+  1. An entry repeats an earlier one's ID, or has two values for it.
+  2. A name passes from one entry to another, even inside a renamed unit. The copy is blamed.
+  3. The copy has an entry or a reference at or under an old name.
+  4. The export has an entry under a new name, or with `follows_renames` a reference at or under one.
+  5. An entry that needs a rename record lacks one of its naming values, byte for byte.
+  6. A rename or its reversal would keep some of the naming values that it leaves, and drop others.
+     The copy is blamed.
+  7. An entry to be added or deleted has nothing but `entryUUID` and `objectGUID`.
 
 ### Values
 - An attribute's values are a set, so their order and any repeats aren't changes, and aren't
@@ -45,14 +77,16 @@
 - An attribute's case, and the order of its options, don't count. An alias such as `fax` is taken
   for another attribute.
 - An edit to an attribute is refused if either file's entry has it both with and without `;binary`,
-  since servers disagree on whether that's one attribute or two.
+  since servers disagree on whether that's one attribute or two. That includes an edit that a rename
+  would make.
 - The files are refused if an entry that's in both has `userPassword`, with any options, in the copy
   and none in the export, which may hide one. The refusal gives the first such entry in the copy.
+  No other attribute is guarded, so an `authPassword` is added beside any that the export hides.
 - The library has no schema. It's for the directory to refuse an edit that breaks one, such as
   removing the value that an entry is named by.
-- The attributes that the directory keeps for itself, such as `entryUUID`, are treated like any
-  other, and it may refuse them when a deleted entry is added back. The tool should export only what
-  it may write.
+- `entryUUID` and `objectGUID` are never written as values, and editing one isn't a change. The other
+  attributes that the directory keeps for itself, such as `createTimestamp`, are ordinary values,
+  and it may refuse them when a deleted entry is added back.
 
 ### Reading
 - Files are UTF-8, with LF or CR LF, and may begin with a byte order mark. `version: 1` is optional.
@@ -71,14 +105,17 @@
   cookie in its last `pagedresults:` line.
 
 ### Writing
-- Each file has its additions, then its modifications, then its deletions. It's ASCII, folded at 76
-  columns, and is just `version: 1` if nothing changed.
+- Each file has its additions, then its modifications, then its deletions. Renames are among the
+  additions in the changes, and among the deletions in the reversal. Each record uses the entry's
+  name as it stands at that point.
+- A file is ASCII, folded at 76 columns, and is just `version: 1` if nothing changed.
 - An entry names another by a value of `member`, `uniqueMember`, `manager`, `owner` or `managedBy`,
   with any options. Those are matched as names, so escaping and case don't count. A value that isn't
-  a name, or names the entry itself, has no bearing on the order.
-- Additions are in the order of their names, from the root down, if that keeps rules 3 and 4.
-  Otherwise what an entry needs is moved ahead of it, and a ring's entries go together, in the order
-  of their names. Deletions are in the opposite order to the other file's additions.
+  a name, or names the entry itself, has no bearing on the order. A `uniqueMember` is matched whole,
+  so `uid=ann,dc=x#'01'B` doesn't name Ann.
+- Additions and renames are in the order of their new names, from the root down, if that keeps rules
+  3, 4 and 9. Otherwise what an entry needs is moved ahead of it, and a ring's entries go together,
+  in the order of their names. Deletions are in the opposite order to the other file's additions.
 - A modification names the values that it deletes and adds, so it keeps others that were added since
   the export. The exceptions are the standard attributes that a directory can't compare, such as
   `jpegPhoto`, which are replaced whole. entries.stet lists them.
