@@ -3,6 +3,7 @@
 
 must not panic
 
+import ./checks
 import ./directories { Directory }
 import ./layout
 import ./lines
@@ -48,7 +49,7 @@ export fn compare(original: [u8], edited: [u8]) -> ChangeFiles fails Refusal {
   // makes the copy, the reversal is one that restores the export, and the counts are exact.
   claim if Directory.read(:original, original) returns was
       and Directory.read(:edited, edited) returns wanted {
-    fails == plans.has_no_plan(was, wanted)
+    fails == checks.has_no_plan(was, wanted)
       and if succeeds and Plan.between(was, wanted) returns steps {
         is_change_file(result.changes, steps, was, wanted)
           and is_change_file(result.undo, steps.reversed(), wanted, was)
@@ -60,6 +61,7 @@ export fn compare(original: [u8], edited: [u8]) -> ChangeFiles fails Refusal {
 
   before = Directory.read(:original, original)
   after = Directory.read(:edited, edited)
+  checks.refuse_unsafe(before, after)
   plan = Plan.between(before, after)
   ChangeFiles {
     changes: writing.change_file(plan),

@@ -1,3 +1,6 @@
+import ./checks
+import ./refusals { Refusal }
+
 // Makes a directory from words such as `ou=a,dc=x/blue`, which is a name and a description.
 fn directory_of(file: refusals.File, words: Str) -> Directory {
   records = words.words().map(word => {
@@ -20,6 +23,7 @@ fn Plan.steps(self) -> Text {
 fn steps_between(before: Str, after: Str) -> (Text, Text) {
   original = directory_of(:original, before)
   edited = directory_of(:edited, after)
+  checks.refuse_unsafe(original, edited)
   plan = Plan.between(original, edited)
   (plan.steps(), plan.reversed().steps())
 }
