@@ -13,16 +13,53 @@ pub fn refuse_unsafe(original: Directory, edited: Directory) fails Refusal {
     original.is_blamed_by(refusal) or edited.is_blamed_by(refusal)
   }
 
+  refuse_unclear_ids(original)
+  refuse_unclear_ids(edited)
+
   added = entries_missing_from(original, edited)
   deleted = entries_missing_from(edited, original)
+  refuse_only_ids(original, edited)
+  refuse_only_ids(edited, original)
 
-  // This comes first, since a stray space in a parent's name also leaves its children as orphans.
+  // This comes early, since a stray space in a parent's name also leaves its children as orphans.
   refuse_respaced_names(added, deleted, edited.file)
   refuse_hidden_passwords(original, edited)
   refuse_partial_subtrees(deleted, edited, original, :ancestor_deleted)
   refuse_partial_subtrees(added, original, edited, :ancestor_added)
   refuse_mixed_binary(original, edited)
   refuse_mixed_binary(edited, original)
+}
+
+// Blames the first entry in the file that's at fault.
+fn refuse_first(directory: Directory, problem: Problem, is_at_fault: pure fn(Entry) -> Bool)
+    fails Refusal {
+  claim fails == any entry in directory.entries { is_at_fault(entry) }
+  claim if fails refusal { directory.is_blamed_by(refusal) }
+
+  lines = directory.entries.filter_map(entry => if is_at_fault(entry) { entry.line } else { none })
+  if lines.min() is some(line) { fail Refusal { file: directory.file, line, problem } }
+}
+
+fn refuse_unclear_ids(directory: Directory) fails Refusal {
+  claim fails == has_unclear_id(directory)
+  claim if fails refusal { directory.is_blamed_by(refusal) }
+
+  var seen = Set<[u8]>()
+  for at in directory.entries.sorted_indexes((a, b) => a.line < b.line) {
+    entry = directory.entries[at]
+    id = entry.id() else continue
+    if entry.has_two_ids() or not seen.add(id) {
+      problem = if entry.has_two_ids() { Problem.two_ids } else { :duplicate_id }
+      fail Refusal { file: directory.file, line: entry.line, problem }
+    }
+  }
+}
+
+// One of the two plans would add such an entry with no attributes.
+fn refuse_only_ids(directory: Directory, other: Directory) fails Refusal {
+  refuse_first(directory, :only_ids, entry => {
+    entry.fields.is_empty() and other.find(entry.name) is none
+  })
 }
 
 // A directory takes two names that differ only in spacing for one. It would refuse to add the new
@@ -53,15 +90,9 @@ fn refuse_hidden_passwords(original: Directory, edited: Directory) fails Refusal
   claim fails == adds_first_password(original, edited)
   claim if fails refusal { edited.is_blamed_by(refusal) }
 
-  lines = edited.entries.filter_map(after => {
-    if not after.has_password() { return none }
-    before = try original.find(after.name)
-    if before.has_password() { none } else { after.line }
+  refuse_first(edited, :hidden_password, after => {
+    after.has_password() and original.find(after.name) is some(before) and not before.has_password()
   })
-
-  if lines.min() is some(line) {
-    fail Refusal { file: edited.file, line, problem: :hidden_password }
-  }
 }
 
 // One of the two plans will delete the missing entries, and a directory only deletes an entry with
@@ -160,7 +191,11 @@ fn refuse_mixed_binary(directory: Directory, other: Directory) fails Refusal {
 
 // Whether the changes or their reversal would have to do something that isn't safe.
 pub spec fn has_no_plan(original: Directory, edited: Directory) -> Bool {
-  respaces_name(original, edited)
+  has_unclear_id(original)
+    or has_unclear_id(edited)
+    or deletes_only_ids(original, edited)
+    or deletes_only_ids(edited, original)
+    or respaces_name(original, edited)
     or adds_first_password(original, edited)
     or leaves_orphan(original, edited)
     or leaves_orphan(edited, original)
@@ -168,6 +203,14 @@ pub spec fn has_no_plan(original: Directory, edited: Directory) -> Bool {
     or skips_level(edited, original)
     or changes_mixed_binary(original, edited)
     or changes_mixed_binary(edited, original)
+}
+
+spec fn has_unclear_id(directory: Directory) -> Bool {
+  not directory.has_distinct_ids() or any entry in directory.entries { entry.has_two_ids() }
+}
+
+spec fn deletes_only_ids(before: Directory, after: Directory) -> Bool {
+  any entry in before.entries { entry.fields.is_empty() and not after.has(entry.name) }
 }
 
 // Whether going from `before` to `after` deletes a name, and adds it with other spacing.

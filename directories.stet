@@ -24,6 +24,14 @@ pub spec fn Directory.has_descendant_of(self, name: Name) -> Bool {
   any entry in @entries { name.is_above(entry.name) }
 }
 
+pub spec fn Directory.has_distinct_ids(self) -> Bool {
+  every j in 0..@entries.size {
+    every i in 0..j {
+      @entries[i].id() is none or @entries[i].id() != @entries[j].id()
+    }
+  }
+}
+
 pub spec fn Directory.is_blamed_by(self, refusal: Refusal) -> Bool {
   refusal.file == @file and any entry in @entries { entry.line == refusal.line }
 }

@@ -16,12 +16,14 @@ pub type Attribute {
   claim is_label(@text)
 
 // A directory may check that each value of a reference names an entry that it has.
-type Role = password | reference | other
+type Role = password | reference | uuid | guid | other
 
 fn role_of(name: Str) -> Role {
   match name {
     "userpassword" => :password
     "member" | "uniquemember" | "manager" | "owner" | "managedby" => :reference
+    "entryuuid" => :uuid
+    "objectguid" => :guid
     else => :other
   }
 }
@@ -81,7 +83,31 @@ proof fn words_cover_the_text(text: [u8]) {
 pub data Field { attribute: Frozen<Attribute>, value: List<u8> }
 
 // The fields are in the file's order, and may repeat. Neither means anything to a directory.
-pub data Entry { name: Name, line: Int, fields: List<Field> }
+pub data Entry {
+  name: Name,
+  line: Int,
+  fields: List<Field>,
+  // `entryUUID` and `objectGUID` are kept apart, since the directory owns them.
+  id_fields: List<Field> = [],
+}
+
+pub fn Entry.add(edit self, take field: Field) {
+  if field.attribute.role is :uuid | :guid { @id_fields.push(field) } else { @fields.push(field) }
+}
+
+pub fn Entry.is_empty(self) -> Bool { @fields.is_empty() and @id_fields.is_empty() }
+
+// Returns its `entryUUID`, or else its `objectGUID`.
+pub fn Entry.id(self) -> [u8]? { (try @id_field()).value[..] }
+
+pub fn Entry.has_two_ids(self) -> Bool {
+  id = @id_field() else return false
+  @id_fields.any(field => field.attribute.role == id.attribute.role and field.value != id.value)
+}
+
+fn Entry.id_field(self) -> read Field? {
+  @id_fields.first_where(field => field.attribute.role == :uuid) else @id_fields.first()
+}
 
 pub fn Entry.has_password(self) -> Bool { @fields.any(field => field.attribute.role == :password) }
 

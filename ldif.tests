@@ -105,7 +105,6 @@ test "the reversal undoes each step, from the last to the first" {
     dn: cn=Bob,ou=Temps,dc=example
     changetype: add
     cn: Bob
-    objectGUID:: AAr/IA==
 
     dn: cn=Lee\\, Ann,ou=People,dc=example
     changetype: modify

@@ -9,7 +9,7 @@ import ./refusals { File, Problem, Refusal }
 pub fn read_entries(file: File, text: [u8]) -> List<Entry> fails Refusal {
   claim if fails refusal { refusal.file == file and is_line_of(text, refusal.line) }
   claim if succeeds {
-    every entry in result { is_line_of(text, entry.line) and not entry.fields.is_empty() }
+    every entry in result { is_line_of(text, entry.line) and not entry.is_empty() }
   }
 
   claim if succeeds {
@@ -24,9 +24,7 @@ pub fn read_entries(file: File, text: [u8]) -> List<Entry> fails Refusal {
     decreases reader.rest.size
     invariant reader.file == file and reader.text == text
     invariant if promise_line is some(number) { is_line_of(text, number) }
-    invariant every entry in entries {
-      is_line_of(text, entry.line) and not entry.fields.is_empty()
-    }
+    invariant every entry in entries { is_line_of(text, entry.line) and not entry.is_empty() }
 
     var record: Record = :not_begun
     reader.read_record(line => {
@@ -43,7 +41,7 @@ pub fn read_entries(file: File, text: [u8]) -> List<Entry> fails Refusal {
     })
 
     if take record is :entry(entry) {
-      if entry.fields.is_empty() {
+      if entry.is_empty() {
         fail Refusal { file, line: entry.line, problem: :no_attributes }
       }
 
@@ -112,7 +110,7 @@ fn begin_record(line: Line) -> Record fails Problem {
 fn add_field(edit entry: Entry, line: Line, edit attributes: Attributes) fails Problem {
   if is_labeled(line, "changetype") {
     // Active Directory's ldifde writes each entry of an export as an addition.
-    if entry.fields.is_empty() and line.value.trim().equals_no_case_ascii("add") { return }
+    if entry.is_empty() and line.value.trim().equals_no_case_ascii("add") { return }
     fail :change_record
   }
 
@@ -120,7 +118,7 @@ fn add_field(edit entry: Entry, line: Line, edit attributes: Attributes) fails P
     Frozen.of(Attribute.parse(line.label) else fail Problem.bad_attribute)
   })
 
-  entry.fields.push(Field { attribute, value: line.value })
+  entry.add(Field { attribute, value: line.value })
 }
 
 // Each page of a search but the last ends with a cookie, for asking for the next (RFC 2696).

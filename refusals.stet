@@ -30,6 +30,9 @@ pub table Problem    | explanation: Str {
   cut_short          | "the file may be cut short; if it isn't, its last line needs a line break"
   empty_copy         | "the file is empty, so it may not have been saved"
   hidden_password    | "set the password in the directory itself; the export may hide an old one"
+  duplicate_id       | "an earlier entry has the same ID; a new one needs no entryUUID or objectGUID"
+  two_ids            | "this entry has two values for its ID; keep just the directory's own"
+  only_ids           | "an entry can't be added or deleted with only an ID; include its attributes"
 }
 
 // Lines count from 1. A folded line has the number of its first part, unless the file stops inside

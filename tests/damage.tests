@@ -33,6 +33,10 @@ fn draw_export(style: Style, edit rng: Rng) -> Export {
     file.starts.push(file.pieces.size)
     file.add(pick(edit rng, ["dn", "DN"]), "{name},dc={number}", style)
     if rng.chance(0.2) { file.add("changetype", "add", style) }
+    for label in ["entryUUID", "objectGUID"] {
+      if rng.chance(0.4) { file.add(label, "{number}", style) }
+    }
+
     for _ in 0..rng.between(1, 3) {
       label =
         pick(edit rng, ["cn", "CN;lang-fr", "2.5.4.3", "ref", "version", "text", "sortResult"])
@@ -119,10 +123,11 @@ test "a file that's cut off at any byte inside a line is refused at that line" (
 // Loses, repeats or moves a line, as someone might while cutting and pasting.
 fn damage_lines(edit pieces: List<List<u8>>, edit rng: Rng) {
   at = rng.below(pieces.size)
-  match rng.below(4) {
+  match rng.below(5) {
     0 => pieces[at].clear()
     1 => pieces.insert(at, pick(edit rng, pieces))
     2 => pieces.swap(at, rng.below(pieces.size))
+    3 => pieces.append([concat(["dn: cn=New\n"])] + pieces[at..])
     else => pieces.append(copy pieces[at..])
   }
 }
@@ -197,5 +202,6 @@ test "the damage reaches every problem that one file can have" {
     :mixed_binary,
     :respaced_name,
     :hidden_password,
+    :only_ids,
   ]
 }

@@ -15,7 +15,7 @@ data Line { number: Int, bytes: List<u8> }
 fn Line.fault(self, problem: Problem) -> Fault { Fault { lines: [@number], problem } }
 
 // Fails if the last line has no line break, and otherwise at the first fault in the file. Then it
-// looks for a missing page, and for repeated names.
+// looks for a missing page, for repeated names, and for unclear IDs.
 pub fn entries_of(file: [u8]) -> List<Entry> fails Fault {
   parts = file.split('\n').list()
   unfinished = Line { number: parts.size, bytes: parts[parts.size - 1] }
@@ -44,7 +44,24 @@ pub fn entries_of(file: [u8]) -> List<Entry> fails Fault {
   }
 
   if not repeats.is_empty() { fail Fault { lines: repeats, problem: :duplicate_entry } }
+  for i, entry in entries {
+    ids = ids_of(entry)
+    if ids.size > 1 { fail Fault { lines: [entry.line], problem: :two_ids } }
+    if entries[..i].any(earlier => ids_of(earlier).has_any(ids)) {
+      fail Fault { lines: [entry.line], problem: :duplicate_id }
+    }
+  }
+
   entries
+}
+
+fn ids_of(entry: Entry) -> Set<List<u8>> {
+  for attribute in ["entryuuid", "objectguid"] {
+    fields = entry.fields.filter(field => field.0.cut(';').0 == attribute)
+    if not fields.is_empty() { return Set.of(fields.map(field => field.1)) }
+  }
+
+  Set()
 }
 
 fn unfold(file: [u8]) -> List<Line> {

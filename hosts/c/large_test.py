@@ -63,6 +63,13 @@ def applied(directory, changes):
     return directory
 
 
+def without_ids(directory):
+    return {
+        name: {field for field in fields if field[0] != b"objectGUID"}
+        for name, fields in directory.items()
+    }
+
+
 def check(title, before, after):
     with tempfile.TemporaryDirectory() as folder:
         paths = [Path(folder, name) for name in ("export", "edited", "changes", "undo")]
@@ -70,6 +77,7 @@ def check(title, before, after):
         start = time.monotonic()
         subprocess.run([sys.argv[1], *paths], check=True, stdout=subprocess.DEVNULL, timeout=60)
         print(f"{title}: {size / 1e6:.0f} MB in {time.monotonic() - start:.2f} s")
+        before, after = without_ids(before), without_ids(after)
         assert applied(before, paths[2].read_bytes()) == after
         assert applied(after, paths[3].read_bytes()) == before
 
@@ -79,9 +87,10 @@ def name_of(number):
 
 
 def person(number, revision):
-    fields = {(b"attribute%d" % i, b"value %d of person %d" % (i, number)) for i in range(8)}
+    fields = {(b"attribute%d" % i, b"value %d of person %d" % (i, number)) for i in range(7)}
     guid = random.Random(number).randbytes(16)
-    return fields | {(b"objectGUID", guid), (b"description", b"  revision %d" % revision)}
+    fields |= {(b"objectGUID", guid), (b"badge", guid)}
+    return fields | {(b"description", b"  revision %d" % revision)}
 
 
 def group(numbers):
