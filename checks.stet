@@ -4,6 +4,7 @@ import ./directories { Directory }
 import ./entries { Entry, mixed_binary_keys }
 import ./modifications { differ_in }
 import ./ordering { has_every_level, is_sorted_by_key }
+import ./outlines { subtrees_are_contiguous }
 import ./plans { are_all_missing, entries_missing_from }
 import ./refusals { File, Problem, Refusal }
 
@@ -160,16 +161,6 @@ fn refuse_skipped_levels(subtrees: [read Entry], directory: Directory) fails Ref
     } else if not directory.has_parent_of(entry.name) {
       fail Refusal { file: directory.file, line: entry.line, problem: :missing_parent }
     }
-  }
-}
-
-proof fn subtrees_are_contiguous(top: [u8], other: [u8], descendant: [u8]) {
-  claim if descendant.starts_with(top) and not other.less(top) and not descendant.less(other) {
-    other.starts_with(top)
-  }
-
-  if top.size > 0 and other.size > 0 and descendant.size > 0 {
-    subtrees_are_contiguous(top[1..], other[1..], descendant[1..])
   }
 }
 
