@@ -55,6 +55,65 @@ pub fn Name.parent_key(self) -> [u8] {
   @key[..=comma]
 }
 
+pub fn Name.parent(self) -> Name {
+  claim result.key == @parent_key()
+
+  Name { text: @cut_after(1).1, key: @parent_key() }
+}
+
+// Returns the first component, as it's spelled here.
+pub fn Name.first_component(self) -> Str { @cut_after(1).0 }
+
+// Returns the pairs of the first component, in the case that they have here.
+pub fn Name.naming_pairs(self) -> List<Pair> {
+  var scanner = Scanner { rest: @text.bytes }, pairs = List<Pair>()
+  while scanner.pair() is some(pair) {
+    decreases scanner.rest.size
+
+    pairs.push(pair)
+    if not scanner.accept('+') { break }
+  }
+
+  pairs
+}
+
+// Returns what this name becomes if it, or the ancestor whose key is `top`, gets a new name.
+pub fn Name.moved(self, top: [u8], new_top: Name) -> Name {
+  proved require @key.starts_with(top)
+
+  claim result.key == new_top.key + @key[top.size..]
+
+  below = @key[top.size..]
+  if below.is_empty() { return new_top }
+  kept = @cut_after(below.count(byte => byte == ',')).0
+  Name {
+    text: if new_top.key.is_empty() { copy kept } else { "{kept},{new_top.text}" },
+    key: new_top.key + below,
+  }
+}
+
+// Returns the spelling of the first few components, and that of the rest.
+fn Name.cut_after(self, count: Int) -> (Str, Str) {
+  var scanner = Scanner { rest: @text.bytes }
+  for _ in 0..count {
+    invariant scanner.rest.size <= @text.size
+
+    _ = scanner.accept(',')
+    _ = scanner.component()
+  }
+
+  first = @text.first_bytes(@text.size - scanner.rest.size)
+  (without_padding(first), without_padding(@text.last_bytes(scanner.rest.size).trim_prefix(",")))
+}
+
+// Drops the spaces at both ends, apart from one that's escaped.
+fn without_padding(text: Str) -> Str {
+  rest = text.trim_start_chars(" ")
+  trimmed = rest.trim_end_chars(" ")
+  backslashes = trimmed.size - trimmed.trim_end_chars("\\").size
+  if backslashes % 2 == 1 { rest.first_bytes(trimmed.size + 1) } else { trimmed }
+}
+
 // Returns a key that's also the same for names that differ in spacing. A run of spaces and tabs in
 // a value counts as one space, and as none at either end.
 pub fn Name.key_without_spacing(self) -> List<u8> {
@@ -87,6 +146,16 @@ const quoted_value_ends = ascii_set("\"\\")
 // A key percent-encodes every other byte of a value, so that none can be taken for a separator.
 const kept_in_key = ascii_set_where(c => c is not ',' | '+' | '%')
 
+// The kind is in lower case. A value is opaque if it was written in hex, and isn't a string.
+pub data Pair { kind: Text, value: List<u8>, is_opaque: Bool = false }
+
+// Returns its part of a key.
+fn Pair.into_key(take self) -> Text {
+  var key = take @kind
+  if @is_opaque { key.add("#{codec.hex(@value)}") } else { add_value(edit key, @value) }
+  key
+}
+
 type Scanner { rest: [u8] }
 
 fn Scanner.accept(edit self, byte: u8) -> Bool {
@@ -101,47 +170,47 @@ fn Scanner.skip_spaces(edit self) { @rest = @rest.trim_start_chars(" ") }
 fn Scanner.component(edit self) -> Text? {
   claim @rest.size <= old @rest.size
 
-  first = try @pair()
+  first = (try @pair()).into_key()
   if @rest.first() != '+' { return first }
 
   var pairs: List<Text> = [first]
   while @accept('+') {
     decreases @rest.size
 
-    pairs.push(try @pair())
+    pairs.push((try @pair()).into_key())
   }
 
   pairs.sort()  // Their order has no meaning.
   pairs.join("+")
 }
 
-// Reads `type=value` and the spaces around it, and returns its part of a key.
-fn Scanner.pair(edit self) -> Text? {
+// Reads `type=value` and the spaces around it.
+fn Scanner.pair(edit self) -> Pair? {
   claim @rest.size <= old @rest.size
 
   @skip_spaces()
-  var key = @rest.span(type_bytes).as_str().lower_ascii()
-  if key.is_empty() { return none }
-  @rest = @rest[key.size..]
+  kind = @rest.span(type_bytes).as_str().lower_ascii()
+  if kind.is_empty() { return none }
+  @rest = @rest[kind.size..]
   @skip_spaces()
   if not @accept('=') { return none }
   @skip_spaces()
 
-  if @accept('#') {
+  pair = if @accept('#') {
     encoded = try @hex_value()
     if ber_string(encoded) is some(value) {
-      add_value(edit key, value)
+      Pair { kind, value }
     } else {
-      key.add("#{codec.hex(encoded)}")
+      Pair { kind, value: encoded, is_opaque: true }
     }
   } else if @accept('"') {
-    add_value(edit key, try @quoted_value())
+    Pair { kind, value: try @quoted_value() }
   } else {
-    add_value(edit key, try @bare_value())
+    Pair { kind, value: try @bare_value() }
   }
 
   @skip_spaces()
-  key
+  pair
 }
 
 fn add_value(edit key: Text, value: [u8]) {

@@ -1,4 +1,6 @@
-fn key_of(text: Str) -> List<u8> { (Name.parse(text) else panic("not a name: {text}")).key }
+fn name(text: Str) -> Name { Name.parse(text) else panic("not a name: {text}") }
+
+fn key_of(text: Str) -> List<u8> { name(text).key }
 
 test "a key lists the components from the root down" {
   expect key_of(`CN=Lee\, Ann,OU=People,DC=example`) == "dc=example,ou=people,cn=lee%2C ann,".bytes
@@ -166,4 +168,34 @@ test "spacing doesn't count in a key without it, even where it decides the order
   )
 
   expect (Name.parse(a)?.key_without_spacing() == Name.parse(b)?.key_without_spacing()) == is_same
+}
+
+test "a first component and a parent keep their spelling, but not the spaces around them" {
+  (text, first, parent) = each(
+    (`CN=Lee\2c Ann,OU=a, dc=x`, `CN=Lee\2c Ann`, `OU=a, dc=x`),
+    (` cn="a,b" + uid=7 , dc=x `, `cn="a,b" + uid=7`, `dc=x`),
+    (`cn=a"b,dc=x"`, `cn=a"b`, `dc=x"`),
+    (`cn=a\,\  ,dc=x\ `, `cn=a\,\ `, `dc=x\ `),
+    (`cn=é\\ ,dc=é`, `cn=é\\`, `dc=é`),
+    (`dc=x`, `dc=x`, ""),
+  )
+
+  expect name(text).first_component() == first and name(text).parent() == name(parent)
+}
+
+test "naming values are unescaped, and keep their case" {
+  expect name(`CN=Lee\, Ann + uid=#040137,dc=x`).naming_pairs()
+    == [Pair { kind: "cn", value: concat(["Lee, Ann"]) }, Pair { kind: "uid", value: ['7'] }]
+}
+
+test "a name that's moved keeps the spelling of what's under the top" {
+  (top, new_top, moved) = each(
+    (`ou=c,dc=x`, `O=y`, `CN=a\,b,O=y`),
+    (`dc=x`, `o=z,o=y`, `CN=a\,b, ou=C,o=z,o=y`),
+    (`dc=x`, "", `CN=a\,b, ou=C`),
+    ("", "o=y", `CN=a\,b, ou=C,dc=x,o=y`),
+    (`cn=a\,b,ou=c,dc=x`, `o=y`, `o=y`),
+  )
+
+  expect name(`CN=a\,b, ou=C,dc=x`).moved(key_of(top), name(new_top)) == name(moved)
 }
