@@ -109,6 +109,14 @@ fn Entry.id_field(self) -> read Field? {
   @id_fields.first_where(field => field.attribute.role == :uuid) else @id_fields.first()
 }
 
+// Returns the fields that hold the values in its name's first component, byte for byte.
+pub fn Entry.naming_fields(self) -> List<Field> {
+  pairs = @name.naming_pairs()
+  wanted = Set.of(pairs.map(pair => (pair.kind[..], pair.value[..])))
+  @fields.filter(field => wanted.has((field.attribute.key[..], field.value[..])))
+    + @id_fields.filter(field => wanted.has((field.attribute.key[..], field.value[..])))
+}
+
 pub fn Entry.has_password(self) -> Bool { @fields.any(field => field.attribute.role == :password) }
 
 // Returns the keys of the entries that it refers to. A value that isn't a name refers to none.

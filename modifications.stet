@@ -38,7 +38,7 @@ pub fn differ_in(keys: Set<Text>, a: [Field], b: [Field]) -> Bool {
 }
 
 // Returns the fields of `wanted` whose values `present` lacks.
-fn missing_from(present: [Field], wanted: [Field]) -> List<Field> {
+pub fn missing_from(present: [Field], wanted: [Field]) -> List<Field> {
   claim every field: Field {
     holds(result, field) == (holds(wanted, field) and not holds(present, field))
   }
