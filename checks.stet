@@ -3,9 +3,8 @@
 import ./directories { Directory }
 import ./entries { Entry, mixed_binary_keys }
 import ./modifications { differ_in }
-import ./ordering { has_every_level, is_sorted_by_key }
 import ./outlines { subtrees_are_contiguous }
-import ./plans { are_all_missing, entries_missing_from }
+import ./plans { are_all_missing, are_sorted, entries_missing_from }
 import ./refusals { File, Problem, Refusal }
 
 pub fn refuse_unsafe(original: Directory, edited: Directory) fails Refusal {
@@ -105,14 +104,12 @@ fn refuse_partial_subtrees(
   wanted: Directory,
   problem: Problem,
 ) fails Refusal {
-  proved require are_all_missing(missing, present, wanted), is_sorted_by_key(missing)
+  proved require are_all_missing(missing, present, wanted), are_sorted(missing)
 
   claim fails == (leaves_orphan(wanted, present) or skips_level(wanted, present))
   claim if fails refusal {
     present.is_blamed_by(refusal) or wanted.is_blamed_by(refusal)
   }
-
-  claim if succeeds { has_every_level(missing) }
 
   for entry in missing {
     if present.first_in_subtree(entry.name) is some(first) {
@@ -125,7 +122,7 @@ fn refuse_partial_subtrees(
 
 // Fails if an entry is under another of these, and the directory lacks its parent.
 fn refuse_skipped_levels(subtrees: [read Entry], directory: Directory) fails Refusal {
-  proved require is_sorted_by_key(subtrees)
+  proved require are_sorted(subtrees)
 
   claim fails == any lower in subtrees {
     not directory.has_parent_of(lower.name)

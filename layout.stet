@@ -10,9 +10,9 @@ import ./plans { ModifiedEntry, Plan }
 // There's one record for each step, in the plan's order.
 pub spec fn file_bytes(plan: Plan) -> List<u8> {
   line_bytes("version", "1")
-    + plan.added.flat_map(entry => addition_bytes(entry))
+    + plan.arriving.flat_map(step => addition_bytes(step.entry))
     + plan.modified.flat_map(modification_bytes)
-    + plan.deleted.flat_map(entry => heading_bytes(entry.name, "delete"))
+    + plan.leaving.flat_map(step => heading_bytes(step.entry.name, "delete"))
 }
 
 pub spec fn heading_bytes(name: Name, change_type: Str) -> List<u8> {

@@ -66,9 +66,9 @@ export fn compare(original: [u8], edited: [u8]) -> ChangeFiles fails Refusal {
   ChangeFiles {
     changes: writing.change_file(plan),
     undo: writing.change_file(plan.reversed()),
-    added: plan.added.size,
+    added: plan.arriving.size,
     modified: plan.modified.size,
-    deleted: plan.deleted.size,
+    deleted: plan.leaving.size,
   }
 }
 

@@ -1,38 +1,47 @@
-// The order in which a directory can add new entries.
+// The order in which a directory can add new entries, and give others their new names.
 
 part proofs/ordering
 
 import ./entries { Entry }
+import ./outlines { Outline }
 import ./rings
+
+// An entry that gets its name, by an addition or a rename.
+pub data Step {
+  entry: read Entry,
+  // If it's renamed, the position of its rename in the plan.
+  rename: Int? = none,
+  // The keys of the entries that it names. A rename names none, since the entry's references are
+  // left to its modification.
+  named: List<List<u8>> = [],
+}
 
 // Puts each entry after its parent and after those that it names. That can't be done in a ring, so
 // a ring's entries stay in the order of their keys, which has parents first.
-pub fn for_adding(entries: [read Entry]) -> List<read Entry> {
-  proved require is_sorted_by_key(entries), has_every_level(entries)
+pub fn for_adding(take steps: List<Step>) -> List<Step> {
+  proved require is_sorted_by_key(steps)
 
-  claim result.size == entries.size
-  claim (every entry in result { entries.has(entry) })
-    and (every entry in entries { result.has(entry) })
+  claim result.size == steps.size
+  claim (every step in result { steps.has(step) }) and (every step in steps { result.has(step) })
   claim has_parents_first(result) and has_named_first(result)
 
-  needed = entries.map(entry => positions_needed_by(entry, entries))
-  prove are_needed_positions(needed, entries)
+  needed = needed_positions(steps)
   ranks = rings.ranks(needed)
   order = if is_in_order(needed, ranks) {
-    List.filled_by(entries.size, i => i)
+    List.filled_by(steps.size, i => i)
   } else {
     ranks.sorted_indexes((a, b) => a < b)
   }
 
-  prove every j in 0..entries.size {
-    every i in 0..entries.size {
-      if entries[j].name.key.starts_with(entries[i].name.key) { ranks[i] <= ranks[j] }
+  prove every j in 0..steps.size {
+    every i in 0..steps.size {
+      if steps[j].entry.name.key.starts_with(steps[i].entry.name.key) { ranks[i] <= ranks[j] }
     }
   } by {
-    ancestors_rank_no_higher(entries, needed, ranks, i, j)
+    ancestors_rank_no_higher(steps, needed, ranks, i, j)
   }
 
-  ordered = order.map(i => entries[i])
+  ordered = order.map(i => steps[i])
   prove every j in 0..order.size {
     every i in 0..j {
       if names(ordered[i], ordered[j]) { leads_to(ordered, ordered[j], ordered[i]) }
@@ -40,7 +49,7 @@ pub fn for_adding(entries: [read Entry]) -> List<read Entry> {
   } by {
     prove needed[order[i]].has(order[j])
     prove ranks[order[i]] == ranks[order[j]]
-    paths_are_chains(entries, needed, ordered, order[j], order[i])
+    paths_are_chains(steps, needed, ordered, order[j], order[i])
   }
 
   ordered
@@ -61,83 +70,83 @@ fn is_in_order(needed: [List<Int>], ranks: [Int]) -> Bool {
   true
 }
 
-// Returns the positions of the entry's parent and of those that it names, if they're there.
-fn positions_needed_by(entry: Entry, entries: [read Entry]) -> List<Int> {
-  proved require is_sorted_by_key(entries)
+// Returns the positions of the steps that each one names, and of the nearest above it.
+fn needed_positions(steps: [Step]) -> List<List<Int>> {
+  proved require is_sorted_by_key(steps)
 
-  claim every j in result { 0 <= j < entries.size }
-  claim every j in 0..entries.size {
-    result.has(j) == (entries[j].name.key == entry.name.parent_key() or names(entry, entries[j]))
-  }
+  claim are_needed_positions(result, steps)
 
-  var positions = entry.named_keys().filter_map(key => position_of(key, entries))
-  if position_of(entry.name.parent_key(), entries) is some(parent) { positions.push(parent) }
+  outline = Outline.of(steps.map(step => step.entry.name.key))
+  List.filled_by(steps.size, i => positions_needed_by(steps[i], outline.above[i], steps))
+}
+
+fn positions_needed_by(step: Step, above: Int?, steps: [Step]) -> List<Int> {
+  proved require is_sorted_by_key(steps)
+
+  claim every j in result { 0 <= j < steps.size or j == above }
+  claim every j in 0..steps.size { result.has(j) == (j == above or names(step, steps[j])) }
+
+  var positions = step.named.filter_map(key => position_of(key, steps))
+  if above is some(at) { positions.push(at) }
   positions
 }
 
-fn position_of(key: [u8], entries: [read Entry]) -> Int? {
-  proved require is_sorted_by_key(entries)
+fn position_of(key: [u8], steps: [Step]) -> Int? {
+  proved require is_sorted_by_key(steps)
 
-  claim if result is some(at) { 0 <= at < entries.size }
-  claim every at in 0..entries.size { (result == at) == (entries[at].name.key == key) }
+  claim if result is some(at) { 0 <= at < steps.size }
+  claim every at in 0..steps.size { (result == at) == (steps[at].entry.name.key == key) }
 
-  at = entries.partition_point(entry => entry.name.key.less(key))
-  if (try entries.get(at)).name.key == key { at } else { none }
+  at = steps.partition_point(step => step.entry.name.key.less(key))
+  if (try steps.get(at)).entry.name.key == key { at } else { none }
 }
 
 // Whether no entry comes before one that it names, unless the two are in a ring.
-pub spec fn has_named_first(entries: [read Entry]) -> Bool {
-  every j in 0..entries.size {
+pub spec fn has_named_first(steps: [Step]) -> Bool {
+  every j in 0..steps.size {
     every i in 0..j {
-      if names(entries[i], entries[j]) { leads_to(entries, entries[j], entries[i]) }
+      if names(steps[i], steps[j]) { leads_to(steps, steps[j], steps[i]) }
     }
   }
 }
 
-pub spec fn has_parents_first(entries: [read Entry]) -> Bool {
-  every j in 0..entries.size {
-    every i in 0..j { not entries[i].name.key.starts_with(entries[j].name.key) }
-  }
-}
-
-pub spec fn is_sorted_by_key(entries: [read Entry]) -> Bool {
-  every j in 0..entries.size {
-    every i in 0..j { entries[i].name.key.less(entries[j].name.key) }
-  }
-}
-
-// Whether each entry that's under another has its parent among them.
-pub spec fn has_every_level(entries: [read Entry]) -> Bool {
-  every lower in entries {
-    every upper in entries {
-      if upper.name.is_above(lower.name) {
-        any parent in entries { parent.name.key == lower.name.parent_key() }
-      }
+pub spec fn has_parents_first(steps: [Step]) -> Bool {
+  every j in 0..steps.size {
+    every i in 0..j {
+      not steps[i].entry.name.key.starts_with(steps[j].entry.name.key)
     }
+  }
+}
+
+pub spec fn is_sorted_by_key(steps: [Step]) -> Bool {
+  every j in 0..steps.size {
+    every i in 0..j { steps[i].entry.name.key.less(steps[j].entry.name.key) }
   }
 }
 
 // Whether an entry is under the other, or names it as a member, a manager or an owner.
-spec fn needs(entry: Entry, other: Entry) -> Bool {
-  other.name.is_above(entry.name) or names(entry, other)
+spec fn needs(step: Step, other: Step) -> Bool {
+  other.entry.name.is_above(step.entry.name) or names(step, other)
 }
 
-spec fn names(entry: Entry, other: Entry) -> Bool { entry.named_keys().has(other.name.key) }
+spec fn names(step: Step, other: Step) -> Bool { step.named.has(other.entry.name.key) }
 
 // Whether a chain of these entries leads from one to another, with each needing the next. That's so
 // just if every choice of keys that has the first, and all that its entries need, has the second.
-spec fn leads_to(entries: [read Entry], start: Entry, goal: Entry) -> Bool {
+spec fn leads_to(steps: [Step], start: Step, goal: Step) -> Bool {
   opaque
 
   every chosen: Set<List<u8>> {
-    if is_closed(entries, chosen) and chosen.has(start.name.key) { chosen.has(goal.name.key) }
+    if is_closed(steps, chosen) and chosen.has(start.entry.name.key) {
+      chosen.has(goal.entry.name.key)
+    }
   }
 }
 
-spec fn is_closed(entries: [read Entry], chosen: Set<List<u8>>) -> Bool {
-  every entry in entries {
-    every other in entries {
-      if chosen.has(entry.name.key) and needs(entry, other) { chosen.has(other.name.key) }
+spec fn is_closed(steps: [Step], chosen: Set<List<u8>>) -> Bool {
+  every step in steps {
+    every other in steps {
+      if chosen.has(step.entry.name.key) and needs(step, other) { chosen.has(other.entry.name.key) }
     }
   }
 }

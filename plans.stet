@@ -4,26 +4,21 @@ import ./directories { Directory }
 import ./entries { Entry, same_values }
 import ./modifications { Modification, turns }
 import ./names { Name }
-import ./ordering { has_named_first, is_sorted_by_key }
+import ./ordering { Step, has_named_first, has_parents_first }
 
 pub data ModifiedEntry { name: read Name, modification: Modification }
 
 // The steps run in the order of these fields. So a group can name a member that has just been
 // added, and has dropped one before it's deleted.
 pub type Plan {
-  pub readonly added: List<read Entry>,
+  pub readonly arriving: List<Step>,
   pub readonly modified: List<ModifiedEntry>,
-  pub readonly deleted: List<read Entry>,
+  pub readonly leaving: List<Step>,
 }
-  // Parents are added before their children, and deleted after them.
-  claim every j in 0..@added.size {
-    every i in 0..j { not @added[i].name.key.starts_with(@added[j].name.key) }
-  }
-  claim every j in 0..@deleted.size {
-    every i in 0..j { not @deleted[j].name.key.starts_with(@deleted[i].name.key) }
-  }
+  // Parents get their names before their children, and give them up after them.
+  claim has_parents_first(@arriving) and has_parents_first(@leaving.reversed())
   // Outside a ring, an entry is added after those that it names, and deleted before them.
-  claim has_named_first(@added) and has_named_first(@deleted.reversed())
+  claim has_named_first(@arriving) and has_named_first(@leaving.reversed())
   // No entry is modified twice.
   claim every j in 0..@modified.size {
     every i in 0..j { @modified[i].name.key != @modified[j].name.key }
@@ -32,16 +27,17 @@ pub type Plan {
 // A directory only accepts the plan if the files have passed `checks.refuse_unsafe`.
 pub fn Plan.between(original: Directory, edited: Directory) -> Plan {
   claim result.turns(original, edited)
-  claim result.added.size == missing_count(original, edited)
+  claim result.arriving.size == missing_count(original, edited)
   claim result.modified.size == modified_count(original, edited)
-  claim result.deleted.size == missing_count(edited, original)
+  claim result.leaving.size == missing_count(edited, original)
 
   added = entries_missing_from(original, edited)
   deleted = entries_missing_from(edited, original)
   Plan {
-    added: ordering.for_adding(added),
+    arriving: ordering.for_adding(added.map(entry => Step { entry, named: entry.named_keys() })),
     modified: modified_entries(original, edited),
-    deleted: ordering.for_adding(deleted).reversed(),
+    leaving: ordering.for_adding(deleted.map(entry => Step { entry, named: entry.named_keys() }))
+      .reversed(),
   }
 }
 
@@ -52,11 +48,11 @@ pub fn Plan.reversed(self) -> Plan {
   }
 
   Plan {
-    added: @deleted.reversed(),
+    arriving: @leaving.reversed(),
     modified: @modified.reversed().map(entry => {
       ModifiedEntry { name: entry.name, modification: entry.modification.reversed() }
     }),
-    deleted: @added.reversed(),
+    leaving: @arriving.reversed(),
   }
 }
 
@@ -64,7 +60,7 @@ pub fn Plan.reversed(self) -> Plan {
 pub fn entries_missing_from(present: Directory, wanted: Directory) -> List<read Entry> {
   from wanted
 
-  claim are_all_missing(result, present, wanted) and is_sorted_by_key(result)
+  claim are_all_missing(result, present, wanted) and are_sorted(result)
   claim result.size == missing_count(present, wanted)
 
   var missing = List<read Entry>()
@@ -95,9 +91,9 @@ fn modified_entries(original: Directory, edited: Directory) -> List<ModifiedEntr
 
 // Whether the plan's steps are exactly those that make `after` out of `before`.
 pub spec fn Plan.turns(self, before: Directory, after: Directory) -> Bool {
-  are_all_missing(@added, before, after)
+  are_all_missing(@arriving.map(step => step.entry), before, after)
     and are_all_modified(@modified, before, after)
-    and are_all_missing(@deleted, after, before)
+    and are_all_missing(@leaving.map(step => step.entry), after, before)
 }
 
 // The number of entries of `wanted` that `present` lacks.
@@ -142,4 +138,10 @@ spec fn is_modified_rightly(modified: [ModifiedEntry], a: Entry, b: Entry) -> Bo
           and turns(b.fields, step.modification.added, step.modification.removed, a.fields)
       }
     })
+}
+
+pub spec fn are_sorted(entries: [read Entry]) -> Bool {
+  every j in 0..entries.size {
+    every i in 0..j { entries[i].name.key.less(entries[j].name.key) }
+  }
 }

@@ -13,9 +13,9 @@ fn directory_of(file: refusals.File, words: Str) -> Directory {
 
 fn Plan.steps(self) -> Text {
   (
-    @added.map(entry => "+{entry.name.text}")
+    @arriving.map(step => "+{step.entry.name.text}")
       + @modified.map(entry => "~{entry.name.text}")
-      + @deleted.map(entry => "-{entry.name.text}")
+      + @leaving.map(step => "-{step.entry.name.text}")
   ).join(" ")
 }
 

@@ -11,9 +11,9 @@ pub fn change_file(plan: Plan) -> List<u8> {
 
   var out = List<u8>()
   lines.write(edit out, "version", "1")
-  for entry in plan.added { write_addition(edit out, entry) }
+  for step in plan.arriving { write_addition(edit out, step.entry) }
   for entry in plan.modified { write_modification(edit out, entry) }
-  for entry in plan.deleted { begin_record(edit out, entry.name, "delete") }
+  for step in plan.leaving { begin_record(edit out, step.entry.name, "delete") }
   out
 }
 

@@ -2,61 +2,69 @@
 
 part of ordering
 
-spec fn are_needed_positions(needed: [List<Int>], entries: [read Entry]) -> Bool {
-  needed.size == entries.size and rings.is_graph(needed) and every i in 0..entries.size {
-    every j in 0..entries.size {
-      needed[i].has(j)
-        == (entries[j].name.key == entries[i].name.parent_key() or names(entries[i], entries[j]))
+spec fn are_needed_positions(needed: [List<Int>], steps: [Step]) -> Bool {
+  needed.size == steps.size and rings.is_graph(needed) and every i in 0..steps.size {
+    every j in 0..steps.size {
+      (if names(steps[i], steps[j]) { needed[i].has(j) })
+        and (if needed[i].has(j) { needs(steps[i], steps[j]) })
+        and (if steps[j].entry.name.is_above(steps[i].entry.name) {
+          any k in needed[i] { is_between(steps[j], steps[k], steps[i]) }
+        })
     }
   }
 }
 
-// An entry only needs its parent, but no level is missing, so that covers all of its ancestors.
+spec fn is_between(upper: Step, middle: Step, lower: Step) -> Bool {
+  middle.entry.name.key.starts_with(upper.entry.name.key)
+    and middle.entry.name.is_above(lower.entry.name)
+}
+
+// A step only needs the nearest above it, but that covers all of its ancestors.
 proof fn ancestors_rank_no_higher(
-  entries: [read Entry],
+  steps: [Step],
   needed: [List<Int>],
   ranks: [Int],
   upper: Int,
   lower: Int,
 ) {
-  require is_sorted_by_key(entries), has_every_level(entries), are_needed_positions(needed, entries)
-  require ranks.size == entries.size, 0 <= upper < entries.size, 0 <= lower < entries.size
+  require is_sorted_by_key(steps), are_needed_positions(needed, steps)
+  require ranks.size == steps.size, 0 <= upper < steps.size, 0 <= lower < steps.size
   require every i in 0..needed.size {
     every j in needed[i] { ranks[j] <= ranks[i] }
   }
 
-  decreases entries[lower].name.key.size
+  decreases steps[lower].entry.name.key.size
 
-  claim if entries[lower].name.key.starts_with(entries[upper].name.key) {
+  claim if steps[lower].entry.name.key.starts_with(steps[upper].entry.name.key) {
     ranks[upper] <= ranks[lower]
   }
 
-  if entries[upper].name.is_above(entries[lower].name) {
-    if entries.find_where(entry => entry.name.key == entries[lower].name.parent_key())
-        is some(parent) {
-      ancestors_rank_no_higher(entries, needed, ranks, upper, parent)
+  if steps[upper].entry.name.is_above(steps[lower].entry.name) {
+    if needed[lower].first_where(k => is_between(steps[upper], steps[k], steps[lower]))
+        is some(middle) {
+      ancestors_rank_no_higher(steps, needed, ranks, upper, middle)
     }
   }
 }
 
 proof fn paths_are_chains(
-  entries: [read Entry],
+  steps: [Step],
   needed: [List<Int>],
-  ordered: [read Entry],
+  ordered: [Step],
   start: Int,
   goal: Int,
 ) {
-  require are_needed_positions(needed, entries), every entry in entries { ordered.has(entry) }
-  require 0 <= start < entries.size, 0 <= goal < entries.size, rings.leads_to(needed, start, goal)
+  require are_needed_positions(needed, steps), every step in steps { ordered.has(step) }
+  require 0 <= start < steps.size, 0 <= goal < steps.size, rings.leads_to(needed, start, goal)
 
-  claim leads_to(ordered, entries[start], entries[goal])
+  claim leads_to(ordered, steps[start], steps[goal])
 
   prove every chosen: Set<List<u8>> {
-    if is_closed(ordered, chosen) and chosen.has(entries[start].name.key) {
-      chosen.has(entries[goal].name.key)
+    if is_closed(ordered, chosen) and chosen.has(steps[start].entry.name.key) {
+      chosen.has(steps[goal].entry.name.key)
     }
   } by {
-    spec flags = entries.map(entry => chosen.has(entry.name.key))
+    spec flags = steps.map(step => chosen.has(step.entry.name.key))
     prove rings.is_closed(needed, flags)
     prove flags.get(goal) == true
   }
