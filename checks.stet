@@ -4,7 +4,7 @@ import ./directories { Directory }
 import ./entries { Entry, mixed_binary_keys }
 import ./modifications { differ_in }
 import ./outlines { subtrees_are_contiguous }
-import ./plans { are_all_missing, are_sorted, entries_missing_from }
+import ./plans { missing_count }
 import ./refusals { File, Problem, Refusal }
 
 pub fn refuse_unsafe(original: Directory, edited: Directory) fails Refusal {
@@ -28,6 +28,21 @@ pub fn refuse_unsafe(original: Directory, edited: Directory) fails Refusal {
   refuse_partial_subtrees(added, original, edited, :ancestor_added)
   refuse_mixed_binary(original, edited)
   refuse_mixed_binary(edited, original)
+}
+
+// Returns the entries of `wanted` that `present` lacks.
+fn entries_missing_from(present: Directory, wanted: Directory) -> List<read Entry> {
+  from wanted
+
+  claim are_all_missing(result, present, wanted) and are_sorted(result)
+  claim result.size == missing_count(present, wanted)
+
+  var missing = List<read Entry>()
+  for entry in wanted.entries {
+    if present.find(entry.name) is none { missing.push(entry) }
+  }
+
+  missing
 }
 
 // Blames the first entry in the file that's at fault.
@@ -244,4 +259,18 @@ spec fn skips_level(before: Directory, after: Directory) -> Bool {
       not after.has(upper.name) and upper.name.is_above(lower.name)
     }
   }
+}
+
+spec fn are_sorted(entries: [read Entry]) -> Bool {
+  every j in 0..entries.size {
+    every i in 0..j { entries[i].name.key.less(entries[j].name.key) }
+  }
+}
+
+// Whether these are the entries of `wanted` that `present` lacks, with all of their values.
+spec fn are_all_missing(missing: [read Entry], present: Directory, wanted: Directory) -> Bool {
+  (every entry in missing { wanted.entries.has(entry) and not present.has(entry.name) })
+    and (every entry in wanted.entries {
+      present.has(entry.name) or any other in missing { other == entry }
+    })
 }

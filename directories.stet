@@ -49,7 +49,19 @@ pub fn Directory.read(file: File, text: [u8]) -> Directory fails Refusal {
     result.file == file and every entry in result.entries { is_line_of(text, entry.line) }
   }
 
-  var entries = reading.read_entries(file, text)
+  Directory.of(file, reading.read_entries(file, text))
+}
+
+pub fn Directory.of(file: File, take entries: List<Entry>) -> Directory fails Refusal {
+  claim succeeds == (old entries).all_distinct(entry => entry.name.key)
+  claim if succeeds {
+    result.file == file and is_permutation(result.entries, old entries)
+  }
+
+  claim if fails refusal {
+    refusal.file == file and any entry in old entries { entry.line == refusal.line }
+  }
+
   entries.sort_by(entry => entry.name.key[..])
   for i in 1..entries.size {
     if entries[i - 1].name.key == entries[i].name.key {
@@ -59,6 +71,8 @@ pub fn Directory.read(file: File, text: [u8]) -> Directory fails Refusal {
 
   Directory { file, entries }
 }
+
+pub fn Directory.into_entries(take self) -> List<Entry> { take @entries }
 
 pub fn Directory.find(self, name: Name) -> read Entry? {
   from self

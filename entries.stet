@@ -82,6 +82,11 @@ proof fn words_cover_the_text(text: [u8]) {
 // One value of one attribute. All the fields that spell an attribute the same way share it.
 pub data Field { attribute: Frozen<Attribute>, value: List<u8> }
 
+// Returns the name of the entry that it refers to. A value that isn't a name refers to none.
+pub fn Field.reference(self) -> Name? {
+  if @attribute.role == :reference { Name.parse(try @value.utf8()) } else { none }
+}
+
 // The fields are in the file's order, and may repeat. Neither means anything to a directory.
 pub data Entry {
   name: Name,
@@ -119,12 +124,9 @@ pub fn Entry.naming_fields(self) -> List<Field> {
 
 pub fn Entry.has_password(self) -> Bool { @fields.any(field => field.attribute.role == :password) }
 
-// Returns the keys of the entries that it refers to. A value that isn't a name refers to none.
+// Returns the keys of the entries that it refers to.
 pub fn Entry.named_keys(self) -> List<List<u8>> {
-  @fields.filter_map(field => {
-    if field.attribute.role != :reference { return none }
-    (try Name.parse(try field.value.utf8())).key
-  })
+  @fields.filter_map(field => (try field.reference()).key)
 }
 
 // Returns both keys of each attribute that's here with the option `binary` and also without it.

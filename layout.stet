@@ -6,13 +6,20 @@ import ./lines { is_label, line_bytes }
 import ./modifications { Modification, turns }
 import ./names { Name }
 import ./plans { ModifiedEntry, Plan }
+import ./renames { Rename }
 
 // There's one record for each step, in the plan's order.
 pub spec fn file_bytes(plan: Plan) -> List<u8> {
   line_bytes("version", "1")
-    + plan.arriving.flat_map(step => addition_bytes(step.entry))
+    + plan.arriving.flat_map(step => match step.rename {
+      some(at) => rename_bytes(plan.renames[at])
+      none => addition_bytes(step.entry)
+    })
     + plan.modified.flat_map(modification_bytes)
-    + plan.leaving.flat_map(step => heading_bytes(step.entry.name, "delete"))
+    + plan.leaving.flat_map(step => match step.rename {
+      some(at) => rename_bytes(plan.renames[at])
+      none => heading_bytes(step.entry.name, "delete")
+    })
 }
 
 pub spec fn heading_bytes(name: Name, change_type: Str) -> List<u8> {
@@ -22,6 +29,17 @@ pub spec fn heading_bytes(name: Name, change_type: Str) -> List<u8> {
 pub spec fn addition_bytes(entry: Entry) -> List<u8> {
   heading_bytes(entry.name, "add") + keys_of(entry.fields)
     .flat_map(key => values_bytes(label_of(entry.fields, key), values_of(entry.fields, key)))
+}
+
+pub spec fn rename_bytes(rename: Rename) -> List<u8> {
+  opaque
+
+  Rename { before, after } = rename
+  record = heading_bytes(before.name, "modrdn")
+    + line_bytes("newrdn", after.name.first_component())
+    + line_bytes("deleteoldrdn", if before.keeps_value { "0" } else { "1" })
+  if before.name.parent_key() == after.name.parent_key() { return record }
+  record + line_bytes("newsuperior", after.name.parent().text)
 }
 
 pub spec fn modification_bytes(entry: ModifiedEntry) -> List<u8> {

@@ -10,6 +10,7 @@ import ./lines
 import ./names { Name }
 import ./plans { Plan }
 import ./refusals { Refusal }
+import ./renames { Renames }
 import ./writing
 
 pub data ChangeFiles {
@@ -21,6 +22,8 @@ pub data ChangeFiles {
   added: Size,
   modified: Size,
   deleted: Size,
+  // The number of records that rename or move an entry. Those under it go along, and don't count.
+  renamed: Size,
 }
 
 // Compares the contents of an export with those of an edited copy. An entry that the copy leaves
@@ -50,25 +53,32 @@ export fn compare(original: [u8], edited: [u8]) -> ChangeFiles fails Refusal {
   claim if Directory.read(:original, original) returns was
       and Directory.read(:edited, edited) returns wanted {
     fails == checks.has_no_plan(was, wanted)
-      and if succeeds and Plan.between(was, wanted) returns steps {
-        is_change_file(result.changes, steps, was, wanted)
-          and is_change_file(result.undo, steps.reversed(), wanted, was)
-          and result.added == plans.missing_count(was, wanted)
-          and result.modified == plans.modified_count(was, wanted)
-          and result.deleted == plans.missing_count(wanted, was)
-      }
+      and if succeeds
+          and Renames.between(was, wanted) returns forward
+          and forward.applied_to(was) returns moved
+          and Plan.between(moved, wanted, forward) returns steps {
+            is_change_file(result.changes, steps, moved, wanted)
+              and is_change_file(result.undo, steps.reversed(), wanted, moved)
+              and result.added == plans.missing_count(moved, wanted)
+              and result.modified == plans.modified_count(moved, wanted)
+              and result.deleted == plans.missing_count(wanted, moved)
+              and result.renamed == steps.arriving.size - result.added
+          }
   }
 
   before = Directory.read(:original, original)
   after = Directory.read(:edited, edited)
   checks.refuse_unsafe(before, after)
-  plan = Plan.between(before, after)
+  renames = Renames.between(before, after)
+  renamed = renames.applied_to(before)
+  plan = Plan.between(renamed, after, renames)
   ChangeFiles {
     changes: writing.change_file(plan),
     undo: writing.change_file(plan.reversed()),
-    added: plan.arriving.size,
+    added: plan.added_count(),
     modified: plan.modified.size,
     deleted: plan.leaving.size,
+    renamed: plan.arriving.size - plan.added_count(),
   }
 }
 

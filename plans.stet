@@ -5,6 +5,8 @@ import ./entries { Entry, same_values }
 import ./modifications { Modification, turns }
 import ./names { Name }
 import ./ordering { Step, has_named_first, has_parents_first }
+import ./outlines { Outline }
+import ./renames { Rename, Renames }
 
 pub data ModifiedEntry { name: read Name, modification: Modification }
 
@@ -14,7 +16,10 @@ pub type Plan {
   pub readonly arriving: List<Step>,
   pub readonly modified: List<ModifiedEntry>,
   pub readonly leaving: List<Step>,
+  // What the steps that are renames do. They arrive in the changes, and leave in the reversal.
+  pub readonly renames: List<Rename>,
 }
+  claim have_renames(@arriving, @renames) and have_renames(@leaving, @renames)
   // Parents get their names before their children, and give them up after them.
   claim has_parents_first(@arriving) and has_parents_first(@leaving.reversed())
   // Outside a ring, an entry is added after those that it names, and deleted before them.
@@ -24,22 +29,24 @@ pub type Plan {
     every i in 0..j { @modified[i].name.key != @modified[j].name.key }
   }
 
-// A directory only accepts the plan if the files have passed `checks.refuse_unsafe`.
-pub fn Plan.between(original: Directory, edited: Directory) -> Plan {
-  claim result.turns(original, edited)
-  claim result.arriving.size == missing_count(original, edited)
-  claim result.modified.size == modified_count(original, edited)
-  claim result.leaving.size == missing_count(edited, original)
+// `renamed` is the export as it stands after the renames. A directory only accepts the plan if the
+// files have passed `checks.refuse_unsafe`.
+pub fn Plan.between(renamed: Directory, edited: Directory, renames: Renames) -> Plan {
+  claim result.turns(renamed, edited)
+  claim result.added_count() == missing_count(renamed, edited)
+  claim result.modified.size == modified_count(renamed, edited)
+  claim result.leaving.size == missing_count(edited, renamed)
 
-  added = entries_missing_from(original, edited)
-  deleted = entries_missing_from(edited, original)
+  arriving = ordering.for_adding(arriving_steps(renamed, edited, renames))
   Plan {
-    arriving: ordering.for_adding(added.map(entry => Step { entry, named: entry.named_keys() })),
-    modified: modified_entries(original, edited),
-    leaving: ordering.for_adding(deleted.map(entry => Step { entry, named: entry.named_keys() }))
-      .reversed(),
+    renames: renames.in_turn(arriving.filter_map(step => step.rename)),
+    arriving,
+    modified: modified_entries(renamed, edited),
+    leaving: ordering.for_adding(leaving_steps(renamed, edited, renames)).reversed(),
   }
 }
+
+pub fn Plan.added_count(self) -> Size { @arriving.count(step => step.rename is none) }
 
 // Returns the plan that undoes this one, step by step from the last to the first.
 pub fn Plan.reversed(self) -> Plan {
@@ -53,22 +60,46 @@ pub fn Plan.reversed(self) -> Plan {
       ModifiedEntry { name: entry.name, modification: entry.modification.reversed() }
     }),
     leaving: @arriving.reversed(),
+    renames: @renames.map(rename => rename.reversed()),
   }
 }
 
-// Returns the entries of `wanted` that `present` lacks.
-pub fn entries_missing_from(present: Directory, wanted: Directory) -> List<read Entry> {
-  from wanted
+// Returns a step for each entry of the copy that's new, or has a rename of its own.
+fn arriving_steps(renamed: Directory, edited: Directory, renames: Renames) -> List<Step> {
+  from edited
 
-  claim are_all_missing(result, present, wanted) and are_sorted(result)
-  claim result.size == missing_count(present, wanted)
-
-  var missing = List<read Entry>()
-  for entry in wanted.entries {
-    if present.find(entry.name) is none { missing.push(entry) }
+  positions =
+    Map.of_pairs(List.filled_by(renames.list.size, i => (copy renames.list[i].after.name.key, i)))
+  new_names = Outline.of(positions.keys().sorted())
+  var steps = List<Step>()
+  for entry in edited.entries {
+    if renamed.find(entry.name) is none {
+      // An entry that goes along with a unit gets its new name when the unit does.
+      named = entry.named_keys()
+      units = named.filter_map(key => copy new_names.keys[try new_names.nearest(key)])
+      steps.push(Step { entry, named: named + units })
+    } else if positions.get(entry.name.key) is some(at) {
+      steps.push(Step { entry, rename: at })
+    }
   }
 
-  missing
+  steps
+}
+
+// Returns a step for each entry that the copy lacks.
+fn leaving_steps(renamed: Directory, edited: Directory, renames: Renames) -> List<Step> {
+  from renamed
+
+  var steps = List<Step>()
+  for entry in renamed.entries {
+    if edited.find(entry.name) is none {
+      // A reference that hasn't been rewritten still counts as naming its entry.
+      named = entry.fields.filter_map(field => renames.new_name(try field.reference()).key)
+      steps.push(Step { entry, named })
+    }
+  }
+
+  steps
 }
 
 fn modified_entries(original: Directory, edited: Directory) -> List<ModifiedEntry> {
@@ -89,11 +120,17 @@ fn modified_entries(original: Directory, edited: Directory) -> List<ModifiedEntr
   })
 }
 
-// Whether the plan's steps are exactly those that make `after` out of `before`.
+spec fn have_renames(steps: [Step], renames: [Rename]) -> Bool {
+  every step in steps {
+    if step.rename is some(at) { 0 <= at < renames.size }
+  }
+}
+
+// Whether the plan's other steps are exactly those that make `after` out of `before`.
 pub spec fn Plan.turns(self, before: Directory, after: Directory) -> Bool {
-  are_all_missing(@arriving.map(step => step.entry), before, after)
+  add_all_missing(@arriving, before, after)
     and are_all_modified(@modified, before, after)
-    and are_all_missing(@leaving.map(step => step.entry), after, before)
+    and add_all_missing(@leaving, after, before)
 }
 
 // The number of entries of `wanted` that `present` lacks.
@@ -112,11 +149,13 @@ spec fn is_edited_in(directory: Directory, entry: Entry) -> Bool {
   }
 }
 
-// Whether these are the entries of `wanted` that `present` lacks, with all of their values.
-pub spec fn are_all_missing(missing: [read Entry], present: Directory, wanted: Directory) -> Bool {
-  (every entry in missing { wanted.entries.has(entry) and not present.has(entry.name) })
+// Whether the steps that aren't renames have just the entries of `wanted` that `present` lacks.
+spec fn add_all_missing(steps: [Step], present: Directory, wanted: Directory) -> Bool {
+  (every step in steps {
+    wanted.entries.has(step.entry) and (step.rename is none) == not present.has(step.entry.name)
+  })
     and (every entry in wanted.entries {
-      present.has(entry.name) or any other in missing { other == entry }
+      present.has(entry.name) or any step in steps { step.entry == entry }
     })
 }
 
@@ -138,10 +177,4 @@ spec fn is_modified_rightly(modified: [ModifiedEntry], a: Entry, b: Entry) -> Bo
           and turns(b.fields, step.modification.added, step.modification.removed, a.fields)
       }
     })
-}
-
-pub spec fn are_sorted(entries: [read Entry]) -> Bool {
-  every j in 0..entries.size {
-    every i in 0..j { entries[i].name.key.less(entries[j].name.key) }
-  }
 }

@@ -24,7 +24,7 @@ fn steps_between(before: Str, after: Str) -> (Text, Text) {
   original = directory_of(:original, before)
   edited = directory_of(:edited, after)
   checks.refuse_unsafe(original, edited)
-  plan = Plan.between(original, edited)
+  plan = Plan.between(original, edited, Renames.between(original, edited))
   (plan.steps(), plan.reversed().steps())
 }
 

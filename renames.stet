@@ -5,6 +5,7 @@ import ./entries { Entry, Field }
 import ./modifications { missing_from }
 import ./names { Name }
 import ./outlines { Outline }
+import ./refusals { Refusal }
 
 // One end of a rename.
 pub data Naming {
@@ -27,6 +28,8 @@ fn Naming.of(take name: Name, entry: Entry, other: Entry) -> Naming {
 pub fn Naming.is_split(self) -> Bool { @keeps_value and not @dropped.is_empty() }
 
 pub data Rename { before: Naming, after: Naming }
+
+pub fn Rename.reversed(self) -> Rename { Rename { before: @after, after: @before } }
 
 // The entries that need a rename of their own, in the order of their old names. Those under them go
 // along.
@@ -94,4 +97,45 @@ pub fn Renames.carried_name(self, name: Name) -> Name {
   at = @old_names.nearest(name.parent_key()) else return name
   if name.key.is_empty() { return name }  // The root is taken as its own parent.
   name.moved(@list[at].before.name.key, @list[at].after.name)
+}
+
+// Returns the directory as it stands once all of the renames have been made.
+pub fn Renames.applied_to(self, take directory: Directory) -> Directory fails Refusal {
+  if @list.is_empty() { return directory }
+
+  file = directory.file
+  var entries = List<Entry>()
+  for entry in take directory.into_entries() { entries.push(@renamed(entry)) }
+  Directory.of(file, entries)
+}
+
+fn Renames.renamed(self, take entry: Entry) -> Entry {
+  if @find(entry.name) is some(rename) {
+    entry.fields = missing_from(rename.before.dropped, entry.fields) + rename.after.dropped
+  }
+
+  entry.name = @new_name(entry.name)
+  entry
+}
+
+// Returns the list with each old name as it stands at its turn, given the positions in the order
+// that they're renamed. An entry may move out of a unit before or after that's renamed.
+pub fn Renames.in_turn(self, order: [Int]) -> List<Rename> {
+  proved require every at in order { 0 <= at < @list.size }
+
+  claim result.size == @list.size
+
+  var renames = copy @list, is_done = List.filled(@list.size, false)
+  for at in order {
+    var above = @old_names.above[at]
+    while above is some(i) and not is_done[i] { above = @old_names.above[i] }
+    if above is some(i) {
+      renames[at].before.name =
+        @list[at].before.name.moved(@list[i].before.name.key, @list[i].after.name)
+    }
+
+    is_done[at] = true
+  }
+
+  renames
 }

@@ -5,15 +5,28 @@ import ./layout { keys_of, label_of, values_of }
 import ./lines
 import ./names { Name }
 import ./plans { ModifiedEntry, Plan }
+import ./renames { Rename }
 
 pub fn change_file(plan: Plan) -> List<u8> {
   claim result == layout.file_bytes(plan)
 
   var out = List<u8>()
   lines.write(edit out, "version", "1")
-  for step in plan.arriving { write_addition(edit out, step.entry) }
+  for step in plan.arriving {
+    match step.rename {
+      some(at) => write_rename(edit out, plan.renames[at])
+      none => write_addition(edit out, step.entry)
+    }
+  }
+
   for entry in plan.modified { write_modification(edit out, entry) }
-  for step in plan.leaving { begin_record(edit out, step.entry.name, "delete") }
+  for step in plan.leaving {
+    match step.rename {
+      some(at) => write_rename(edit out, plan.renames[at])
+      none => begin_record(edit out, step.entry.name, "delete")
+    }
+  }
+
   out
 }
 
@@ -35,6 +48,18 @@ fn write_addition(edit out: List<u8>, entry: Entry) {
     prove group.label.bytes == label_of(entry.fields, key)
     prove group.added.keys() == values_of(entry.fields, key)
     write_values(edit out, group.label, group.added)
+  }
+}
+
+fn write_rename(edit out: List<u8>, rename: Rename) {
+  claim out == old out + layout.rename_bytes(rename)
+
+  Rename { before, after } = rename
+  begin_record(edit out, before.name, "modrdn")
+  lines.write(edit out, "newrdn", after.name.first_component())
+  lines.write(edit out, "deleteoldrdn", if before.keeps_value { "0" } else { "1" })
+  if after.name.parent_key() != before.name.parent_key() {
+    lines.write(edit out, "newsuperior", after.name.parent().text)
   }
 }
 

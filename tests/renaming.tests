@@ -1,0 +1,139 @@
+// Examples of renames and moves, and of the slips that are refused.
+
+import /ldif { ChangeFiles, compare }
+
+const ann: Text = "dn: cn=Ann Lee,ou=Sales,dc=x\nentryUUID: 1\ncn: Ann Lee\nsn: Lee\n"
+const fox: Text = ann.replace("Lee", "Fox")
+const sales: Text = "dn: ou=Sales,dc=x\nentryUUID: 2\nou: Sales\n"
+const trade: Text = sales.replace("Sales", "Trade")
+const desk: Text = "dn: cn=Desk,dc=x\ncn: Desk\nmember: cn=Ann Lee,ou=Sales,dc=x\n"
+const bob: Text = "dn: cn=Bob,ou=Sales,dc=x\ncn: Bob\n"
+
+fn file(entries: [Str]) -> Text { entries.join("\n") }
+
+fn without_id(entry: Str) -> Text { entry.replace("entryUUID: 1\n", "") }
+
+fn counts(files: ChangeFiles) -> Text {
+  "+{files.added} ~{files.modified} -{files.deleted} >{files.renamed}"
+}
+
+// Returns the type and the name of each record.
+fn headings(changes: [u8]) -> List<Text> {
+  text = changes.utf8_lossy()
+  text.split_text("\n\n")[1..].map(record => {
+    lines = record.lines()
+    "{lines[1].trim_prefix("changetype: ")} {lines[0].trim_prefix("dn: ").trim_suffix(",dc=x")}"
+  })
+}
+
+const new_surname = """
+  version: 1
+
+  dn: cn=Ann Lee,ou=Sales,dc=x
+  changetype: modrdn
+  newrdn: cn=Ann Fox
+  deleteoldrdn: 1
+
+  dn: cn=Ann Fox,ou=Sales,dc=x
+  changetype: modify
+  delete: sn
+  sn: Lee
+  -
+  add: sn
+  sn: Fox
+  -
+
+  """
+
+const old_surname = """
+  version: 1
+
+  dn: cn=Ann Fox,ou=Sales,dc=x
+  changetype: modify
+  delete: sn
+  sn: Fox
+  -
+  add: sn
+  sn: Lee
+  -
+
+  dn: cn=Ann Fox,ou=Sales,dc=x
+  changetype: modrdn
+  newrdn: cn=Ann Lee
+  deleteoldrdn: 1
+
+  """
+
+test "a new surname is a rename, and a modification for what's left" {
+  id = each("entryUUID: 1", "objectGUID:: AP8=")
+  files = compare(ann.replace("entryUUID: 1", id), fox.replace("entryUUID: 1", id))
+  expect counts(files) == "+0 ~1 -0 >1"
+  expect files.changes.utf8_lossy() == new_surname and files.undo.utf8_lossy() == old_surname
+}
+
+test "an old naming value may be kept" {
+  files = compare(ann, "{fox}cn: Ann Lee\n")
+  expect files.changes.utf8_lossy() == new_surname.replace("deleteoldrdn: 1", "deleteoldrdn: 0")
+  expect files.undo.utf8_lossy() == old_surname
+}
+
+test "no rename is guessed without an ID in both files" {
+  expect counts(compare(each(ann, without_id(ann)), without_id(fox))) == "+1 ~0 -1 >0"
+}
+
+test "her group is modified, or put back as the export had it" {
+  expect counts(compare(file([ann, desk]), file([fox, desk.replace("Lee", "Fox")])))
+    == "+0 ~2 -0 >1"
+
+  files = compare(file([ann, desk]), fox)
+  expect counts(files) == "+0 ~1 -1 >1"
+  expect files.undo.starts_with("version: 1\n\n{desk.replace("cn: ", "changetype: add\ncn: ")}\n")
+}
+
+test "the entries of a renamed unit go along, with or without IDs" {
+  person = each(ann, without_id(ann))
+  cy = "dn: cn=Cy,ou=Trade,dc=x\ncn: Cy\n"
+  files = compare(file([sales, person, bob]), file([trade, person.replace("Sales", "Trade"), cy]))
+  expect headings(files.changes)
+    == ["modrdn ou=Sales", "add cn=Cy,ou=Trade", "delete cn=Bob,ou=Trade"]
+  expect headings(files.undo) == ["add cn=Bob,ou=Trade", "delete cn=Cy,ou=Trade", "modrdn ou=Trade"]
+}
+
+test "a new group waits for the unit of a member who goes along" {
+  files = compare(file([sales, ann]), file([sales, ann, desk]).replace("Sales", "Trade"))
+  expect headings(files.changes) == ["modrdn ou=Sales", "add cn=Desk"]
+}
+
+test "a group in a renamed unit is still deleted before its member" {
+  group = "dn: cn=All,ou=Sales,dc=x\nmember: cn=Bob,ou=Sales,dc=x\n"
+  expect headings(compare(file([sales, group, bob]), trade).changes)
+    == ["modrdn ou=Sales", "delete cn=All,ou=Trade", "delete cn=Bob,ou=Trade"]
+}
+
+test "an entry leaves a renamed unit by the name that it has at its turn" {
+  (unit, expected) = each(
+    ("Legal", ["modrdn cn=Ann Lee,ou=Sales", "modrdn ou=Sales"]),
+    ("Works", ["modrdn ou=Sales", "modrdn cn=Ann Lee,ou=Trade"]),
+  )
+
+  files = compare(file([sales, ann]), file([trade, ann.replace("Sales", unit)]))
+  expect headings(files.changes).join("; ") == expected.join("; ")
+}
+
+const two_values: Text = "dn: cn=a+uid=7,dc=x\nentryUUID: 1\ncn: a\nuid: 7\n"
+
+test "one of two naming values may change" {
+  files = compare(two_values, "dn: cn=b+uid=7,dc=x\nentryUUID: 1\ncn: b\nuid: 7\n")
+  expect counts(files) == "+0 ~0 -0 >1"
+  expect files.changes.ends_with("newrdn: cn=b+uid=7\ndeleteoldrdn: 1\n")
+  expect files.undo.ends_with("newrdn: cn=a+uid=7\ndeleteoldrdn: 1\n")
+}
+
+test "a lost ID, another ID or a new spelling isn't a rename" {
+  edited = each(
+    without_id(ann),
+    ann.replace("UUID: 1", "UUID: 9"),
+    ann.replace("cn=Ann Lee", `CN=ann\20lee`),
+  )
+  expect compare(ann, edited) == compare(ann, ann)
+}
