@@ -3,46 +3,58 @@
 import ./directories { Directory }
 import ./entries { Entry, mixed_binary_keys }
 import ./modifications { differ_in }
-import ./outlines { subtrees_are_contiguous }
-import ./plans { missing_count }
-import ./refusals { File, Problem, Refusal }
+import ./outlines { Outline }
+import ./refusals { Problem, Refusal }
+import ./renames { Renames }
 
-pub fn refuse_unsafe(original: Directory, edited: Directory) fails Refusal {
-  claim fails == has_no_plan(original, edited)
-  claim if fails refusal {
-    original.is_blamed_by(refusal) or edited.is_blamed_by(refusal)
-  }
+// One of the two files, with the other and the renames that lead to it.
+type Side { own: read Directory, other: read Directory, renames: read Renames }
 
-  refuse_unclear_ids(original)
-  refuse_unclear_ids(edited)
+pub fn refuse_unsafe(before: Directory, after: Directory, forward: Renames, back: Renames)
+    fails Refusal {
+  claim fails == has_no_plan(before, after, forward, back)
+  claim if fails refusal { before.is_blamed_by(refusal) or after.is_blamed_by(refusal) }
 
-  added = entries_missing_from(original, edited)
-  deleted = entries_missing_from(edited, original)
-  refuse_only_ids(original, edited)
-  refuse_only_ids(edited, original)
+  refuse_unclear_ids(before)
+  refuse_unclear_ids(after)
+
+  original = Side { own: before, other: after, renames: forward }
+  edited = Side { own: after, other: before, renames: back }
+  refuse_only_ids(original)
+  refuse_only_ids(edited)
+
+  leaving = original.missing_or_renamed()
+  arriving = edited.missing_or_renamed()
 
   // This comes early, since a stray space in a parent's name also leaves its children as orphans.
-  refuse_respaced_names(added, deleted, edited.file)
-  refuse_hidden_passwords(original, edited)
-  refuse_partial_subtrees(deleted, edited, original, :ancestor_deleted)
-  refuse_partial_subtrees(added, original, edited, :ancestor_added)
-  refuse_mixed_binary(original, edited)
-  refuse_mixed_binary(edited, original)
+  refuse_respaced_names(arriving, leaving, original)
+  refuse_hidden_passwords(edited)
+  refuse_partial_subtrees(leaving, original, :ancestor_deleted)
+  refuse_partial_subtrees(arriving, edited, :ancestor_added)
+  refuse_mixed_binary(original)
+  refuse_mixed_binary(edited)
 }
 
-// Returns the entries of `wanted` that `present` lacks.
-fn entries_missing_from(present: Directory, wanted: Directory) -> List<read Entry> {
-  from wanted
+// Returns the same entry in the other file.
+fn Side.version_of(self, entry: Entry) -> read Entry? {
+  from self
 
-  claim are_all_missing(result, present, wanted) and are_sorted(result)
-  claim result.size == missing_count(present, wanted)
+  claim (result is none) == @is_missing(entry)
+  claim if result is some(found) { @other.entries.has(found) and @matches(entry, found) }
 
-  var missing = List<read Entry>()
-  for entry in wanted.entries {
-    if present.find(entry.name) is none { missing.push(entry) }
+  @other.find(@renames.new_name(entry.name))
+}
+
+// Returns the entries that the other file lacks, and those that need a rename of their own.
+fn Side.missing_or_renamed(self) -> List<read Entry> {
+  claim are_missing_or_renamed(result, self)
+
+  var found = List<read Entry>()
+  for entry in @own.entries {
+    if @version_of(entry) is none or @renames.find(entry.name) is not none { found.push(entry) }
   }
 
-  missing
+  found
 }
 
 // Blames the first entry in the file that's at fault.
@@ -71,107 +83,84 @@ fn refuse_unclear_ids(directory: Directory) fails Refusal {
 }
 
 // One of the two plans would add such an entry with no attributes.
-fn refuse_only_ids(directory: Directory, other: Directory) fails Refusal {
-  refuse_first(directory, :only_ids, entry => {
-    entry.fields.is_empty() and other.find(entry.name) is none
+fn refuse_only_ids(side: Side) fails Refusal {
+  claim fails == deletes_only_ids(side)
+  claim if fails refusal { side.own.is_blamed_by(refusal) }
+
+  refuse_first(side.own, :only_ids, entry => {
+    entry.fields.is_empty() and side.version_of(entry) is none
   })
 }
 
-// A directory takes two names that differ only in spacing for one. It would refuse to add the new
-// one, and might then delete the entry.
-fn refuse_respaced_names(added: [read Entry], deleted: [read Entry], file: File) fails Refusal {
-  claim fails == any entry in added {
-    any other in deleted {
-      entry.name.key_without_spacing() == other.name.key_without_spacing()
-    }
+// A directory takes two names that differ only in spacing for one. It would refuse the new one, and
+// might then delete the entry that has the old one. But one entry may go from either to the other.
+fn refuse_respaced_names(arriving: [read Entry], leaving: [read Entry], original: Side)
+    fails Refusal {
+  claim fails == any entry in arriving {
+    any other in leaving { is_respaced(original, other, entry) }
   }
 
   claim if fails refusal {
-    refusal.file == file and any entry in added { entry.line == refusal.line }
+    refusal.file == original.other.file and any entry in arriving { entry.line == refusal.line }
   }
 
-  if added.is_empty() or deleted.is_empty() { return }
+  if arriving.is_empty() or leaving.is_empty() { return }
 
-  keys = Set.of(deleted.map(entry => entry.name.key_without_spacing()))
-  respaced = added.filter(entry => keys.has(entry.name.key_without_spacing()))
+  holders =
+    leaving.group_by(entry => original.renames.carried_name(entry.name).key_without_spacing())
+  respaced = arriving.filter(entry => {
+    holders.get(entry.name.key_without_spacing()) is some(others)
+      and others.any(other => original.renames.new_name(other.name).key != entry.name.key)
+  })
+
   if respaced.map(entry => entry.line).min() is some(line) {
-    fail Refusal { file, line, problem: :respaced_name }
+    fail Refusal { file: original.other.file, line, problem: :respaced_name }
   }
 }
 
 // If the export hides an entry's password, adding another would leave the old one working, and
 // replacing it would lose a value that the reversal can't restore.
-fn refuse_hidden_passwords(original: Directory, edited: Directory) fails Refusal {
-  claim fails == adds_first_password(original, edited)
-  claim if fails refusal { edited.is_blamed_by(refusal) }
+fn refuse_hidden_passwords(edited: Side) fails Refusal {
+  claim fails == adds_first_password(edited)
+  claim if fails refusal { edited.own.is_blamed_by(refusal) }
 
-  refuse_first(edited, :hidden_password, after => {
-    after.has_password() and original.find(after.name) is some(before) and not before.has_password()
+  refuse_first(edited.own, :hidden_password, after => {
+    after.has_password() and edited.version_of(after) is some(before) and not before.has_password()
   })
 }
 
 // One of the two plans will delete the missing entries, and a directory only deletes an entry with
-// nothing under it. So this fails with `problem` if `present` has a descendant of one, and also if
-// a descendant is in neither file.
-fn refuse_partial_subtrees(
-  missing: [read Entry],
-  present: Directory,
-  wanted: Directory,
-  problem: Problem,
-) fails Refusal {
-  proved require are_all_missing(missing, present, wanted), are_sorted(missing)
+// nothing under it. So this fails with `problem` if the other file has a descendant of one, and
+// also if a descendant is in neither file.
+fn refuse_partial_subtrees(changed: [read Entry], side: Side, problem: Problem) fails Refusal {
+  proved require are_missing_or_renamed(changed, side)
 
-  claim fails == (leaves_orphan(wanted, present) or skips_level(wanted, present))
+  claim fails == (leaves_orphan(side) or skips_level(side))
   claim if fails refusal {
-    present.is_blamed_by(refusal) or wanted.is_blamed_by(refusal)
+    side.own.is_blamed_by(refusal) or side.other.is_blamed_by(refusal)
   }
 
-  for entry in missing {
-    if present.first_in_subtree(entry.name) is some(first) {
-      fail Refusal { file: present.file, line: first.line, problem }
+  for entry in changed {
+    name = side.renames.new_name(entry.name)
+    if side.other.first_in_subtree(name) is some(first) and name.is_above(first.name) {
+      fail Refusal { file: side.other.file, line: first.line, problem }
     }
   }
 
-  refuse_skipped_levels(missing, wanted)
+  refuse_skipped_levels(changed, side)
 }
 
-// Fails if an entry is under another of these, and the directory lacks its parent.
-fn refuse_skipped_levels(subtrees: [read Entry], directory: Directory) fails Refusal {
-  proved require are_sorted(subtrees)
+fn refuse_skipped_levels(changed: [read Entry], side: Side) fails Refusal {
+  proved require are_missing_or_renamed(changed, side)
 
-  claim fails == any lower in subtrees {
-    not directory.has_parent_of(lower.name)
-      and any upper in subtrees { upper.name.is_above(lower.name) }
-  }
+  claim fails == skips_level(side)
+  claim if fails refusal { side.own.is_blamed_by(refusal) }
 
-  claim if fails refusal {
-    refusal.file == directory.file and any entry in subtrees { entry.line == refusal.line }
-  }
-
-  var top = 0  // Where the latest subtree begins.
-  for i, entry in subtrees {
-    // After the first pass, the top is an entry that has been seen.
-    invariant 0 <= top <= i and (top < i or i == 0)
-
-    // Of the subtrees so far, only the latest can have more entries to come.
-    invariant every k in 0..i {
-      every j in i..subtrees.size {
-        if subtrees[k].name.is_above(subtrees[j].name) {
-          subtrees[top].name.is_above(subtrees[j].name)
-        }
-      }
-    }
-
-    if not subtrees[top].name.is_above(entry.name) {
-      prove every j in i..subtrees.size {
-        top == i or not subtrees[top].name.is_above(subtrees[j].name)
-      } by {
-        subtrees_are_contiguous(subtrees[top].name.key, entry.name.key, subtrees[j].name.key)
-      }
-
-      top = i
-    } else if not directory.has_parent_of(entry.name) {
-      fail Refusal { file: directory.file, line: entry.line, problem: :missing_parent }
+  outline = Outline.of(changed.map(entry => entry.name.key))
+  for i, entry in changed {
+    above = outline.above[i] else continue
+    if side.renames.find(changed[above].name) is none and not side.own.has_parent_of(entry.name) {
+      fail Refusal { file: side.own.file, line: entry.line, problem: :missing_parent }
     }
   }
 }
@@ -179,98 +168,131 @@ fn refuse_skipped_levels(subtrees: [read Entry], directory: Directory) fails Ref
 // `photo` and `photo;binary` are one attribute by RFC 4522, but two on some servers. If an entry
 // has both, no change to either is right for every server, and replacing one may wipe out the
 // other.
-fn refuse_mixed_binary(directory: Directory, other: Directory) fails Refusal {
-  claim fails == changes_mixed_binary(directory, other)
-  claim if fails refusal { directory.is_blamed_by(refusal) }
+fn refuse_mixed_binary(side: Side) fails Refusal {
+  claim fails == changes_mixed_binary(side)
+  claim if fails refusal { side.own.is_blamed_by(refusal) }
 
-  for entry in directory.entries {
+  for entry in side.own.entries {
     mixed = mixed_binary_keys(entry.fields)
     if mixed.is_empty() { continue }
-    if other.find(entry.name) is some(version) and differ_in(mixed, entry.fields, version.fields) {
-      fail Refusal { file: directory.file, line: entry.line, problem: :mixed_binary }
+    if side.version_of(entry) is some(version) and differ_in(mixed, entry.fields, version.fields) {
+      fail Refusal { file: side.own.file, line: entry.line, problem: :mixed_binary }
     }
   }
 }
 
+spec fn Side.matches(self, entry: Entry, other: Entry) -> Bool {
+  other.name.key == @renames.new_key(entry.name.key)
+}
+
+spec fn Side.is_missing(self, entry: Entry) -> Bool {
+  every other in @other.entries { not @matches(entry, other) }
+}
+
+spec fn Side.is_missing_or_renamed(self, entry: Entry) -> Bool {
+  @is_missing(entry) or @renames.has(entry.name)
+}
+
+spec fn are_missing_or_renamed(found: [read Entry], side: Side) -> Bool {
+  (every entry in found {
+    side.own.entries.has(entry) and side.is_missing_or_renamed(entry)
+  })
+    and (every entry in side.own.entries {
+      not side.is_missing_or_renamed(entry) or any other in found { other == entry }
+    })
+    and (every j in 0..found.size {
+      every i in 0..j { found[i].name.key.less(found[j].name.key) }
+    })
+}
+
 // Whether the changes or their reversal would have to do something that isn't safe.
-pub spec fn has_no_plan(original: Directory, edited: Directory) -> Bool {
-  has_unclear_id(original)
-    or has_unclear_id(edited)
-    or deletes_only_ids(original, edited)
-    or deletes_only_ids(edited, original)
+pub spec fn has_no_plan(
+  before: Directory,
+  after: Directory,
+  forward: Renames,
+  back: Renames,
+) -> Bool {
+  original = Side { own: before, other: after, renames: forward }
+  edited = Side { own: after, other: before, renames: back }
+  is_unsafe(original)
+    or is_unsafe(edited)
     or respaces_name(original, edited)
-    or adds_first_password(original, edited)
-    or leaves_orphan(original, edited)
-    or leaves_orphan(edited, original)
-    or skips_level(original, edited)
-    or skips_level(edited, original)
-    or changes_mixed_binary(original, edited)
-    or changes_mixed_binary(edited, original)
+    or adds_first_password(edited)
+}
+
+// The faults that are the same in either direction.
+spec fn is_unsafe(side: Side) -> Bool {
+  has_unclear_id(side.own)
+    or deletes_only_ids(side)
+    or leaves_orphan(side)
+    or skips_level(side)
+    or changes_mixed_binary(side)
 }
 
 spec fn has_unclear_id(directory: Directory) -> Bool {
   not directory.has_distinct_ids() or any entry in directory.entries { entry.has_two_ids() }
 }
 
-spec fn deletes_only_ids(before: Directory, after: Directory) -> Bool {
-  any entry in before.entries { entry.fields.is_empty() and not after.has(entry.name) }
+spec fn deletes_only_ids(side: Side) -> Bool {
+  any entry in side.own.entries { entry.fields.is_empty() and side.is_missing(entry) }
 }
 
-// Whether going from `before` to `after` deletes a name, and adds it with other spacing.
-spec fn respaces_name(before: Directory, after: Directory) -> Bool {
-  any a in before.entries {
-    any b in after.entries {
-      not after.has(a.name)
-        and not before.has(b.name)
-        and a.name.key_without_spacing() == b.name.key_without_spacing()
+// Whether one entry gives up a name, and another gets it with other spacing.
+spec fn respaces_name(original: Side, edited: Side) -> Bool {
+  any a in original.own.entries {
+    any b in edited.own.entries {
+      original.is_missing_or_renamed(a)
+        and edited.is_missing_or_renamed(b)
+        and is_respaced(original, a, b)
     }
   }
 }
 
-// Whether it gives a password to an entry that `before` shows with none.
-spec fn adds_first_password(before: Directory, after: Directory) -> Bool {
-  any a in before.entries {
-    any b in after.entries {
-      a.name.key == b.name.key and b.has_password() and not a.has_password()
+spec fn is_respaced(original: Side, a: Entry, b: Entry) -> Bool {
+  not original.matches(a, b)
+    and original.renames.carried_name(a.name).key_without_spacing() == b.name.key_without_spacing()
+}
+
+// Whether the copy gives a password to an entry that the export shows with none.
+spec fn adds_first_password(edited: Side) -> Bool {
+  any b in edited.own.entries {
+    any a in edited.other.entries {
+      edited.matches(b, a) and b.has_password() and not a.has_password()
     }
   }
 }
 
-// Whether it changes an attribute that `before` has both with and without `;binary`.
-spec fn changes_mixed_binary(before: Directory, after: Directory) -> Bool {
-  any a in before.entries {
-    any b in after.entries {
-      a.name.key == b.name.key and differ_in(mixed_binary_keys(a.fields), a.fields, b.fields)
+// Whether going to the other file changes an attribute that's both with and without `;binary`.
+spec fn changes_mixed_binary(side: Side) -> Bool {
+  any a in side.own.entries {
+    any b in side.other.entries {
+      side.matches(a, b) and differ_in(mixed_binary_keys(a.fields), a.fields, b.fields)
     }
   }
 }
 
-// Whether going from `before` to `after` deletes an entry from above one that's still there.
-spec fn leaves_orphan(before: Directory, after: Directory) -> Bool {
-  any entry in before.entries {
-    not after.has(entry.name) and after.has_descendant_of(entry.name)
+// Whether it deletes an entry from above one that's still there.
+spec fn leaves_orphan(side: Side) -> Bool {
+  any a in side.own.entries {
+    side.is_missing(a)
+      and any b in side.other.entries { b.name.key.starts_with(side.renames.new_key(a.name.key)) }
   }
 }
 
-// Whether it deletes an entry from above one that `before` leaves out, though it has its child.
-spec fn skips_level(before: Directory, after: Directory) -> Bool {
-  any lower in before.entries {
-    not before.has_parent_of(lower.name) and any upper in before.entries {
-      not after.has(upper.name) and upper.name.is_above(lower.name)
+// Whether it deletes an entry from above one that the file leaves out, though it has its child.
+spec fn skips_level(side: Side) -> Bool {
+  any lower in side.own.entries {
+    side.is_missing_or_renamed(lower)
+      and not side.own.has_parent_of(lower.name)
+      and any upper in side.own.entries { is_deleted_above(side, upper, lower) }
+  }
+}
+
+// A renamed entry between the two would take the lower one along.
+spec fn is_deleted_above(side: Side, upper: Entry, lower: Entry) -> Bool {
+  side.is_missing(upper) and upper.name.is_above(lower.name) and every entry in side.own.entries {
+    if entry.name.key.starts_with(upper.name.key) and entry.name.is_above(lower.name) {
+      not side.renames.has(entry.name)
     }
   }
-}
-
-spec fn are_sorted(entries: [read Entry]) -> Bool {
-  every j in 0..entries.size {
-    every i in 0..j { entries[i].name.key.less(entries[j].name.key) }
-  }
-}
-
-// Whether these are the entries of `wanted` that `present` lacks, with all of their values.
-spec fn are_all_missing(missing: [read Entry], present: Directory, wanted: Directory) -> Bool {
-  (every entry in missing { wanted.entries.has(entry) and not present.has(entry.name) })
-    and (every entry in wanted.entries {
-      present.has(entry.name) or any other in missing { other == entry }
-    })
 }

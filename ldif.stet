@@ -51,10 +51,11 @@ export fn compare(original: [u8], edited: [u8]) -> ChangeFiles fails Refusal {
   // Two that can are only refused if there's no safe plan. Otherwise the changes are a plan that
   // makes the copy, the reversal is one that restores the export, and the counts are exact.
   claim if Directory.read(:original, original) returns was
-      and Directory.read(:edited, edited) returns wanted {
-    fails == checks.has_no_plan(was, wanted)
+      and Directory.read(:edited, edited) returns wanted
+      and Renames.between(was, wanted) returns forward
+      and Renames.between(wanted, was) returns back {
+    fails == checks.has_no_plan(was, wanted, forward, back)
       and if succeeds
-          and Renames.between(was, wanted) returns forward
           and forward.applied_to(was) returns moved
           and Plan.between(moved, wanted, forward) returns steps {
             is_change_file(result.changes, steps, moved, wanted)
@@ -68,8 +69,8 @@ export fn compare(original: [u8], edited: [u8]) -> ChangeFiles fails Refusal {
 
   before = Directory.read(:original, original)
   after = Directory.read(:edited, edited)
-  checks.refuse_unsafe(before, after)
   renames = Renames.between(before, after)
+  checks.refuse_unsafe(before, after, renames, Renames.between(after, before))
   renamed = renames.applied_to(before)
   plan = Plan.between(renamed, after, renames)
   ChangeFiles {

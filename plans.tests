@@ -23,8 +23,9 @@ fn Plan.steps(self) -> Text {
 fn steps_between(before: Str, after: Str) -> (Text, Text) {
   original = directory_of(:original, before)
   edited = directory_of(:edited, after)
-  checks.refuse_unsafe(original, edited)
-  plan = Plan.between(original, edited, Renames.between(original, edited))
+  renames = Renames.between(original, edited)
+  checks.refuse_unsafe(original, edited, renames, Renames.between(edited, original))
+  plan = Plan.between(original, edited, renames)
   (plan.steps(), plan.reversed().steps())
 }
 

@@ -78,9 +78,23 @@ fn entries_by_id(directory: Directory) -> Map<[u8], read Entry> {
   by_id
 }
 
+pub spec fn Renames.has(self, name: Name) -> Bool {
+  any rename in @list { rename.before.name.key == name.key }
+}
+
+// A name follows the nearest rename that's at or above it.
+pub spec fn Renames.new_key(self, key: [u8]) -> List<u8> {
+  opaque
+
+  at = @list.find_last_where(rename => key.starts_with(rename.before.name.key)) else return key
+  @list[at].after.name.key + key[@list[at].before.name.key.size..]
+}
+
 // Returns the named entry's own rename.
 pub fn Renames.find(self, name: Name) -> read Rename? {
   from self
+
+  claim (result is not none) == @has(name)
 
   rename = @list[try @old_names.nearest(name.key)]
   if rename.before.name.key == name.key { rename } else { none }
@@ -88,6 +102,8 @@ pub fn Renames.find(self, name: Name) -> read Rename? {
 
 // Returns what a name becomes once all of the renames have been made.
 pub fn Renames.new_name(self, name: Name) -> Name {
+  claim result.key == @new_key(name.key)
+
   at = @old_names.nearest(name.key) else return name
   name.moved(@list[at].before.name.key, @list[at].after.name)
 }

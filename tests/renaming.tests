@@ -1,11 +1,13 @@
 // Examples of renames and moves, and of the slips that are refused.
 
 import /ldif { ChangeFiles, compare }
+import /refusals { File, Problem }
 
 const ann: Text = "dn: cn=Ann Lee,ou=Sales,dc=x\nentryUUID: 1\ncn: Ann Lee\nsn: Lee\n"
 const fox: Text = ann.replace("Lee", "Fox")
 const sales: Text = "dn: ou=Sales,dc=x\nentryUUID: 2\nou: Sales\n"
 const trade: Text = sales.replace("Sales", "Trade")
+const legal: Text = "dn: ou=Legal,dc=x\nou: Legal\n"
 const desk: Text = "dn: cn=Desk,dc=x\ncn: Desk\nmember: cn=Ann Lee,ou=Sales,dc=x\n"
 const bob: Text = "dn: cn=Bob,ou=Sales,dc=x\ncn: Bob\n"
 
@@ -15,6 +17,11 @@ fn without_id(entry: Str) -> Text { entry.replace("entryUUID: 1\n", "") }
 
 fn counts(files: ChangeFiles) -> Text {
   "+{files.added} ~{files.modified} -{files.deleted} >{files.renamed}"
+}
+
+fn refusal(original: Str, edited: Str) -> (File, Int, Problem)? {
+  _ = compare(original, edited) catch found { return (found.file, found.line, found.problem) }
+  none
 }
 
 // Returns the type and the name of each record.
@@ -136,4 +143,53 @@ test "a lost ID, another ID or a new spelling isn't a rename" {
     ann.replace("cn=Ann Lee", `CN=ann\20lee`),
   )
   expect compare(ann, edited) == compare(ann, ann)
+}
+
+test "an entry moves from a closed unit to a new one" {
+  files = compare(file([sales, ann]), file([legal, ann, desk]).replace("Sales", "Legal"))
+  expect headings(files.changes)
+    == ["add ou=Legal", "modrdn cn=Ann Lee,ou=Sales", "add cn=Desk", "delete ou=Sales"]
+  expect headings(files.undo)
+    == ["add ou=Sales", "delete cn=Desk", "modrdn cn=Ann Lee,ou=Legal", "delete ou=Legal"]
+  expect files.changes.contains(
+    "newrdn: cn=Ann Lee\ndeleteoldrdn: 1\nnewsuperior: ou=Legal,dc=x\n\n"
+  )
+  expect files.undo.contains("dn: ou=Sales,dc=x\nchangetype: add\nou: Sales\n\n")
+}
+
+test "a rename may change only spacing" {
+  expect counts(compare(ann, ann.replace("Ann ", "Ann  "))) == "+0 ~0 -0 >1"
+}
+
+test "a name can't pass to another entry with new spacing" {
+  spaced = without_id(fox).replace("Ann ", "Ann  ")
+  expect refusal(file([ann, spaced]), fox) == (:edited, 1, :respaced_name)
+  expect refusal(fox, file([ann, spaced])) == (:edited, 6, :respaced_name)
+}
+
+test "the old refusals allow for a rename above" {
+  original = file([sales, bob])
+  edited = original.replace("Sales", "Trade")
+  expect refusal(original, edited.replace("=Bob", `=Bob\20`)) == (:edited, 5, :respaced_name)
+  expect refusal(original, "{edited}userPassword: new\n") == (:edited, 5, :hidden_password)
+  expect refusal(original, "{edited}cn;binary: Rob\n") == (:edited, 5, :mixed_binary)
+
+  orphan = edited.replace("cn=Bob", "cn=Pen,cn=Bob")
+  expect refusal(original, orphan) == (:edited, 5, :ancestor_deleted)
+  expect refusal(orphan, original) == (:original, 5, :ancestor_added)
+}
+
+test "a renamed entry can't gain a password" {
+  expect refusal(ann, "{fox}userPassword: new\n") == (:edited, 1, :hidden_password)
+}
+
+test "an entry can't move to or from a skipped level, but a unit that moves may have one" {
+  gap = file([legal, ann.replace("Sales", "East,ou=Legal")])
+  expect refusal(ann, gap) == (:edited, 4, :missing_parent)
+  expect refusal(gap, ann) == (:original, 4, :missing_parent)
+
+  moved =
+    file([legal, sales, bob.replace("Bob,", "Bob,ou=East,")]).replace("Sales,", "Sales,ou=Legal,")
+  expect counts(compare(sales, moved)) == "+2 ~0 -0 >1"
+  expect counts(compare(moved, sales)) == "+0 ~0 -2 >1"
 }
