@@ -20,6 +20,7 @@ pub fn refuse_unsafe(before: Directory, after: Directory, forward: Renames, back
 
   original = Side { own: before, other: after, renames: forward }
   edited = Side { own: after, other: before, renames: back }
+  refuse_unsafe_renames(original, edited)
   refuse_only_ids(original)
   refuse_only_ids(edited)
 
@@ -80,6 +81,53 @@ fn refuse_unclear_ids(directory: Directory) fails Refusal {
       fail Refusal { file: directory.file, line: entry.line, problem }
     }
   }
+}
+
+fn refuse_unsafe_renames(original: Side, edited: Side) fails Refusal {
+  claim fails == has_unsafe_rename(original, edited)
+  claim if fails refusal {
+    original.own.is_blamed_by(refusal) or edited.own.is_blamed_by(refusal)
+  }
+
+  if original.renames.list.is_empty() { return }
+
+  // Until an entry has its last name, it's at or under an old one. So if the copy has nothing
+  // there, no entry is ever in another's way.
+  old_names = original.renames.vacated()
+  refuse_first(edited.own, :name_taken, entry => takes_name(entry, original, edited))
+  refuse_first(edited.own, :left_at_old_name, entry => {
+    old_names.covers(entry.name.key) or refers_under(entry, old_names)
+  })
+
+  // An entry under a new name shows that the directory has that name already.
+  new_names = edited.renames.vacated()
+  refuse_first(original.own, :ancestor_added, entry => new_names.covers(entry.name.key))
+
+  refuse_first(original.own, :no_naming_value, entry => original.lacks_naming_value(entry))
+  refuse_first(edited.own, :no_naming_value, entry => edited.lacks_naming_value(entry))
+  refuse_first(edited.own, :split_naming, entry => edited.splits_naming_values(entry))
+}
+
+// Says whether an entry of the copy has a name that was another's, in full or within its parent.
+fn takes_name(entry: Entry, original: Side, edited: Side) -> Bool {
+  [entry.name, edited.renames.carried_name(entry.name)].any(name => {
+    if original.own.find(name) is none { return false }
+    if edited.version_of(entry) is some(version) and version.name.key != name.key { return true }
+    original.renames.find(name) is some(rename) and rename.after.name.key != entry.name.key
+  })
+}
+
+fn refers_under(entry: Entry, names: Outline) -> Bool {
+  entry.named_keys().any(key => names.covers(key))
+}
+
+fn Side.lacks_naming_value(self, entry: Entry) -> Bool {
+  @renames.find(entry.name) is not none and not entry.has_naming_values()
+}
+
+fn Side.splits_naming_values(self, entry: Entry) -> Bool {
+  @renames.find(entry.name) is some(rename)
+    and (rename.before.is_split() or rename.after.is_split())
 }
 
 // One of the two plans would add such an entry with no attributes.
@@ -216,6 +264,7 @@ pub spec fn has_no_plan(
   edited = Side { own: after, other: before, renames: back }
   is_unsafe(original)
     or is_unsafe(edited)
+    or has_unsafe_rename(original, edited)
     or respaces_name(original, edited)
     or adds_first_password(edited)
 }
@@ -227,6 +276,23 @@ spec fn is_unsafe(side: Side) -> Bool {
     or leaves_orphan(side)
     or skips_level(side)
     or changes_mixed_binary(side)
+}
+
+spec fn has_unsafe_rename(original: Side, edited: Side) -> Bool {
+  if original.renames.list.is_empty() { return false }
+
+  old_names = original.renames.vacated()
+  new_names = edited.renames.vacated()
+  (any entry in edited.own.entries {
+    takes_name(entry, original, edited)
+      or old_names.covers(entry.name.key)
+      or refers_under(entry, old_names)
+      or edited.lacks_naming_value(entry)
+      or edited.splits_naming_values(entry)
+  })
+    or (any entry in original.own.entries {
+      new_names.covers(entry.name.key) or original.lacks_naming_value(entry)
+    })
 }
 
 spec fn has_unclear_id(directory: Directory) -> Bool {

@@ -122,6 +122,12 @@ pub fn Entry.naming_fields(self) -> List<Field> {
     + @id_fields.filter(field => wanted.has((field.attribute.key[..], field.value[..])))
 }
 
+pub fn Entry.has_naming_values(self) -> Bool {
+  fields = @naming_fields()
+  held = Set.of(fields.map(field => (field.attribute.key[..], field.value[..])))
+  @name.naming_pairs().all(pair => held.has((pair.kind[..], pair.value[..])))
+}
+
 pub fn Entry.has_password(self) -> Bool { @fields.any(field => field.attribute.role == :password) }
 
 // Returns the keys of the entries that it refers to.

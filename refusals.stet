@@ -33,6 +33,10 @@ pub table Problem    | explanation: Str {
   duplicate_id       | "an earlier entry has the same ID; a new one needs no entryUUID or objectGUID"
   two_ids            | "this entry has two values for its ID; keep just the directory's own"
   only_ids           | "an entry can't be added or deleted with only an ID; include its attributes"
+  name_taken         | "this name was another entry's; free it in one run, and take it in a second"
+  left_at_old_name   | "this entry or a reference in it is at or under an old name; use the new one"
+  no_naming_value    | "give this renamed entry each value in its name's first part, byte for byte"
+  split_naming       | "a rename or its reversal can't keep just some naming values; use two runs"
 }
 
 // Lines count from 1. A folded line has the number of its first part, unless the file stops inside

@@ -115,6 +115,12 @@ pub fn Renames.carried_name(self, name: Name) -> Name {
   name.moved(@list[at].before.name.key, @list[at].after.name)
 }
 
+// Returns the names that the renames give up, once those above them have been made. Every other old
+// name is under one of these.
+pub fn Renames.vacated(self) -> Outline {
+  Outline.of(@list.map(rename => @carried_name(rename.before.name).key).sorted())
+}
+
 // Returns the directory as it stands once all of the renames have been made.
 pub fn Renames.applied_to(self, take directory: Directory) -> Directory fails Refusal {
   if @list.is_empty() { return directory }

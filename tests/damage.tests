@@ -203,5 +203,9 @@ test "the damage reaches every problem that one file can have" {
     :respaced_name,
     :hidden_password,
     :only_ids,
+    :name_taken,
+    :left_at_old_name,
+    :no_naming_value,
+    :split_naming,
   ]
 }

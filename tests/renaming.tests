@@ -193,3 +193,64 @@ test "an entry can't move to or from a skipped level, but a unit that moves may 
   expect counts(compare(sales, moved)) == "+2 ~0 -0 >1"
   expect counts(compare(moved, sales)) == "+0 ~0 -2 >1"
 }
+
+test "the copy can't leave an entry or a reference at or under an old name" {
+  expect refusal(file([ann, desk]), file([fox, desk])) == (:edited, 6, :left_at_old_name)
+
+  left = each(ann, without_id(ann), desk)
+  expect refusal(file([sales, left]), file([trade, left])) == (:edited, 5, :left_at_old_name)
+}
+
+test "a name is still an old one if only its unit has been changed" {
+  edited = file([sales, fox, desk]).replace("Sales", "Trade")
+  expect refusal(file([sales, ann, desk]), edited) == (:edited, 10, :left_at_old_name)
+}
+
+test "a unit can't take the name of one that the export only implies" {
+  expect refusal(file([trade, bob]), each(sales, file([sales, bob])))
+    == (:original, 5, :ancestor_added)
+}
+
+test "a renamed entry has to have its naming values, byte for byte" {
+  slip = each(
+    ann.replace("=Ann Lee", "=Ann Fox"),
+    fox.replace(": Ann", ": ann"),
+    fox.replace("cn:", "cn;x:"),
+  )
+  expect refusal(ann, slip) == (:edited, 1, :no_naming_value)
+  expect refusal(slip, ann) == (:original, 1, :no_naming_value)
+}
+
+test "an entry that only goes along needn't have its naming values" {
+  original = file([sales, ann.replace("cn: Ann Lee\n", "")])
+  expect counts(compare(original, original.replace("Sales", "Trade"))) == "+0 ~0 -0 >1"
+}
+
+test "a new entry can't share an ID with the one that it was copied from" {
+  expect refusal(ann, file([ann, fox])) == (:edited, 6, :duplicate_id)
+}
+
+test "a name can't change hands, even inside a renamed unit" {
+  other = fox.replace("UUID: 1", "UUID: 3")
+  swapped = file([ann.replace("UUID: 1", "UUID: 3"), fox])
+  edited = each(swapped, fox, file([without_id(ann), ann.replace("Lee", "Ray")]))
+  expect refusal(file([ann, other]), edited) == (:edited, 1, :name_taken)
+  expect refusal(file([sales, ann, other]), file([sales, edited]).replace("Sales", "Trade"))
+    == (:edited, 5, :name_taken)
+}
+
+test "a rename can't keep one old naming value and drop another, in either direction" {
+  one_value = "dn: cn=b,dc=x\nentryUUID: 1\ncn: b\nuid: 7\n"
+  expect refusal(two_values, one_value) == (:edited, 1, :split_naming)
+  expect refusal(one_value, two_values) == (:edited, 1, :split_naming)
+}
+
+test "an ID that's a naming value is kept, as after a clash between replicas" {
+  files = compare(ann.replace("dn: ", "dn: entryUUID=1+"), ann)
+  expect counts(files) == "+0 ~0 -0 >1" and files.changes.ends_with("deleteoldrdn: 0\n")
+}
+
+test "the root can't be renamed, and no entry can become it or move under itself" {
+  other = sales.replace("ou=Sales,dc=x", each("", "ou=Sales,ou=Sales,dc=x"))
+  expect refusal(sales, other) is not none and refusal(other, sales) is not none
+}
