@@ -103,6 +103,11 @@ fn refuse_unsafe_renames(original: Side, edited: Side) fails Refusal {
   new_names = edited.renames.vacated()
   refuse_first(original.own, :ancestor_added, entry => new_names.covers(entry.name.key))
 
+  // The reversal would rewrite such a reference, though the rename didn't.
+  refuse_first(original.own, :early_reference, entry => {
+    original.renames.are_followed and refers_under(entry, new_names)
+  })
+
   refuse_first(original.own, :no_naming_value, entry => original.lacks_naming_value(entry))
   refuse_first(edited.own, :no_naming_value, entry => edited.lacks_naming_value(entry))
   refuse_first(edited.own, :split_naming, entry => edited.splits_naming_values(entry))
@@ -291,7 +296,9 @@ spec fn has_unsafe_rename(original: Side, edited: Side) -> Bool {
       or edited.splits_naming_values(entry)
   })
     or (any entry in original.own.entries {
-      new_names.covers(entry.name.key) or original.lacks_naming_value(entry)
+      new_names.covers(entry.name.key)
+        or (original.renames.are_followed and refers_under(entry, new_names))
+        or original.lacks_naming_value(entry)
     })
 }
 

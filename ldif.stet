@@ -26,9 +26,21 @@ pub data ChangeFiles {
   renamed: Size,
 }
 
+pub data Options {
+  // Whether the directory rewrites references when it renames an entry.
+  follows_renames: Bool = false,
+}
+
 // Compares the contents of an export with those of an edited copy. An entry that the copy leaves
 // out is deleted. It keeps no state, so several threads may call it at once.
 export fn compare(original: [u8], edited: [u8]) -> ChangeFiles fails Refusal {
+  claim terminates
+
+  compare_with(original, edited, Options {})
+}
+
+export fn compare_with(original: [u8], edited: [u8], options: Options) -> ChangeFiles
+    fails Refusal {
   claim terminates
 
   // A refusal gives a line that its file has.
@@ -52,11 +64,11 @@ export fn compare(original: [u8], edited: [u8]) -> ChangeFiles fails Refusal {
   // makes the copy, the reversal is one that restores the export, and the counts are exact.
   claim if Directory.read(:original, original) returns was
       and Directory.read(:edited, edited) returns wanted
-      and Renames.between(was, wanted) returns forward
+      and Renames.between(was, wanted, options.follows_renames) returns forward
       and Renames.between(wanted, was) returns back {
     fails == checks.has_no_plan(was, wanted, forward, back)
       and if succeeds
-          and forward.applied_to(was) returns moved
+          and forward.applied_to(was, wanted) returns moved
           and Plan.between(moved, wanted, forward) returns steps {
             is_change_file(result.changes, steps, moved, wanted)
               and is_change_file(result.undo, steps.reversed(), wanted, moved)
@@ -69,9 +81,9 @@ export fn compare(original: [u8], edited: [u8]) -> ChangeFiles fails Refusal {
 
   before = Directory.read(:original, original)
   after = Directory.read(:edited, edited)
-  renames = Renames.between(before, after)
+  renames = Renames.between(before, after, options.follows_renames)
   checks.refuse_unsafe(before, after, renames, Renames.between(after, before))
-  renamed = renames.applied_to(before)
+  renamed = renames.applied_to(before, after)
   plan = Plan.between(renamed, after, renames)
   ChangeFiles {
     changes: writing.change_file(plan),

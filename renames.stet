@@ -33,12 +33,17 @@ pub fn Rename.reversed(self) -> Rename { Rename { before: @after, after: @before
 
 // The entries that need a rename of their own, in the order of their old names. Those under them go
 // along.
-pub type Renames { pub readonly list: List<Rename>, old_names: Outline }
+pub type Renames {
+  pub readonly list: List<Rename>,
+  // Whether the directory rewrites the references at or under a name that changes.
+  pub readonly are_followed: Bool,
+  old_names: Outline,
+}
   claim @old_names.keys.size == @list.size
   claim every i in 0..@list.size { @old_names.keys[i] == @list[i].before.name.key }
 
-pub fn Renames.between(before: Directory, after: Directory) -> Renames {
-  var renames = Renames { list: [], old_names: Outline.of([]) }
+pub fn Renames.between(before: Directory, after: Directory, are_followed: Bool = false) -> Renames {
+  var renames = Renames { list: [], are_followed, old_names: Outline.of([]) }
   by_id = entries_by_id(after)
   for entry in before.entries {
     id = entry.id() else continue
@@ -122,22 +127,54 @@ pub fn Renames.vacated(self) -> Outline {
 }
 
 // Returns the directory as it stands once all of the renames have been made.
-pub fn Renames.applied_to(self, take directory: Directory) -> Directory fails Refusal {
+pub fn Renames.applied_to(self, take directory: Directory, wanted: Directory) -> Directory
+    fails Refusal {
   if @list.is_empty() { return directory }
 
   file = directory.file
   var entries = List<Entry>()
-  for entry in take directory.into_entries() { entries.push(@renamed(entry)) }
+  for entry in take directory.into_entries() { entries.push(@renamed(entry, wanted)) }
   Directory.of(file, entries)
 }
 
-fn Renames.renamed(self, take entry: Entry) -> Entry {
+fn Renames.renamed(self, take entry: Entry, wanted: Directory) -> Entry {
   if @find(entry.name) is some(rename) {
     entry.fields = missing_from(rename.before.dropped, entry.fields) + rename.after.dropped
   }
 
   entry.name = @new_name(entry.name)
+  if @are_followed { @rewrite_references(edit entry, wanted) }
   entry
+}
+
+// The directory chooses how to spell a reference that it rewrites, so the copy's spelling will do.
+fn Renames.rewrite_references(self, edit entry: Entry, wanted: Directory) {
+  var rewritten = Set<ReferenceKey>()
+  for edit field in entry.fields {
+    name = field.reference() else continue
+    if not @old_names.covers(name.key) { continue }
+    new_name = @new_name(name)
+    field.value = copy new_name.text.bytes
+    rewritten.add((field.attribute.key, new_name.key))
+  }
+
+  if rewritten.is_empty() { return }
+  version = wanted.find(entry.name) else return
+  kept = version.fields.filter(field => is_among(field, rewritten))
+  respelled = Set.of(kept.filter_map(reference_key))
+  entry.fields.retain(field => not is_among(field, respelled))
+  entry.fields.append(kept)
+}
+
+// The keys of an attribute, and of the name that it holds.
+type ReferenceKey = (Text, List<u8>)
+
+fn reference_key(field: Field) -> ReferenceKey? {
+  (field.attribute.key, (try field.reference()).key)
+}
+
+fn is_among(field: Field, keys: Set<ReferenceKey>) -> Bool {
+  reference_key(field) is some(key) and keys.has(key)
 }
 
 // Returns the list with each old name as it stands at its turn, given the positions in the order

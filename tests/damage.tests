@@ -207,5 +207,6 @@ test "the damage reaches every problem that one file can have" {
     :left_at_old_name,
     :no_naming_value,
     :split_naming,
+    :early_reference,
   ]
 }

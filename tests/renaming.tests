@@ -1,6 +1,6 @@
 // Examples of renames and moves, and of the slips that are refused.
 
-import /ldif { ChangeFiles, compare }
+import /ldif { ChangeFiles, Options, compare, compare_with }
 import /refusals { File, Problem }
 
 const ann: Text = "dn: cn=Ann Lee,ou=Sales,dc=x\nentryUUID: 1\ncn: Ann Lee\nsn: Lee\n"
@@ -19,8 +19,11 @@ fn counts(files: ChangeFiles) -> Text {
   "+{files.added} ~{files.modified} -{files.deleted} >{files.renamed}"
 }
 
-fn refusal(original: Str, edited: Str) -> (File, Int, Problem)? {
-  _ = compare(original, edited) catch found { return (found.file, found.line, found.problem) }
+fn refusal(original: Str, edited: Str, options: Options = Options {}) -> (File, Int, Problem)? {
+  _ = compare_with(original, edited, options) catch found {
+    return (found.file, found.line, found.problem)
+  }
+
   none
 }
 
@@ -195,10 +198,12 @@ test "an entry can't move to or from a skipped level, but a unit that moves may 
 }
 
 test "the copy can't leave an entry or a reference at or under an old name" {
-  expect refusal(file([ann, desk]), file([fox, desk])) == (:edited, 6, :left_at_old_name)
+  options = Options { follows_renames: each(false, true) }
+  expect refusal(file([ann, desk]), file([fox, desk]), options) == (:edited, 6, :left_at_old_name)
 
   left = each(ann, without_id(ann), desk)
-  expect refusal(file([sales, left]), file([trade, left])) == (:edited, 5, :left_at_old_name)
+  expect refusal(file([sales, left]), file([trade, left]), options)
+    == (:edited, 5, :left_at_old_name)
 }
 
 test "a name is still an old one if only its unit has been changed" {
@@ -253,4 +258,37 @@ test "an ID that's a naming value is kept, as after a clash between replicas" {
 test "the root can't be renamed, and no entry can become it or move under itself" {
   other = sales.replace("ou=Sales,dc=x", each("", "ou=Sales,ou=Sales,dc=x"))
   expect refusal(sales, other) is not none and refusal(other, sales) is not none
+}
+
+const following = Options { follows_renames: true }
+
+test "a reference that the directory rewrites isn't written, however the copy spells it" {
+  member = each("cn=Ann Fox,", "CN=Ann Fox, ")
+  files =
+    compare_with(file([ann, desk]), file([fox, desk.replace("cn=Ann Lee,", member)]), following)
+  expect files == compare(ann, fox)
+}
+
+test "a rewritten reference is deleted, and put back, by its new name" {
+  member = "member: cn=Ann Fox,ou=Sales,dc=x"
+  deleted = compare_with(file([ann, desk]), fox, following)
+  expect counts(deleted) == "+0 ~1 -1 >1"
+  expect deleted.undo.starts_with(
+    "version: 1\n\ndn: cn=Desk,dc=x\nchangetype: add\ncn: Desk\n{member}\n\n"
+  )
+
+  promoted = compare_with(
+    file([ann, desk]),
+    file([fox, desk.replace("member: cn=Ann Lee", "owner: cn=Ann Fox")]),
+    following,
+  )
+  expect promoted.changes.contains("delete: member\n{member}\n-\nadd: owner\n")
+  expect promoted.undo.contains("add: member\n{member}\n-\n")
+}
+
+test "a reference that's already at a new name is only refused if the directory follows renames" {
+  original = file([sales, ann, desk.replace("Lee,ou=Sales", each("Fox,ou=Sales", "Ray,ou=Trade"))])
+  edited = file([sales, fox]).replace("Sales", "Trade")
+  expect refusal(original, edited, following) == (:original, 10, :early_reference)
+  expect refusal(original, edited) is none
 }
