@@ -30,6 +30,11 @@ expect_failure() {
 test "$(./ldifdiff export.ldif edited.ldif got-changes got-undo)" = "2 added, 2 modified, 1 deleted"
 test "$(stat -c %a got-undo)" = 600
 
+printf 'dn: cn=Lee\nentryUUID: 1\ncn: Lee\n\ndn: cn=Desk\nmember: cn=Lee\n' > lee.ldif
+sed s/Lee/Fox/ lee.ldif > fox.ldif
+test "$(./ldifdiff lee.ldif fox.ldif changes-1 undo-1)" = "0 added, 1 modified, 0 deleted, 1 renamed"
+test "$(./ldifdiff --follows-renames lee.ldif fox.ldif changes-2 undo-2)" = "0 added, 0 modified, 0 deleted, 1 renamed"
+
 printf 'dn: cn=Lee, Ann\ncn: Ann\n' > bad.ldif
 expect_failure 1 "line 1 of the edited copy: the name" export.ldif bad.ldif new-changes new-undo
 printf 'dn: cn=Ann\nmail: ann@exam' > cut.ldif
@@ -43,6 +48,7 @@ expect_failure 1 "c: " export.ldif c new-changes new-undo
 expect_failure 1 "got-undo: " edited.ldif export.ldif new-changes got-undo
 expect_failure 1 "got-changes: " edited.ldif export.ldif got-changes new-undo
 expect_failure 2 "usage: " export.ldif
+expect_failure 2 "usage: " --follows-renames export.ldif edited.ldif new-changes
 expect_failure 1 "new-undo: " export.ldif edited.ldif new-undo new-undo
 expect_failure 1 "missing/changes: " export.ldif edited.ldif missing/changes new-undo
 test -z "$(ls | grep -F .part-)"

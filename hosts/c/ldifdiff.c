@@ -109,8 +109,9 @@ static bool save_both(const ldif_ChangeFiles *files, const char *changes_path, c
   return is_saved;
 }
 
-static bool compare(ldif_Bytes original, ldif_Bytes edited, const char *changes_path, const char *undo_path) {
-  ldif_ChangeFilesOrRefusal result = ldif_compare(original, edited);
+static bool compare(ldif_Bytes original, ldif_Bytes edited, ldif_Options options, const char *changes_path,
+                    const char *undo_path) {
+  ldif_ChangeFilesOrRefusal result = ldif_compare_with(original, edited, &options);
   if (result.kind == ldif_ChangeFilesOrRefusal_failed) {
     ldif_Text message = ldif_Refusal_message(&result.failed);
     fprintf(stderr, "%.*s\n", (int)message.size, message.data);
@@ -120,21 +121,35 @@ static bool compare(ldif_Bytes original, ldif_Bytes edited, const char *changes_
 
   bool is_saved = save_both(&result.ok, changes_path, undo_path);
   if (is_saved) {
-    printf("%lld added, %lld modified, %lld deleted\n", (long long)result.ok.added,
+    printf("%lld added, %lld modified, %lld deleted", (long long)result.ok.added,
            (long long)result.ok.modified, (long long)result.ok.deleted);
+    if (result.ok.renamed > 0) printf(", %lld renamed", (long long)result.ok.renamed);
+    putchar('\n');
   }
   ldif_drop_ChangeFiles(&result.ok);
   return is_saved;
 }
 
 int main(int argc, char **argv) {
-  if (argc != 5) {
-    fputs("usage: ldifdiff EXPORT EDITED CHANGES UNDO\n", stderr);
+  ldif_Options options = {0};
+  char **paths = argv + 1;
+  int path_count = 0;
+  for (int i = 1; i < argc; i++) {
+    if (strcmp(argv[i], "--follows-renames") == 0) {
+      options.follows_renames = true;
+    } else {
+      paths[path_count++] = argv[i];
+    }
+  }
+
+  if (path_count != 4) {
+    fputs("usage: ldifdiff [--follows-renames] EXPORT EDITED CHANGES UNDO\n", stderr);
     return 2;
   }
 
   ldif_Bytes original = {0}, edited = {0};
-  bool is_done = load(argv[1], &original) && load(argv[2], &edited) && compare(original, edited, argv[3], argv[4]);
+  bool is_done = load(paths[0], &original) && load(paths[1], &edited) &&
+                 compare(original, edited, options, paths[2], paths[3]);
   free((void *)original.data);
   free((void *)edited.data);
   return is_done ? 0 : 1;
