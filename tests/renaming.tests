@@ -292,3 +292,19 @@ test "a reference that's already at a new name is only refused if the directory 
   expect refusal(original, edited, following) == (:original, 10, :early_reference)
   expect refusal(original, edited) is none
 }
+
+test "a reference that isn't rewritten is still compared byte for byte" {
+  twice = "{desk}member: CN=Ann Lee,ou=Sales,dc=x\n"
+  expect counts(compare_with(desk, twice, following)) == "+0 ~1 -0 >0"
+  files = compare_with(ann, file([ann, twice]).replace("Lee", "Fox"), following)
+  expect files.changes.utf8_lossy().count("member: ") == 2
+}
+
+test "a move that changes a naming value's case needs no modification" {
+  files = compare(ann, ann.replace("Ann", "ANN").replace("Sales", "Legal"))
+  expect counts(files) == "+0 ~0 -0 >1"
+  expect files.changes.ends_with(
+    "newrdn: cn=ANN Lee\ndeleteoldrdn: 1\nnewsuperior: ou=Legal,dc=x\n"
+  )
+  expect files.undo.ends_with("newrdn: cn=Ann Lee\ndeleteoldrdn: 1\nnewsuperior: ou=Sales,dc=x\n")
+}

@@ -8,6 +8,9 @@ pub table Kind | spelling: Str             | other_spelling: Str       | has_equ
   class        | "objectClass"             | "objectclass"             | true
   note         | "description"             | "DESCRIPTION"             | true
   french_note  | "description;lang-fr;x-a" | "description;X-A;lang-FR" | true
+  common_name  | "cn"                      | "CN"                      | true
+  user         | "uid"                     | "UID"                     | true
+  member       | "member"                  | "MEMBER"                  | true
   photo        | "jpegPhoto"               | "jpegphoto"               | false
   old_photo    | "jpegPhoto;x-old"         | "JPEGPHOTO;X-Old"         | false
 }
@@ -36,13 +39,16 @@ pub fn records_of(file: [u8]) -> List<Text> {
   records[1..].map(record => copy record)
 }
 
-pub fn apply_record(edit contents: Contents, record: Str) -> Place {
-  lines = record.lines().map(parse_line)
+// A server that follows renames keeps each member in a spelling of its own.
+pub fn apply_record(edit contents: Contents, record: Str, follows_renames: Bool = false) -> Place {
+  var lines = record.lines().map(parse_line)
+  if follows_renames { lines = with_own_spellings(lines) }
   expect lines[0].0 == "dn" and lines[1].0 == "changetype"
   place = place_of(record)
   match lines[1].1.utf8_lossy() {
     "add" => add(edit contents, place, lines[2..])
     "modify" => modify(edit contents[place], lines[2..])
+    "modrdn" => rename(edit contents, place, lines[2..], follows_renames)
     "delete" => delete(edit contents, place, lines[2..])
     else => panic("unknown change type")
   }
@@ -50,9 +56,36 @@ pub fn apply_record(edit contents: Contents, record: Str) -> Place {
   place
 }
 
-pub fn place_of(record: Str) -> Place {
-  name = parse_line(record.cut('\n').0).1
-  plain_names.parse(name.utf8_lossy()) else panic("bad name in {record}")
+// The library takes two spellings of a name for two values, so one operation may give both.
+fn with_own_spellings(lines: [Line]) -> List<Line> {
+  var respelled = List<Line>(), spellings = Set<[u8]>(), places = Set<Place>()
+  for (label, value) in lines {
+    if label.lower_ascii() == "member" {
+      expect spellings.add(value)
+      place = parse_name(value)
+      if places.add(place) { respelled.push((label, own_spelling(place))) }
+    } else {
+      respelled.push((label, value))
+      spellings.clear()
+      places.clear()
+    }
+  }
+
+  respelled
+}
+
+pub fn place_of(record: Str) -> Place { parse_name(parse_line(record.cut('\n').0).1) }
+
+pub fn parse_name(name: [u8]) -> Place {
+  plain_names.parse(name.utf8_lossy()) else panic("bad name: {name.utf8_lossy()}")
+}
+
+pub fn own_spelling(place: Place) -> List<u8> {
+  components = place.reversed().map(pairs => {
+    pairs.map(pair => "{pair.kind}=#04{pair.value.size.hex(2)}{codec.hex(pair.value)}").join("+")
+  })
+
+  components.join(",").into_bytes()
 }
 
 fn parse_line(line: Str) -> Line {
@@ -68,7 +101,7 @@ fn parse_line(line: Str) -> Line {
 }
 
 // The option `binary` says how values are sent, and not which attribute they're of (RFC 4522).
-fn kind_named(label: Str) -> Kind {
+pub fn kind_named(label: Str) -> Kind {
   plain = label.split(';').filter(word => word.lower_ascii() != "binary").join(";")
   Kind.all.first_where(kind => plain == kind.spelling or plain == kind.other_spelling)
     else panic("unknown attribute: {label}")
@@ -86,6 +119,47 @@ fn add(edit contents: Contents, place: Place, lines: [Line]) {
 fn delete(edit contents: Contents, place: Place, lines: [Line]) {
   expect lines.is_empty() and contents.swap_remove(place) is not none
   expect not contents.any((other, _) => other.starts_with(place))
+}
+
+// Section 4.9 of RFC 4511.
+fn rename(edit contents: Contents, place: Place, lines: [Line], follows_renames: Bool) {
+  expect lines[0].0 == "newrdn" and lines[1].0 == "deleteoldrdn" and lines.size <= 3
+  expect lines[1].1 == ['0'] or lines[1].1 == ['1']
+  [component] = parse_name(lines[0].1) else panic("newrdn has to be one component")
+  var parent = copy place[..place.size - 1]
+  if lines.get(2) is some((label, name)) {
+    expect label == "newsuperior" and parse_name(name) != parent
+    parent = parse_name(name)
+  }
+
+  target = parent + [component]
+  expect not contents.has(target) and not lacks_parent(contents, target)
+  expect not target.starts_with(place)
+
+  for pair in place[place.size - 1] {
+    if lines[1].1 == ['1'] {
+      expect contents[place].swap_remove((kind_named(pair.kind), pair.value))
+    }
+  }
+
+  for pair in component { contents[place].add((kind_named(pair.kind), pair.value)) }
+  contents = Map.of_pairs(contents.map((other, values) => {
+    (
+      moved(other, place, target),
+      if follows_renames { followed(values, place, target) } else { copy values },
+    )
+  }))
+}
+
+pub fn moved(place: Place, top: Place, new_top: Place) -> Place {
+  if place.starts_with(top) { new_top + place[top.size..] } else { copy place }
+}
+
+fn followed(values: Values, top: Place, new_top: Place) -> Values {
+  Set.of(values.map(((kind, value)) => {
+    if kind != :member { return (kind, copy value) }
+    (kind, own_spelling(moved(parse_name(value), top, new_top)))
+  }))
 }
 
 fn modify(edit values: Values, lines: [Line]) {
