@@ -48,6 +48,29 @@ def modified(fields, lines):
     return {(label, value) for label in values for value in values[label]}
 
 
+def rename(directory, name, lines):
+    """Only a unit has entries under it here, and only a unit's rename rewrites references."""
+    first, _, parent = name.partition(b",")
+    new_name = lines[b"newrdn"] + b"," + lines.get(b"newsuperior", parent)
+    assert new_name not in directory and lines[b"deleteoldrdn"] == b"1"
+    directory[new_name] = directory.pop(name) - {naming_field(name)} | {naming_field(new_name)}
+    if first.startswith(b"ou="):
+        entries = replaced(directory, name, new_name)
+        directory.clear()
+        directory.update(entries)
+
+
+def naming_field(name):
+    return tuple(name.partition(b",")[0].split(b"="))
+
+
+def replaced(directory, old, new):
+    return {
+        name.replace(old, new): {(label, value.replace(old, new)) for label, value in fields}
+        for name, fields in directory.items()
+    }
+
+
 def applied(directory, changes):
     directory = dict(directory)
     for record in changes.replace(b"\n ", b"").split(b"\n\n")[1:]:
@@ -58,6 +81,8 @@ def applied(directory, changes):
             directory[name] = set(lines)
         elif change_type == b"delete":
             del directory[name]
+        elif change_type == b"modrdn":
+            rename(directory, name, dict(lines))
         else:
             directory[name] = modified(directory[name], lines)
     return directory
@@ -70,12 +95,13 @@ def without_ids(directory):
     }
 
 
-def check(title, before, after):
+def check(title, before, after, *flags):
     with tempfile.TemporaryDirectory() as folder:
         paths = [Path(folder, name) for name in ("export", "edited", "changes", "undo")]
         size = paths[0].write_bytes(ldif(before)) + paths[1].write_bytes(ldif(after))
         start = time.monotonic()
-        subprocess.run([sys.argv[1], *paths], check=True, stdout=subprocess.DEVNULL, timeout=60)
+        command = [sys.argv[1], *flags, *paths]
+        subprocess.run(command, check=True, stdout=subprocess.DEVNULL, timeout=60)
         print(f"{title}: {size / 1e6:.0f} MB in {time.monotonic() - start:.2f} s")
         before, after = without_ids(before), without_ids(after)
         assert applied(before, paths[2].read_bytes()) == after
@@ -126,3 +152,14 @@ boss = {name_of(0): person(0, 0)}
 managers = chain(b"manager", range(200_000, -1, -1))
 ring = chain(b"owner", [*range(200_001, 400_000), 200_001])
 check("a long chain replaces a ring", boss | ring, boss | managers | group(range(200_000)))
+
+sales = {b"ou=Sales,dc=x": {(b"ou", b"Sales"), (b"objectGUID", b"1")}}
+staff = {
+    b"cn=Lee %d,ou=Sales,dc=x" % n: person(n, 0)
+    | {(b"cn", b"Lee %d" % n), (b"manager", b"cn=Lee %d,ou=Sales,dc=x" % (n // 2))}
+    for n in range(100_000)
+}
+check("everyone is renamed", staff, replaced(staff, b"Lee", b"Fox"))
+
+unit = sales | staff | {b"ou=a," * 500_000 + b"ou=Sales,dc=x": {(b"ou", b"a")}}
+check("a large unit is renamed", unit, replaced(unit, b"Sales", b"Trade"), "--follows-renames")
