@@ -43,6 +43,7 @@ fn Side.version_of(self, entry: Entry) -> read Entry? {
   claim (result is none) == @is_missing(entry)
   claim if result is some(found) { @other.entries.has(found) and @matches(entry, found) }
 
+  if not @renames.changes(entry.name) { return @other.find(entry.name) }
   @other.find(@renames.new_name(entry.name))
 }
 

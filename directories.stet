@@ -84,6 +84,27 @@ pub fn Directory.find(self, name: Name) -> read Entry? {
   if entry.name.key == name.key { entry } else { none }
 }
 
+// Says for each entry whether the other directory lacks it, in one pass over both.
+pub fn Directory.missing_from(self, other: Directory) -> List<Bool> {
+  claim result.size == @entries.size
+  claim every i in 0..result.size { result[i] == not other.has(@entries[i].name) }
+
+  var missing = List<Bool>(), at = 0
+  for i, entry in @entries {
+    invariant 0 <= at <= other.entries.size and missing.size == i
+    invariant every k in 0..i { missing[k] == not other.has(@entries[k].name) }
+    invariant every j in 0..at {
+      every k in i..@entries.size { other.entries[j].name.key.less(@entries[k].name.key) }
+    }
+
+    rest = other.entries[at..]
+    at += (rest.find_where(next => not next.name.key.less(entry.name.key)) else rest.size)
+    missing.push(at == other.entries.size or other.entries[at].name.key != entry.name.key)
+  }
+
+  missing
+}
+
 // Returns the named entry if it's here, and otherwise its first descendant.
 pub fn Directory.first_in_subtree(self, name: Name) -> read Entry? {
   from self

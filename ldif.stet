@@ -65,7 +65,7 @@ export fn compare_with(original: [u8], edited: [u8], options: Options) -> Change
   claim if Directory.read(:original, original) returns was
       and Directory.read(:edited, edited) returns wanted
       and Renames.between(was, wanted, options.follows_renames) returns forward
-      and Renames.between(wanted, was) returns back {
+      and forward.opposite(was, wanted) returns back {
     fails == checks.has_no_plan(was, wanted, forward, back)
       and if succeeds
           and forward.applied_to(was, wanted) returns moved
@@ -82,7 +82,7 @@ export fn compare_with(original: [u8], edited: [u8], options: Options) -> Change
   before = Directory.read(:original, original)
   after = Directory.read(:edited, edited)
   renames = Renames.between(before, after, options.follows_renames)
-  checks.refuse_unsafe(before, after, renames, Renames.between(after, before))
+  checks.refuse_unsafe(before, after, renames, renames.opposite(before, after))
   renamed = renames.applied_to(before, after)
   plan = Plan.between(renamed, after, renames)
   ChangeFiles {

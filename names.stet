@@ -31,6 +31,7 @@ pub fn Name.parse(text: Str) -> Name? {
   }
 
   var key = List<u8>()
+  key.reserve(text.size + 1)
   for component in reverse components {
     key.extend(component)
     key.push(',')
@@ -150,7 +151,7 @@ const kept_in_key = ascii_set_where(c => c is not ',' | '+' | '%')
 pub data Pair { kind: Text, value: List<u8>, is_opaque: Bool = false }
 
 // Returns its part of a key.
-fn Pair.into_key(take self) -> Text {
+inline fn Pair.into_key(take self) -> Text {
   var key = take @kind
   if @is_opaque { key.add("#{codec.hex(@value)}") } else { add_value(edit key, @value) }
   key

@@ -11,9 +11,16 @@ pub data Step {
   entry: read Entry,
   // If it's renamed, the position of its rename in the plan.
   rename: Int? = none,
-  // The keys of the entries that it names. A rename names none, since the entry's references are
-  // left to its modification.
-  named: List<List<u8>> = [],
+  // The keys of other entries that count as named by it, on account of renames.
+  also_named: List<List<u8>> = [],
+}
+
+// Returns none for a rename, since the entry's references are left to its modification.
+fn Step.named_keys(self) -> List<List<u8>>? {
+  if @rename is not none { return none }
+  var keys = @entry.named_keys()
+  keys.extend(@also_named)
+  keys
 }
 
 // Puts each entry after its parent and after those that it names. That can't be done in a ring, so
@@ -86,7 +93,8 @@ fn positions_needed_by(step: Step, above: Int?, steps: [Step]) -> List<Int> {
   claim every j in result { 0 <= j < steps.size or j == above }
   claim every j in 0..steps.size { result.has(j) == (j == above or names(step, steps[j])) }
 
-  var positions = step.named.filter_map(key => position_of(key, steps))
+  keys = step.named_keys() else []
+  var positions = keys.filter_map(key => position_of(key, steps))
   if above is some(at) { positions.push(at) }
   positions
 }
@@ -129,7 +137,9 @@ spec fn needs(step: Step, other: Step) -> Bool {
   other.entry.name.is_above(step.entry.name) or names(step, other)
 }
 
-spec fn names(step: Step, other: Step) -> Bool { step.named.has(other.entry.name.key) }
+spec fn names(step: Step, other: Step) -> Bool {
+  step.named_keys() is some(keys) and keys.has(other.entry.name.key)
+}
 
 // Whether a chain of these entries leads from one to another, with each needing the next. That's so
 // just if every choice of keys that has the first, and all that its entries need, has the second.

@@ -72,12 +72,10 @@ fn arriving_steps(renamed: Directory, edited: Directory, renames: Renames) -> Li
     Map.of_pairs(List.filled_by(renames.list.size, i => (copy renames.list[i].after.name.key, i)))
   new_names = Outline.of(positions.keys().sorted())
   var steps = List<Step>()
-  for entry in edited.entries {
-    if renamed.find(entry.name) is none {
-      // An entry that goes along with a unit gets its new name when the unit does.
-      named = entry.named_keys()
-      units = named.filter_map(key => copy new_names.keys[try new_names.nearest(key)])
-      steps.push(Step { entry, named: named + units })
+  is_missing = edited.missing_from(renamed)
+  for i, entry in edited.entries {
+    if is_missing[i] {
+      steps.push(Step { entry, also_named: units_named_by(entry, new_names) })
     } else if positions.get(entry.name.key) is some(at) {
       steps.push(Step { entry, rename: at })
     }
@@ -86,20 +84,35 @@ fn arriving_steps(renamed: Directory, edited: Directory, renames: Renames) -> Li
   steps
 }
 
+// An entry that goes along with a unit gets its new name when the unit does.
+fn units_named_by(entry: Entry, new_names: Outline) -> List<List<u8>> {
+  claim result.is_empty() or not new_names.keys.is_empty()
+
+  if new_names.keys.is_empty() { return [] }
+  entry.named_keys().filter_map(key => copy new_names.keys[try new_names.nearest(key)])
+}
+
 // Returns a step for each entry that the copy lacks.
 fn leaving_steps(renamed: Directory, edited: Directory, renames: Renames) -> List<Step> {
   from renamed
 
   var steps = List<Step>()
-  for entry in renamed.entries {
-    if edited.find(entry.name) is none {
-      // A reference that hasn't been rewritten still counts as naming its entry.
-      named = entry.fields.filter_map(field => renames.new_name(try field.reference()).key)
-      steps.push(Step { entry, named })
+  is_missing = renamed.missing_from(edited)
+  for i, entry in renamed.entries {
+    if is_missing[i] {
+      steps.push(Step { entry, also_named: new_keys_named_by(entry, renames) })
     }
   }
 
   steps
+}
+
+// A reference that hasn't been rewritten still counts as naming its entry.
+fn new_keys_named_by(entry: Entry, renames: Renames) -> List<List<u8>> {
+  claim result.is_empty() or not renames.list.is_empty()
+
+  if renames.list.is_empty() { return [] }
+  entry.fields.filter_map(field => renames.new_name(try field.reference()).key)
 }
 
 fn modified_entries(original: Directory, edited: Directory) -> List<ModifiedEntry> {

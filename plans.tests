@@ -24,7 +24,7 @@ fn steps_between(before: Str, after: Str) -> (Text, Text) {
   original = directory_of(:original, before)
   edited = directory_of(:edited, after)
   renames = Renames.between(original, edited)
-  checks.refuse_unsafe(original, edited, renames, Renames.between(edited, original))
+  checks.refuse_unsafe(original, edited, renames, renames.opposite(original, edited))
   plan = Plan.between(original, edited, renames)
   (plan.steps(), plan.reversed().steps())
 }

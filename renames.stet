@@ -67,6 +67,11 @@ pub fn Renames.between(before: Directory, after: Directory, are_followed: Bool =
   renames
 }
 
+// Returns the renames that lead back from `after` to `before`.
+pub fn Renames.opposite(self, before: Directory, after: Directory) -> Renames {
+  if @list.is_empty() { self } else { Renames.between(after, before, @are_followed) }
+}
+
 fn Renames.push(edit self, take rename: Rename) {
   proved require every key in @old_names.keys { key.less(rename.before.name.key) }
 
@@ -103,6 +108,13 @@ pub fn Renames.find(self, name: Name) -> read Rename? {
 
   rename = @list[try @old_names.nearest(name.key)]
   if rename.before.name.key == name.key { rename } else { none }
+}
+
+// Says whether the name is at or under an old one.
+pub fn Renames.changes(self, name: Name) -> Bool {
+  claim result or @new_key(name.key) == name.key
+
+  @old_names.covers(name.key)
 }
 
 // Returns what a name becomes once all of the renames have been made.
@@ -152,7 +164,7 @@ fn Renames.rewrite_references(self, edit entry: Entry, wanted: Directory) {
   var rewritten = Set<ReferenceKey>()
   for edit field in entry.fields {
     name = field.reference() else continue
-    if not @old_names.covers(name.key) { continue }
+    if not @changes(name) { continue }
     new_name = @new_name(name)
     field.value = copy new_name.text.bytes
     rewritten.add((field.attribute.key, new_name.key))
