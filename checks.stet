@@ -1,9 +1,9 @@
 // Refuses a pair of files that can each be read, but have no safe plan.
 
 import ./directories { Directory }
-import ./entries { Entry, mixed_binary_keys }
+import ./entries { Entry, mixed_binary_keys, share_id }
 import ./modifications { differ_in }
-import ./outlines { Outline }
+import ./outlines { Outline, subtrees_are_contiguous }
 import ./refusals { Problem, Refusal }
 import ./renames { Renames }
 
@@ -74,13 +74,35 @@ fn refuse_unclear_ids(directory: Directory) fails Refusal {
   claim if fails refusal { directory.is_blamed_by(refusal) }
 
   var seen = Set<[u8]>()
-  for at in directory.entries.sorted_indexes((a, b) => a.line < b.line) {
+  order = directory.entries.sorted_indexes((a, b) => a.line < b.line)
+  for i, at in order {
+    invariant every k in 0..i {
+      not directory.entries[order[k]].has_two_ids()
+        and if directory.entries[order[k]].id() is some(earlier) { seen.has(earlier) }
+    }
+
+    invariant every j in 0..i {
+      every k in 0..j {
+        not share_id(directory.entries[order[k]], directory.entries[order[j]])
+      }
+    }
+
     entry = directory.entries[at]
     id = entry.id() else continue
     if entry.has_two_ids() or not seen.add(id) {
       problem = if entry.has_two_ids() { Problem.two_ids } else { :duplicate_id }
       fail Refusal { file: directory.file, line: entry.line, problem }
     }
+  }
+
+  prove every k in 0..directory.entries.size {
+    order.has(k) and not directory.entries[k].has_two_ids()
+  }
+
+  prove every j in 0..directory.entries.size {
+    every k in 0..j { not share_id(directory.entries[k], directory.entries[j]) }
+  } by {
+    prove order.has(j) and order.has(k)
   }
 }
 
@@ -214,8 +236,21 @@ fn refuse_skipped_levels(changed: [read Entry], side: Side) fails Refusal {
   for i, entry in changed {
     above = outline.above[i] else continue
     if side.renames.find(changed[above].name) is none and not side.own.has_parent_of(entry.name) {
+      prove is_deleted_above(side, changed[above], entry)
       fail Refusal { file: side.own.file, line: entry.line, problem: :missing_parent }
     }
+  }
+
+  prove every i in 0..changed.size {
+    every k in 0..changed.size {
+      if is_deleted_above(side, changed[k], changed[i]) { side.own.has_parent_of(changed[i].name) }
+    }
+  } by {
+    prove k < i and outline.keys[i].starts_with(outline.keys[k])
+    spec nearest = outline.above[i] else -1
+    prove k <= nearest < i and changed[nearest].name.is_above(changed[i].name)
+    subtrees_are_contiguous(outline.keys[k], outline.keys[nearest], outline.keys[i])
+    prove not side.renames.has(changed[nearest].name)
   }
 }
 

@@ -1,6 +1,6 @@
 // The entries of one file, indexed by name.
 
-import ./entries { Entry }
+import ./entries { Entry, share_id }
 import ./lines { is_line_of }
 import ./names { Name }
 import ./reading
@@ -24,11 +24,13 @@ pub spec fn Directory.has_descendant_of(self, name: Name) -> Bool {
   any entry in @entries { name.is_above(entry.name) }
 }
 
+pub spec fn Directory.has_id_of(self, entry: Entry) -> Bool {
+  any other in @entries { share_id(entry, other) }
+}
+
 pub spec fn Directory.has_distinct_ids(self) -> Bool {
   every j in 0..@entries.size {
-    every i in 0..j {
-      @entries[i].id() is none or @entries[i].id() != @entries[j].id()
-    }
+    every i in 0..j { not share_id(@entries[i], @entries[j]) }
   }
 }
 

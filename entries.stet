@@ -105,6 +105,8 @@ pub fn Entry.is_empty(self) -> Bool { @fields.is_empty() and @id_fields.is_empty
 // Returns its `entryUUID`, or else its `objectGUID`.
 pub fn Entry.id(self) -> [u8]? { (try @id_field()).value[..] }
 
+pub spec fn share_id(a: Entry, b: Entry) -> Bool { a.id() is not none and a.id() == b.id() }
+
 pub fn Entry.has_two_ids(self) -> Bool {
   id = @id_field() else return false
   @id_fields.any(field => field.attribute.role == id.attribute.role and field.value != id.value)

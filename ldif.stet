@@ -35,6 +35,8 @@ pub data Options {
 // out is deleted. It keeps no state, so several threads may call it at once.
 export fn compare(original: [u8], edited: [u8]) -> ChangeFiles fails Refusal {
   claim terminates
+  claim if compare_with(original, edited, Options {}) returns files { succeeds and result == files }
+  claim if compare_with(original, edited, Options {}) fails refusal { fails refusal }
 
   compare_with(original, edited, Options {})
 }
@@ -66,7 +68,7 @@ export fn compare_with(original: [u8], edited: [u8], options: Options) -> Change
       and Directory.read(:edited, edited) returns wanted
       and Renames.between(was, wanted, options.follows_renames) returns forward
       and forward.opposite(was, wanted) returns back {
-    fails == checks.has_no_plan(was, wanted, forward, back)
+    fails == (checks.has_no_plan(was, wanted, forward, back) or forward.merge_entries_of(was))
       and if succeeds
           and forward.applied_to(was, wanted) returns moved
           and Plan.between(moved, wanted, forward) returns steps {
@@ -77,6 +79,17 @@ export fn compare_with(original: [u8], edited: [u8], options: Options) -> Change
               and result.deleted == plans.missing_count(wanted, moved)
               and result.renamed == steps.arriving.size - result.added
           }
+  }
+
+  // An entry whose ID is in both files is never added or deleted.
+  claim if succeeds
+      and Directory.read(:original, original) returns was
+      and Directory.read(:edited, edited) returns wanted
+      and Renames.between(was, wanted, options.follows_renames) returns forward
+      and forward.applied_to(was, wanted) returns moved
+      and Plan.between(moved, wanted, forward) returns steps {
+    (every step in steps.arriving { step.rename is not none or not was.has_id_of(step.entry) })
+      and (every step in steps.leaving { not wanted.has_id_of(step.entry) })
   }
 
   before = Directory.read(:original, original)

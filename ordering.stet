@@ -28,7 +28,7 @@ fn Step.named_keys(self) -> List<List<u8>>? {
 pub fn for_adding(take steps: List<Step>) -> List<Step> {
   proved require is_sorted_by_key(steps)
 
-  claim result.size == steps.size
+  claim is_permutation(result, steps)
   claim (every step in result { steps.has(step) }) and (every step in steps { result.has(step) })
   claim has_parents_first(result) and has_named_first(result)
 
@@ -49,6 +49,7 @@ pub fn for_adding(take steps: List<Step>) -> List<Step> {
   }
 
   ordered = order.map(i => steps[i])
+  proof positions_permute(steps, order)
   prove every j in 0..order.size {
     every i in 0..j {
       if names(ordered[i], ordered[j]) { leads_to(ordered, ordered[j], ordered[i]) }

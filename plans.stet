@@ -4,7 +4,7 @@ import ./directories { Directory }
 import ./entries { Entry, same_values }
 import ./modifications { Modification, turns }
 import ./names { Name }
-import ./ordering { Step, has_named_first, has_parents_first }
+import ./ordering { Step, has_named_first, has_parents_first, is_sorted_by_key }
 import ./outlines { Outline }
 import ./renames { Rename, Renames }
 
@@ -36,6 +36,15 @@ pub fn Plan.between(renamed: Directory, edited: Directory, renames: Renames) -> 
   claim result.added_count() == missing_count(renamed, edited)
   claim result.modified.size == modified_count(renamed, edited)
   claim result.leaving.size == missing_count(edited, renamed)
+  claim rename_all(result.arriving, renames.list, edited)
+  claim every step in result.leaving { step.rename is none }
+  claim result.renames.size == renames.list.size
+    and every i in 0..renames.list.size { result.renames[i].after == renames.list[i].after }
+
+  // With no renames, the order depends on just what the entries name.
+  claim if renames.list.is_empty() {
+    every step in result.arriving + result.leaving { step.also_named.is_empty() }
+  }
 
   arriving = ordering.for_adding(arriving_steps(renamed, edited, renames))
   Plan {
@@ -68,8 +77,12 @@ pub fn Plan.reversed(self) -> Plan {
 fn arriving_steps(renamed: Directory, edited: Directory, renames: Renames) -> List<Step> {
   from edited
 
-  positions =
-    Map.of_pairs(List.filled_by(renames.list.size, i => (copy renames.list[i].after.name.key, i)))
+  claim add_all_missing(result, renamed, edited) and is_sorted_by_key(result)
+  claim rename_all(result, renames.list, edited)
+  claim every step in result { step.also_named.is_empty() or not renames.list.is_empty() }
+  claim result.count(step => step.rename is none) == missing_count(renamed, edited)
+
+  positions = positions_by_new_key(renames.list)
   new_names = Outline.of(positions.keys().sorted())
   var steps = List<Step>()
   is_missing = edited.missing_from(renamed)
@@ -84,6 +97,15 @@ fn arriving_steps(renamed: Directory, edited: Directory, renames: Renames) -> Li
   steps
 }
 
+fn positions_by_new_key(renames: [Rename]) -> Map<List<u8>, Int> {
+  claim every key, at in result { 0 <= at < renames.size and renames[at].after.name.key == key }
+  claim every rename in renames { result.has(rename.after.name.key) }
+
+  var positions = Map<List<u8>, Int>()
+  for at, rename in renames { positions[rename.after.name.key] = at }
+  positions
+}
+
 // An entry that goes along with a unit gets its new name when the unit does.
 fn units_named_by(entry: Entry, new_names: Outline) -> List<List<u8>> {
   claim result.is_empty() or not new_names.keys.is_empty()
@@ -95,6 +117,11 @@ fn units_named_by(entry: Entry, new_names: Outline) -> List<List<u8>> {
 // Returns a step for each entry that the copy lacks.
 fn leaving_steps(renamed: Directory, edited: Directory, renames: Renames) -> List<Step> {
   from renamed
+
+  claim add_all_missing(result, edited, renamed) and is_sorted_by_key(result)
+  claim every step in result { step.rename is none }
+  claim every step in result { step.also_named.is_empty() or not renames.list.is_empty() }
+  claim result.size == missing_count(edited, renamed)
 
   var steps = List<Step>()
   is_missing = renamed.missing_from(edited)
@@ -137,6 +164,20 @@ spec fn have_renames(steps: [Step], renames: [Rename]) -> Bool {
   every step in steps {
     if step.rename is some(at) { 0 <= at < renames.size }
   }
+}
+
+// Whether each entry that a rename leads to has a step, and each step has its own entry's rename.
+spec fn rename_all(steps: [Step], renames: [Rename], edited: Directory) -> Bool {
+  (every step in steps {
+    if step.rename is some(at) {
+      0 <= at < renames.size and renames[at].after.name.key == step.entry.name.key
+    }
+  })
+    and (every entry in edited.entries {
+      if any rename in renames { rename.after.name.key == entry.name.key } {
+        any step in steps { step.entry == entry }
+      }
+    })
 }
 
 // Whether the plan's other steps are exactly those that make `after` out of `before`.

@@ -1,7 +1,7 @@
 // Matches the entries of two files by their IDs, and works out what becomes of each name.
 
 import ./directories { Directory }
-import ./entries { Entry, Field }
+import ./entries { Entry, Field, share_id }
 import ./modifications { missing_from }
 import ./names { Name }
 import ./outlines { Outline }
@@ -43,28 +43,48 @@ pub type Renames {
   claim every i in 0..@list.size { @old_names.keys[i] == @list[i].before.name.key }
 
 pub fn Renames.between(before: Directory, after: Directory, are_followed: Bool = false) -> Renames {
+  claim result.are_followed == are_followed
+
+  // No rename is guessed.
+  claim every rename in result.list { is_by_id(rename, before, after) }
+
+  // An entry whose ID is in both files ends up with its new name.
+  claim if after.has_distinct_ids() { result.lead_to(before.entries, after) }
+
   var renames = Renames { list: [], are_followed, old_names: Outline.of([]) }
   by_id = entries_by_id(after)
-  for entry in before.entries {
-    id = entry.id() else continue
-    other = by_id.get(id) else continue
-    carried = renames.new_name(entry.name)
-    if carried.key == other.name.key { continue }
-
-    // A new spelling of the same parent isn't a change.
-    name = if carried.parent_key() == other.name.parent_key() {
-      other.name.moved(other.name.parent_key(), carried.parent())
-    } else {
-      copy other.name
+  for i, entry in before.entries {
+    invariant renames.are_followed == are_followed
+    invariant every rename in renames.list { is_by_id(rename, before, after) }
+    invariant every key in renames.old_names.keys {
+      every k in i..before.entries.size { key.less(before.entries[k].name.key) }
     }
 
-    renames.push(Rename {
-      before: Naming.of(entry.name, entry, other),
-      after: Naming.of(name, other, entry),
-    })
+    invariant if after.has_distinct_ids() { renames.lead_to(before.entries[..i], after) }
+
+    id = entry.id() else continue
+    if by_id.get(id) is some(other) { renames.add_if_needed(entry, other) }
   }
 
   renames
+}
+
+spec fn is_by_id(rename: Rename, before: Directory, after: Directory) -> Bool {
+  any a in before.entries {
+    any b in after.entries {
+      share_id(a, b)
+        and rename.before.name.key == a.name.key
+        and rename.after.name.key == b.name.key
+    }
+  }
+}
+
+pub spec fn Renames.lead_to(self, entries: [Entry], after: Directory) -> Bool {
+  every a in entries {
+    every b in after.entries {
+      if share_id(a, b) { @new_key(a.name.key) == b.name.key }
+    }
+  }
 }
 
 // Returns the renames that lead back from `after` to `before`.
@@ -72,14 +92,44 @@ pub fn Renames.opposite(self, before: Directory, after: Directory) -> Renames {
   if @list.is_empty() { self } else { Renames.between(after, before, @are_followed) }
 }
 
-fn Renames.push(edit self, take rename: Rename) {
-  proved require every key in @old_names.keys { key.less(rename.before.name.key) }
+fn Renames.add_if_needed(edit self, entry: Entry, other: Entry) {
+  proved require every key in @old_names.keys { key.less(entry.name.key) }
 
-  @old_names.push(rename.before.name.key)
-  @list.push(rename)
+  claim @are_followed == old @are_followed
+  claim every key in @old_names.keys { not entry.name.key.less(key) }
+  claim every rename in @list {
+    (old @list).has(rename)
+      or (rename.before.name.key == entry.name.key and rename.after.name.key == other.name.key)
+  }
+
+  claim @new_key(entry.name.key) == other.name.key
+  claim every key: List<u8> {
+    if key.less(entry.name.key) { @new_key(key) == (old self).new_key(key) }
+  }
+
+  carried = @new_name(entry.name)
+  if carried.key == other.name.key { return }
+
+  // A new spelling of the same parent isn't a change.
+  name = if carried.parent_key() == other.name.parent_key() {
+    other.name.moved(other.name.parent_key(), carried.parent())
+  } else {
+    copy other.name
+  }
+
+  @old_names.push(entry.name.key)
+  @list.push(Rename {
+    before: Naming.of(entry.name, entry, other),
+    after: Naming.of(name, other, entry),
+  })
 }
 
 fn entries_by_id(directory: Directory) -> Map<[u8], read Entry> {
+  claim every id, entry in result { directory.entries.has(entry) and entry.id() == id }
+  claim every entry in directory.entries {
+    if entry.id() is some(id) { result.has(id) }
+  }
+
   var by_id = Map<[u8], read Entry>()
   for entry in directory.entries {
     if entry.id() is some(id) { by_id[id] = entry }
@@ -141,28 +191,61 @@ pub fn Renames.vacated(self) -> Outline {
 // Returns the directory as it stands once all of the renames have been made.
 pub fn Renames.applied_to(self, take directory: Directory, wanted: Directory) -> Directory
     fails Refusal {
+  claim fails == @merge_entries_of(old directory)
+  claim if fails refusal { (old directory).is_blamed_by(refusal) }
+  claim if succeeds and @list.is_empty() { result == old directory }
+  claim if succeeds {
+    (every was in (old directory).entries {
+      any now in result.entries { @carry(was, now) }
+    })
+      and (every now in result.entries {
+        any was in (old directory).entries { @carry(was, now) }
+      })
+  }
+
   if @list.is_empty() { return directory }
 
   file = directory.file
   var entries = List<Entry>()
-  for entry in take directory.into_entries() { entries.push(@renamed(entry, wanted)) }
+  for i, entry in take directory.into_entries() {
+    invariant entries.size == i
+      and every k in 0..i { @carry((old directory).entries[k], entries[k]) }
+
+    entries.push(@renamed(entry, wanted))
+  }
+
   Directory.of(file, entries)
 }
 
+// Whether two entries would end up with one name. The checks refuse such files first.
+pub spec fn Renames.merge_entries_of(self, directory: Directory) -> Bool {
+  not directory.entries.all_distinct(entry => @new_key(entry.name.key))
+}
+
+// Whether this is the same entry under its new name, with no values changed but by a rename.
+pub spec fn Renames.carry(self, was: Entry, now: Entry) -> Bool {
+  now.name.key == @new_key(was.name.key)
+    and now.line == was.line
+    and now.id() == was.id()
+    and (now.fields == was.fields or @has(was.name) or @are_followed)
+}
+
 fn Renames.renamed(self, take entry: Entry, wanted: Directory) -> Entry {
+  claim @carry(old entry, result)
+
   if @find(entry.name) is some(rename) {
     entry.fields = missing_from(rename.before.dropped, entry.fields) + rename.after.dropped
   }
 
   entry.name = @new_name(entry.name)
-  if @are_followed { @rewrite_references(edit entry, wanted) }
+  if @are_followed { @rewrite_references(edit entry.fields, entry.name, wanted) }
   entry
 }
 
 // The directory chooses how to spell a reference that it rewrites, so the copy's spelling will do.
-fn Renames.rewrite_references(self, edit entry: Entry, wanted: Directory) {
+fn Renames.rewrite_references(self, edit fields: List<Field>, holder: Name, wanted: Directory) {
   var rewritten = Set<ReferenceKey>()
-  for edit field in entry.fields {
+  for edit field in fields {
     name = field.reference() else continue
     if not @changes(name) { continue }
     new_name = @new_name(name)
@@ -171,11 +254,11 @@ fn Renames.rewrite_references(self, edit entry: Entry, wanted: Directory) {
   }
 
   if rewritten.is_empty() { return }
-  version = wanted.find(entry.name) else return
+  version = wanted.find(holder) else return
   kept = version.fields.filter(field => is_among(field, rewritten))
   respelled = Set.of(kept.filter_map(reference_key))
-  entry.fields.retain(field => not is_among(field, respelled))
-  entry.fields.append(kept)
+  fields.retain(field => not is_among(field, respelled))
+  fields.append(kept)
 }
 
 // The keys of an attribute, and of the name that it holds.
@@ -198,8 +281,18 @@ pub fn Renames.in_turn(self, order: [Int]) -> List<Rename> {
 
   var renames = copy @list, is_done = List.filled(@list.size, false)
   for at in order {
+    invariant renames.size == @list.size and is_done.size == @list.size
+
     var above = @old_names.above[at]
-    while above is some(i) and not is_done[i] { above = @old_names.above[i] }
+    while above is some(i) and not is_done[i] {
+      decreases (above else -1) + 1
+      invariant if above is some(k) {
+        0 <= k < at and @old_names.keys[at].starts_with(@old_names.keys[k])
+      }
+
+      above = @old_names.above[i]
+    }
+
     if above is some(i) {
       renames[at].before.name =
         @list[at].before.name.moved(@list[i].before.name.key, @list[i].after.name)

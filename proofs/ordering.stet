@@ -69,3 +69,27 @@ proof fn paths_are_chains(
     prove flags.get(goal) == true
   }
 }
+
+proof fn positions_permute(steps: [Step], order: [Int]) {
+  require order.size == steps.size, order.all_distinct(at => at)
+  require every at in order { 0 <= at < steps.size }, every at in 0..steps.size { order.has(at) }
+
+  claim is_permutation(order.map(i => steps[i]), steps)
+
+  spec positions = range_list(0, steps.size)
+  prove every at: Int { order.count_of(at) == positions.count_of(at) } by {
+    distinct_items_count_once(order, at)
+    distinct_items_count_once(positions, at)
+  }
+
+  prove is_permutation(order, positions)
+  prove positions.map(i => steps[i]) == steps
+}
+
+proof fn distinct_items_count_once(items: [Int], item: Int) {
+  require items.all_distinct(other => other)
+
+  claim items.count_of(item) == Int(items.has(item))
+
+  if items.size > 0 { distinct_items_count_once(items[..items.size - 1], item) }
+}
