@@ -48,7 +48,7 @@
 
 ### IDs and renames
 - `entryUUID` and `objectGUID` count in any case and with any options. An ID is just its bytes,
-  whichever of the two holds it, and the same value twice is one value.
+  even if there are none, whichever of the two holds it. The same value twice is one value.
 - An entry whose ID isn't in the other file matches by name, allowing for renames above it.
 - An entry under a renamed one has a record of its own only if its first component or its parent
   changes too.
@@ -56,8 +56,7 @@
   it. `newsuperior` is only written if the parent changes.
 - `deleteoldrdn` is 0 if the entry is to keep an old naming value that its new name lacks, and
   otherwise 1. An ID that's a naming value is always kept.
-- A naming value has to be in an attribute with no options. One in `#` hex that isn't a string is
-  never found, so its entry can't be renamed.
+- A naming value has to be in an attribute with no options.
 - With `follows_renames`, a rewritten reference stands for any spelling of its new name in the same
   attribute of the copy. Other references are compared byte for byte.
 - These are refused, in this order, and before spacing and passwords. Each refusal gives the first
@@ -69,7 +68,8 @@
   5. An entry that needs a rename record lacks one of its naming values, byte for byte.
   6. A rename or its reversal would keep some of the naming values that it leaves, and drop others.
      The copy is blamed.
-  7. An entry to be added or deleted has nothing but `entryUUID` and `objectGUID`.
+  7. With `follows_renames`, a rename adds or drops a naming value that another rename rewrites.
+  8. An entry to be added or deleted has nothing but `entryUUID` and `objectGUID`.
 
 ### Values
 - An attribute's values are a set, so their order and any repeats aren't changes, and aren't

@@ -134,6 +134,8 @@ fn refuse_unsafe_renames(original: Side, edited: Side) fails Refusal {
   refuse_first(original.own, :no_naming_value, entry => original.lacks_naming_value(entry))
   refuse_first(edited.own, :no_naming_value, entry => edited.lacks_naming_value(entry))
   refuse_first(edited.own, :split_naming, entry => edited.splits_naming_values(entry))
+  refuse_first(original.own, :rewritten_naming, entry => original.rewrites_naming_value(entry))
+  refuse_first(edited.own, :rewritten_naming, entry => edited.rewrites_naming_value(entry))
 }
 
 // Says whether an entry of the copy has a name that was another's, in full or within its parent.
@@ -156,6 +158,15 @@ fn Side.lacks_naming_value(self, entry: Entry) -> Bool {
 fn Side.splits_naming_values(self, entry: Entry) -> Bool {
   @renames.find(entry.name) is some(rename)
     and (rename.before.is_split() or rename.after.is_split())
+}
+
+// Two renames would change the same value, so what's left would depend on their order.
+fn Side.rewrites_naming_value(self, entry: Entry) -> Bool {
+  @renames.are_followed
+    and @renames.find(entry.name) is some(rename)
+    and rename.before.dropped.any(
+      field => field.reference() is some(name) and @renames.changes(name)
+    )
 }
 
 // One of the two plans would add such an entry with no attributes.
@@ -330,11 +341,13 @@ spec fn has_unsafe_rename(original: Side, edited: Side) -> Bool {
       or refers_under(entry, old_names)
       or edited.lacks_naming_value(entry)
       or edited.splits_naming_values(entry)
+      or edited.rewrites_naming_value(entry)
   })
     or (any entry in original.own.entries {
       new_names.covers(entry.name.key)
         or (original.renames.are_followed and refers_under(entry, new_names))
         or original.lacks_naming_value(entry)
+        or original.rewrites_naming_value(entry)
     })
 }
 

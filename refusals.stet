@@ -38,6 +38,7 @@ pub table Problem    | explanation: Str {
   no_naming_value    | "give this renamed entry each value in its name's first part, byte for byte"
   split_naming       | "a rename or its reversal can't keep just some naming values; use two runs"
   early_reference    | "a reference here is already at or under a new name; remove it in a first run"
+  rewritten_naming   | "this entry is named by a reference that's rewritten; rename it in another run"
 }
 
 // Lines count from 1. A folded line has the number of its first part, unless the file stops inside

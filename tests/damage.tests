@@ -208,5 +208,6 @@ test "the damage reaches every problem that one file can have" {
     :no_naming_value,
     :split_naming,
     :early_reference,
+    :rewritten_naming,
   ]
 }

@@ -308,3 +308,11 @@ test "a move that changes a naming value's case needs no modification" {
   )
   expect files.undo.ends_with("newrdn: cn=Ann Lee\ndeleteoldrdn: 1\nnewsuperior: ou=Sales,dc=x\n")
 }
+
+test "a rename can't add or drop a naming value that another rename rewrites" {
+  plain = file([ann, "{desk}entryUUID: 3\n"])
+  named = plain.replace("cn=Desk", `member="cn=Ann Lee,ou=Sales,dc=x"`).replace("Lee", "Fox")
+  expect refusal(plain, named, following) == (:edited, 6, :rewritten_naming)
+  expect refusal(named, plain, following) == (:original, 6, :rewritten_naming)
+  expect refusal(plain, named) is none
+}
