@@ -41,12 +41,12 @@ int main(void) {
 
 - An entry that the copy leaves out is deleted, so a copy of just `version: 1` deletes everything.
   A copy of no bytes is refused, and so is either file if its last line has no line break. But a cut
-  at a line's end can't be told from an edit, so show staff the counts `added`, `modified` and
-  `deleted` before you apply the changes.
+  at a line's end can't be told from an edit, so show staff the counts `added`, `modified`,
+  `deleted` and `renamed` before you apply the changes.
 - Stop at the first record that the directory refuses. A later one may delete the entry that it was
   meant to replace, since a directory matches some names that stay different here: an alias such as
   `commonName` for `cn`, an accent that's typed as two characters, and rare hex encodings such as
-  BMPString. An edit of just a name's spacing is refused.
+  BMPString. An edit of just a name's spacing is refused, unless it's a rename.
 - An entry is added after the new entries that it names in `member`, `uniqueMember`, `manager`,
   `owner` or `managedBy`, and deleted before them. That can't be done in a *ring*, where the entries
   that a file adds lead back to one another by those names and by their parents, as when two groups
@@ -63,32 +63,64 @@ int main(void) {
 - A call aborts the process if memory runs out. To carry on instead, use `ldif_TRY`, as
   [hosts/c/api_test.c](hosts/c/api_test.c) does.
 
-Two files of 100,000 entries each, 84 MB in all, take about a second and 300 MB.
-[NOTES.md](NOTES.md) has the finer rules, and the open questions.
+Two files of 100,000 entries each, 83 MB in all, take just over a second and 330 MB. Renaming every
+one of them takes three or four seconds and 640 MB. [NOTES.md](NOTES.md) has the finer rules, and
+the open questions.
+
+## Rename and move entries
+
+An entry is only renamed if both files have its ID, which is its `entryUUID`, or else its
+`objectGUID`. Without one, a new name is an addition and a deletion, and the account loses its
+password. Most directories only export `entryUUID` if it's asked for:
+
+    ldapsearch -LLL -b dc=example,dc=com '(objectClass=*)' '*' entryUUID > export.ldif
+
+For Active Directory, ask for `objectGUID` instead.
+
+- **A new person's entry must never keep someone else's ID.** If you start from another entry,
+  remove its `entryUUID` and `objectGUID` lines. A repeated ID is refused, but typing over a leaver's
+  entry is a rename, which gives the new person the leaver's account and password.
+- To rename or move an entry, keep its ID and edit its `dn:` line. Edit the value that it's named by
+  too, such as `cn`, and the names of the entries under it, and the references to any of them.
+- A name can't pass from one entry to another in one run. Free it in one, and take it in the next.
+- IDs are never written, so a deleted entry comes back with a new one.
+- Renames are mixed with the additions. An entry is added once those that it names have their new
+  names, unless they're in a ring, as when a new unit names a manager who moves into it.
+- Some directories rewrite `member` and the other references on a rename, and would refuse the
+  same edit from us. For those, give the small caller `--follows-renames`, or call
+  `ldif_compare_with(original, edited, &(ldif_Options){.follows_renames = true})`.
 
 ## What's proved
 
 For any contents of the two files:
 
-- `ldif_compare` doesn't panic or loop forever. Nor does `ldif_same_name`, for any two names.
+- `ldif_compare` and `ldif_compare_with` don't panic or loop forever. Nor does `ldif_same_name`, for
+  any two names.
 - A refusal gives the number of a line that its file has. If a file can't be read, the refusal names
   that file, or the export if neither can.
 - A file whose last line has no line break is refused, and so is a copy of no bytes.
 
 Given the entries that were read from them:
 
-- The change file is, byte for byte, what [layout.stet](layout.stet) lays out for a plan that adds,
-  modifies and deletes exactly the entries that differ. The reversal is the same for the other
-  direction, and the three counts are exact.
+- An entry whose ID is in both files is never added or deleted. The plan's renames, taken together,
+  give it its name in the copy, and each is of such an entry.
+- The change file is, byte for byte, what [layout.stet](layout.stet) lays out for a plan that makes
+  those renames, and adds, modifies and deletes exactly the entries that still differ after them.
+  The reversal is the same for that plan backwards, and the four counts are those of the records.
+  What a rename does to values, and what its own record says, are only tested.
 - An addition has each of its entry's values once. A modification's operations leave exactly the
   values that are wanted, and never add one that's there or delete one that isn't.
 - In both files, parents are added before their children and deleted after them, whatever the
-  entries name.
+  entries name. In the changes, no entry is added or renamed before one that's above it in the copy.
 - In both files, an entry that names another is added after it if both are added, and deleted before
-  it if both are deleted, unless the two are in one ring.
-- The files are refused in just these cases:
-  - One of them has a name twice.
-  - A name to be added and a name to be deleted differ only in spacing.
+  it if both are deleted, unless the two are in one ring. In the changes, the same goes for a new
+  entry that names one with a rename of its own.
+- The files are refused in just these cases, allowing for renames:
+  - One of them has a name twice, an ID twice, or an entry with two values for its ID.
+  - An entry to be added or deleted has nothing but IDs.
+  - There's a rename, and it fails one of the checks in NOTES.md or gives two entries one name. That
+    those checks find the right faults is only tested.
+  - A name that one entry gets and a name that another gives up differ only in spacing.
   - An entry that's in both has a password in the copy, and none in the export.
   - The changes or the reversal would delete an entry that still has another under it, as far as
     the files show.
@@ -101,9 +133,9 @@ And for each line that's written:
   value can add a line of its own.
 
 The proofs take some things as given: which names and attributes are the same, which names differ
-only in spacing, which name is another's parent, which entries an entry names, and which attributes
-are passwords, are replaced whole or mix `;binary`. The layout, and what an operation does to a
-directory, are our reading of RFC 2849 and RFC 4511.
+only in spacing, which name is another's parent, which entries an entry names, what its ID is, and
+which attributes are passwords, are replaced whole or mix `;binary`. The layout, and what an
+operation does to a directory, are our reading of RFC 2849 and RFC 4511.
 
 They also assume that the directory holds just what the export shows, and compares values byte for
 byte. A real one may refuse a record, as when `A@example.com` is added beside `a@example.com`. And
@@ -129,5 +161,10 @@ the reversal can't restore what the export left out, such as a deleted account's
   first n changes. They're applied to a strict model of a server, for drawn trees whose files leave
   out some ancestors ([tests/round_trip.tests](tests/round_trip.tests)). They haven't been tried on
   a real server.
+- Renames: that each record applies in its turn, `deleteoldrdn`, rewritten references, waiting for
+  a member's unit, and which renames are refused. Drawn reorganizations are applied to the same
+  model, and undone from every point ([tests/reorganizing.tests](tests/reorganizing.tests)).
+  Spellings and the lines that are blamed have examples ([tests/renaming.tests](tests/renaming.tests)).
+- Which value is an entry's ID, and that IDs are never written ([tests/ids.tests](tests/ids.tests)).
 - The C interface and the small caller, with several threads, large files and a kill while it saves
   ([test/hosts.sh](test/hosts.sh), which needs cc and python3).

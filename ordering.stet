@@ -133,7 +133,7 @@ pub spec fn is_sorted_by_key(steps: [Step]) -> Bool {
   }
 }
 
-// Whether an entry is under the other, or names it as a member, a manager or an owner.
+// Whether a step's entry is under the other's, or names it as a member, a manager or an owner.
 spec fn needs(step: Step, other: Step) -> Bool {
   other.entry.name.is_above(step.entry.name) or names(step, other)
 }

@@ -10,8 +10,8 @@ import ./renames { Rename, Renames }
 
 pub data ModifiedEntry { name: read Name, modification: Modification }
 
-// The steps run in the order of these fields. So a group can name a member that has just been
-// added, and has dropped one before it's deleted.
+// The steps run in the order of the first three fields. So a group can name a member that has just
+// been added, and has dropped one before it's deleted.
 pub type Plan {
   pub readonly arriving: List<Step>,
   pub readonly modified: List<ModifiedEntry>,

@@ -42,6 +42,7 @@ pub type Renames {
   claim @old_names.keys.size == @list.size
   claim every i in 0..@list.size { @old_names.keys[i] == @list[i].before.name.key }
 
+// Entries are visited from the root down, so the renames above each one are already known.
 pub fn Renames.between(before: Directory, after: Directory, are_followed: Bool = false) -> Renames {
   claim result.are_followed == are_followed
 
