@@ -101,8 +101,6 @@ fn refuse_unclear_ids(directory: Directory) fails Refusal {
 
   prove every j in 0..directory.entries.size {
     every k in 0..j { not share_id(directory.entries[k], directory.entries[j]) }
-  } by {
-    prove order.has(j) and order.has(k)
   }
 }
 

@@ -93,8 +93,6 @@ pub fn Directory.missing_from(self, other: Directory) -> List<Bool> {
 
   var missing = List<Bool>(), at = 0
   for i, entry in @entries {
-    invariant 0 <= at <= other.entries.size and missing.size == i
-    invariant every k in 0..i { missing[k] == not other.has(@entries[k].name) }
     invariant every j in 0..at {
       every k in i..@entries.size { other.entries[j].name.key.less(@entries[k].name.key) }
     }

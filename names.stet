@@ -97,8 +97,6 @@ pub fn Name.moved(self, top: [u8], new_top: Name) -> Name {
 fn Name.cut_after(self, count: Int) -> (Str, Str) {
   var scanner = Scanner { rest: @text.bytes }
   for _ in 0..count {
-    invariant scanner.rest.size <= @text.size
-
     _ = scanner.accept(',')
     _ = scanner.component()
   }

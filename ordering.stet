@@ -56,7 +56,6 @@ pub fn for_adding(take steps: List<Step>) -> List<Step> {
     }
   } by {
     prove needed[order[i]].has(order[j])
-    prove ranks[order[i]] == ranks[order[j]]
     paths_are_chains(steps, needed, ordered, order[j], order[i])
   }
 

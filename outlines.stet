@@ -70,6 +70,7 @@ fn Outline.nearest_before(self, end: Int, key: [u8]) -> Int? {
     decreases at
     invariant 0 <= at < end and every i in at + 1..end { not key.starts_with(@keys[i]) }
 
+    // The keys that are skipped aren't above this one, so they can't be above `key` either.
     prove every i in 0..at {
       if key.starts_with(@keys[i]) { @keys[at].starts_with(@keys[i]) }
     } by {

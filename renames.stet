@@ -55,8 +55,6 @@ pub fn Renames.between(before: Directory, after: Directory, are_followed: Bool =
   var renames = Renames { list: [], are_followed, old_names: Outline.of([]) }
   by_id = entries_by_id(after)
   for i, entry in before.entries {
-    invariant renames.are_followed == are_followed
-    invariant every rename in renames.list { is_by_id(rename, before, after) }
     invariant every key in renames.old_names.keys {
       every k in i..before.entries.size { key.less(before.entries[k].name.key) }
     }
@@ -282,8 +280,6 @@ pub fn Renames.in_turn(self, order: [Int]) -> List<Rename> {
 
   var renames = copy @list, is_done = List.filled(@list.size, false)
   for at in order {
-    invariant renames.size == @list.size and is_done.size == @list.size
-
     var above = @old_names.above[at]
     while above is some(i) and not is_done[i] {
       decreases (above else -1) + 1
