@@ -80,7 +80,7 @@ pub fn Name.naming_pairs(self) -> List<Pair> {
 
 // Returns what this name becomes if it, or the ancestor whose key is `top`, gets a new name.
 pub fn Name.moved(self, top: [u8], new_top: Name) -> Name {
-  proved require @key.starts_with(top)
+  require @key.starts_with(top)
 
   claim result.key == new_top.key + @key[top.size..]
 
