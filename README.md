@@ -167,4 +167,4 @@ the reversal can't restore what the export left out, such as a deleted account's
   Spellings and the lines that are blamed have examples ([tests/renaming.tests](tests/renaming.tests)).
 - Which value is an entry's ID, and that IDs are never written ([tests/ids.tests](tests/ids.tests)).
 - The C interface and the small caller, with several threads, large files and a kill while it saves
-  ([test/hosts.sh](test/hosts.sh), which needs cc and python3).
+  (the scripts in [test/](test), which need cc and python3).

@@ -11,7 +11,7 @@ done
 
 "$work/api_test"
 python3 hosts/c/saving_test.py "$work/ldifdiff"
-python3 hosts/c/large_test.py "$work/ldifdiff"
+python3 hosts/c/large_test.py "$work/ldifdiff" edits
 
 cp examples/*.ldif "$work"
 cd "$work"

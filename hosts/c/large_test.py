@@ -1,4 +1,4 @@
-"""Runs the caller that's named as the argument on large files, and applies what it writes."""
+"""Runs the caller on large files, and applies what it writes. Usage: CALLER edits|renames"""
 import base64
 import random
 import subprocess
@@ -136,30 +136,36 @@ def photo(seed):
     return {b"cn=Ann": {(b"jpegPhoto", random.Random(seed).randbytes(10_000_000))}}
 
 
-company = {name_of(n): person(n, 0) for n in range(100_000)}
-check("a company", company, {name_of(n): person(n, n % 10 == 0) for n in range(1000, 101_000)})
-check("everyone leaves", company, {})
-check("a large group", group(range(300_000)), group(range(100_000, 400_000)))
-check("many attributes", wide_entry(range(100_000)), wide_entry(range(50_000, 150_000)))
-check("a large photo", photo(1), photo(2))
-check("a deep name", {b"ou=a," * 500_000 + b"dc=x": {(b"ou", b"a")}}, {})
+def check_edits():
+    company = {name_of(n): person(n, 0) for n in range(100_000)}
+    check("a company", company, {name_of(n): person(n, n % 10 == 0) for n in range(1000, 101_000)})
+    check("everyone leaves", company, {})
+    check("a large group", group(range(300_000)), group(range(100_000, 400_000)))
+    check("many attributes", wide_entry(range(100_000)), wide_entry(range(50_000, 150_000)))
+    check("a large photo", photo(1), photo(2))
+    check("a deep name", {b"ou=a," * 500_000 + b"dc=x": {(b"ou", b"a")}}, {})
 
-units = [b"ou=Site %d," % site for site in range(50)] + [b""]
-parents = {unit + b"ou=People,dc=example,dc=com": {(b"objectClass", b"top")} for unit in units}
-check("a whole new subtree", {}, company | parents)
+    units = [b"ou=Site %d," % site for site in range(50)] + [b""]
+    parents = {unit + b"ou=People,dc=example,dc=com": {(b"objectClass", b"top")} for unit in units}
+    check("a whole new subtree", {}, company | parents)
 
-boss = {name_of(0): person(0, 0)}
-managers = chain(b"manager", range(200_000, -1, -1))
-ring = chain(b"owner", [*range(200_001, 400_000), 200_001])
-check("a long chain replaces a ring", boss | ring, boss | managers | group(range(200_000)))
+    boss = {name_of(0): person(0, 0)}
+    managers = chain(b"manager", range(200_000, -1, -1))
+    ring = chain(b"owner", [*range(200_001, 400_000), 200_001])
+    check("a long chain replaces a ring", boss | ring, boss | managers | group(range(200_000)))
 
-sales = {b"ou=Sales,dc=x": {(b"ou", b"Sales"), (b"objectGUID", b"1")}}
-staff = {
-    b"cn=Lee %d,ou=Sales,dc=x" % n: person(n, 0)
-    | {(b"cn", b"Lee %d" % n), (b"manager", b"cn=Lee %d,ou=Sales,dc=x" % (n // 2))}
-    for n in range(100_000)
-}
-check("everyone is renamed", staff, replaced(staff, b"Lee", b"Fox"))
 
-unit = sales | staff | {b"ou=a," * 500_000 + b"ou=Sales,dc=x": {(b"ou", b"a")}}
-check("a large unit is renamed", unit, replaced(unit, b"Sales", b"Trade"), "--follows-renames")
+def check_renames():
+    sales = {b"ou=Sales,dc=x": {(b"ou", b"Sales"), (b"objectGUID", b"1")}}
+    staff = {
+        b"cn=Lee %d,ou=Sales,dc=x" % n: person(n, 0)
+        | {(b"cn", b"Lee %d" % n), (b"manager", b"cn=Lee %d,ou=Sales,dc=x" % (n // 2))}
+        for n in range(100_000)
+    }
+    check("everyone is renamed", staff, replaced(staff, b"Lee", b"Fox"))
+
+    unit = sales | staff | {b"ou=a," * 500_000 + b"ou=Sales,dc=x": {(b"ou", b"a")}}
+    check("a large unit is renamed", unit, replaced(unit, b"Sales", b"Trade"), "--follows-renames")
+
+
+{"edits": check_edits, "renames": check_renames}[sys.argv[2]]()
