@@ -1,11 +1,10 @@
 # Notes
 
 ## Open questions
-- **May a rename take a name that differs only in spacing from one that another entry gives up?**
-  Here it's refused, and so is adding such a name beside a rename, since a directory takes the two
-  names for one.
-- **Is a half-renamed name an old one?** If Sales becomes Trade and its Ann Lee becomes Ann Fox,
-  `cn=Ann Lee,ou=Trade` counts here as an old name, and `cn=Ann Fox,ou=Sales` as a new one.
+- **With `deletions_first`, when is an entry deleted if another moves out from under it?** It can't
+  go first without breaking rules 3 and 8, and the option mustn't add a refusal. Here it waits until
+  after the additions and renames, along with any leavers that rule 4 puts after it. So their
+  addresses are free for a modification, but not for a new entry.
 
 ## Rules that must always hold
 1. Applying the changes makes the directory match the edited copy, and touches nothing else.
@@ -24,6 +23,7 @@
    records exactly undo the first n changes.
 9. In the changes, outside a ring, an entry is added only once the renamed entries that it names
    have their new names.
+10. The directory ends up the same with `deletions_first` as without it.
 
 ## Other rules
 
@@ -50,6 +50,8 @@
 - `entryUUID` and `objectGUID` count in any case and with any options. An ID is just its bytes,
   even if there are none, whichever of the two holds it. The same value twice is one value.
 - An entry whose ID isn't in the other file matches by name, allowing for renames above it.
+- A half-renamed name is an old one. If Sales becomes Trade and its Ann Lee becomes Ann Fox,
+  `cn=Ann Lee,ou=Trade` counts as an old name, and `cn=Ann Fox,ou=Sales` as a new one.
 - An entry under a renamed one has a record of its own only if its first component or its parent
   changes too.
 - `newrdn` is spelled as in the copy, or in the reversal as in the export, without the spaces around
@@ -105,9 +107,16 @@
   cookie in its last `pagedresults:` line.
 
 ### Writing
-- Each file has its additions, then its modifications, then its deletions. Renames are among the
-  additions in the changes, and among the deletions in the reversal. Each record uses the entry's
-  name as it stands at that point.
+- By default, each file has its additions, then its modifications, then its deletions. Renames are
+  among the additions in the changes, and among the deletions in the reversal. Each record uses the
+  entry's name as it stands at that point.
+- With `deletions_first`, the changes have the deletions, then the additions and renames, then the
+  modifications, and the reversal mirrors that. The rules of order apply within each part. An entry
+  that's deleted first goes by the export's name, and comes back with the export's references. The
+  other records, the counts and the refusals are the same as without the option.
+- A deletion waits if an entry moves out from under it. So does that of an entry that's above one
+  that waits, or that one names outside a ring. Those that wait are a part of their own, just before
+  the modifications, and their records are the same as without the option.
 - A file is ASCII, folded at 76 columns, and is just `version: 1` if nothing changed.
 - An entry names another by a value of `member`, `uniqueMember`, `manager`, `owner` or `managedBy`,
   with any options. Those are matched as names, so escaping and case don't count. A value that isn't
