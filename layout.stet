@@ -8,13 +8,16 @@ import ./names { Name }
 import ./plans { ModifiedEntry, Plan }
 import ./renames { Rename }
 
+pub spec fn file_bytes(stages: [Plan]) -> List<u8> {
+  line_bytes("version", "1") + stages.flat_map(plan_bytes)
+}
+
 // There's one record for each step, in the plan's order.
-pub spec fn file_bytes(plan: Plan) -> List<u8> {
-  line_bytes("version", "1")
-    + plan.arriving.flat_map(step => match step.rename {
-      some(at) => rename_bytes(plan.renames[at])
-      none => addition_bytes(step.entry)
-    })
+pub spec fn plan_bytes(plan: Plan) -> List<u8> {
+  plan.arriving.flat_map(step => match step.rename {
+    some(at) => rename_bytes(plan.renames[at])
+    none => addition_bytes(step.entry)
+  })
     + plan.modified.flat_map(modification_bytes)
     + plan.leaving.flat_map(step => match step.rename {
       some(at) => rename_bytes(plan.renames[at])

@@ -96,20 +96,25 @@ export fn compare_with(original: [u8], edited: [u8], options: Options) -> Change
   after = Directory.read(:edited, edited)
   renames = Renames.between(before, after, options.follows_renames)
   checks.refuse_unsafe(before, after, renames, renames.opposite(before, after))
-  renamed = renames.applied_to(before, after)
-  plan = Plan.between(renamed, after, renames)
+  moved = renames.applied_to(before, after)
+  plan = Plan.between(moved, after, renames)
+  added = plan.added_count()
+  modified = plan.modified.size
+  deleted = plan.leaving.size
+  renamed = plan.arriving.size - added
+  stages = [plan]
   ChangeFiles {
-    changes: writing.change_file(plan),
-    undo: writing.change_file(plan.reversed()),
-    added: plan.added_count(),
-    modified: plan.modified.size,
-    deleted: plan.leaving.size,
-    renamed: plan.arriving.size - plan.added_count(),
+    changes: writing.change_file(stages),
+    undo: writing.change_file(plans.reversal_of(stages)),
+    added,
+    modified,
+    deleted,
+    renamed,
   }
 }
 
 spec fn is_change_file(file: [u8], plan: Plan, before: Directory, after: Directory) -> Bool {
-  file == layout.file_bytes(plan) and plan.turns(before, after)
+  file == layout.file_bytes([plan]) and plan.turns(before, after)
 }
 
 // Says whether two distinguished names are of the same entry. Returns none if either is malformed,

@@ -73,6 +73,11 @@ pub fn Plan.reversed(self) -> Plan {
   }
 }
 
+// Returns the stages that undo these, which are plans that run one after another.
+pub fn reversal_of(stages: [Plan]) -> List<Plan> {
+  List.filled_by(stages.size, i => stages[stages.size - 1 - i].reversed())
+}
+
 // Returns a step for each entry of the copy that's new, or has a rename of its own.
 fn arriving_steps(renamed: Directory, edited: Directory, renames: Renames) -> List<Step> {
   from edited

@@ -96,3 +96,13 @@ test "a name may be added or deleted beside one that stays, whatever their spaci
   expect steps_between("ou=a", `ou=a ou=a\20`) == (`+ou=a\20`, `-ou=a\20`)
   expect steps_between(`ou=a ou=a\20`, "ou=a") == (`-ou=a\20`, `+ou=a\20`)
 }
+
+test "stages are undone from the last to the first" {
+  first = directory_of(:original, "ou=a")
+  second = directory_of(:edited, "ou=b")
+  third = directory_of(:edited, "ou=b/red ou=c")
+  renames = Renames.between(first, first)
+  stages = [Plan.between(first, second, renames), Plan.between(second, third, renames)]
+  expect stages.map(plan => plan.steps()) == ["+ou=b -ou=a", "+ou=c ~ou=b"]
+  expect reversal_of(stages).map(plan => plan.steps()) == ["~ou=b -ou=c", "+ou=a -ou=b"]
+}

@@ -1,4 +1,4 @@
-// Writes a plan as an LDIF change file.
+// Writes plans as an LDIF change file.
 
 import ./entries { Entry, Field, is_replaced_whole }
 import ./layout { keys_of, label_of, values_of }
@@ -7,11 +7,18 @@ import ./names { Name }
 import ./plans { ModifiedEntry, Plan }
 import ./renames { Rename }
 
-pub fn change_file(plan: Plan) -> List<u8> {
-  claim result == layout.file_bytes(plan)
+pub fn change_file(stages: [Plan]) -> List<u8> {
+  claim result == layout.file_bytes(stages)
 
   var out = List<u8>()
   lines.write(edit out, "version", "1")
+  for plan in stages { write_plan(edit out, plan) }
+  out
+}
+
+fn write_plan(edit out: List<u8>, plan: Plan) {
+  claim out == old out + layout.plan_bytes(plan)
+
   for step in plan.arriving {
     match step.rename {
       some(at) => write_rename(edit out, plan.renames[at])
@@ -26,8 +33,6 @@ pub fn change_file(plan: Plan) -> List<u8> {
       none => begin_record(edit out, step.entry.name, "delete")
     }
   }
-
-  out
 }
 
 fn begin_record(edit out: List<u8>, name: Name, change_type: Str) {
