@@ -62,6 +62,30 @@ pub fn for_adding(take steps: List<Step>) -> List<Step> {
   ordered
 }
 
+// Returns these keys, and those of all the steps that have to be added before them. That's so of an
+// entry above, and of one that's named outside a ring.
+pub fn with_prerequisites(take keys: Set<List<u8>>, steps: [Step]) -> Set<List<u8>> {
+  proved require is_sorted_by_key(steps)
+
+  if keys.is_empty() { return keys }
+
+  needed = needed_positions(steps)
+  ranks = rings.ranks(needed)
+
+  // One pass is enough, since a step is visited before its prerequisites.
+  order = ranks.sorted_indexes((a, b) => a < b)
+  for i in reverse order {
+    name = steps[i].entry.name
+    if not keys.has(name.key) { continue }
+    for j in needed[i] {
+      other = steps[j].entry.name
+      if ranks[j] < ranks[i] or other.is_above(name) { keys.add(other.key) }
+    }
+  }
+
+  keys
+}
+
 // Sorting by rank gathers each ring together, which would move entries that are fine as they are.
 fn is_in_order(needed: [List<Int>], ranks: [Int]) -> Bool {
   proved require rings.is_graph(needed), ranks.size == needed.size
