@@ -29,6 +29,8 @@ pub data ChangeFiles {
 pub data Options {
   // Whether the directory rewrites references when it renames an entry.
   follows_renames: Bool = false,
+  // Whether the deletions come first, so that other entries can take a leaver's unique values.
+  deletions_first: Bool = false,
 }
 
 // Compares the contents of an export with those of an edited copy. An entry that the copy leaves
@@ -96,13 +98,19 @@ export fn compare_with(original: [u8], edited: [u8], options: Options) -> Change
   after = Directory.read(:edited, edited)
   renames = Renames.between(before, after, options.follows_renames)
   checks.refuse_unsafe(before, after, renames, renames.opposite(before, after))
+  leavers = if options.deletions_first { plans.leavers_of(before, after, renames) } else { [] }
   moved = renames.applied_to(before, after)
   plan = Plan.between(moved, after, renames)
   added = plan.added_count()
   modified = plan.modified.size
   deleted = plan.leaving.size
   renamed = plan.arriving.size - added
-  stages = [plan]
+  stages = if options.deletions_first {
+    plan.with_deletions_first(leavers, renames)
+  } else {
+    [plan]
+  }
+
   ChangeFiles {
     changes: writing.change_file(stages),
     undo: writing.change_file(plans.reversal_of(stages)),

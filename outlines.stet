@@ -58,6 +58,12 @@ pub fn Outline.covers(self, key: [u8]) -> Bool {
   @nearest(key) is not none
 }
 
+// Says whether one of these is under the key.
+pub fn Outline.has_descendant_of(self, key: [u8]) -> Bool {
+  next = @keys.get(@keys.partition_point(other => not key.less(other))) else return false
+  next.starts_with(key)
+}
+
 // Any ancestor of the key is also at or above the last key that sorts before it.
 fn Outline.nearest_before(self, end: Int, key: [u8]) -> Int? {
   proved require 0 <= end <= @keys.size, every i in 0..end { not key.less(@keys[i]) }

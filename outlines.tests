@@ -13,3 +13,14 @@ test "the nearest key is the longest that a key starts with" (
     expect outline.nearest(key).map(at => copy keys[at]) == longest.map(size => copy key[..size])
   }
 }
+
+test "a key's descendants are the others that start with it" (
+  paths: List<List<Bool>>,
+  path: List<Bool>,
+) {
+  keys = paths.map(other => key_of(other)).sorted()
+  for top in keys + [key_of(path)] {
+    expect Outline.of(keys).has_descendant_of(top)
+      == keys.any(key => key != top and key.starts_with(top))
+  }
+}

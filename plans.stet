@@ -13,11 +13,11 @@ pub data ModifiedEntry { name: read Name, modification: Modification }
 // The steps run in the order of the first three fields. So a group can name a member that has just
 // been added, and has dropped one before it's deleted.
 pub type Plan {
-  pub readonly arriving: List<Step>,
-  pub readonly modified: List<ModifiedEntry>,
-  pub readonly leaving: List<Step>,
+  pub readonly arriving: List<Step> = [],
+  pub readonly modified: List<ModifiedEntry> = [],
+  pub readonly leaving: List<Step> = [],
   // What the steps that are renames do. They arrive in the changes, and leave in the reversal.
-  pub readonly renames: List<Rename>,
+  pub readonly renames: List<Rename> = [],
 }
   claim have_renames(@arriving, @renames) and have_renames(@leaving, @renames)
   // Parents get their names before their children, and give them up after them.
@@ -71,6 +71,45 @@ pub fn Plan.reversed(self) -> Plan {
     leaving: @arriving.reversed(),
     renames: @renames.map(rename => rename.reversed()),
   }
+}
+
+// Returns the export's entries that the copy lacks, as they are before any rename.
+pub fn leavers_of(original: Directory, edited: Directory, renames: Renames) -> List<Entry> {
+  original.entries.filter(entry => edited.find(renames.new_name(entry.name)) is none)
+}
+
+// Splits the plan into stages that begin with its deletions, and end with its modifications. An
+// entry can't be deleted until those under it have moved out, so it waits for the renames. So do
+// the leavers that the reversal has to add before it.
+pub fn Plan.with_deletions_first(take self, leavers: [Entry], renames: Renames) -> List<Plan> {
+  steps = (take @leaving).sorted_by(step => step.entry.name.key[..])
+  waiting = ordering.with_prerequisites(occupied_keys(leavers, renames), steps)
+  early = steps_that_go_first(leavers, waiting, renames)
+  late = steps.into_filtered(step => waiting.has(step.entry.name.key))
+  [
+    Plan { leaving: ordering.for_adding(early).reversed() },
+    Plan {
+      arriving: take @arriving,
+      leaving: ordering.for_adding(late).reversed(),
+      renames: take @renames,
+    },
+    Plan { modified: take @modified },
+  ]
+}
+
+// Returns the keys, as they are after the renames, of the leavers that an entry moves out from.
+fn occupied_keys(leavers: [Entry], renames: Renames) -> Set<List<u8>> {
+  Set.of(leavers.filter_map(entry => {
+    if renames.has_any_under(entry.name) { renames.new_name(entry.name).key } else { none }
+  }))
+}
+
+fn steps_that_go_first(leavers: [Entry], waiting: Set<List<u8>>, renames: Renames) -> List<Step> {
+  from leavers
+
+  leavers.filter_map(entry => {
+    if waiting.has(renames.new_name(entry.name).key) { none } else { Step { entry } }
+  })
 }
 
 // Returns the stages that undo these, which are plans that run one after another.

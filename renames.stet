@@ -166,6 +166,9 @@ pub fn Renames.changes(self, name: Name) -> Bool {
   @old_names.covers(name.key)
 }
 
+// Says whether an entry under this name has a rename of its own.
+pub fn Renames.has_any_under(self, name: Name) -> Bool { @old_names.has_descendant_of(name.key) }
+
 // Returns what a name becomes once all of the renames have been made.
 pub fn Renames.new_name(self, name: Name) -> Name {
   claim result.key == @new_key(name.key)

@@ -11,15 +11,15 @@ const legal: Text = "dn: ou=Legal,dc=x\nou: Legal\n"
 const desk: Text = "dn: cn=Desk,dc=x\ncn: Desk\nmember: cn=Ann Lee,ou=Sales,dc=x\n"
 const bob: Text = "dn: cn=Bob,ou=Sales,dc=x\ncn: Bob\n"
 
-fn file(entries: [Str]) -> Text { entries.join("\n") }
+pub fn file(entries: [Str]) -> Text { entries.join("\n") }
 
 fn without_id(entry: Str) -> Text { entry.replace("entryUUID: 1\n", "") }
 
-fn counts(files: ChangeFiles) -> Text {
+pub fn counts(files: ChangeFiles) -> Text {
   "+{files.added} ~{files.modified} -{files.deleted} >{files.renamed}"
 }
 
-fn refusal(original: Str, edited: Str, options: Options = Options {}) -> (File, Int, Problem)? {
+pub fn refusal(original: Str, edited: Str, options: Options = Options {}) -> (File, Int, Problem)? {
   _ = compare_with(original, edited, options) catch found {
     return (found.file, found.line, found.problem)
   }
@@ -28,7 +28,7 @@ fn refusal(original: Str, edited: Str, options: Options = Options {}) -> (File, 
 }
 
 // Returns the type and the name of each record.
-fn headings(changes: [u8]) -> List<Text> {
+pub fn headings(changes: [u8]) -> List<Text> {
   text = changes.utf8_lossy()
   text.split_text("\n\n")[1..].map(record => {
     lines = record.lines()
