@@ -1,7 +1,7 @@
 // Draws trees whose entries name one another, and checks the order of the records in both files.
 
 import random { Rng }
-import /ldif
+import /ldif { Options }
 import ./exports { plain_style }
 import ./plain_names { Pair, Place }
 import ./server
@@ -116,10 +116,10 @@ fn check_order(tree: Tree, presence: Presence, adding: [u8], deleting: [u8]) -> 
   }
 }
 
-fn check_drawn_references(seed: u32) -> List<Outcome> {
+fn check_drawn_references(seed: u32, options: Options = Options {}) -> List<Outcome> {
   var rng = random.new(seed)
   tree = draw_tree(edit rng)
-  files = ldif.compare(file_of(tree, :export_only), file_of(tree, :copy_only))
+  files = ldif.compare_with(file_of(tree, :export_only), file_of(tree, :copy_only), options)
   [
     check_order(tree, :copy_only, files.changes, files.undo),
     check_order(tree, :export_only, files.undo, files.changes),
@@ -130,6 +130,7 @@ test "an entry is added after its parent, and outside a ring after those that it
   seed: u32,
 ) {
   _ = check_drawn_references(seed)
+  _ = check_drawn_references(seed, Options { deletions_first: true })
 }
 
 test "the drawn trees often have rings, and often need another order" {

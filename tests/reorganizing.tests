@@ -86,6 +86,23 @@ fn Author.draw_files(edit self) -> (List<Entry>, List<Entry>) {
   (shown(before, hidden), shown(after, hidden))
 }
 
+// Returns an export with many references, and a copy that moves a few entries and deletes most
+// others.
+fn Author.draw_closures(edit self) -> (List<Entry>, List<Entry>) {
+  var before = List<Entry>()
+  for _ in 0..@rng.between(6, 20) { @add(edit before) }
+  for _ in 0..@rng.below(24) { @add_member(edit before) }
+
+  var after = copy before
+  @add(edit after)
+  kept = List.filled_by(3, _ => @rng.below(before.size)).filter(at => before[at].id is not none)
+  for at in kept { @rename(edit after, at) }
+
+  var places = kept.map(at => copy after[at].place)
+  if @rng.chance(0.3) { places.push(pick(edit @rng, after).place) }
+  (before, after.filter(entry => places.any(place => place.starts_with(entry.place))))
+}
+
 fn shown(entries: [Entry], hidden_ids: [Int]) -> List<Entry> {
   rest = entries.filter(entry => not hidden_ids.any(id => entry.id == id))
   Map.of(rest, entry => (copy entry.place, copy entry)).values()
@@ -245,10 +262,83 @@ fn expect_made_and_undone(forward: Way, back: Way, files: ldif.ChangeFiles, foll
   expect directory == contents_of(back, follows_renames)
 }
 
-// Returns the problem if the files were refused.
+// Returns the leavers that can't go first, by the names that they have after the renames.
+fn Way.waiting(self) -> Set<Place> {
+  missing = @start.filter(entry => @is_missing(entry))
+  places = missing.map(entry => @new_place(entry.place))
+  leavers = missing.map(entry => {
+    named = entry.members + entry.members.map(member => @new_place(member))
+    Entry {
+      ..entry,
+      place: @new_place(entry.place),
+      members: named.filter(place => places.has(place)),
+    }
+  })
+
+  var waiting = Set<Place>()
+  for entry in missing {
+    if @start.any(other => other.place.starts_with(entry.place) and not @is_missing(other)) {
+      waiting.add(@new_place(entry.place))
+    }
+  }
+
+  for _ in leavers {
+    for entry in leavers.filter(leaver => waiting.has(leaver.place)) {
+      for other in leavers {
+        is_named = entry.members.has(other.place) and not leads_to(other.place, entry, leavers)
+        if is_named or entry.place.starts_with(other.place) { waiting.add(other.place) }
+      }
+    }
+  }
+
+  waiting
+}
+
+fn is_of_type(record: Str, change_types: Str) -> Bool {
+  change_types.words().has(record.lines()[1].trim_prefix("changetype: "))
+}
+
+// `usual` has the files that are written without the option.
+fn expect_deletions_first(forward: Way, files: ldif.ChangeFiles, usual: ldif.ChangeFiles) {
+  waiting = forward.waiting()
+  first = forward.start.filter(entry => {
+    forward.is_missing(entry) and not waiting.has(forward.new_place(entry.place))
+  })
+
+  changes = server.records_of(files.changes).map(record => copy record.trim_end())
+  records = server.records_of(usual.changes).map(record => copy record.trim_end())
+  arrivals = records.filter(record => is_of_type(record, "add modrdn"))
+  late =
+    records.filter(record => is_of_type(record, "delete") and waiting.has(server.place_of(record)))
+  late_start = first.size + arrivals.size
+  late_end = late_start + late.size
+  expect changes[..first.size].all(record => is_of_type(record, "delete"))
+  expect changes[first.size..late_start] == arrivals
+  expect changes[late_start..late_end].sorted() == late.sorted()
+  expect changes[late_end..] == records.filter(record => is_of_type(record, "modify"))
+
+  deleted = changes[..first.size].map(record => server.place_of(record))
+  expect deleted.sorted() == first.map(entry => entry.place).sorted()
+  for i, place in deleted {
+    for entry in first.filter(other => deleted[i + 1..].has(other.place)) {
+      expect not entry.members.has(place) or leads_to(place, entry, first)
+    }
+  }
+}
+
 fn check_reorganization(seed: u32, is_careful: Bool, follows_renames: Bool) -> Problem? {
   var author = Author { rng: random.new(seed), is_careful }
   (before, after) = author.draw_files()
+  check_files(before, after, edit author, follows_renames)
+}
+
+// Returns the problem if the files were refused.
+fn check_files(
+  before: [Entry],
+  after: [Entry],
+  edit author: Author,
+  follows_renames: Bool,
+) -> Problem? {
   forward = Way { start: before, end: after }
   back = Way { start: after, end: before }
   original =
@@ -257,13 +347,19 @@ fn check_reorganization(seed: u32, is_careful: Bool, follows_renames: Bool) -> P
     file_of(after, edit author.rng, place => follows_renames and back.new_place(place) != place)
 
   has_fault = forward.has_fault(true) or back.has_fault(follows_renames)
+  deleting_first = Options { follows_renames, deletions_first: true }
   files = ldif.compare_with(original, edited, Options { follows_renames }) catch refusal {
-    expect has_fault and not is_careful
+    expect has_fault and not author.is_careful
+    expect ldif.compare_with(original, edited, deleting_first) fails refusal
     return refusal.problem
   }
 
   expect_made_and_undone(forward, back, files, follows_renames)
   expect not has_fault
+
+  reordered = ldif.compare_with(original, edited, deleting_first)
+  expect_made_and_undone(forward, back, reordered, follows_renames)
+  expect_deletions_first(forward, reordered, files)
   none
 }
 
@@ -293,4 +389,24 @@ test "most careless ones are accepted, and some are refused for each reason" {
   ] {
     expect problems.has(problem)
   }
+}
+
+// Returns the number of leavers that had to wait.
+fn check_closures(seed: u32, follows_renames: Bool) -> Int {
+  var author = Author { rng: random.new(seed), is_careful: true }
+  (before, after) = author.draw_closures()
+  _ = check_files(before, after, edit author, follows_renames)
+  Way { start: before, end: after }.waiting().size
+}
+
+test "when units close, a leaver goes first unless it has to wait" (
+  seed: u32,
+  follows_renames: Bool,
+) {
+  _ = check_closures(seed, follows_renames)
+}
+
+test "in the drawn closures, it's common for none, one or several leavers to wait" {
+  counts = List.filled_by(300, seed => min(check_closures(u32(seed), seed % 2 == 0), 3))
+  for size in 0..=3 { expect counts.count(count => count == size) >= 20 }
 }

@@ -1,7 +1,7 @@
 // Applies the library's files to a model of a server, for generated pairs of directories.
 
 import random { Rng }
-import /ldif
+import /ldif { Options }
 import /refusals { Problem }
 import ./exports { Style, plain_style }
 import ./plain_names { Place, without_spacing }
@@ -256,6 +256,9 @@ fn check_drawn_tree(seed: u32, export_style: Style, copy_style: Style) -> Proble
 
   expect_made_and_undone(before, after, files)
   expect not has_orphan(before) and not has_orphan(after)
+
+  reordered = ldif.compare_with(original, edited, Options { deletions_first: true })
+  expect_made_and_undone(before, after, reordered)
   none
 }
 
