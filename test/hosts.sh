@@ -35,6 +35,17 @@ sed s/Lee/Fox/ lee.ldif > fox.ldif
 test "$(./ldifdiff lee.ldif fox.ldif changes-1 undo-1)" = "0 added, 1 modified, 0 deleted, 1 renamed"
 test "$(./ldifdiff --follows-renames lee.ldif fox.ldif changes-2 undo-2)" = "0 added, 0 modified, 0 deleted, 1 renamed"
 
+# Bob leaves, and Desk needs no modification if the directory follows renames.
+{ cat lee.ldif; printf '\ndn: cn=Bob\ncn: Bob\n'; } > bob.ldif
+types_in() { sed -n 's/^changetype: //p' "$1" | paste -s -d ' '; }
+test "$(./ldifdiff --deletions-first bob.ldif fox.ldif changes-3 undo-3)" = "0 added, 1 modified, 1 deleted, 1 renamed"
+test "$(types_in changes-3); $(types_in undo-3)" = "delete modrdn modify; modify modrdn add"
+./ldifdiff --deletions-first --follows-renames bob.ldif fox.ldif changes-4 undo-4 > /dev/null
+./ldifdiff --follows-renames --deletions-first bob.ldif fox.ldif changes-5 undo-5 > /dev/null
+test "$(types_in changes-4); $(types_in undo-4)" = "delete modrdn; modrdn add"
+cmp changes-4 changes-5
+cmp undo-4 undo-5
+
 printf 'dn: cn=Lee, Ann\ncn: Ann\n' > bad.ldif
 expect_failure 1 "line 1 of the edited copy: the name" export.ldif bad.ldif new-changes new-undo
 printf 'dn: cn=Ann\nmail: ann@exam' > cut.ldif
@@ -49,6 +60,7 @@ expect_failure 1 "got-undo: " edited.ldif export.ldif new-changes got-undo
 expect_failure 1 "got-changes: " edited.ldif export.ldif got-changes new-undo
 expect_failure 2 "usage: " export.ldif
 expect_failure 2 "usage: " --follows-renames export.ldif edited.ldif new-changes
+expect_failure 2 "usage: " --deletions-first export.ldif edited.ldif new-changes
 expect_failure 1 "new-undo: " export.ldif edited.ldif new-undo new-undo
 expect_failure 1 "missing/changes: " export.ldif edited.ldif missing/changes new-undo
 test -z "$(ls | grep -F .part-)"

@@ -137,13 +137,15 @@ int main(int argc, char **argv) {
   for (int i = 1; i < argc; i++) {
     if (strcmp(argv[i], "--follows-renames") == 0) {
       options.follows_renames = true;
+    } else if (strcmp(argv[i], "--deletions-first") == 0) {
+      options.deletions_first = true;
     } else {
       paths[path_count++] = argv[i];
     }
   }
 
   if (path_count != 4) {
-    fputs("usage: ldifdiff [--follows-renames] EXPORT EDITED CHANGES UNDO\n", stderr);
+    fputs("usage: ldifdiff [--follows-renames] [--deletions-first] EXPORT EDITED CHANGES UNDO\n", stderr);
     return 2;
   }
 
