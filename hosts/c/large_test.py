@@ -1,4 +1,4 @@
-"""Runs the caller on large files, and applies what it writes. Usage: CALLER edits|renames"""
+"""Runs the caller on large files, and applies what it writes. Usage: CALLER edits|renames|deletions"""
 import base64
 import random
 import subprocess
@@ -168,4 +168,17 @@ def check_renames():
     check("a large unit is renamed", unit, replaced(unit, b"Sales", b"Trade"), "--follows-renames")
 
 
-{"edits": check_edits, "renames": check_renames}[sys.argv[2]]()
+def check_deletions():
+    leavers = {name_of(n): person(n, 0) for n in range(100_000)}
+    joiners = {name_of(n): person(n, 0) for n in range(100_000, 200_000)}
+    check("everyone is replaced", leavers, joiners, "--deletions-first")
+
+    # The unit waits for Ann to move out, and so does the whole chain that it names.
+    sales = {b"ou=Sales,dc=x": {(b"manager", name_of(1))}}
+    managers = chain(b"manager", range(1, 200_000)) | {name_of(199_999): {(b"cn", b"Last")}}
+    ann = {b"cn=Ann,ou=Sales,dc=x": {(b"cn", b"Ann"), (b"objectGUID", b"1")}}
+    moved = replaced(ann, b"Sales", b"Trade")
+    check("a long chain waits", sales | managers | ann, moved, "--deletions-first")
+
+
+{"edits": check_edits, "renames": check_renames, "deletions": check_deletions}[sys.argv[2]]()
