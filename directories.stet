@@ -10,7 +10,7 @@ import ./refusals { File, Refusal }
 pub type Directory { pub readonly file: File, pub readonly entries: List<Entry> }
   claim is_in_order(@entries)
 
-spec fn is_in_order(entries: [Entry]) -> Bool {
+pub spec fn is_in_order(entries: [Entry]) -> Bool {
   every j in 0..entries.size {
     every i in 0..j { entries[i].name.key.less(entries[j].name.key) }
   }

@@ -74,13 +74,38 @@ export fn compare_with(original: [u8], edited: [u8], options: Options) -> Change
       and if succeeds
           and forward.applied_to(was, wanted) returns moved
           and Plan.between(moved, wanted, forward) returns steps {
-            is_change_file(result.changes, steps, moved, wanted)
-              and is_change_file(result.undo, steps.reversed(), wanted, moved)
+            (options.deletions_first
+                or (is_change_file(result.changes, steps, moved, wanted)
+                  and is_change_file(result.undo, steps.reversed(), wanted, moved)))
               and result.added == plans.missing_count(moved, wanted)
               and result.modified == plans.modified_count(moved, wanted)
               and result.deleted == plans.missing_count(wanted, moved)
               and result.renamed == steps.arriving.size - result.added
           }
+  }
+
+  // With deletions first, that plan's steps are in three stages. The same entries are deleted, and
+  // none while another is under it. None waits, unless an entry moves out from under a leaver.
+  claim if succeeds
+      and options.deletions_first
+      and Directory.read(:original, original) returns was
+      and Directory.read(:edited, edited) returns wanted
+      and Renames.between(was, wanted, options.follows_renames) returns forward
+      and forward.applied_to(was, wanted) returns moved
+      and Plan.between(moved, wanted, forward) returns steps
+      and steps.with_deletions_first(
+        plans.leavers_of(was, wanted, forward),
+        forward,
+      ) returns parts {
+    steps.is_split_into(parts)
+      and result.changes == layout.file_bytes(parts)
+      and result.undo == layout.file_bytes(parts.reversed().map(part => part.reversed()))
+      and plans.delete_each_leaver(parts[0], parts[1], was, wanted, forward)
+      and parts[0].deletes_whole_subtrees(was)
+      and steps.keeps_prerequisites_in(parts[1])
+      and (parts[1].leaving.is_empty() or any entry in was.entries {
+        plans.is_leaver(entry, wanted, forward) and plans.is_moved_out_of(entry, forward)
+      })
   }
 
   // An entry whose ID is in both files is never added or deleted.
@@ -99,16 +124,22 @@ export fn compare_with(original: [u8], edited: [u8], options: Options) -> Change
   renames = Renames.between(before, after, options.follows_renames)
   checks.refuse_unsafe(before, after, renames, renames.opposite(before, after))
   leavers = if options.deletions_first { plans.leavers_of(before, after, renames) } else { [] }
+  spec exported = before
   moved = renames.applied_to(before, after)
   plan = Plan.between(moved, after, renames)
   added = plan.added_count()
   modified = plan.modified.size
   deleted = plan.leaving.size
   renamed = plan.arriving.size - added
+  spec whole = plan
   stages = if options.deletions_first {
     plan.with_deletions_first(leavers, renames)
   } else {
     [plan]
+  }
+
+  if options.deletions_first {
+    proof plans.stages_delete_the_leavers(stages, whole, leavers, exported, moved, after, renames)
   }
 
   ChangeFiles {

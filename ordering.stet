@@ -67,6 +67,10 @@ pub fn for_adding(take steps: List<Step>) -> List<Step> {
 pub fn with_prerequisites(take keys: Set<List<u8>>, steps: [Step]) -> Set<List<u8>> {
   proved require is_sorted_by_key(steps)
 
+  claim every key in old keys { result.has(key) }
+  claim has_prerequisites(result, steps)
+  claim if (old keys).is_empty() { result.is_empty() }
+
   if keys.is_empty() { return keys }
 
   needed = needed_positions(steps)
@@ -74,15 +78,29 @@ pub fn with_prerequisites(take keys: Set<List<u8>>, steps: [Step]) -> Set<List<u
 
   // One pass is enough, since a step is visited before its prerequisites.
   order = ranks.sorted_indexes((a, b) => a < b)
-  for i in reverse order {
+  for at, i in reverse order {
+    invariant every key in old keys { keys.has(key) }
+    invariant every k in at..order.size { is_settled(order[k], keys, steps, needed, ranks) }
+
     name = steps[i].entry.name
     if not keys.has(name.key) { continue }
-    for j in needed[i] {
+    spec earlier = keys
+    for done, j in needed[i] {
+      invariant every key in earlier { keys.has(key) }
+      invariant every k in at..order.size {
+        keys.has(steps[order[k]].entry.name.key) == earlier.has(steps[order[k]].entry.name.key)
+      }
+
+      invariant every k in needed[i][..done] {
+        if goes_before(k, i, steps, ranks) { keys.has(steps[k].entry.name.key) }
+      }
+
       other = steps[j].entry.name
       if ranks[j] < ranks[i] or other.is_above(name) { keys.add(other.key) }
     }
   }
 
+  proof settled_steps_have_prerequisites(keys, steps, needed, ranks)
   keys
 }
 
@@ -140,6 +158,23 @@ pub spec fn has_named_first(steps: [Step]) -> Bool {
       if names(steps[i], steps[j]) { leads_to(steps, steps[j], steps[i]) }
     }
   }
+}
+
+// Whether the steps with these keys include those above them, and those that they name outside a
+// ring.
+pub spec fn has_prerequisites(keys: Set<List<u8>>, steps: [Step]) -> Bool {
+  every step in steps {
+    every other in steps {
+      if keys.has(step.entry.name.key) and is_prerequisite(other, step, steps) {
+        keys.has(other.entry.name.key)
+      }
+    }
+  }
+}
+
+pub spec fn is_prerequisite(other: Step, step: Step, steps: [Step]) -> Bool {
+  other.entry.name.is_above(step.entry.name)
+    or (names(step, other) and not leads_to(steps, other, step))
 }
 
 pub spec fn has_parents_first(steps: [Step]) -> Bool {

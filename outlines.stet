@@ -60,6 +60,8 @@ pub fn Outline.covers(self, key: [u8]) -> Bool {
 
 // Says whether one of these is under the key.
 pub fn Outline.has_descendant_of(self, key: [u8]) -> Bool {
+  claim result == any other in @keys { other != key and other.starts_with(key) }
+
   next = @keys.get(@keys.partition_point(other => not key.less(other))) else return false
   next.starts_with(key)
 }

@@ -1,6 +1,8 @@
 // The steps that turn one directory into another, and their order.
 
-import ./directories { Directory }
+part proofs/plans
+
+import ./directories { Directory, is_in_order }
 import ./entries { Entry, same_values }
 import ./modifications { Modification, turns }
 import ./names { Name }
@@ -51,7 +53,7 @@ pub fn Plan.between(renamed: Directory, edited: Directory, renames: Renames) -> 
     renames: renames.in_turn(arriving.filter_map(step => step.rename)),
     arriving,
     modified: modified_entries(renamed, edited),
-    leaving: ordering.for_adding(leaving_steps(renamed, edited, renames)).reversed(),
+    leaving: for_deleting(leaving_steps(renamed, edited, renames)),
   }
 }
 
@@ -75,6 +77,8 @@ pub fn Plan.reversed(self) -> Plan {
 
 // Returns the export's entries that the copy lacks, as they are before any rename.
 pub fn leavers_of(original: Directory, edited: Directory, renames: Renames) -> List<Entry> {
+  claim are_leavers(result, original, edited, renames) and is_in_order(result)
+
   original.entries.filter(entry => edited.find(renames.new_name(entry.name)) is none)
 }
 
@@ -82,23 +86,43 @@ pub fn leavers_of(original: Directory, edited: Directory, renames: Renames) -> L
 // entry can't be deleted until those under it have moved out, so it waits for the renames. So do
 // the leavers that the reversal has to add before it.
 pub fn Plan.with_deletions_first(take self, leavers: [Entry], renames: Renames) -> List<Plan> {
+  proved require is_in_order(leavers)
+
+  claim (old self).is_split_into(result)
+  claim (old self).shares_leavers(result[0], result[1], leavers, renames)
+  claim (old self).keeps_prerequisites_in(result[1])
+
   steps = (take @leaving).sorted_by(step => step.entry.name.key[..])
   waiting = ordering.with_prerequisites(occupied_keys(leavers, renames), steps)
+  proof ordering.prerequisites_ignore_order(waiting, steps, old @leaving)
   early = steps_that_go_first(leavers, waiting, renames)
   late = steps.into_filtered(step => waiting.has(step.entry.name.key))
+  prove every step in old @leaving { late.has(step) == waiting.has(step.entry.name.key) }
+  prove every step in late { (old @leaving).has(step) }
   [
-    Plan { leaving: ordering.for_adding(early).reversed() },
-    Plan {
-      arriving: take @arriving,
-      leaving: ordering.for_adding(late).reversed(),
-      renames: take @renames,
-    },
+    Plan { leaving: for_deleting(early) },
+    Plan { arriving: take @arriving, leaving: for_deleting(late), renames: take @renames },
     Plan { modified: take @modified },
   ]
 }
 
+fn for_deleting(take steps: List<Step>) -> List<Step> {
+  proved require is_sorted_by_key(steps)
+
+  claim (every step in result { steps.has(step) }) and (every step in steps { result.has(step) })
+  claim has_parents_first(result.reversed()) and has_named_first(result.reversed())
+  claim result.size == steps.size
+
+  ordering.for_adding(steps).reversed()
+}
+
 // Returns the keys, as they are after the renames, of the leavers that an entry moves out from.
 fn occupied_keys(leavers: [Entry], renames: Renames) -> Set<List<u8>> {
+  claim result.is_empty() or any entry in leavers { is_moved_out_of(entry, renames) }
+  claim every entry in leavers {
+    if is_moved_out_of(entry, renames) { result.has(renames.new_key(entry.name.key)) }
+  }
+
   Set.of(leavers.filter_map(entry => {
     if renames.has_any_under(entry.name) { renames.new_name(entry.name).key } else { none }
   }))
@@ -106,6 +130,14 @@ fn occupied_keys(leavers: [Entry], renames: Renames) -> Set<List<u8>> {
 
 fn steps_that_go_first(leavers: [Entry], waiting: Set<List<u8>>, renames: Renames) -> List<Step> {
   from leavers
+  proved require is_in_order(leavers)
+
+  claim is_sorted_by_key(result)
+  claim every step in result { step.rename is none and leavers.has(step.entry) }
+  claim every step in result { not waiting.has(renames.new_key(step.entry.name.key)) }
+  claim every entry in leavers {
+    has_step_for(result, entry.name.key) != waiting.has(renames.new_key(entry.name.key))
+  }
 
   leavers.filter_map(entry => {
     if waiting.has(renames.new_name(entry.name).key) { none } else { Step { entry } }
@@ -114,6 +146,8 @@ fn steps_that_go_first(leavers: [Entry], waiting: Set<List<u8>>, renames: Rename
 
 // Returns the stages that undo these, which are plans that run one after another.
 pub fn reversal_of(stages: [Plan]) -> List<Plan> {
+  claim result == stages.reversed().map(plan => plan.reversed())
+
   List.filled_by(stages.size, i => stages[stages.size - 1 - i].reversed())
 }
 
@@ -229,6 +263,69 @@ pub spec fn Plan.turns(self, before: Directory, after: Directory) -> Bool {
   add_all_missing(@arriving, before, after)
     and are_all_modified(@modified, before, after)
     and add_all_missing(@leaving, after, before)
+}
+
+// Whether the stages have just deletions, then this plan's additions and renames and some of its
+// deletions, and then its modifications.
+pub spec fn Plan.is_split_into(self, stages: [Plan]) -> Bool {
+  [first, middle, last] = stages else return false
+  first.arriving.is_empty()
+    and first.modified.is_empty()
+    and (every step in first.leaving { step.rename is none })
+    and middle.arriving == @arriving
+    and middle.renames == @renames
+    and middle.modified.is_empty()
+    and (every step in middle.leaving { @leaving.has(step) })
+    and last.arriving.is_empty()
+    and last.modified == @modified
+    and last.leaving.is_empty()
+}
+
+// Whether the stage has each of this plan's deletions that has to follow one of its own.
+pub spec fn Plan.keeps_prerequisites_in(self, stage: Plan) -> Bool {
+  every step in stage.leaving {
+    every other in @leaving {
+      if ordering.is_prerequisite(other, step, @leaving) { stage.leaving.has(other) }
+    }
+  }
+}
+
+// Whether each entry that the copy lacks is deleted once, and no other is. That's either first, as
+// the export has it, or else under the name that it has after the renames.
+pub spec fn delete_each_leaver(
+  first: Plan,
+  middle: Plan,
+  original: Directory,
+  edited: Directory,
+  renames: Renames,
+) -> Bool {
+  (every step in first.leaving { original.entries.has(step.entry) })
+    and (every entry in original.entries {
+      Int(has_step_for(first.leaving, entry.name.key))
+          + Int(has_step_for(middle.leaving, renames.new_key(entry.name.key)))
+        == Int(is_leaver(entry, edited, renames))
+    })
+}
+
+// Whether all that's under an entry that it deletes is deleted too.
+pub spec fn Plan.deletes_whole_subtrees(self, directory: Directory) -> Bool {
+  every step in @leaving {
+    every entry in directory.entries {
+      if step.entry.name.is_above(entry.name) { has_step_for(@leaving, entry.name.key) }
+    }
+  }
+}
+
+pub spec fn is_leaver(entry: Entry, edited: Directory, renames: Renames) -> Bool {
+  every other in edited.entries { other.name.key != renames.new_key(entry.name.key) }
+}
+
+pub spec fn is_moved_out_of(entry: Entry, renames: Renames) -> Bool {
+  any rename in renames.list { entry.name.is_above(rename.before.name) }
+}
+
+spec fn has_step_for(steps: [Step], key: [u8]) -> Bool {
+  any step in steps { step.entry.name.key == key }
 }
 
 // The number of entries of `wanted` that `present` lacks.

@@ -149,6 +149,17 @@ pub spec fn Renames.new_key(self, key: [u8]) -> List<u8> {
   @list[at].after.name.key + key[@list[at].before.name.key.size..]
 }
 
+// An entry stays under another, unless there's a rename between them.
+pub proof fn Renames.keeps_descendant(self, upper: Name, lower: Name) {
+  require upper.is_above(lower), every rename in @list { not upper.is_above(rename.before.name) }
+
+  claim @new_key(lower.key) == @new_key(upper.key) + lower.key[upper.key.size..]
+
+  prove every rename in @list {
+    lower.key.starts_with(rename.before.name.key) == upper.key.starts_with(rename.before.name.key)
+  }
+}
+
 // Returns the named entry's own rename.
 pub fn Renames.find(self, name: Name) -> read Rename? {
   from self
@@ -167,7 +178,11 @@ pub fn Renames.changes(self, name: Name) -> Bool {
 }
 
 // Says whether an entry under this name has a rename of its own.
-pub fn Renames.has_any_under(self, name: Name) -> Bool { @old_names.has_descendant_of(name.key) }
+pub fn Renames.has_any_under(self, name: Name) -> Bool {
+  claim result == any rename in @list { name.is_above(rename.before.name) }
+
+  @old_names.has_descendant_of(name.key)
+}
 
 // Returns what a name becomes once all of the renames have been made.
 pub fn Renames.new_name(self, name: Name) -> Name {
