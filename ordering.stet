@@ -79,7 +79,6 @@ pub fn with_prerequisites(take keys: Set<List<u8>>, steps: [Step]) -> Set<List<u
   // One pass is enough, since a step is visited before its prerequisites.
   order = ranks.sorted_indexes((a, b) => a < b)
   for at, i in reverse order {
-    invariant every key in old keys { keys.has(key) }
     invariant every k in at..order.size { is_settled(order[k], keys, steps, needed, ranks) }
 
     name = steps[i].entry.name

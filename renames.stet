@@ -154,10 +154,6 @@ pub proof fn Renames.keeps_descendant(self, upper: Name, lower: Name) {
   require upper.is_above(lower), every rename in @list { not upper.is_above(rename.before.name) }
 
   claim @new_key(lower.key) == @new_key(upper.key) + lower.key[upper.key.size..]
-
-  prove every rename in @list {
-    lower.key.starts_with(rename.before.name.key) == upper.key.starts_with(rename.before.name.key)
-  }
 }
 
 // Returns the named entry's own rename.

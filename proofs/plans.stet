@@ -75,6 +75,8 @@ pub proof fn stages_delete_the_leavers(
     renames.keeps_descendant(step.entry.name, entry.name)
     prove is_leaver(entry, edited, renames) and leavers.has(entry)
     prove not has_step_for(stages[1].leaving, renames.new_key(step.entry.name.key))
+
+    // If the lower entry waited, the upper one would have to.
     prove not has_step_for(stages[1].leaving, renames.new_key(entry.name.key))
   }
 }
