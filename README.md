@@ -65,7 +65,7 @@ int main(void) {
 
 Two files of 100,000 entries each, 83 MB in all, take just over a second and 330 MB. Renaming every
 one of them takes three or four seconds and 640 MB. [NOTES.md](NOTES.md) has the finer rules, and
-the open questions.
+an open question.
 
 ## Rename and move entries
 
@@ -90,6 +90,25 @@ For Active Directory, ask for `objectGUID` instead.
   same edit from us. For those, give the small caller `--follows-renames`, or call
   `ldif_compare_with(original, edited, &(ldif_Options){.follows_renames = true})`.
 
+## Delete leavers first
+
+Deletions usually come last. So if the directory keeps `mail` or `uid` unique, and a leaver's
+address passes to someone else, it refuses the record that hands the address on. For such an edit,
+give the small caller `--deletions-first`, or call
+`ldif_compare_with(original, edited, &(ldif_Options){.deletions_first = true})`. The changes then
+have the deletions, the additions and renames, and the modifications, in that order. The reversal
+ends by adding the leavers back. It works with or without `follows_renames`. In C, always give an
+`ldif_Options` an initializer, so that the options that you leave out are off.
+
+- A group's modification still drops a member who has just been deleted. **A directory that drops
+  such references by itself will refuse that record.** And the reversal puts the member back in the
+  group before it adds their entry, which a directory that checks references will refuse. With
+  either kind, take leavers out of their groups in an earlier run.
+- An entry can't be deleted until those under it have moved out, so it waits until after the
+  additions and renames. So do the leavers above one that waits, and those that it names outside a
+  ring, such as a closed unit's manager from another unit. Their addresses are free for a
+  modification, but giving one to a new entry still takes two runs.
+
 ## What's proved
 
 For any contents of the two files:
@@ -108,6 +127,11 @@ Given the entries that were read from them:
   those renames, and adds, modifies and deletes exactly the entries that still differ after them.
   The reversal is the same for that plan backwards, and the four counts are those of the records.
   What a rename does to values, and what its own record says, are only tested.
+- With `deletions_first`, the files have that plan's additions, renames and modifications, and the
+  counts are the same. Each entry that the copy lacks is deleted once: either first, as the export
+  has it, or just before the modifications, by the same record as without the option. One that goes
+  first leaves none of the export's entries under it. They all go first unless an entry moves out
+  from under one. That no more of them wait than have to is only tested.
 - An addition has each of its entry's values once. A modification's operations leave exactly the
   values that are wanted, and never add one that's there or delete one that isn't.
 - In both files, parents are added before their children and deleted after them, whatever the
@@ -115,7 +139,10 @@ Given the entries that were read from them:
 - In both files, an entry that names another is added after it if both are added, and deleted before
   it if both are deleted, unless the two are in one ring. In the changes, the same goes for a new
   entry that names one with a rename of its own.
-- The files are refused in just these cases, allowing for renames:
+- With `deletions_first`, those two rules hold within each part. And if a deletion waits, so do
+  those of the entries above it, and of those that it names outside a ring.
+- The files are refused in just these cases, allowing for renames, with or without
+  `deletions_first`:
   - One of them has a name twice, an ID twice, or an entry with two values for its ID.
   - An entry to be added or deleted has nothing but IDs.
   - There's a rename, and it fails one of the checks in NOTES.md or gives two entries one name. That
@@ -165,6 +192,10 @@ the reversal can't restore what the export left out, such as a deleted account's
   a member's unit, and which renames are refused. Drawn reorganizations are applied to the same
   model, and undone from every point ([tests/reorganizing.tests](tests/reorganizing.tests)).
   Spellings and the lines that are blamed have examples ([tests/renaming.tests](tests/renaming.tests)).
+- With `deletions_first`: that each record applies in its turn, that the directory ends up the same,
+  and just which deletions wait. The drawn trees and reorganizations are run both ways, and so are
+  drawn closures of units. The model has no unique attributes, and doesn't drop or check references
+  to a deleted entry. [tests/deleting_first.tests](tests/deleting_first.tests) has examples.
 - Which value is an entry's ID, and that IDs are never written ([tests/ids.tests](tests/ids.tests)).
 - The C interface and the small caller, with several threads, large files and a kill while it saves
   (the scripts in [test/](test), which need cc and python3).
