@@ -121,26 +121,25 @@ For any contents of the two files:
 
 Given the entries that were read from them:
 
-- An entry whose ID is in both files is never added or deleted. The plan's renames, taken together,
-  give it its name in the copy, and each is of such an entry.
-- The change file is, byte for byte, what [layout.stet](layout.stet) lays out for a plan that makes
-  those renames, and adds, modifies and deletes exactly the entries that still differ after them.
-  The reversal is the same for that plan backwards, and the four counts are those of the records.
-  What a rename does to values, and what its own record says, are only tested.
-- With `deletions_first`, the files have that plan's additions, renames and modifications, and the
-  counts are the same. Each entry that the copy lacks is deleted once: either first, as the export
-  has it, or just before the modifications, by the same record as without the option. One that goes
-  first leaves none of the export's entries under it. They all go first unless an entry moves out
-  from under one. That no more of them wait than have to is only tested.
-- An addition has each of its entry's values once. A modification's operations leave exactly the
-  values that are wanted, and never add one that's there or delete one that isn't.
+- An entry whose ID is in both files is never added or deleted. The renames, taken together, give it
+  its name in the copy. No rename is guessed without an ID.
+- The changes add, modify and delete exactly the entries that still differ after the renames. The
+  reversal has the opposite steps, last first, and the four counts are those of the records. Both
+  files are laid out, byte for byte, as [layout.stet](layout.stet) says.
+- An addition has each of its entry's values once, apart from its IDs. A modification leaves exactly
+  the values that are wanted, and never adds one that's there or deletes one that isn't.
 - In both files, parents are added before their children and deleted after them, whatever the
   entries name. In the changes, no entry is added or renamed before one that's above it in the copy.
-- In both files, an entry that names another is added after it if both are added, and deleted before
-  it if both are deleted, unless the two are in one ring. In the changes, the same goes for a new
-  entry that names one with a rename of its own.
-- With `deletions_first`, those two rules hold within each part. And if a deletion waits, so do
-  those of the entries above it, and of those that it names outside a ring.
+- In both files, outside a ring, an entry is added after the added entries that it names, and
+  deleted before the deleted ones. In the changes, it's also added after any rename records of the
+  entries that it names.
+- `deletions_first` doesn't alter the additions, renames, modifications or counts. Each entry that
+  the copy lacks is still deleted once: either first, under the export's name, or just before the
+  modifications, by the same record as without the option.
+  - They all go first, unless an entry moves out from under one of them.
+  - One that goes first leaves none of the export's entries under it.
+  - If one waits, so do the leavers above it, and those that it names outside a ring.
+  - The rules of order above hold among those that go first, and among those that wait.
 - The files are refused in just these cases, allowing for renames, with or without
   `deletions_first`:
   - One of them has a name twice, an ID twice, or an entry with two values for its ID.
@@ -159,9 +158,19 @@ And for each line that's written:
   own reader unfolds that line to the same label and bytes, and stops just where it ends. So no
   value can add a line of its own.
 
-The proofs take some things as given: which names and attributes are the same, which names differ
-only in spacing, which name is another's parent, which entries an entry names, what its ID is, and
-which attributes are passwords, are replaced whole or mix `;binary`. The layout, and what an
+Less is proved when there's a rename. These are only tested:
+
+- What a rename's own record says, and the `dn:` line that modifies or deletes an entry at or under
+  a renamed one, or adds it back.
+- Which values an entry has after the renames, and so whether its modification is right. That goes
+  for the renamed entries, and with `follows_renames` for every entry, even one that the reversal
+  adds back.
+- That entries are only taken for a ring if they really are in one. With `deletions_first`, that's
+  only tested even if there's no rename.
+
+The proofs always take some things as given: which names and attributes are the same, which names
+differ only in spacing, which name is another's parent, which entries an entry names, what its ID
+is, and which attributes are passwords, are replaced whole or mix `;binary`. The layout, and what an
 operation does to a directory, are our reading of RFC 2849 and RFC 4511.
 
 They also assume that the directory holds just what the export shows, and compares values byte for
