@@ -181,6 +181,13 @@ fn file_of(entries: [Entry], edit rng: Rng, may_respell: fn(Place) -> Bool) -> T
   "version: 1\n{records.join("\n")}"
 }
 
+// Returns the files of a careful reorganization. Each entry has the line `objectClass: top`.
+pub fn draw_texts(seed: u32) -> (Text, Text) {
+  var author = Author { rng: random.new(seed), is_careful: true }
+  (before, after) = author.draw_files()
+  (file_of(before, edit author.rng, _ => false), file_of(after, edit author.rng, _ => false))
+}
+
 // An entry whose ID is in both files gets a value that neither shows, so it can't be made anew.
 fn contents_of(way: Way, follows_renames: Bool) -> Contents {
   Map.of(way.start, entry => {
