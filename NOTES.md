@@ -7,7 +7,8 @@
   addresses are free for a modification, but not for a new entry.
 
 ## Rules that must always hold
-1. Applying the changes makes the directory match the edited copy, and touches nothing else.
+1. Applying the changes makes the directory match the edited copy, and touches nothing else. This
+   rule, and rules 2 and 8, don't cover the values that README.md leaves to the directory.
 2. Applying the changes and then the reversal restores every value exactly, including binary
    values and leading spaces.
 3. In both files, parents are added before their children and deleted after them, whatever the
@@ -71,7 +72,7 @@
   6. A rename or its reversal would keep some of the naming values that it leaves, and drop others.
      The copy is blamed.
   7. With `follows_renames`, a rename adds or drops a naming value that another rename rewrites.
-  8. An entry to be added or deleted has nothing but `entryUUID` and `objectGUID`.
+  8. An entry to be added or deleted has no value that an addition would write.
 
 ### Values
 - An attribute's values are a set, so their order and any repeats aren't changes, and aren't
@@ -86,9 +87,8 @@
   No other attribute is guarded, so an `authPassword` is added beside any that the export hides.
 - The library has no schema. It's for the directory to refuse an edit that breaks one, such as
   removing the value that an entry is named by.
-- `entryUUID` and `objectGUID` are never written as values, and editing one isn't a change. The other
-  attributes that the directory keeps for itself, such as `createTimestamp`, are ordinary values,
-  and it may refuse them when a deleted entry is added back.
+- A reserved attribute can still be a naming value, as in `name=Ann`. A rename's checks and its
+  `deleteoldrdn` then treat it as any other.
 
 ### Reading
 - Files are UTF-8, with LF or CR LF, and may begin with a byte order mark. `version: 1` is optional.

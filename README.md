@@ -67,6 +67,25 @@ Two files of 100,000 entries each, 83 MB in all, take just over a second and 330
 one of them takes three or four seconds and 640 MB. [NOTES.md](NOTES.md) has the finer rules, and
 an open question.
 
+## What's left to the directory
+
+Only the directory may write these *reserved* attributes. They're never written, in any case or with
+any options, and editing one isn't a change. The same goes for the IDs, `entryUUID` and `objectGUID`.
+
+- Always: `createTimestamp`, `modifyTimestamp`, `creatorsName`, `modifiersName`, `entryDN`,
+  `entryCSN`, `structuralObjectClass`, `subschemaSubentry`, `hasSubordinates`, `numSubordinates`,
+  `pwdChangedTime` and `memberOf`.
+- If the export has an `objectGUID` anywhere, as one from Active Directory does: `name`,
+  `distinguishedName`, `objectSid`, `instanceType`, `whenCreated`, `whenChanged`, `uSNCreated`,
+  `uSNChanged`, `sAMAccountType`, `badPwdCount`, `badPasswordTime`, `lastLogon`, `lastLogoff`,
+  `lastLogonTimestamp`, `logonCount`, `dSCorePropagationData`, `directReports` and `managedObjects`.
+
+With such an export, `pwdLastSet`, `lockoutTime` and `primaryGroupID` can be edited, but are left out
+of additions. So a new entry, or one that the reversal adds back, gets them in a second run.
+
+The lists are fixed, and haven't been tried on a server. A directory that reserves some other
+attribute will refuse a record that has it, so leave that out of the export.
+
 ## Rename and move entries
 
 An entry is only renamed if both files have its ID, which is its `entryUUID`, or else its
@@ -119,15 +138,16 @@ For any contents of the two files:
   that file, or the export if neither can.
 - A file whose last line has no line break is refused, and so is a copy of no bytes.
 
-Given the entries that were read from them:
+Given the entries that were read from them, with just their IDs and reserved values set aside:
 
 - An entry whose ID is in both files is never added or deleted. The renames, taken together, give it
   its name in the copy. No rename is guessed without an ID.
 - The changes add, modify and delete exactly the entries that still differ after the renames. The
   reversal has the opposite steps, last first, and the four counts are those of the records. Both
   files are laid out, byte for byte, as [layout.stet](layout.stet) says.
-- An addition has each of its entry's values once, apart from its IDs. A modification leaves exactly
-  the values that are wanted, and never adds one that's there or deletes one that isn't.
+- An addition has each of its entry's values once, apart from those that additions leave out. A
+  modification leaves exactly the values that are wanted, and never adds one that's there or deletes
+  one that isn't.
 - In both files, parents are added before their children and deleted after them, whatever the
   entries name. In the changes, no entry is added or renamed before one that's above it in the copy.
 - In both files, outside a ring, an entry is added after the added entries that it names, and
@@ -143,7 +163,7 @@ Given the entries that were read from them:
 - The files are refused in just these cases, allowing for renames, with or without
   `deletions_first`:
   - One of them has a name twice, an ID twice, or an entry with two values for its ID.
-  - An entry to be added or deleted has nothing but IDs.
+  - An entry to be added or deleted has no value that an addition would write.
   - There's a rename, and it fails one of the checks in NOTES.md or gives two entries one name. That
     those checks find the right faults is only tested.
   - A name that one entry gets and a name that another gives up differ only in spacing.
@@ -170,8 +190,9 @@ Less is proved when there's a rename. These are only tested:
 
 The proofs always take some things as given: which names and attributes are the same, which names
 differ only in spacing, which name is another's parent, which entries an entry names, what its ID
-is, and which attributes are passwords, are replaced whole or mix `;binary`. The layout, and what an
-operation does to a directory, are our reading of RFC 2849 and RFC 4511.
+is, and which attributes are passwords, are left to the directory, are replaced whole or mix
+`;binary`. The layout, and what an operation does to a directory, are our reading of RFC 2849 and
+RFC 4511.
 
 They also assume that the directory holds just what the export shows, and compares values byte for
 byte. A real one may refuse a record, as when `A@example.com` is added beside `a@example.com`. And
@@ -206,5 +227,7 @@ the reversal can't restore what the export left out, such as a deleted account's
   drawn closures of units. The model has no unique attributes, and doesn't drop or check references
   to a deleted entry. [tests/deleting_first.tests](tests/deleting_first.tests) has examples.
 - Which value is an entry's ID, and that IDs are never written ([tests/ids.tests](tests/ids.tests)).
+- Which attributes are left to the directory, and that they're never written. Drawn reorganizations
+  give the same files with and without reserved values ([tests/reserved.tests](tests/reserved.tests)).
 - The C interface and the small caller, with several threads, large files and a kill while it saves
   (the scripts in [test/](test), which need cc and python3).

@@ -1,6 +1,6 @@
 // The entries of one file, indexed by name.
 
-import ./entries { Entry, share_id }
+import ./entries { Dialect, Entry, share_id }
 import ./lines { is_line_of }
 import ./names { Name }
 import ./reading
@@ -72,6 +72,44 @@ pub fn Directory.of(file: File, take entries: List<Entry>) -> Directory fails Re
   }
 
   Directory { file, entries }
+}
+
+// Reads an export and its copy. It's the export that says which attributes are reserved in both.
+pub fn read_both(original: [u8], edited: [u8]) -> (Directory, Directory) fails Refusal {
+  claim if Directory.read(:original, original) fails refusal { fails refusal }
+  claim if Directory.read(:original, original) succeeds
+      and Directory.read(:edited, edited) fails refusal {
+    fails refusal
+  }
+
+  claim if Directory.read(:original, original) returns was
+      and Directory.read(:edited, edited) returns wanted {
+    succeeds
+      and result.0.is_in_dialect(was, was.dialect())
+      and result.1.is_in_dialect(wanted, was.dialect())
+  }
+
+  var before = Directory.read(:original, original), after = Directory.read(:edited, edited)
+  dialect = before.dialect()
+  before.set_dialect(dialect)
+  after.set_dialect(dialect)
+  (before, after)
+}
+
+fn Directory.dialect(self) -> Dialect {
+  if @entries.any(entry => entry.has_guid()) { :active_directory } else { :standard }
+}
+
+fn Directory.set_dialect(edit self, dialect: Dialect) {
+  claim @is_in_dialect(old self, dialect)
+
+  for edit entry in @entries { entry.set_dialect(dialect) }
+}
+
+spec fn Directory.is_in_dialect(self, source: Directory, dialect: Dialect) -> Bool {
+  @file == source.file
+    and @entries.size == source.entries.size
+    and every i in 0..@entries.size { @entries[i].is_in_dialect(source.entries[i], dialect) }
 }
 
 pub fn Directory.into_entries(take self) -> List<Entry> { take @entries }

@@ -15,8 +15,12 @@ pub type Attribute {
 }
   claim is_label(@text)
 
-// A directory may check that each value of a reference names an entry that it has.
-type Role = password | reference | uuid | guid | other
+// Active Directory reserves more attributes for itself than other directories do.
+pub type Dialect = standard | active_directory
+
+// A directory may check that each value of a reference names an entry that it has. Only the
+// directory may write an attribute that's reserved.
+type Role = password | reference | uuid | guid | reserved | reserved_by_active_directory | other
 
 fn role_of(name: Str) -> Role {
   match name {
@@ -24,8 +28,29 @@ fn role_of(name: Str) -> Role {
     "member" | "uniquemember" | "manager" | "owner" | "managedby" => :reference
     "entryuuid" => :uuid
     "objectguid" => :guid
+    _ if reserved_everywhere.has(name) => :reserved
+    _ if reserved_by_active_directory.has(name) => :reserved_by_active_directory
     else => :other
   }
+}
+
+const reserved_everywhere: List<Text> = [
+  "createtimestamp", "creatorsname", "entrycsn", "entrydn", "hassubordinates", "memberof",
+  "modifiersname", "modifytimestamp", "numsubordinates", "pwdchangedtime", "structuralobjectclass",
+  "subschemasubentry",
+]
+
+const reserved_by_active_directory: List<Text> = [
+  "badpasswordtime", "badpwdcount", "directreports", "distinguishedname", "dscorepropagationdata",
+  "instancetype", "lastlogoff", "lastlogon", "lastlogontimestamp", "logoncount", "managedobjects",
+  "name", "objectsid", "samaccounttype", "usnchanged", "usncreated", "whenchanged", "whencreated",
+]
+
+// Active Directory lets these be edited, but sets them itself when an entry is added.
+const only_edited: List<Text> = ["lockouttime", "primarygroupid", "pwdlastset"]
+
+pub fn Dialect.allows_in_addition(self, attribute_key: Str) -> Bool {
+  self == :standard or not only_edited.has(attribute_key.cut(';').0)
 }
 
 const word_bytes = ascii_set_where(c => c.is_letter() or c.is_digit() or c is '-' | '.' | '_')
@@ -87,6 +112,11 @@ pub fn Field.reference(self) -> Name? {
   if @attribute.role == :reference { Name.parse(try @value.utf8()) } else { none }
 }
 
+pub fn Field.is_reserved(self, dialect: Dialect) -> Bool {
+  @attribute.role == :reserved
+    or (@attribute.role == :reserved_by_active_directory and dialect == :active_directory)
+}
+
 // The fields are in the file's order, and may repeat. Neither means anything to a directory.
 pub data Entry {
   name: Name,
@@ -94,6 +124,9 @@ pub data Entry {
   fields: List<Field>,
   // `entryUUID` and `objectGUID` are kept apart, since the directory owns them.
   id_fields: List<Field> = [],
+  // So are the reserved attributes, once the whole export has been read and its dialect is known.
+  reserved_fields: List<Field> = [],
+  dialect: Dialect = :standard,
 }
 
 pub fn Entry.add(edit self, take field: Field) {
@@ -102,10 +135,35 @@ pub fn Entry.add(edit self, take field: Field) {
 
 pub fn Entry.is_empty(self) -> Bool { @fields.is_empty() and @id_fields.is_empty() }
 
+pub fn Entry.set_dialect(edit self, dialect: Dialect) {
+  claim @is_in_dialect(old self, dialect)
+
+  @dialect = dialect
+  if not @fields.any(field => field.is_reserved(dialect)) { return }
+  for field in take @fields.take() {
+    if field.is_reserved(dialect) { @reserved_fields.push(field) } else { @fields.push(field) }
+  }
+}
+
+// Whether this is the entry that was read, with all of its values but the reserved ones.
+pub spec fn Entry.is_in_dialect(self, source: Entry, dialect: Dialect) -> Bool {
+  @name == source.name
+    and @line == source.line
+    and @id_fields == source.id_fields
+    and @fields == source.fields.filter(field => not field.is_reserved(dialect))
+    and @dialect == dialect
+}
+
+pub fn Entry.has_values_to_add(self) -> Bool {
+  @fields.any(field => @dialect.allows_in_addition(field.attribute.key))
+}
+
 // Returns its `entryUUID`, or else its `objectGUID`.
 pub fn Entry.id(self) -> [u8]? { (try @id_field()).value[..] }
 
 pub spec fn share_id(a: Entry, b: Entry) -> Bool { a.id() is not none and a.id() == b.id() }
+
+pub fn Entry.has_guid(self) -> Bool { @id_fields.any(field => field.attribute.role == :guid) }
 
 pub fn Entry.has_two_ids(self) -> Bool {
   id = @id_field() else return false
@@ -121,6 +179,7 @@ pub fn Entry.naming_fields(self) -> List<Field> {
   pairs = @name.naming_pairs()
   wanted = Set.of(pairs.map(pair => (pair.kind[..], pair.value[..])))
   @fields.filter(field => wanted.has((field.attribute.key[..], field.value[..])))
+    + @reserved_fields.filter(field => wanted.has((field.attribute.key[..], field.value[..])))
     + @id_fields.filter(field => wanted.has((field.attribute.key[..], field.value[..])))
 }
 

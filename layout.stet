@@ -30,8 +30,10 @@ pub spec fn heading_bytes(name: Name, change_type: Str) -> List<u8> {
 }
 
 pub spec fn addition_bytes(entry: Entry) -> List<u8> {
-  heading_bytes(entry.name, "add") + keys_of(entry.fields)
-    .flat_map(key => values_bytes(label_of(entry.fields, key), values_of(entry.fields, key)))
+  heading_bytes(entry.name, "add") + keys_of(entry.fields).flat_map(key => {
+    if not entry.dialect.allows_in_addition(key) { return [] }
+    values_bytes(label_of(entry.fields, key), values_of(entry.fields, key))
+  })
 }
 
 pub spec fn rename_bytes(rename: Rename) -> List<u8> {

@@ -4,7 +4,7 @@
 must not panic
 
 import ./checks
-import ./directories { Directory }
+import ./directories { Directory, read_both }
 import ./layout
 import ./lines
 import ./names { Name }
@@ -66,8 +66,7 @@ export fn compare_with(original: [u8], edited: [u8], options: Options) -> Change
 
   // Two that can are only refused if there's no safe plan. Otherwise the changes are a plan that
   // makes the copy, the reversal is one that restores the export, and the counts are exact.
-  claim if Directory.read(:original, original) returns was
-      and Directory.read(:edited, edited) returns wanted
+  claim if read_both(original, edited) returns (was, wanted)
       and Renames.between(was, wanted, options.follows_renames) returns forward
       and forward.opposite(was, wanted) returns back {
     fails == (checks.has_no_plan(was, wanted, forward, back) or forward.merge_entries_of(was))
@@ -88,8 +87,7 @@ export fn compare_with(original: [u8], edited: [u8], options: Options) -> Change
   // none while another is under it. None waits, unless an entry moves out from under a leaver.
   claim if succeeds
       and options.deletions_first
-      and Directory.read(:original, original) returns was
-      and Directory.read(:edited, edited) returns wanted
+      and read_both(original, edited) returns (was, wanted)
       and Renames.between(was, wanted, options.follows_renames) returns forward
       and forward.applied_to(was, wanted) returns moved
       and Plan.between(moved, wanted, forward) returns steps
@@ -110,8 +108,7 @@ export fn compare_with(original: [u8], edited: [u8], options: Options) -> Change
 
   // An entry whose ID is in both files is never added or deleted.
   claim if succeeds
-      and Directory.read(:original, original) returns was
-      and Directory.read(:edited, edited) returns wanted
+      and read_both(original, edited) returns (was, wanted)
       and Renames.between(was, wanted, options.follows_renames) returns forward
       and forward.applied_to(was, wanted) returns moved
       and Plan.between(moved, wanted, forward) returns steps {
@@ -119,8 +116,7 @@ export fn compare_with(original: [u8], edited: [u8], options: Options) -> Change
       and (every step in steps.leaving { not wanted.has_id_of(step.entry) })
   }
 
-  before = Directory.read(:original, original)
-  after = Directory.read(:edited, edited)
+  (before, after) = read_both(original, edited)
   renames = Renames.between(before, after, options.follows_renames)
   checks.refuse_unsafe(before, after, renames, renames.opposite(before, after))
   leavers = if options.deletions_first { plans.leavers_of(before, after, renames) } else { [] }

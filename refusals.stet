@@ -32,7 +32,7 @@ pub table Problem    | explanation: Str {
   hidden_password    | "set the password in the directory itself; the export may hide an old one"
   duplicate_id       | "an earlier entry has the same ID; a new one needs no entryUUID or objectGUID"
   two_ids            | "this entry has two values for its ID; keep just the directory's own"
-  only_ids           | "an entry can't be added or deleted with only an ID; include its attributes"
+  only_ids           | "an entry can't be added or deleted with only an ID or what the directory sets; include its attributes"
   name_taken         | "this name was another entry's; free it in one run, and take it in a second"
   left_at_old_name   | "this entry or a reference in it is at or under an old name; use the new one"
   no_naming_value    | "give this renamed entry each value in its name's first part, byte for byte"

@@ -20,7 +20,7 @@ fn Naming.of(take name: Name, entry: Entry, other: Entry) -> Naming {
   claim result.name == name
 
   left = missing_from(other.naming_fields(), entry.naming_fields())
-  dropped = missing_from(other.fields + entry.id_fields, left)
+  dropped = missing_from(other.fields + other.reserved_fields + entry.id_fields, left)
   Naming { name, keeps_value: not missing_from(dropped, left).is_empty(), dropped }
 }
 
@@ -247,7 +247,8 @@ fn Renames.renamed(self, take entry: Entry, wanted: Directory) -> Entry {
   claim @carry(old entry, result)
 
   if @find(entry.name) is some(rename) {
-    entry.fields = missing_from(rename.before.dropped, entry.fields) + rename.after.dropped
+    gained = rename.after.dropped.filter(field => not field.is_reserved(entry.dialect))
+    entry.fields = missing_from(rename.before.dropped, entry.fields) + gained
   }
 
   entry.name = @new_name(entry.name)

@@ -52,7 +52,7 @@ fn write_addition(edit out: List<u8>, entry: Entry) {
   for key, group in groups {
     prove group.label.bytes == label_of(entry.fields, key)
     prove group.added.keys() == values_of(entry.fields, key)
-    write_values(edit out, group.label, group.added)
+    if entry.dialect.allows_in_addition(key) { write_values(edit out, group.label, group.added) }
   }
 }
 
