@@ -209,5 +209,6 @@ test "the damage reaches every problem that one file can have" {
     :split_naming,
     :early_reference,
     :rewritten_naming,
+    :edited_member_of,
   ]
 }
