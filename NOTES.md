@@ -90,6 +90,13 @@
 - A reserved attribute can still be a naming value, as in `name=Ann`. A rename's checks and its
   `deleteoldrdn` then treat it as any other.
 
+### Slips
+- These are refused after every other fault, in this order, and with any options. Each refusal gives
+  the first entry at fault in the copy.
+  1. An entry's `memberOf` names other groups than in the export, or a new entry has one. Its values
+     are one set, whatever their options. They're matched as names, and a renamed group's old and
+     new names are one. A value that isn't a name is compared byte for byte.
+
 ### Reading
 - Files are UTF-8, with LF or CR LF, and may begin with a byte order mark. `version: 1` is optional.
 - A file whose last line has no line break is refused before any other fault in it is looked for.

@@ -83,6 +83,9 @@ any options, and editing one isn't a change. The same goes for the IDs, `entryUU
 With such an export, `pwdLastSet`, `lockoutTime` and `primaryGroupID` can be edited, but are left out
 of additions. So a new entry, or one that the reversal adds back, gets them in a second run.
 
+To change someone's groups, edit the groups, and leave `memberOf` as it was exported, even if a group
+is deleted. A copy that changes which groups it names is refused, and so is a new entry that has it.
+
 The lists are fixed, and haven't been tried on a server. A directory that reserves some other
 attribute will refuse a record that has it, so leave that out of the export.
 
@@ -171,6 +174,8 @@ Given the entries that were read from them, with just their IDs and reserved val
   - The changes or the reversal would delete an entry that still has another under it, as far as
     the files show.
   - An edited attribute is both with and without `;binary` in one file's entry.
+  - The copy changes which groups a `memberOf` names. That the check finds just those changes is
+    only tested.
 
 And for each line that's written:
 
@@ -229,5 +234,6 @@ the reversal can't restore what the export left out, such as a deleted account's
 - Which value is an entry's ID, and that IDs are never written ([tests/ids.tests](tests/ids.tests)).
 - Which attributes are left to the directory, and that they're never written. Drawn reorganizations
   give the same files with and without reserved values ([tests/reserved.tests](tests/reserved.tests)).
+- Which edits of `memberOf` are refused ([tests/memberships.tests](tests/memberships.tests)).
 - The C interface and the small caller, with several threads, large files and a kill while it saves
   (the scripts in [test/](test), which need cc and python3).

@@ -60,7 +60,7 @@ fn Side.missing_or_renamed(self) -> List<read Entry> {
 }
 
 // Blames the first entry in the file that's at fault.
-fn refuse_first(directory: Directory, problem: Problem, is_at_fault: pure fn(Entry) -> Bool)
+pub fn refuse_first(directory: Directory, problem: Problem, is_at_fault: pure fn(Entry) -> Bool)
     fails Refusal {
   claim fails == any entry in directory.entries { is_at_fault(entry) }
   claim if fails refusal { directory.is_blamed_by(refusal) }

@@ -20,7 +20,15 @@ pub type Dialect = standard | active_directory
 
 // A directory may check that each value of a reference names an entry that it has. Only the
 // directory may write an attribute that's reserved.
-type Role = password | reference | uuid | guid | reserved | reserved_by_active_directory | other
+type Role =
+  | password
+  | reference
+  | uuid
+  | guid
+  | member_of
+  | reserved
+  | reserved_by_active_directory
+  | other
 
 fn role_of(name: Str) -> Role {
   match name {
@@ -28,6 +36,7 @@ fn role_of(name: Str) -> Role {
     "member" | "uniquemember" | "manager" | "owner" | "managedby" => :reference
     "entryuuid" => :uuid
     "objectguid" => :guid
+    "memberof" => :member_of
     _ if reserved_everywhere.has(name) => :reserved
     _ if reserved_by_active_directory.has(name) => :reserved_by_active_directory
     else => :other
@@ -35,8 +44,8 @@ fn role_of(name: Str) -> Role {
 }
 
 const reserved_everywhere: List<Text> = [
-  "createtimestamp", "creatorsname", "entrycsn", "entrydn", "hassubordinates", "memberof",
-  "modifiersname", "modifytimestamp", "numsubordinates", "pwdchangedtime", "structuralobjectclass",
+  "createtimestamp", "creatorsname", "entrycsn", "entrydn", "hassubordinates", "modifiersname",
+  "modifytimestamp", "numsubordinates", "pwdchangedtime", "structuralobjectclass",
   "subschemasubentry",
 ]
 
@@ -113,7 +122,7 @@ pub fn Field.reference(self) -> Name? {
 }
 
 pub fn Field.is_reserved(self, dialect: Dialect) -> Bool {
-  @attribute.role == :reserved
+  @attribute.role is :member_of | :reserved
     or (@attribute.role == :reserved_by_active_directory and dialect == :active_directory)
 }
 
@@ -190,6 +199,12 @@ pub fn Entry.has_naming_values(self) -> Bool {
 }
 
 pub fn Entry.has_password(self) -> Bool { @fields.any(field => field.attribute.role == :password) }
+
+pub fn Entry.member_of(self) -> List<[u8]> {
+  @reserved_fields.filter_map(field => {
+    if field.attribute.role == :member_of { field.value[..] } else { none }
+  })
+}
 
 // Returns the keys of the entries that it refers to.
 pub fn Entry.named_keys(self) -> List<List<u8>> {

@@ -11,6 +11,7 @@ import ./names { Name }
 import ./plans { Plan }
 import ./refusals { Refusal }
 import ./renames { Renames }
+import ./slips { Edit }
 import ./writing
 
 pub data ChangeFiles {
@@ -64,12 +65,17 @@ export fn compare_with(original: [u8], edited: [u8], options: Options) -> Change
     fails refusal
   }
 
-  // Two that can are only refused if there's no safe plan. Otherwise the changes are a plan that
-  // makes the copy, the reversal is one that restores the export, and the counts are exact.
+  // Two that can are only refused for a slip, or if there's no safe plan. Otherwise the changes are
+  // a plan that makes the copy, the reversal is one that restores the export, and the counts are
+  // exact.
   claim if read_both(original, edited) returns (was, wanted)
       and Renames.between(was, wanted, options.follows_renames) returns forward
       and forward.opposite(was, wanted) returns back {
-    fails == (checks.has_no_plan(was, wanted, forward, back) or forward.merge_entries_of(was))
+    fails
+        == (checks.has_no_plan(was, wanted, forward, back)
+          or forward.merge_entries_of(was)
+          or (forward.applied_to(was, wanted) returns renamed
+            and Edit { renamed, edited: wanted, forward, back }.has_slip()))
       and if succeeds
           and forward.applied_to(was, wanted) returns moved
           and Plan.between(moved, wanted, forward) returns steps {
@@ -118,10 +124,12 @@ export fn compare_with(original: [u8], edited: [u8], options: Options) -> Change
 
   (before, after) = read_both(original, edited)
   renames = Renames.between(before, after, options.follows_renames)
-  checks.refuse_unsafe(before, after, renames, renames.opposite(before, after))
+  opposite = renames.opposite(before, after)
+  checks.refuse_unsafe(before, after, renames, opposite)
   leavers = if options.deletions_first { plans.leavers_of(before, after, renames) } else { [] }
   spec exported = before
   moved = renames.applied_to(before, after)
+  Edit { renamed: moved, edited: after, forward: renames, back: opposite }.refuse_slips()
   plan = Plan.between(moved, after, renames)
   added = plan.added_count()
   modified = plan.modified.size

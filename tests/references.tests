@@ -45,6 +45,7 @@ fn draw_tree(edit rng: Rng) -> Tree {
     for _ in 0..rng.between(0, most_values) {
       other = pick(edit rng, places)
       label = pick(edit rng, checked_labels + other_labels)
+      if label == "memberOf" and entry.presence == :copy_only { continue }  // That's refused.
       exports.add_line(edit entry.record, label, spelling.spell(other, edit rng), plain_style)
       if checked_labels.has(label) { entry.named.push(other) }
     }

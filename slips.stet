@@ -1,0 +1,47 @@
+// Refuses a copy whose changes a directory would accept, though they don't do what staff meant.
+
+import ./checks { refuse_first }
+import ./directories { Directory }
+import ./entries { Entry }
+import ./names { Name }
+import ./refusals { Refusal }
+import ./renames { Renames }
+
+// `renamed` is the export as it stands after the renames, so its entries match the copy's by name.
+pub data Edit {
+  renamed: read Directory,
+  edited: read Directory,
+  forward: read Renames,
+  back: read Renames,
+}
+
+pub fn Edit.refuse_slips(self) fails Refusal {
+  claim fails == @has_slip()
+  claim if fails refusal { @edited.is_blamed_by(refusal) }
+
+  refuse_first(@edited, :edited_member_of, entry => @changes_groups_of(entry))
+}
+
+pub spec fn Edit.has_slip(self) -> Bool {
+  any entry in @edited.entries { @changes_groups_of(entry) }
+}
+
+// `memberOf` is never written, so an edit to it would be lost with no sign.
+fn Edit.changes_groups_of(self, entry: Entry) -> Bool {
+  before = @renamed.find(entry.name)?.member_of() else []
+  after = entry.member_of()
+  before != after and @groups_in(before) != @groups_in(after)
+}
+
+// A value that isn't a name was still meant for a group.
+type Group = key(List<u8>) | malformed(List<u8>)
+
+fn Edit.groups_in(self, values: [[u8]]) -> Set<Group> {
+  Set.of(values.map(value => @group_named(value) else :malformed(value)))
+}
+
+// Going back first also finds the new name for one that's only half renamed.
+fn Edit.group_named(self, value: [u8]) -> Group? {
+  name = try Name.parse(try value.utf8())
+  Group.key(@forward.new_name(@back.new_name(name)).key)
+}
