@@ -210,5 +210,6 @@ test "the damage reaches every problem that one file can have" {
     :early_reference,
     :rewritten_naming,
     :edited_member_of,
+    :names_leaver,
   ]
 }
