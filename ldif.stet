@@ -122,6 +122,19 @@ export fn compare_with(original: [u8], edited: [u8], options: Options) -> Change
       and (every step in steps.leaving { not wanted.has_id_of(step.entry) })
   }
 
+  // No entry in the copy names one that's deleted.
+  claim if succeeds
+      and read_both(original, edited) returns (was, wanted)
+      and Renames.between(was, wanted, options.follows_renames) returns forward {
+    every leaver in was.entries {
+      if plans.is_leaver(leaver, wanted, forward) {
+        every entry in wanted.entries {
+          not entry.named_keys().has(forward.new_key(leaver.name.key))
+        }
+      }
+    }
+  }
+
   (before, after) = read_both(original, edited)
   renames = Renames.between(before, after, options.follows_renames)
   opposite = renames.opposite(before, after)

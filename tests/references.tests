@@ -2,6 +2,7 @@
 
 import random { Rng }
 import /ldif { Options }
+import /refusals { Refusal }
 import ./exports { plain_style }
 import ./plain_names { Pair, Place }
 import ./server
@@ -26,7 +27,9 @@ fn draw_child(parent: Place, edit rng: Rng) -> Place {
   parent + [[Pair { kind: "cn", value: [pick(edit rng, "abcdef".bytes)] }]]
 }
 
-fn draw_tree(edit rng: Rng) -> Tree {
+fn is_leaver(tree: Tree, place: Place) -> Bool { tree.get(place)?.presence == :export_only }
+
+fn draw_tree(edit rng: Rng, may_name_leavers: Bool = false) -> Tree {
   var tree = Tree()
   usual = pick(edit rng, [Presence.export_only, :copy_only])
   for _ in 0..rng.below(16) {
@@ -39,16 +42,20 @@ fn draw_tree(edit rng: Rng) -> Tree {
   places = tree.keys() + [draw_child([], edit rng)]
   most_values = rng.between(1, 4)
   for place in tree.keys() {
-    edit entry = tree[place]
+    var entry = copy tree[place]
     exports.add_line(edit entry.record, "dn", spelling.spell(place, edit rng), plain_style)
     exports.add_line(edit entry.record, "owner", pick(edit rng, non_names), plain_style)
     for _ in 0..rng.between(0, most_values) {
       other = pick(edit rng, places)
       label = pick(edit rng, checked_labels + other_labels)
       if label == "memberOf" and entry.presence == :copy_only { continue }  // That's refused.
+      is_slip = checked_labels.has(label) and is_leaver(tree, other) and not is_leaver(tree, place)
+      if is_slip and not may_name_leavers { continue }
       exports.add_line(edit entry.record, label, spelling.spell(other, edit rng), plain_style)
       if checked_labels.has(label) { entry.named.push(other) }
     }
+
+    tree[place] = entry
   }
 
   tree
@@ -137,4 +144,23 @@ test "an entry is added after its parent, and outside a ring after those that it
 test "the drawn trees often have rings, and often need another order" {
   outcomes = List.filled_by(300, seed => check_drawn_references(u32(seed))).flatten()
   for outcome in Outcome.all { expect outcomes.count(other => other == outcome) >= 10 }
+}
+
+test "the first entry in the copy to name a leaver is refused" (seed: u32, options: Options) {
+  var rng = random.new(seed), line = 2
+  tree = draw_tree(edit rng, may_name_leavers: true)
+  original = file_of(tree, :export_only)
+  edited = file_of(tree, :copy_only)
+  for place, entry in tree {
+    if is_leaver(tree, place) { continue }
+    if entry.named.any(other => is_leaver(tree, other)) {
+      refusal = Refusal { file: :edited, line, problem: :names_leaver }
+      expect ldif.compare_with(original, edited, options) fails refusal
+      return
+    }
+
+    line += entry.record.count(byte => byte == '\n') + 1
+  }
+
+  _ = ldif.compare_with(original, edited, options)
 }

@@ -156,6 +156,15 @@ fn Way.is_bad_rename(self, entry: Entry, checks_members: Bool) -> Bool {
     or 0 < left.count(pair => same.values.has(pair)) < left.size
 }
 
+// Returns the second file without its references to the entries that are deleted.
+fn Way.tidied_end(self) -> List<Entry> {
+  deleted = @start.filter(entry => @is_missing(entry)).map(entry => @new_place(entry.place))
+  @end.map(entry => Entry {
+    ..entry,
+    members: entry.members.filter(place => not deleted.has(place)),
+  })
+}
+
 fn spell(place: Place, is_odd: Bool) -> Text {
   components = place.reversed().map(pairs => {
     pairs.map(pair => "{pair.kind}={pair.value.utf8_lossy()}").join("+")
@@ -184,7 +193,8 @@ fn file_of(entries: [Entry], edit rng: Rng, may_respell: fn(Place) -> Bool) -> T
 // Returns the files of a careful reorganization. Each entry has the line `objectClass: top`.
 pub fn draw_texts(seed: u32) -> (Text, Text) {
   var author = Author { rng: random.new(seed), is_careful: true }
-  (before, after) = author.draw_files()
+  (before, drawn) = author.draw_files()
+  after = Way { start: before, end: drawn }.tidied_end()
   (file_of(before, edit author.rng, _ => false), file_of(after, edit author.rng, _ => false))
 }
 
@@ -339,7 +349,8 @@ fn check_reorganization(seed: u32, is_careful: Bool, follows_renames: Bool) -> P
   check_files(before, after, edit author, follows_renames)
 }
 
-// Returns the problem if the files were refused.
+// Returns the problem if the files were refused. A copy that's only refused for naming a leaver is
+// tidied, and tried again.
 fn check_files(
   before: [Entry],
   after: [Entry],
@@ -354,15 +365,21 @@ fn check_files(
     file_of(after, edit author.rng, place => follows_renames and back.new_place(place) != place)
 
   has_fault = forward.has_fault(true) or back.has_fault(follows_renames)
+  tidied = forward.tidied_end()
   deleting_first = Options { follows_renames, deletions_first: true }
   files = ldif.compare_with(original, edited, Options { follows_renames }) catch refusal {
-    expect has_fault and not author.is_careful
     expect ldif.compare_with(original, edited, deleting_first) fails refusal
+    if refusal.problem == :names_leaver {
+      expect not has_fault and tidied != after
+      return check_files(before, tidied, edit author, follows_renames)
+    }
+
+    expect has_fault and not author.is_careful
     return refusal.problem
   }
 
   expect_made_and_undone(forward, back, files, follows_renames)
-  expect not has_fault
+  expect not has_fault and tidied == after
 
   reordered = ldif.compare_with(original, edited, deleting_first)
   expect_made_and_undone(forward, back, reordered, follows_renames)
