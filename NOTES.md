@@ -25,6 +25,7 @@
 9. In the changes, outside a ring, an entry is added only once the renamed entries that it names
    have their new names.
 10. The directory ends up the same with `deletions_first` as without it.
+11. After the changes, no entry in the copy names one that they deleted.
 
 ## Other rules
 
@@ -96,6 +97,7 @@
   1. An entry's `memberOf` names other groups than in the export, or a new entry has one. Its values
      are one set, whatever their options. They're matched as names, and a renamed group's old and
      new names are one. A value that isn't a name is compared byte for byte.
+  2. An entry names one that's deleted, by the name that it has after any renames above it.
 
 ### Reading
 - Files are UTF-8, with LF or CR LF, and may begin with a byte order mark. `version: 1` is optional.

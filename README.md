@@ -52,6 +52,9 @@ int main(void) {
   that a file adds lead back to one another by those names and by their parents, as when two groups
   name each other or one names its own child. Parents still come first, but the references within a
   ring may be out of order, and a directory that checks them will refuse the record.
+- Remove a leaver from those five attributes throughout the copy, or it's refused. That's how the
+  reversal knows to put her back in her groups. **Groups outside the export aren't restored.** A
+  reference to an entry that's in neither file is allowed.
 - The reversal is for a directory that has had all of the changes. If only the first n records were
   applied, apply just its last n.
 - Set a password in the directory itself, unless the entry is new or the export shows its
@@ -148,6 +151,7 @@ Given the entries that were read from them, with just their IDs and reserved val
 - The changes add, modify and delete exactly the entries that still differ after the renames. The
   reversal has the opposite steps, last first, and the four counts are those of the records. Both
   files are laid out, byte for byte, as [layout.stet](layout.stet) says.
+- No entry in the copy names one that the changes delete.
 - An addition has each of its entry's values once, apart from those that additions leave out. A
   modification leaves exactly the values that are wanted, and never adds one that's there or deletes
   one that isn't.
@@ -176,6 +180,7 @@ Given the entries that were read from them, with just their IDs and reserved val
   - An edited attribute is both with and without `;binary` in one file's entry.
   - The copy changes which groups a `memberOf` names. That the check finds just those changes is
     only tested.
+  - An entry in the copy names one that would be deleted.
 
 And for each line that's written:
 

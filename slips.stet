@@ -20,10 +20,11 @@ pub fn Edit.refuse_slips(self) fails Refusal {
   claim if fails refusal { @edited.is_blamed_by(refusal) }
 
   refuse_first(@edited, :edited_member_of, entry => @changes_groups_of(entry))
+  @refuse_named_leavers()
 }
 
 pub spec fn Edit.has_slip(self) -> Bool {
-  any entry in @edited.entries { @changes_groups_of(entry) }
+  any entry in @edited.entries { @changes_groups_of(entry) or @names_leaver(entry) }
 }
 
 // `memberOf` is never written, so an edit to it would be lost with no sign.
@@ -44,4 +45,34 @@ fn Edit.groups_in(self, values: [[u8]]) -> Set<Group> {
 fn Edit.group_named(self, value: [u8]) -> Group? {
   name = try Name.parse(try value.utf8())
   Group.key(@forward.new_name(@back.new_name(name)).key)
+}
+
+// A directory may drop such a reference by itself, and the reversal wouldn't put it back.
+fn Edit.refuse_named_leavers(self) fails Refusal {
+  claim fails == any entry in @edited.entries { @names_leaver(entry) }
+  claim if fails refusal { @edited.is_blamed_by(refusal) }
+
+  leavers = @leaver_keys()
+  if leavers.is_empty() { return }
+  refuse_first(@edited, :names_leaver, entry => entry.named_keys().any(key => leavers.has(key)))
+}
+
+fn Edit.leaver_keys(self) -> Set<List<u8>> {
+  claim every key: List<u8> { result.has(key) == @deletes(key) }
+
+  var keys = Set<List<u8>>()
+  is_missing = @renamed.missing_from(@edited)
+  for i, entry in @renamed.entries {
+    if is_missing[i] { keys.add(entry.name.key) }
+  }
+
+  keys
+}
+
+spec fn Edit.names_leaver(self, entry: Entry) -> Bool {
+  any key in entry.named_keys() { @deletes(key) }
+}
+
+spec fn Edit.deletes(self, key: [u8]) -> Bool {
+  any entry in @renamed.entries { entry.name.key == key and not @edited.has(entry.name) }
 }
