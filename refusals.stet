@@ -41,6 +41,7 @@ pub table Problem    | explanation: Str {
   rewritten_naming   | "this entry is named by a reference that's rewritten; rename it in another run"
   edited_member_of   | "memberOf has to stay as it was exported; edit the group instead"
   names_leaver       | "this entry names one that the edited copy deletes; remove that reference too"
+  lost_id            | "keep the export's ID if this is the same entry, and otherwise use two runs"
 }
 
 // Lines count from 1. A folded line has the number of its first part, unless the file stops inside

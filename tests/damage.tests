@@ -211,5 +211,6 @@ test "the damage reaches every problem that one file can have" {
     :rewritten_naming,
     :edited_member_of,
     :names_leaver,
+    :lost_id,
   ]
 }

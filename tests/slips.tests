@@ -21,3 +21,20 @@ test "a group may name someone who's in neither file" {
   edited = file([sales, desk.replace("Ann Lee,ou=Sales", "Zoe")])
   expect counts(compare(file([sales, ann, desk]), edited)) == "+0 ~1 -1 >0"
 }
+
+const account: Text = "dn: uid=desk,dc=x\n"
+const anns_account: Text = "{account}entryUUID: 1\ncn: Ann\n"
+
+test "a joiner can't take over a leaver's account" {
+  edited = "{account}{each("", "entryUUID: 9\n")}cn: Cy\n"
+  expect refusal(anns_account, edited, each_option()) == (:edited, 1, :lost_id)
+}
+
+test "an entry is still modified if it keeps its ID, or had none" {
+  expect counts(compare(anns_account, anns_account.replace("Ann", "Cy"))) == "+0 ~1 -0 >0"
+  expect counts(compare("{account}cn: Ann\n", "{account}cn: Cy\n")) == "+0 ~1 -0 >0"
+}
+
+test "a copy that only drops an ID changes nothing" {
+  expect counts(compare(anns_account, "{account}cn: Ann\n")) == "+0 ~0 -0 >0"
+}
