@@ -135,6 +135,23 @@ export fn compare_with(original: [u8], edited: [u8], options: Options) -> Change
     }
   }
 
+  // An entry with an ID is only modified to match an entry that has the same ID.
+  claim if succeeds
+      and read_both(original, edited) returns (was, wanted)
+      and Renames.between(was, wanted, options.follows_renames) returns forward
+      and forward.applied_to(was, wanted) returns moved
+      and Plan.between(moved, wanted, forward) returns steps {
+    every step in steps.modified {
+      every entry in was.entries {
+        if entry.id() is not none and forward.new_key(entry.name.key) == step.name.key {
+          any other in wanted.entries {
+            other.name.key == step.name.key and other.id() == entry.id()
+          }
+        }
+      }
+    }
+  }
+
   (before, after) = read_both(original, edited)
   renames = Renames.between(before, after, options.follows_renames)
   opposite = renames.opposite(before, after)

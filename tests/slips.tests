@@ -38,3 +38,30 @@ test "an entry is still modified if it keeps its ID, or had none" {
 test "a copy that only drops an ID changes nothing" {
   expect counts(compare(anns_account, "{account}cn: Ann\n")) == "+0 ~0 -0 >0"
 }
+
+// The lines that an entry may have, and the ID that they give it.
+const id_lines: List<(Text, Int?)> = [
+  ("", none),
+  ("entryUUID: 1\n", 1),
+  ("OBJECTGUID;binary: 1\n", 1),
+  ("objectGUID: 9\n", 9),
+  ("objectGUID: 9\nentryUUID: 1\n", 1),
+]
+
+test "an entry is refused just if it would be modified without its ID, even in a renamed unit" {
+  (old_lines, old_id) = each(id_lines)
+  (new_lines, new_id) = each(id_lines)
+  (extra, is_edited) = each(("", false), ("entryCSN: 7\n", false), ("sn: Lee\n", true))
+  unit = each("Sales", "Trade")
+  options = each_option()
+
+  person = "{sales}\ndn: cn=Ann,ou=Sales,dc=x\nmanager: cn=Zoe,ou=Sales,dc=x\n"
+  edited = (person + new_lines + extra).replace("Sales", unit)
+  is_modified = is_edited or (unit == "Trade" and not options.follows_renames)
+  found = refusal(person + old_lines, edited, options)
+  if is_modified and old_id is not none and new_id != old_id {
+    expect found == (:edited, 5, :lost_id)
+  } else {
+    expect found is none
+  }
+}
