@@ -98,6 +98,9 @@
      are one set, whatever their options. They're matched as names, and a renamed group's old and
      new names are one. A value that isn't a name is compared byte for byte.
   2. An entry names one that's deleted, by the name that it has after any renames above it.
+  3. An entry needs a modification, and has an ID in the export that isn't its ID in the copy. So an
+     `objectGUID` won't do beside a new `entryUUID`. With `follows_renames`, a rewritten reference
+     needs no modification.
 
 ### Reading
 - Files are UTF-8, with LF or CR LF, and may begin with a byte order mark. `version: 1` is optional.

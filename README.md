@@ -105,6 +105,9 @@ For Active Directory, ask for `objectGUID` instead.
 - **A new person's entry must never keep someone else's ID.** If you start from another entry,
   remove its `entryUUID` and `objectGUID` lines. A repeated ID is refused, but typing over a leaver's
   entry is a rename, which gives the new person the leaver's account and password.
+- **An entry that you edit must keep its ID,** or it's refused. So a joiner who's to have a leaver's
+  whole name takes two runs: delete in one, and add in the next. That can't be checked if the export
+  has no IDs.
 - To rename or move an entry, keep its ID and edit its `dn:` line. Edit the value that it's named by
   too, such as `cn`, and the names of the entries under it, and the references to any of them.
 - A name can't pass from one entry to another in one run. Free it in one, and take it in the next.
@@ -152,6 +155,7 @@ Given the entries that were read from them, with just their IDs and reserved val
   reversal has the opposite steps, last first, and the four counts are those of the records. Both
   files are laid out, byte for byte, as [layout.stet](layout.stet) says.
 - No entry in the copy names one that the changes delete.
+- An entry with an ID is only modified to match an entry of the copy that has the same ID.
 - An addition has each of its entry's values once, apart from those that additions leave out. A
   modification leaves exactly the values that are wanted, and never adds one that's there or deletes
   one that isn't.
@@ -181,6 +185,7 @@ Given the entries that were read from them, with just their IDs and reserved val
   - The copy changes which groups a `memberOf` names. That the check finds just those changes is
     only tested.
   - An entry in the copy names one that would be deleted.
+  - An entry to be modified has an ID in the export, and lacks it in the copy.
 
 And for each line that's written:
 

@@ -122,34 +122,14 @@ export fn compare_with(original: [u8], edited: [u8], options: Options) -> Change
       and (every step in steps.leaving { not wanted.has_id_of(step.entry) })
   }
 
-  // No entry in the copy names one that's deleted.
-  claim if succeeds
-      and read_both(original, edited) returns (was, wanted)
-      and Renames.between(was, wanted, options.follows_renames) returns forward {
-    every leaver in was.entries {
-      if plans.is_leaver(leaver, wanted, forward) {
-        every entry in wanted.entries {
-          not entry.named_keys().has(forward.new_key(leaver.name.key))
-        }
-      }
-    }
-  }
-
-  // An entry with an ID is only modified to match an entry that has the same ID.
+  // No entry in the copy names one that's deleted, and no account passes to someone without its ID.
   claim if succeeds
       and read_both(original, edited) returns (was, wanted)
       and Renames.between(was, wanted, options.follows_renames) returns forward
       and forward.applied_to(was, wanted) returns moved
       and Plan.between(moved, wanted, forward) returns steps {
-    every step in steps.modified {
-      every entry in was.entries {
-        if entry.id() is not none and forward.new_key(entry.name.key) == step.name.key {
-          any other in wanted.entries {
-            other.name.key == step.name.key and other.id() == entry.id()
-          }
-        }
-      }
-    }
+    slips.names_no_leaver(was, wanted, forward)
+      and slips.modifies_by_id(steps, was, wanted, forward)
   }
 
   (before, after) = read_both(original, edited)
@@ -159,8 +139,10 @@ export fn compare_with(original: [u8], edited: [u8], options: Options) -> Change
   leavers = if options.deletions_first { plans.leavers_of(before, after, renames) } else { [] }
   spec exported = before
   moved = renames.applied_to(before, after)
-  Edit { renamed: moved, edited: after, forward: renames, back: opposite }.refuse_slips()
+  edits = Edit { renamed: moved, edited: after, forward: renames, back: opposite }
+  edits.refuse_slips()
   plan = Plan.between(moved, after, renames)
+  proof edits.does_no_harm(plan, exported)
   added = plan.added_count()
   modified = plan.modified.size
   deleted = plan.leaving.size

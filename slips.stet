@@ -1,9 +1,13 @@
 // Refuses a copy whose changes a directory would accept, though they don't do what staff meant.
 
+part proofs/slips
+
 import ./checks { refuse_first }
 import ./directories { Directory }
-import ./entries { Entry }
+import ./entries { Entry, same_values }
+import ./modifications { Modification }
 import ./names { Name }
+import ./plans { Plan, is_leaver }
 import ./refusals { Refusal }
 import ./renames { Renames }
 
@@ -21,10 +25,13 @@ pub fn Edit.refuse_slips(self) fails Refusal {
 
   refuse_first(@edited, :edited_member_of, entry => @changes_groups_of(entry))
   @refuse_named_leavers()
+  refuse_first(@edited, :lost_id, entry => @takes_over_account(entry))
 }
 
 pub spec fn Edit.has_slip(self) -> Bool {
-  any entry in @edited.entries { @changes_groups_of(entry) or @names_leaver(entry) }
+  any entry in @edited.entries {
+    @changes_groups_of(entry) or @names_leaver(entry) or @modifies_without_id(entry)
+  }
 }
 
 // `memberOf` is never written, so an edit to it would be lost with no sign.
@@ -75,4 +82,46 @@ spec fn Edit.names_leaver(self, entry: Entry) -> Bool {
 
 spec fn Edit.deletes(self, key: [u8]) -> Bool {
   any entry in @renamed.entries { entry.name.key == key and not @edited.has(entry.name) }
+}
+
+// A joiner who's written under a leaver's name would get her account, along with its password.
+fn Edit.takes_over_account(self, entry: Entry) -> Bool {
+  claim result == @modifies_without_id(entry)
+
+  before = @renamed.find(entry.name) else return false
+  if before.id() is none or before.id() == entry.id() { return false }
+  Modification.between(before.fields, entry.fields) is not none
+}
+
+spec fn Edit.modifies_without_id(self, entry: Entry) -> Bool {
+  any other in @renamed.entries {
+    other.name.key == entry.name.key
+      and other.id() is not none
+      and other.id() != entry.id()
+      and not same_values(other.fields, entry.fields)
+  }
+}
+
+pub spec fn names_no_leaver(original: Directory, edited: Directory, renames: Renames) -> Bool {
+  every leaver in original.entries {
+    if is_leaver(leaver, edited, renames) {
+      every entry in edited.entries { not entry.named_keys().has(renames.new_key(leaver.name.key)) }
+    }
+  }
+}
+
+// Whether each entry with an ID is only modified to match one that has the same ID.
+pub spec fn modifies_by_id(
+  plan: Plan,
+  original: Directory,
+  edited: Directory,
+  renames: Renames,
+) -> Bool {
+  every step in plan.modified {
+    every entry in original.entries {
+      if entry.id() is not none and renames.new_key(entry.name.key) == step.name.key {
+        any other in edited.entries { other.name.key == step.name.key and other.id() == entry.id() }
+      }
+    }
+  }
 }

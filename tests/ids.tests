@@ -42,7 +42,7 @@ test "an entry with only IDs may stay, but can't be added or deleted" {
   bare = "dn: cn=Ann\nentryUUID: 1\n{each("", "objectGUID: 2\n")}"
   expect compare(bare, nothing) fails Refusal { file: :original, line: 1, problem: :only_ids }
   expect compare(nothing, bare) fails Refusal { file: :edited, line: 1, problem: :only_ids }
-  expect compare(bare, bare).modified == 0 and compare(bare, ann).modified == 1
+  expect compare(bare, bare).modified == 0 and compare(bare, "{bare}cn: Ann\n").modified == 1
 }
 
 test "changetype: add is still only ignored straight after dn:" {

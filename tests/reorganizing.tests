@@ -165,6 +165,18 @@ fn Way.tidied_end(self) -> List<Entry> {
   })
 }
 
+// Whether an entry would be modified to match one that lacks its ID.
+fn Way.loses_id(self, follows_renames: Bool) -> Bool {
+  @start.any(entry => {
+    other = @end.first_where(other => other.place == @new_place(entry.place)) else return false
+    members =
+      entry.members.map(place => if follows_renames { @new_place(place) } else { copy place })
+    entry.id is not none
+      and entry.id != other.id
+      and (Set.of(entry.values) != Set.of(other.values) or Set.of(members) != Set.of(other.members))
+  })
+}
+
 fn spell(place: Place, is_odd: Bool) -> Text {
   components = place.reversed().map(pairs => {
     pairs.map(pair => "{pair.kind}={pair.value.utf8_lossy()}").join("+")
@@ -374,12 +386,13 @@ fn check_files(
       return check_files(before, tidied, edit author, follows_renames)
     }
 
-    expect has_fault and not author.is_careful
+    expect not author.is_careful and has_fault == (refusal.problem != :lost_id)
+    expect has_fault or (tidied == after and forward.loses_id(follows_renames))
     return refusal.problem
   }
 
   expect_made_and_undone(forward, back, files, follows_renames)
-  expect not has_fault and tidied == after
+  expect not has_fault and tidied == after and not forward.loses_id(follows_renames)
 
   reordered = ldif.compare_with(original, edited, deleting_first)
   expect_made_and_undone(forward, back, reordered, follows_renames)
