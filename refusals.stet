@@ -42,6 +42,7 @@ pub table Problem    | explanation: Str {
   edited_member_of   | "memberOf has to stay as it was exported; edit the group instead"
   names_leaver       | "this entry names one that the edited copy deletes; remove that reference too"
   lost_id            | "keep the export's ID if this is the same entry, and otherwise use two runs"
+  garbled_text       | "a new name or password here decodes to binary; plain text takes one colon"
 }
 
 // Lines count from 1. A folded line has the number of its first part, unless the file stops inside

@@ -212,5 +212,6 @@ test "the damage reaches every problem that one file can have" {
     :edited_member_of,
     :names_leaver,
     :lost_id,
+    :garbled_text,
   ]
 }

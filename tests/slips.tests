@@ -65,3 +65,31 @@ test "an entry is refused just if it would be modified without its ID, even in a
     expect found is none
   }
 }
+
+const hashed: Text = "{ann}userPassword:: e1NTSEF9YWJj\n"
+const typed_over: Text = "{ann}userPassword:: Welcome1\n"
+
+test "text that's typed over base64 is refused" {
+  edited = each(typed_over, "{hashed}sn:: Anderson\n")
+  expect refusal(hashed, edited, each_option()) == (:edited, 1, :garbled_text)
+}
+
+test "a binary password in the export can be changed, and is put back" {
+  files = compare(typed_over, hashed)
+  expect counts(files) == "+0 ~1 -0 >0"
+  expect files.undo.ends_with(": \{SSHA}abc\n-\nadd: userPassword\nuserPassword:: Welcome1\n-\n")
+}
+
+test "a password with one colon is set, and undone" {
+  files = compare(hashed, "{ann}userPassword: Welcome1\n")
+  expect counts(files) == "+0 ~1 -0 >0"
+  expect files.undo.ends_with("d: Welcome1\n-\nadd: userPassword\nuserPassword: \{SSHA}abc\n-\n")
+}
+
+test "text may be in base64, and other attributes may be binary" {
+  (label, value) = each(("sn", "TcO8bGxlcg=="), ("description", "AP8="))
+  files = compare(hashed, "{hashed}{label}:: {value}\n")
+  expect counts(files) == "+0 ~1 -0 >0"
+  expect files.changes.ends_with("modify\nadd: {label}\n{label}:: {value}\n-\n")
+  expect files.undo.ends_with("modify\ndelete: {label}\n{label}:: {value}\n-\n")
+}
