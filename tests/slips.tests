@@ -1,7 +1,11 @@
 // Edits that a directory would accept, though they don't do what staff meant.
 
+import codec
+import random
 import /ldif { Options, compare }
 import ./renaming { counts, file, refusal }
+import ./reserved { draw_spelling }
+import ./spelling { pick }
 
 const ann: Text = "dn: cn=Ann Lee,ou=Sales,dc=x\nentryUUID: 1\ncn: Ann Lee\n"
 const sales: Text = "dn: ou=Sales,dc=x\nentryUUID: 2\nou: Sales\n"
@@ -92,4 +96,47 @@ test "text may be in base64, and other attributes may be binary" {
   expect counts(files) == "+0 ~1 -0 >0"
   expect files.changes.ends_with("modify\nadd: {label}\n{label}:: {value}\n-\n")
   expect files.undo.ends_with("modify\ndelete: {label}\n{label}:: {value}\n-\n")
+}
+
+test "a rename can't bring in a binary name, but a move may keep one" {
+  binary = "dn: cn=\\FF,ou=Sales,dc=x\nentryUUID: 1\ncn:: /w==\n"
+  expect refusal(ann, binary, each_option()) == (:edited, 1, :garbled_text)
+  expect counts(compare(binary, each(ann, binary.replace("Sales", "Trade")))) == "+0 ~0 -0 >1"
+}
+
+const text_attributes: List<Text> = ["userPassword", "cn", "sn", "givenName", "displayName"]
+const other_attributes: List<Text> = ["description", "cname", "description;cn", "authPassword"]
+
+test "a copy is refused just if it gives an entry a new name or password that isn't text" (
+  seed: u32,
+  options: Options,
+) {
+  var rng = random.new(seed), original = "", edited = "version: 1\n", faults = List<Int>()
+  values = [concat(["Zoë"]), concat(["Zo", [0xeb]]), rng.bytes(rng.below(7))]
+  for i in 0..4 {
+    name = "{pick(edit rng, ["ann", "old", "zoe"])}{i}"
+    var before = "\ndn: uid={name}\nuid: {name}\nentryUUID: {i}\nuserPassword;x-a: a\n"
+    var after = before.replace("old", "new")
+    (is_exported, is_copied) = (rng.chance(0.8), rng.chance(0.8))
+    for attribute in text_attributes + other_attributes {
+      if rng.chance(0.7) { continue }
+      value = pick(edit rng, values)
+      line = "{draw_spelling([attribute], edit rng)}:: {codec.base64(value)}\n"
+      (was_held, is_held) = (is_exported and rng.chance(0.7), is_copied and rng.chance(0.7))
+      if was_held { before.add(line) }
+      if is_held { after.add(line) }
+      if is_held and not was_held and text_attributes.has(attribute) and value.utf8() is none {
+        faults.push(edited.count("\n") + 2)
+      }
+    }
+
+    if is_exported { original.add(before) }
+    if is_copied { edited.add(after) }
+  }
+
+  if faults.first() is some(line) {
+    expect refusal(original, edited, options) == (:edited, line, :garbled_text)
+  } else {
+    expect refusal(original, edited, options) is none
+  }
 }
