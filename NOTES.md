@@ -101,6 +101,8 @@
   3. An entry needs a modification, and has an ID in the export that isn't its ID in the copy. So an
      `objectGUID` won't do beside a new `entryUUID`. With `follows_renames`, a rewritten reference
      needs no modification.
+  4. An entry gains a name or a password that isn't UTF-8, even by a rename. A value is new unless
+     the export has it in that entry and attribute, with the same options.
 
 ### Reading
 - Files are UTF-8, with LF or CR LF, and may begin with a byte order mark. `version: 1` is optional.

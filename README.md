@@ -59,6 +59,9 @@ int main(void) {
   applied, apply just its last n.
 - Set a password in the directory itself, unless the entry is new or the export shows its
   `userPassword`. One that's typed into the copy is otherwise refused.
+- Plain text takes one colon, so tell staff to remove the second when they type over a base64 value.
+  A new `userPassword`, `cn`, `sn`, `givenName` or `displayName` is refused unless it's UTF-8. **Typed
+  text can still pass as base64,** in any other attribute, or if it happens to decode to UTF-8.
 - A refusal has a `file`, a `line` and a `problem`. [refusals.stet](refusals.stet) lists them.
 - `ldif_same_name` says whether two names are of the same entry. It gives no answer if either is
   malformed, or isn't UTF-8.
@@ -186,6 +189,8 @@ Given the entries that were read from them, with just their IDs and reserved val
     only tested.
   - An entry in the copy names one that would be deleted.
   - An entry to be modified has an ID in the export, and lacks it in the copy.
+  - The copy gives an entry a new name or password that isn't UTF-8. That the check finds just those
+    values is only tested.
 
 And for each line that's written:
 
@@ -245,5 +250,7 @@ the reversal can't restore what the export left out, such as a deleted account's
 - Which attributes are left to the directory, and that they're never written. Drawn reorganizations
   give the same files with and without reserved values ([tests/reserved.tests](tests/reserved.tests)).
 - Which edits of `memberOf` are refused ([tests/memberships.tests](tests/memberships.tests)).
+- Which binary names and passwords are refused, and which fault is blamed if a copy has several
+  ([tests/slips.tests](tests/slips.tests)).
 - The C interface and the small caller, with several threads, large files and a kill while it saves
   (the scripts in [test/](test), which need cc and python3).

@@ -22,6 +22,7 @@ pub type Dialect = standard | active_directory
 // directory may write an attribute that's reserved.
 type Role =
   | password
+  | text
   | reference
   | uuid
   | guid
@@ -33,6 +34,7 @@ type Role =
 fn role_of(name: Str) -> Role {
   match name {
     "userpassword" => :password
+    "cn" | "sn" | "givenname" | "displayname" => :text
     "member" | "uniquemember" | "manager" | "owner" | "managedby" => :reference
     "entryuuid" => :uuid
     "objectguid" => :guid
@@ -119,6 +121,10 @@ pub data Field { attribute: Frozen<Attribute>, value: List<u8> }
 // Returns the name of the entry that it refers to. A value that isn't a name refers to none.
 pub fn Field.reference(self) -> Name? {
   if @attribute.role == :reference { Name.parse(try @value.utf8()) } else { none }
+}
+
+pub fn Field.is_garbled(self) -> Bool {
+  @attribute.role is :password | :text and @value.utf8() is none
 }
 
 pub fn Field.is_reserved(self, dialect: Dialect) -> Bool {

@@ -5,7 +5,7 @@ part proofs/slips
 import ./checks { refuse_first }
 import ./directories { Directory }
 import ./entries { Entry, same_values }
-import ./modifications { Modification }
+import ./modifications { Modification, missing_from }
 import ./names { Name }
 import ./plans { Plan, is_leaver }
 import ./refusals { Refusal }
@@ -26,11 +26,15 @@ pub fn Edit.refuse_slips(self) fails Refusal {
   refuse_first(@edited, :edited_member_of, entry => @changes_groups_of(entry))
   @refuse_named_leavers()
   refuse_first(@edited, :lost_id, entry => @takes_over_account(entry))
+  refuse_first(@edited, :garbled_text, entry => @garbles_text_of(entry))
 }
 
 pub spec fn Edit.has_slip(self) -> Bool {
   any entry in @edited.entries {
-    @changes_groups_of(entry) or @names_leaver(entry) or @modifies_without_id(entry)
+    @changes_groups_of(entry)
+      or @names_leaver(entry)
+      or @modifies_without_id(entry)
+      or @garbles_text_of(entry)
   }
 }
 
@@ -100,6 +104,17 @@ spec fn Edit.modifies_without_id(self, entry: Entry) -> Bool {
       and other.id() != entry.id()
       and not same_values(other.fields, entry.fields)
   }
+}
+
+// Any word of 4, 8 or 12 letters is valid base64, so text that's typed after `::` may decode.
+fn Edit.garbles_text_of(self, entry: Entry) -> Bool {
+  garbled = entry.fields.filter(field => field.is_garbled())
+  if garbled.is_empty() { return false }
+  before = @renamed.find(entry.name) else return true
+  if not missing_from(before.fields, garbled).is_empty() { return true }
+
+  // `before` already has the values that its rename adds, which are those that the reversal drops.
+  @back.find(entry.name) is some(undo) and undo.before.dropped.any(field => field.is_garbled())
 }
 
 pub spec fn names_no_leaver(original: Directory, edited: Directory, renames: Renames) -> Bool {

@@ -2,7 +2,7 @@
 
 import random { Rng }
 import /ldif { Options }
-import /refusals { Problem }
+import /refusals { Problem, Refusal }
 import ./exports { Style, plain_style }
 import ./plain_names { Place, without_spacing }
 import ./server { Contents, Kind, Values }
@@ -64,15 +64,34 @@ fn file_of(contents: Contents, style: Style) -> List<u8> {
   })
 }
 
+// A copy is refused if it has a new `cn` that isn't text, so this makes each of those a `uid`.
+fn without_garbled_text(before: Contents, after: Contents) -> Contents {
+  Map.of_pairs(after.map((place, values) => {
+    kept = values.map(field => {
+      is_new = not (before.get(place) is some(held) and held.has(field))
+      is_garbled = is_new and field.0 == :common_name and field.1.utf8() is none
+      (if is_garbled { Kind.user } else { field.0 }, copy field.1)
+    })
+
+    (copy place, Set.of(kept))
+  }))
+}
+
 fn expect_round_trip(facts: [Fact], export_style: Style, copy_style: Style) {
   before = contents_of(facts.filter(fact => fact.presence != :copy_only))
-  after = contents_of(facts.filter(fact => fact.presence != :export_only))
-  files = ldif.compare(file_of(before, export_style), file_of(after, copy_style)) catch refusal {
+  drawn = contents_of(facts.filter(fact => fact.presence != :export_only))
+  after = without_garbled_text(before, drawn)
+  original = file_of(before, export_style)
+  files = ldif.compare(original, file_of(after, copy_style)) catch refusal {
     expect refusal.problem == :respaced_name and respaces_name(before, after)
     return
   }
 
   expect_made_and_undone(before, after, files)
+  if drawn != after {
+    garbled = file_of(drawn, copy_style)
+    expect ldif.compare(original, garbled) fails Refusal { problem: :garbled_text, .. }
+  }
 }
 
 fn respaces_name(before: Contents, after: Contents) -> Bool {
@@ -245,7 +264,8 @@ fn has_orphan(contents: Contents) -> Bool {
 fn check_drawn_tree(seed: u32, export_style: Style, copy_style: Style) -> Problem? {
   var rng = random.new(seed)
   tree = draw_tree(edit rng)
-  (before, after) = draw_contents(tree, edit rng)
+  (before, drawn) = draw_contents(tree, edit rng)
+  after = without_garbled_text(before, drawn)
   original = partial_file(before, tree, export_style, edit rng)
   edited = partial_file(after, tree, copy_style, edit rng)
   files = ldif.compare(original, edited) catch refusal {
@@ -259,6 +279,11 @@ fn check_drawn_tree(seed: u32, export_style: Style, copy_style: Style) -> Proble
 
   reordered = ldif.compare_with(original, edited, Options { deletions_first: true })
   expect_made_and_undone(before, after, reordered)
+  if drawn != after {
+    garbled = partial_file(drawn, tree, copy_style, edit rng)
+    expect ldif.compare(original, garbled) fails Refusal { problem: :garbled_text, .. }
+  }
+
   none
 }
 

@@ -3,6 +3,7 @@
 import codec
 import random
 import /ldif { Options, compare }
+import /refusals { Problem }
 import ./renaming { counts, file, refusal }
 import ./reserved { draw_spelling }
 import ./spelling { pick }
@@ -138,5 +139,24 @@ test "a copy is refused just if it gives an entry a new name or password that is
     expect refusal(original, edited, options) == (:edited, line, :garbled_text)
   } else {
     expect refusal(original, edited, options) is none
+  }
+}
+
+test "slips are refused in a fixed order after every other fault, wherever their entries are" {
+  original = file([desk, anns_account, "dn: cn=Eve\nphoto: a\n"])
+  faults = [
+    ("dn: cn=Zoe\nsn:: Anderson\n", Problem.garbled_text),
+    ("dn: uid=desk,dc=x\ncn: Cy\n", Problem.lost_id),
+    ("dn: cn=Bob\nmanager: cn=Desk,dc=x\n", Problem.names_leaver),
+    ("dn: cn=Dee\ncn: Dee\nmemberOf: cn=Desk\n", Problem.edited_member_of),
+    ("dn: cn=Eve\nphoto: a\nphoto;binary: b\n", Problem.mixed_binary),
+  ]
+
+  options = each_option()
+  var edited = ""
+  for (entry, problem) in faults {
+    line = edited.count("\n") + 1
+    edited.add("{entry}\n")
+    expect refusal(original, edited, options) == (:edited, line, problem)
   }
 }
