@@ -10,6 +10,7 @@ for program in api_test ldifdiff; do
 done
 
 "$work/api_test"
+python3 hosts/c/readme_test.py "$work/c"
 python3 hosts/c/saving_test.py "$work/ldifdiff"
 python3 hosts/c/large_test.py "$work/ldifdiff" edits
 

@@ -1,0 +1,41 @@
+"""Compiles and runs the C sample in README.md, as a reader would. Usage: LIBRARY_FOLDER"""
+import re
+import subprocess
+import sys
+from pathlib import Path
+
+library = Path(sys.argv[1])
+[sample] = re.findall(r"```c\n(.*?)```", Path("README.md").read_text(), re.DOTALL)
+
+
+def replaced(source, pattern, text):
+    source, count = re.subn(pattern, text, source)
+    assert count == 1, pattern
+    return source
+
+
+def run(source):
+    flags = ["-O2", "-Wall", "-Wextra", "-Werror", "-pthread", "-iquote", library]
+    (library / "sample.c").write_text(source)
+    files = [library / "sample.c", library / "libldif.a"]
+    subprocess.run(["cc", *flags, *files, "-o", library / "sample"], check=True)
+    done = subprocess.run([library / "sample"], capture_output=True, text=True, timeout=60)
+    return done.returncode, done.stdout, done.stderr
+
+
+def change_file(old, new):
+    return (
+        "version: 1\n\ndn: cn=Lee\\, Ann,dc=example\nchangetype: modify\n"
+        f"delete: mail\nmail: {old}@example.com\n-\nadd: mail\nmail: {new}@example.com\n-\n"
+    )
+
+
+# This guards the call as README.md advises.
+sample = replaced(
+    sample,
+    r"result = (ldif_compare\([^;]*);",
+    r"result; ldif_Heap heap = {.limit = 1 << 20}; if (ldif_TRY(&heap, result = \1)) return 2;",
+)
+
+success = (0, change_file("old", "new") + change_file("new", "old"), "")
+assert (ending := run(sample)) == success, ending
