@@ -39,3 +39,15 @@ sample = replaced(
 
 success = (0, change_file("old", "new") + change_file("new", "old"), "")
 assert (ending := run(sample)) == success, ending
+
+empty = replaced(sample, r'edited\[\] = ".*"', 'edited[] = ""')
+refusal = (1, "", "line 1 of the edited copy: the file is empty, so it may not have been saved\n")
+assert (ending := run(empty)) == refusal, ending
+
+no_memory = (2, "", "out of memory\n")
+assert (ending := run(replaced(sample, "new@", "a" * (4 << 20)))) == no_memory, ending
+
+# Wherever memory runs out, there's either a whole answer or that report.
+for source, answer in [(sample, success), (empty, refusal)]:
+    endings = {run(replaced(source, "1 << 20", f"1 << {bits}")) for bits in range(0, 21, 2)}
+    assert endings == {answer, no_memory}, endings
