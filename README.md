@@ -20,22 +20,42 @@ won't overwrite a file.
 #include "ldif.h"
 #include <stdio.h>
 
-int main(void) {
-  static const uint8_t original[] = "dn: cn=Lee\\, Ann,dc=example\nmail: old@example.com\n";
-  static const uint8_t edited[] = "dn: cn=Lee\\2C Ann,dc=example\nmail: new@example.com\n";
+static int report_stop(void) {
+  bool is_memory = ldif_stopped_status() == ldif_OUT_OF_MEMORY;
+  fprintf(stderr, "%s\n", is_memory ? "out of memory" : ldif_stopped());
+  return 2;
+}
 
-  ldif_ChangeFilesOrRefusal result = ldif_compare((ldif_Bytes){original, sizeof original - 1},
-                                                  (ldif_Bytes){edited, sizeof edited - 1});
+static int print_files(ldif_Heap *heap, ldif_Bytes original, ldif_Bytes edited) {
+  ldif_ChangeFilesOrRefusal result;
+  if (ldif_TRY(heap, result = ldif_compare(original, edited)) != ldif_RETURNED) {
+    return report_stop();
+  }
+
   if (result.kind == ldif_ChangeFilesOrRefusal_failed) {
-    ldif_Text message = ldif_Refusal_message(&result.failed);
+    ldif_Text message;
+    if (ldif_TRY(heap, message = ldif_Refusal_message(&result.failed)) != ldif_RETURNED) {
+      return report_stop();
+    }
+
     fprintf(stderr, "%.*s\n", (int)message.size, message.data);
-    ldif_drop_Text(&message);
     return 1;
   }
 
   fwrite(result.ok.changes.data, 1, result.ok.changes.size, stdout);
   fwrite(result.ok.undo.data, 1, result.ok.undo.size, stdout);
-  ldif_drop_ChangeFiles(&result.ok);
+  return 0;
+}
+
+int main(void) {
+  static const uint8_t original[] = "dn: cn=Lee\\, Ann,dc=example\nmail: old@example.com\n";
+  static const uint8_t edited[] = "dn: cn=Lee\\2C Ann,dc=example\nmail: new@example.com\n";
+
+  ldif_Heap heap = {.limit = 1 << 20};  // This is in bytes, and 0 means no limit.
+  int status = print_files(&heap, (ldif_Bytes){original, sizeof original - 1},
+                           (ldif_Bytes){edited, sizeof edited - 1});
+  ldif_free_heap(&heap);  // This frees the files or the message, however the calls ended.
+  return status;
 }
 ```
 
@@ -66,8 +86,11 @@ int main(void) {
 - `ldif_same_name` says whether two names are of the same entry. It gives no answer if either is
   malformed, or isn't UTF-8.
 - No result ends in a zero byte, so use its `size`.
-- A call aborts the process if memory runs out. To carry on instead, use `ldif_TRY`, as
-  [hosts/c/api_test.c](hosts/c/api_test.c) does.
+- `ldif_TRY` lets your tool carry on if memory runs out. Give each comparison a new heap, since a
+  call that stops loses all that's in its own. **Free the heap, and not its results:** a bare
+  `ldif_drop_ChangeFiles` or `ldif_drop_Text` on one of those would crash.
+- Without `ldif_TRY`, a call aborts the process if memory runs out, and you free its result with
+  those two functions, as [hosts/c/ldifdiff.c](hosts/c/ldifdiff.c) does.
 
 Two files of 100,000 entries each, 83 MB in all, take just over a second and 330 MB. Renaming every
 one of them takes three or four seconds and 640 MB. [NOTES.md](NOTES.md) has the finer rules, and
@@ -252,5 +275,5 @@ the reversal can't restore what the export left out, such as a deleted account's
 - Which edits of `memberOf` are refused ([tests/memberships.tests](tests/memberships.tests)).
 - Which binary names and passwords are refused, and which fault is blamed if a copy has several
   ([tests/slips.tests](tests/slips.tests)).
-- The C interface and the small caller, with several threads, large files and a kill while it saves
-  (the scripts in [test/](test), which need cc and python3).
+- The C interface, the sample above and the small caller, with several threads, a lack of memory,
+  large files and a kill while it saves (the scripts in [test/](test), which need cc and python3).

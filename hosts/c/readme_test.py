@@ -30,13 +30,6 @@ def change_file(old, new):
     )
 
 
-# This guards the call as README.md advises.
-sample = replaced(
-    sample,
-    r"result = (ldif_compare\([^;]*);",
-    r"result; ldif_Heap heap = {.limit = 1 << 20}; if (ldif_TRY(&heap, result = \1)) return 2;",
-)
-
 success = (0, change_file("old", "new") + change_file("new", "old"), "")
 assert (ending := run(sample)) == success, ending
 
