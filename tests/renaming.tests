@@ -1,7 +1,7 @@
 // Examples of renames and moves, and of the slips that are refused.
 
 import /ldif { ChangeFiles, Options, compare, compare_with }
-import /refusals { File, Problem }
+import /refusals { File, Problem, Refusal }
 
 const ann: Text = "dn: cn=Ann Lee,ou=Sales,dc=x\nentryUUID: 1\ncn: Ann Lee\nsn: Lee\n"
 const fox: Text = ann.replace("Lee", "Fox")
@@ -214,6 +214,20 @@ test "a name is still an old one if only its unit has been changed" {
 test "a unit can't take the name of one that the export only implies" {
   expect refusal(file([trade, bob]), each(sales, file([sales, bob])))
     == (:original, 5, :ancestor_added)
+}
+
+test "the refusal for a name that's in use doesn't say that a renamed unit is added" {
+  original = file([sales, bob.replace("Sales", "Trade")])
+  expected = Refusal { file: :original, line: 5, problem: :ancestor_added }
+  expect compare(original, original.replace("Sales", "Trade")) fails expected
+  expect not expected.message().contains("adds")
+}
+
+test "the refusal for new spacing doesn't say that a renamed entry is deleted" {
+  expected = Refusal { file: :edited, line: 5, problem: :respaced_name }
+  edited = file([fox.replace("sn: Fox\n", ""), "dn: cn=Ann  Lee,ou=Sales,dc=x\ncn: x\n"])
+  expect compare(ann.replace("sn: Lee\n", ""), edited) fails expected
+  expect not expected.message().contains("deletes")
 }
 
 test "a renamed entry has to have its naming values, byte for byte" {
