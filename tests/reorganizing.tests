@@ -355,6 +355,17 @@ fn expect_deletions_first(forward: Way, files: ldif.ChangeFiles, usual: ldif.Cha
   }
 }
 
+fn expect_true_words(message: Str, forward: Way, back: Way) {
+  adds = back.start.any(entry => back.is_missing(entry))
+  deletes = forward.start.any(entry => forward.is_missing(entry))
+  match (message.contains(" add"), message.contains(" delete")) {
+    (true, true) => expect adds or deletes
+    (true, false) => expect adds
+    (false, true) => expect deletes
+    (false, false) => {}
+  }
+}
+
 fn check_reorganization(seed: u32, is_careful: Bool, follows_renames: Bool) -> Problem? {
   var author = Author { rng: random.new(seed), is_careful }
   (before, after) = author.draw_files()
@@ -381,6 +392,7 @@ fn check_files(
   deleting_first = Options { follows_renames, deletions_first: true }
   files = ldif.compare_with(original, edited, Options { follows_renames }) catch refusal {
     expect ldif.compare_with(original, edited, deleting_first) fails refusal
+    expect_true_words(refusal.message(), forward, back)
     if refusal.problem == :names_leaver {
       expect not has_fault and tidied != after
       return check_files(before, tidied, edit author, follows_renames)
