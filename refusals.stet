@@ -23,10 +23,10 @@ pub table Problem    | explanation: Str {
   incomplete_search  | "the search that wrote this file didn't finish, so entries may be missing"
   duplicate_entry    | "an earlier entry has the same name"
   ancestor_deleted   | "this entry is under one that the edited copy deletes"
-  ancestor_added     | "this entry is under one that the edited copy adds, so that one exists already"
+  ancestor_added     | "this entry is under one of the edited copy's new names, so that one is taken"
   missing_parent     | "this entry's parent is in neither file, yet an ancestor is added or deleted"
   mixed_binary       | "this entry has an edited attribute both with and without ;binary"
-  respaced_name      | "this name differs only in spacing from one that the edited copy deletes"
+  respaced_name      | "this name differs only in spacing from one that the edited copy gives up"
   cut_short          | "the file may be cut short; if it isn't, its last line needs a line break"
   empty_copy         | "the file is empty, so it may not have been saved"
   hidden_password    | "set the password in the directory itself; the export may hide an old one"
