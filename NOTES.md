@@ -1,10 +1,7 @@
 # Notes
 
 ## Open questions
-- **With `deletions_first`, when is an entry deleted if another moves out from under it?** It can't
-  go first without breaking rules 3 and 8, and the option mustn't add a refusal. Here it waits until
-  after the additions and renames, along with any leavers that rule 4 puts after it. So their
-  addresses are free for a modification, but not for a new entry.
+None.
 
 ## Rules that must always hold
 1. Applying the changes makes the directory match the edited copy, and touches nothing else. This

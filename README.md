@@ -93,8 +93,7 @@ int main(void) {
   those two functions, as [hosts/c/ldifdiff.c](hosts/c/ldifdiff.c) does.
 
 Two files of 100,000 entries each, 83 MB in all, take just over a second and 330 MB. Renaming every
-one of them takes three or four seconds and 640 MB. [NOTES.md](NOTES.md) has the finer rules, and
-an open question.
+one of them takes three or four seconds and 640 MB. [NOTES.md](NOTES.md) has the finer rules.
 
 ## What's left to the directory
 
