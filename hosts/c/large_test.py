@@ -1,4 +1,7 @@
-"""Runs the caller on large files, and applies what it writes. Usage: CALLER edits|renames|deletions"""
+"""Runs the caller on large files, and applies what it writes.
+
+Usage: CALLER edits|renames|memberships|deletions
+"""
 import base64
 import random
 import subprocess
@@ -7,6 +10,8 @@ import tempfile
 import time
 from collections import defaultdict
 from pathlib import Path
+
+RESERVED = (b"objectGUID", b"distinguishedName", b"memberOf")
 
 
 def line(label, value):
@@ -88,9 +93,9 @@ def applied(directory, changes):
     return directory
 
 
-def without_ids(directory):
+def without_reserved(directory):
     return {
-        name: {field for field in fields if field[0] != b"objectGUID"}
+        name: {field for field in fields if field[0] not in RESERVED}
         for name, fields in directory.items()
     }
 
@@ -103,7 +108,7 @@ def check(title, before, after, *flags):
         command = [sys.argv[1], *flags, *paths]
         subprocess.run(command, check=True, stdout=subprocess.DEVNULL, timeout=60)
         print(f"{title}: {size / 1e6:.0f} MB in {time.monotonic() - start:.2f} s")
-        before, after = without_ids(before), without_ids(after)
+        before, after = without_reserved(before), without_reserved(after)
         assert applied(before, paths[2].read_bytes()) == after
         assert applied(after, paths[3].read_bytes()) == before
 
@@ -168,6 +173,25 @@ def check_renames():
     check("a large unit is renamed", unit, replaced(unit, b"Sales", b"Trade"), "--follows-renames")
 
 
+def check_memberships():
+    """Each memberOf has a new name, and each member has to be looked for among the leavers."""
+    def domain(numbers, team):
+        fields = {(b"cn", team), (b"objectGUID", b"1")}
+        return {b"cn=%s,dc=x" % team: fields | group(numbers)[b"cn=Everyone"]} | {
+            name_of(n): person(n, 0)
+            | {(b"distinguishedName", name_of(n)), (b"memberOf", b"cn=%s,dc=x" % team)}
+            for n in numbers
+        }
+
+    before, after = domain(range(100_000), b"Desk"), domain(range(10_000, 100_000), b"Help")
+    check("a large group is renamed, and loses its leavers", before, after)
+
+    def in_many_groups(kind):
+        return {b"cn=Ann": {(b"memberOf", b"%s=%d" % (kind, n)) for n in range(300_000)}}
+
+    check("many groups are respelled", in_many_groups(b"cn"), in_many_groups(b"CN"))
+
+
 def check_deletions():
     leavers = {name_of(n): person(n, 0) for n in range(100_000)}
     joiners = {name_of(n): person(n, 0) for n in range(100_000, 200_000)}
@@ -181,4 +205,9 @@ def check_deletions():
     check("a long chain waits", sales | managers | ann, moved, "--deletions-first")
 
 
-{"edits": check_edits, "renames": check_renames, "deletions": check_deletions}[sys.argv[2]]()
+{
+    "edits": check_edits,
+    "renames": check_renames,
+    "memberships": check_memberships,
+    "deletions": check_deletions,
+}[sys.argv[2]]()
