@@ -72,16 +72,16 @@ int main(void) {
   that a file adds lead back to one another by those names and by their parents, as when two groups
   name each other or one names its own child. Parents still come first, but the references within a
   ring may be out of order, and a directory that checks them will refuse the record.
-- Remove a leaver from those five attributes throughout the copy, or it's refused. That's how the
-  reversal knows to put her back in her groups. **Groups outside the export aren't restored.** A
-  reference to an entry that's in neither file is allowed.
+- Remove a leaver from those five attributes throughout the copy, or the files are refused. That's
+  how the reversal knows to put her back in her groups. **Groups outside the export aren't
+  restored.** A reference to an entry that's in neither file is allowed.
 - The reversal is for a directory that has had all of the changes. If only the first n records were
   applied, apply just its last n.
 - Set a password in the directory itself, unless the entry is new or the export shows its
   `userPassword`. One that's typed into the copy is otherwise refused.
 - Plain text takes one colon, so tell staff to remove the second when they type over a base64 value.
-  A new `userPassword`, `cn`, `sn`, `givenName` or `displayName` is refused unless it's UTF-8. **Typed
-  text can still pass as base64,** in any other attribute, or if it happens to decode to UTF-8.
+  A new `userPassword`, `cn`, `sn`, `givenName` or `displayName` is refused unless it's UTF-8.
+  **Typed text can still pass as base64,** in another attribute, or if it decodes to UTF-8.
 - A refusal has a `file`, a `line` and a `problem`. [refusals.stet](refusals.stet) lists them.
 - `ldif_same_name` says whether two names are of the same entry. It gives no answer if either is
   malformed, or isn't UTF-8.
@@ -92,13 +92,13 @@ int main(void) {
 - Without `ldif_TRY`, a call aborts the process if memory runs out, and you free its result with
   those two functions, as [hosts/c/ldifdiff.c](hosts/c/ldifdiff.c) does.
 
-Two files of 100,000 entries each, 83 MB in all, take just over a second and 330 MB. Renaming every
-one of them takes three or four seconds and 640 MB. [NOTES.md](NOTES.md) has the finer rules.
+Two files of 100,000 entries each, 83 MB in all, take a second and a half and 340 MB. Renaming every
+one of them takes about four seconds and 640 MB. [NOTES.md](NOTES.md) has the finer rules.
 
 ## What's left to the directory
 
 Only the directory may write these *reserved* attributes. They're never written, in any case or with
-any options, and editing one isn't a change. The same goes for the IDs, `entryUUID` and `objectGUID`.
+any options, and editing one isn't a change. The same goes for `entryUUID` and `objectGUID`.
 
 - Always: `createTimestamp`, `modifyTimestamp`, `creatorsName`, `modifiersName`, `entryDN`,
   `entryCSN`, `structuralObjectClass`, `subschemaSubentry`, `hasSubordinates`, `numSubordinates`,
@@ -108,8 +108,9 @@ any options, and editing one isn't a change. The same goes for the IDs, `entryUU
   `uSNChanged`, `sAMAccountType`, `badPwdCount`, `badPasswordTime`, `lastLogon`, `lastLogoff`,
   `lastLogonTimestamp`, `logonCount`, `dSCorePropagationData`, `directReports` and `managedObjects`.
 
-With such an export, `pwdLastSet`, `lockoutTime` and `primaryGroupID` can be edited, but are left out
-of additions. So a new entry, or one that the reversal adds back, gets them in a second run.
+With such an export, `pwdLastSet`, `lockoutTime` and `primaryGroupID` can be edited, but are left
+out of additions. So a new entry, or one that the reversal adds back, starts with the directory's
+own values for them. Set others in a second run.
 
 To change someone's groups, edit the groups, and leave `memberOf` as it was exported, even if a group
 is deleted. A copy that changes which groups it names is refused, and so is a new entry that has it.
@@ -270,7 +271,8 @@ the reversal can't restore what the export left out, such as a deleted account's
   to a deleted entry. [tests/deleting_first.tests](tests/deleting_first.tests) has examples.
 - Which value is an entry's ID, and that IDs are never written ([tests/ids.tests](tests/ids.tests)).
 - Which attributes are left to the directory, and that they're never written. Drawn reorganizations
-  give the same files with and without reserved values ([tests/reserved.tests](tests/reserved.tests)).
+  give the same files with and without reserved values
+  ([tests/reserved.tests](tests/reserved.tests)).
 - Which edits of `memberOf` are refused ([tests/memberships.tests](tests/memberships.tests)).
 - Which binary names and passwords are refused, and which fault is blamed if a copy has several
   ([tests/slips.tests](tests/slips.tests)).
