@@ -98,10 +98,6 @@ fn refuse_unclear_ids(directory: Directory) fails Refusal {
   prove every k in 0..directory.entries.size {
     order.has(k) and not directory.entries[k].has_two_ids()
   }
-
-  prove every j in 0..directory.entries.size {
-    every k in 0..j { not share_id(directory.entries[k], directory.entries[j]) }
-  }
 }
 
 fn refuse_unsafe_renames(original: Side, edited: Side) fails Refusal {

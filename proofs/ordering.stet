@@ -165,6 +165,7 @@ proof fn positions_permute(steps: [Step], order: [Int]) {
 
   spec positions = range_list(0, steps.size)
   prove every at: Int { order.count_of(at) == positions.count_of(at) } by {
+    // Both lists have each position just once.
     distinct_items_count_once(order, at)
     distinct_items_count_once(positions, at)
   }
