@@ -1,3 +1,5 @@
+import ./tests/samples { ann, without_anns_id }
+
 expect same_name(`cn=Lee\, Ann,dc=example`, `CN=Lee\2c Ann, DC=example`) == true
 expect same_name(`cn=Lee\, Ann,dc=example`, `cn=Lee,dc=example`) == false
 expect same_name(`cn=Lee, Ann,dc=example`, `cn=Lee,dc=example`) is none
@@ -229,35 +231,39 @@ test "a paged export that stops after a good page doesn't delete the later pages
   }
 }
 
-const ann: Text = "dn: cn=Ann Lee,dc=x\nmail: ann@example.com\n"
+const account: Text = without_anns_id(ann)
 
 test "a stray space in a name doesn't delete the account" {
-  edited = ann.replace("Ann Lee", each("Ann  Lee", "Ann Lee\t", `Ann Lee\ `))
-  expect compare(ann, edited) fails Refusal { file: :edited, line: 1, problem: :respaced_name }
+  edited = account.replace("Ann Lee", each("Ann  Lee", "Ann Lee\t", `Ann Lee\ `))
+  expect compare(account, edited) fails Refusal { file: :edited, line: 1, problem: :respaced_name }
 }
 
 test "a name that loses its space altogether is another entry" {
-  files = compare(ann, ann.replace("Ann Lee", "AnnLee"))
+  files = compare(account, account.replace("Ann Lee", "AnnLee"))
   expect (files.added, files.modified, files.deleted) == (1, 0, 1)
 }
 
 test "a file that's cut off in a line isn't read as an edit" {
-  cut = ann.trim_suffix("ple.com\n")
-  expect compare(ann, cut) fails Refusal { file: :edited, line: 2, problem: :cut_short }
-  expect compare(cut, ann) fails Refusal { file: :original, line: 2, problem: :cut_short }
+  cut = account.trim_suffix("Lee\n")
+  expect compare(account, cut) fails Refusal { file: :edited, line: 2, problem: :cut_short }
+  expect compare(cut, account) fails Refusal { file: :original, line: 2, problem: :cut_short }
 }
 
 test "a copy that failed to save doesn't delete everything" {
-  expect compare(each(ann, ""), "") fails Refusal { file: :edited, line: 1, problem: :empty_copy }
+  expect compare(each(account, ""), "") fails Refusal {
+    file: :edited,
+    line: 1,
+    problem: :empty_copy,
+  }
 }
 
 test "an export may be empty, and a copy may have just its version" {
-  expect compare("", ann).added == 1
-  expect compare(ann, "version: 1\n").deleted == 1
+  expect compare("", account).added == 1
+  expect compare(account, "version: 1\n").deleted == 1
 }
 
 test "a password that's typed into the copy isn't added beside a hidden one" {
-  expect compare(ann, "{ann}userPassword: new\n") fails Refusal {
+  expect compare(account, "{account}userPassword: new\n") fails Refusal {
     file: :edited,
     line: 1,
     problem: :hidden_password,
@@ -265,13 +271,13 @@ test "a password that's typed into the copy isn't added beside a hidden one" {
 }
 
 test "a password that the export shows can be changed, and put back" {
-  files = compare("{ann}userPassword: old\n", "{ann}userPassword: new\n")
+  files = compare("{account}userPassword: old\n", "{account}userPassword: new\n")
   expect (files.added, files.modified, files.deleted) == (0, 1, 0)
   expect files.undo.ends_with("userPassword: new\n-\nadd: userPassword\nuserPassword: old\n-\n")
 }
 
 test "a new entry may have a password" {
-  files = compare("", "{ann}userPassword: new\n")
+  files = compare("", "{account}userPassword: new\n")
   expect files.added == 1 and files.changes.ends_with("userPassword: new\n")
 }
 
@@ -336,5 +342,5 @@ test "a sorted export is read" {
     sortResult: (0) Success
     """
 
-  expect compare("{ann}\n{notes}\n", ann).changes == "version: 1\n".bytes
+  expect compare("{account}\n{notes}\n", account).changes == "version: 1\n".bytes
 }

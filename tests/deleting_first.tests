@@ -1,21 +1,19 @@
 // Examples of the option that puts deletions first, and of the deletions that have to wait.
 
 import /ldif { ChangeFiles, Options, compare, compare_with }
-import ./renaming { counts, file, headings, refusal }
+import ./answers { counts, refusal }
+import ./renaming { headings }
+import ./samples { ann, bob, desk, file, legal, sales }
 
-const ann: Text = "dn: cn=Ann Lee,ou=Sales,dc=x\nentryUUID: 1\ncn: Ann Lee\nmail: desk@x\n"
-const bob: Text = "dn: cn=Bob,ou=Sales,dc=x\ncn: Bob\n"
+const ann_with_mail: Text = "{ann}mail: desk@x\n"
 const cy: Text = "dn: cn=Cy,ou=Sales,dc=x\ncn: Cy\nmail: desk@x\n"
-const sales: Text = "dn: ou=Sales,dc=x\nentryUUID: 2\nou: Sales\n"
-const desk: Text = "dn: cn=Desk,dc=x\ncn: Desk\nmember: cn=Ann Lee,ou=Sales,dc=x\n"
-const legal: Text = "dn: ou=Legal,dc=x\nou: Legal\n"
 
 fn deleting_first(original: Str, edited: Str, follows_renames: Bool = false) -> ChangeFiles {
   compare_with(original, edited, Options { follows_renames, deletions_first: true })
 }
 
 test "a leaver is deleted before a joiner takes her address" {
-  files = deleting_first(ann, cy)
+  files = deleting_first(ann_with_mail, cy)
   expect counts(files) == "+1 ~0 -1 >0"
   expect files.changes.utf8_lossy() == """
     version: 1
@@ -43,18 +41,19 @@ test "a leaver is deleted before a joiner takes her address" {
 
     """
 
-  expect headings(compare(ann, cy).changes) == ["add cn=Cy,ou=Sales", "delete cn=Ann Lee,ou=Sales"]
+  expect headings(compare(ann_with_mail, cy).changes)
+    == ["add cn=Cy,ou=Sales", "delete cn=Ann Lee,ou=Sales"]
 }
 
 test "a leaver is deleted before a colleague takes her address" {
-  files = deleting_first(file([ann, bob]), "{bob}mail: desk@x\n")
+  files = deleting_first(file([ann_with_mail, bob]), "{bob}mail: desk@x\n")
   expect headings(files.changes) == ["delete cn=Ann Lee,ou=Sales", "modify cn=Bob,ou=Sales"]
   expect headings(files.undo) == ["modify cn=Bob,ou=Sales", "add cn=Ann Lee,ou=Sales"]
   expect files.undo.contains("modify\ndelete: mail\nmail: desk@x\n-\n\n")
 }
 
 test "her group still drops her, after she's deleted" {
-  files = deleting_first(file([ann, desk]), file([cy, desk.replace("Ann Lee", "Cy")]))
+  files = deleting_first(file([ann_with_mail, desk]), file([cy, desk.replace("Ann Lee", "Cy")]))
   expect headings(files.changes)
     == ["delete cn=Ann Lee,ou=Sales", "add cn=Cy,ou=Sales", "modify cn=Desk"]
   expect headings(files.undo)
@@ -71,7 +70,7 @@ test "her group still drops her, after she's deleted" {
 }
 
 test "a group is deleted before its member, and a member before her unit" {
-  files = deleting_first(file([sales, ann, desk]), legal)
+  files = deleting_first(file([sales, ann_with_mail, desk]), legal)
   expect headings(files.changes)
     == ["delete cn=Desk", "delete cn=Ann Lee,ou=Sales", "delete ou=Sales", "add ou=Legal"]
   expect headings(files.undo)
@@ -79,7 +78,10 @@ test "a group is deleted before its member, and a member before her unit" {
 }
 
 test "a leaver in a renamed unit is deleted, and comes back, under the export's name" {
-  files = deleting_first(file([sales, ann, bob]), file([sales, ann]).replace("Sales", "Trade"))
+  files = deleting_first(
+    file([sales, ann_with_mail, bob]),
+    file([sales, ann_with_mail]).replace("Sales", "Trade"),
+  )
   expect counts(files) == "+0 ~0 -1 >1"
   expect headings(files.changes) == ["delete cn=Bob,ou=Sales", "modrdn ou=Sales"]
   expect headings(files.undo) == ["modrdn ou=Trade", "add cn=Bob,ou=Sales"]
@@ -92,8 +94,8 @@ test "leavers are in the order of the export's names" {
 }
 
 test "a leaver comes back with the export's references, even if the directory follows renames" {
-  original = file([ann, desk])
-  edited = ann.replace("Lee", "Fox")
+  original = file([ann_with_mail, desk])
+  edited = ann_with_mail.replace("Lee", "Fox")
   files = deleting_first(original, edited)
   expect headings(files.changes) == ["delete cn=Desk", "modrdn cn=Ann Lee,ou=Sales"]
   expect headings(files.undo) == ["modrdn cn=Ann Fox,ou=Sales", "add cn=Desk"]
@@ -102,16 +104,18 @@ test "a leaver comes back with the export's references, even if the directory fo
 }
 
 test "the option changes nothing if there's no deletion, or the files are refused" {
-  expect deleting_first(ann, file([ann, bob])) == compare(ann, file([ann, bob]))
+  expect deleting_first(ann_with_mail, file([ann_with_mail, bob]))
+    == compare(ann_with_mail, file([ann_with_mail, bob]))
   options = Options { deletions_first: each(false, true) }
-  expect refusal(file([sales, ann]), ann, options) == (:edited, 1, :ancestor_deleted)
+  expect refusal(file([sales, ann_with_mail]), ann_with_mail, options)
+    == (:edited, 1, :ancestor_deleted)
 }
 
-const moved_ann: Text = ann.replace("Sales", "Legal")
+const moved_ann: Text = ann_with_mail.replace("Sales", "Legal")
 
 test "a closed unit waits for an entry to move out, but its leavers don't" {
   unit = each(sales, "{sales}managedBy: cn=Bob,ou=Sales,dc=x\n")
-  files = deleting_first(file([unit, ann, bob]), file([legal, "{moved_ann}sn: Lee\n"]))
+  files = deleting_first(file([unit, ann_with_mail, bob]), file([legal, "{moved_ann}sn: Lee\n"]))
   expect counts(files) == "+1 ~1 -2 >1"
   expect headings(files.changes) == [
     "delete cn=Bob,ou=Sales",
@@ -132,8 +136,12 @@ test "a closed unit waits for an entry to move out, but its leavers don't" {
 
 test "a leaver that it names waits too, by the name that he has after the renames" {
   board = "dn: ou=Board,dc=x\nentryUUID: 3\nou: Board\n"
-  original =
-    file(["{sales}managedBy: cn=Bob,ou=Board,dc=x\n", ann, board, bob.replace("Sales", "Board")])
+  original = file([
+    "{sales}managedBy: cn=Bob,ou=Board,dc=x\n",
+    ann_with_mail,
+    board,
+    bob.replace("Sales", "Board"),
+  ])
   edited = file([moved_ann, board.replace("Board", "Chiefs")])
   follows_renames = each(false, true)
   files = deleting_first(original, edited, follows_renames)

@@ -2,40 +2,39 @@
 
 import /ldif { compare }
 import /refusals { Refusal }
+import ./samples { ann, bob, nothing }
 
-const nothing: Text = "version: 1\n"
-const ann: Text = "dn: cn=Ann\ncn: Ann\n"
 const id_labels: List<Text> = ["entryUUID", "ENTRYUUID", "objectGUID", "objectguid;binary"]
 
 test "an ID is never written" {
-  with_id = "{ann}{each(id_labels)}: 1\n"
-  expect compare(nothing, with_id) == compare(nothing, ann)
-  expect compare(with_id, nothing) == compare(ann, nothing)
+  with_id = "{bob}{each(id_labels)}: 1\n"
+  expect compare(nothing, with_id) == compare(nothing, bob)
+  expect compare(with_id, nothing) == compare(bob, nothing)
 }
 
 test "editing an ID isn't a change" {
   label = each(id_labels)
-  files = compare(ann + each("", "{label}: 1\n"), ann + each("", "{label}: 9\n"))
-  expect files == compare(ann, ann)
+  files = compare(bob + each("", "{label}: 1\n"), bob + each("", "{label}: 9\n"))
+  expect files == compare(bob, bob)
 }
 
 test "the first entry in the file to repeat an ID is blamed" {
   label = each(id_labels)
   file = ["c", "b", "a"].map(name => "dn: cn={name}\ncn: {name}\n{label}: 1\n").join("\n")
   expect compare(file, file) fails Refusal { file: :original, line: 5, problem: :duplicate_id }
-  expect compare(ann, file) fails Refusal { file: :edited, line: 5, problem: :duplicate_id }
+  expect compare(bob, file) fails Refusal { file: :edited, line: 5, problem: :duplicate_id }
 }
 
 test "an entry can't have two values for its ID" {
   label = each(id_labels)
-  file = "{ann}{label}: a\n{label.upper_ascii()}: A\n"
-  expect compare(file, ann) fails Refusal { file: :original, line: 1, problem: :two_ids }
-  expect compare(ann, file) fails Refusal { file: :edited, line: 1, problem: :two_ids }
+  file = "{bob}{label}: a\n{label.upper_ascii()}: A\n"
+  expect compare(file, bob) fails Refusal { file: :original, line: 1, problem: :two_ids }
+  expect compare(bob, file) fails Refusal { file: :edited, line: 1, problem: :two_ids }
 }
 
 test "a value may be given twice, and an objectGUID doesn't count beside an entryUUID" {
-  bob = "dn: cn=Bob\ncn: Bob\nobjectGUID: 7\nobjectGUID: 8\nentryUUID: 1\nentryUUID: 1\n"
-  expect compare(nothing, "{ann}objectGUID: 7\n\n{bob}").added == 2
+  with_both = "{ann}objectGUID: 7\nobjectGUID: 8\nentryUUID: 1\n"
+  expect compare(nothing, "{bob}objectGUID: 7\n\n{with_both}").added == 2
 }
 
 test "an entry with only IDs may stay, but can't be added or deleted" {

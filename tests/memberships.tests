@@ -2,11 +2,12 @@
 
 import random { Rng }
 import /ldif { Options, compare, compare_with }
-import ./renaming { counts, file, refusal }
-import ./reserved { draw_spelling, user }
+import ./answers { counts, refusal }
+import ./reserved { draw_spelling }
+import ./samples { active_directory_group, active_directory_user, file }
 import ./spelling { pick }
 
-const team: Text = file([user, "dn: CN=Desk,DC=x\ncn: Desk\nobjectGUID:: AP4=\n"])
+const team: Text = file([active_directory_user, active_directory_group])
 const in_desk: Text = "memberOf: CN=Desk,DC=x\n"
 
 test "a copy can't drop a memberOf, or add one" {

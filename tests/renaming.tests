@@ -1,31 +1,13 @@
-// Examples of renames and moves, and of the slips that are refused.
+// Examples of renames and moves, and of the mistakes in them that are refused.
 
-import /ldif { ChangeFiles, Options, compare, compare_with }
-import /refusals { File, Problem, Refusal }
+import /ldif { Options, compare, compare_with }
+import /refusals { Refusal }
+import ./answers { counts, refusal }
+import ./samples { ann, bob, desk, file, legal, sales, without_anns_id }
 
-const ann: Text = "dn: cn=Ann Lee,ou=Sales,dc=x\nentryUUID: 1\ncn: Ann Lee\nsn: Lee\n"
-const fox: Text = ann.replace("Lee", "Fox")
-const sales: Text = "dn: ou=Sales,dc=x\nentryUUID: 2\nou: Sales\n"
+const lee: Text = "{ann}sn: Lee\n"
+const fox: Text = lee.replace("Lee", "Fox")
 const trade: Text = sales.replace("Sales", "Trade")
-const legal: Text = "dn: ou=Legal,dc=x\nou: Legal\n"
-const desk: Text = "dn: cn=Desk,dc=x\ncn: Desk\nmember: cn=Ann Lee,ou=Sales,dc=x\n"
-const bob: Text = "dn: cn=Bob,ou=Sales,dc=x\ncn: Bob\n"
-
-pub fn file(entries: [Str]) -> Text { entries.join("\n") }
-
-fn without_id(entry: Str) -> Text { entry.replace("entryUUID: 1\n", "") }
-
-pub fn counts(files: ChangeFiles) -> Text {
-  "+{files.added} ~{files.modified} -{files.deleted} >{files.renamed}"
-}
-
-pub fn refusal(original: Str, edited: Str, options: Options = Options {}) -> (File, Int, Problem)? {
-  _ = compare_with(original, edited, options) catch found {
-    return (found.file, found.line, found.problem)
-  }
-
-  none
-}
 
 // Returns the type and the name of each record.
 pub fn headings(changes: [u8]) -> List<Text> {
@@ -76,32 +58,32 @@ const old_surname = """
 
 test "a new surname is a rename, and a modification for what's left" {
   id = each("entryUUID: 1", "objectGUID:: AP8=")
-  files = compare(ann.replace("entryUUID: 1", id), fox.replace("entryUUID: 1", id))
+  files = compare(lee.replace("entryUUID: 1", id), fox.replace("entryUUID: 1", id))
   expect counts(files) == "+0 ~1 -0 >1"
   expect files.changes.utf8_lossy() == new_surname and files.undo.utf8_lossy() == old_surname
 }
 
 test "an old naming value may be kept" {
-  files = compare(ann, "{fox}cn: Ann Lee\n")
+  files = compare(lee, "{fox}cn: Ann Lee\n")
   expect files.changes.utf8_lossy() == new_surname.replace("deleteoldrdn: 1", "deleteoldrdn: 0")
   expect files.undo.utf8_lossy() == old_surname
 }
 
 test "no rename is guessed without an ID in both files" {
-  expect counts(compare(each(ann, without_id(ann)), without_id(fox))) == "+1 ~0 -1 >0"
+  expect counts(compare(each(lee, without_anns_id(lee)), without_anns_id(fox))) == "+1 ~0 -1 >0"
 }
 
 test "her group is modified, or put back as the export had it" {
-  expect counts(compare(file([ann, desk]), file([fox, desk.replace("Lee", "Fox")])))
+  expect counts(compare(file([lee, desk]), file([fox, desk.replace("Lee", "Fox")])))
     == "+0 ~2 -0 >1"
 
-  files = compare(file([ann, desk]), fox)
+  files = compare(file([lee, desk]), fox)
   expect counts(files) == "+0 ~1 -1 >1"
   expect files.undo.starts_with("version: 1\n\n{desk.replace("cn: ", "changetype: add\ncn: ")}\n")
 }
 
 test "the entries of a renamed unit go along, with or without IDs" {
-  person = each(ann, without_id(ann))
+  person = each(lee, without_anns_id(lee))
   cy = "dn: cn=Cy,ou=Trade,dc=x\ncn: Cy\n"
   files = compare(file([sales, person, bob]), file([trade, person.replace("Sales", "Trade"), cy]))
   expect headings(files.changes)
@@ -110,7 +92,7 @@ test "the entries of a renamed unit go along, with or without IDs" {
 }
 
 test "a new group waits for the unit of a member who goes along" {
-  files = compare(file([sales, ann]), file([sales, ann, desk]).replace("Sales", "Trade"))
+  files = compare(file([sales, lee]), file([sales, lee, desk]).replace("Sales", "Trade"))
   expect headings(files.changes) == ["modrdn ou=Sales", "add cn=Desk"]
 }
 
@@ -126,7 +108,7 @@ test "an entry leaves a renamed unit by the name that it has at its turn" {
     ("Works", ["modrdn ou=Sales", "modrdn cn=Ann Lee,ou=Trade"]),
   )
 
-  files = compare(file([sales, ann]), file([trade, ann.replace("Sales", unit)]))
+  files = compare(file([sales, lee]), file([trade, lee.replace("Sales", unit)]))
   expect headings(files.changes).join("; ") == expected.join("; ")
 }
 
@@ -141,15 +123,15 @@ test "one of two naming values may change" {
 
 test "a lost ID, another ID or a new spelling isn't a rename" {
   edited = each(
-    without_id(ann),
-    ann.replace("UUID: 1", "UUID: 9"),
-    ann.replace("cn=Ann Lee", `CN=ann\20lee`),
+    without_anns_id(lee),
+    lee.replace("UUID: 1", "UUID: 9"),
+    lee.replace("cn=Ann Lee", `CN=ann\20lee`),
   )
-  expect compare(ann, edited) == compare(ann, ann)
+  expect compare(lee, edited) == compare(lee, lee)
 }
 
 test "an entry moves from a closed unit to a new one" {
-  files = compare(file([sales, ann]), file([legal, ann, desk]).replace("Sales", "Legal"))
+  files = compare(file([sales, lee]), file([legal, lee, desk]).replace("Sales", "Legal"))
   expect headings(files.changes)
     == ["add ou=Legal", "modrdn cn=Ann Lee,ou=Sales", "add cn=Desk", "delete ou=Sales"]
   expect headings(files.undo)
@@ -161,13 +143,13 @@ test "an entry moves from a closed unit to a new one" {
 }
 
 test "a rename may change only spacing" {
-  expect counts(compare(ann, ann.replace("Ann ", "Ann  "))) == "+0 ~0 -0 >1"
+  expect counts(compare(lee, lee.replace("Ann ", "Ann  "))) == "+0 ~0 -0 >1"
 }
 
 test "a name can't pass to another entry with new spacing" {
-  spaced = without_id(fox).replace("Ann ", "Ann  ")
-  expect refusal(file([ann, spaced]), fox) == (:edited, 1, :respaced_name)
-  expect refusal(fox, file([ann, spaced])) == (:edited, 6, :respaced_name)
+  spaced = without_anns_id(fox).replace("Ann ", "Ann  ")
+  expect refusal(file([lee, spaced]), fox) == (:edited, 1, :respaced_name)
+  expect refusal(fox, file([lee, spaced])) == (:edited, 6, :respaced_name)
 }
 
 test "the old refusals allow for a rename above" {
@@ -183,13 +165,13 @@ test "the old refusals allow for a rename above" {
 }
 
 test "a renamed entry can't gain a password" {
-  expect refusal(ann, "{fox}userPassword: new\n") == (:edited, 1, :hidden_password)
+  expect refusal(lee, "{fox}userPassword: new\n") == (:edited, 1, :hidden_password)
 }
 
 test "an entry can't move to or from a skipped level, but a unit that moves may have one" {
-  gap = file([legal, ann.replace("Sales", "East,ou=Legal")])
-  expect refusal(ann, gap) == (:edited, 4, :missing_parent)
-  expect refusal(gap, ann) == (:original, 4, :missing_parent)
+  gap = file([legal, lee.replace("Sales", "East,ou=Legal")])
+  expect refusal(lee, gap) == (:edited, 4, :missing_parent)
+  expect refusal(gap, lee) == (:original, 4, :missing_parent)
 
   moved =
     file([legal, sales, bob.replace("Bob,", "Bob,ou=East,")]).replace("Sales,", "Sales,ou=Legal,")
@@ -199,16 +181,16 @@ test "an entry can't move to or from a skipped level, but a unit that moves may 
 
 test "the copy can't leave an entry or a reference at or under an old name" {
   options = Options { follows_renames: each(false, true) }
-  expect refusal(file([ann, desk]), file([fox, desk]), options) == (:edited, 6, :left_at_old_name)
+  expect refusal(file([lee, desk]), file([fox, desk]), options) == (:edited, 6, :left_at_old_name)
 
-  left = each(ann, without_id(ann), desk)
+  left = each(lee, without_anns_id(lee), desk)
   expect refusal(file([sales, left]), file([trade, left]), options)
     == (:edited, 5, :left_at_old_name)
 }
 
 test "a name is still an old one if only its unit has been changed" {
   edited = file([sales, fox, desk]).replace("Sales", "Trade")
-  expect refusal(file([sales, ann, desk]), edited) == (:edited, 10, :left_at_old_name)
+  expect refusal(file([sales, lee, desk]), edited) == (:edited, 10, :left_at_old_name)
 }
 
 test "a unit can't take the name of one that the export only implies" {
@@ -226,35 +208,35 @@ test "the refusal for a name that's in use doesn't say that a renamed unit is ad
 test "the refusal for new spacing doesn't say that a renamed entry is deleted" {
   expected = Refusal { file: :edited, line: 5, problem: :respaced_name }
   edited = file([fox.replace("sn: Fox\n", ""), "dn: cn=Ann  Lee,ou=Sales,dc=x\ncn: x\n"])
-  expect compare(ann.replace("sn: Lee\n", ""), edited) fails expected
+  expect compare(lee.replace("sn: Lee\n", ""), edited) fails expected
   expect not expected.message().contains("deletes")
 }
 
 test "a renamed entry has to have its naming values, byte for byte" {
-  slip = each(
-    ann.replace("=Ann Lee", "=Ann Fox"),
+  mistaken = each(
+    lee.replace("=Ann Lee", "=Ann Fox"),
     fox.replace(": Ann", ": ann"),
     fox.replace("cn:", "cn;x:"),
   )
-  expect refusal(ann, slip) == (:edited, 1, :no_naming_value)
-  expect refusal(slip, ann) == (:original, 1, :no_naming_value)
+  expect refusal(lee, mistaken) == (:edited, 1, :no_naming_value)
+  expect refusal(mistaken, lee) == (:original, 1, :no_naming_value)
 }
 
 test "an entry that only goes along needn't have its naming values" {
-  original = file([sales, ann.replace("cn: Ann Lee\n", "")])
+  original = file([sales, lee.replace("cn: Ann Lee\n", "")])
   expect counts(compare(original, original.replace("Sales", "Trade"))) == "+0 ~0 -0 >1"
 }
 
 test "a new entry can't share an ID with the one that it was copied from" {
-  expect refusal(ann, file([ann, fox])) == (:edited, 6, :duplicate_id)
+  expect refusal(lee, file([lee, fox])) == (:edited, 6, :duplicate_id)
 }
 
 test "a name can't change hands, even inside a renamed unit" {
   other = fox.replace("UUID: 1", "UUID: 3")
-  swapped = file([ann.replace("UUID: 1", "UUID: 3"), fox])
-  edited = each(swapped, fox, file([without_id(ann), ann.replace("Lee", "Ray")]))
-  expect refusal(file([ann, other]), edited) == (:edited, 1, :name_taken)
-  expect refusal(file([sales, ann, other]), file([sales, edited]).replace("Sales", "Trade"))
+  swapped = file([lee.replace("UUID: 1", "UUID: 3"), fox])
+  edited = each(swapped, fox, file([without_anns_id(lee), lee.replace("Lee", "Ray")]))
+  expect refusal(file([lee, other]), edited) == (:edited, 1, :name_taken)
+  expect refusal(file([sales, lee, other]), file([sales, edited]).replace("Sales", "Trade"))
     == (:edited, 5, :name_taken)
 }
 
@@ -265,7 +247,7 @@ test "a rename can't keep one old naming value and drop another, in either direc
 }
 
 test "an ID that's a naming value is kept, as after a clash between replicas" {
-  files = compare(ann.replace("dn: ", "dn: entryUUID=1+"), ann)
+  files = compare(lee.replace("dn: ", "dn: entryUUID=1+"), lee)
   expect counts(files) == "+0 ~0 -0 >1" and files.changes.ends_with("deleteoldrdn: 0\n")
 }
 
@@ -279,20 +261,20 @@ const following = Options { follows_renames: true }
 test "a reference that the directory rewrites isn't written, however the copy spells it" {
   member = each("cn=Ann Fox,", "CN=Ann Fox, ")
   files =
-    compare_with(file([ann, desk]), file([fox, desk.replace("cn=Ann Lee,", member)]), following)
-  expect files == compare(ann, fox)
+    compare_with(file([lee, desk]), file([fox, desk.replace("cn=Ann Lee,", member)]), following)
+  expect files == compare(lee, fox)
 }
 
 test "a rewritten reference is deleted, and put back, by its new name" {
   member = "member: cn=Ann Fox,ou=Sales,dc=x"
-  deleted = compare_with(file([ann, desk]), fox, following)
+  deleted = compare_with(file([lee, desk]), fox, following)
   expect counts(deleted) == "+0 ~1 -1 >1"
   expect deleted.undo.starts_with(
     "version: 1\n\ndn: cn=Desk,dc=x\nchangetype: add\ncn: Desk\n{member}\n\n"
   )
 
   promoted = compare_with(
-    file([ann, desk]),
+    file([lee, desk]),
     file([fox, desk.replace("member: cn=Ann Lee", "owner: cn=Ann Fox")]),
     following,
   )
@@ -301,7 +283,7 @@ test "a rewritten reference is deleted, and put back, by its new name" {
 }
 
 test "a reference that's already at a new name is only refused if the directory follows renames" {
-  original = file([sales, ann, desk.replace("Lee,ou=Sales", each("Fox,ou=Sales", "Ray,ou=Trade"))])
+  original = file([sales, lee, desk.replace("Lee,ou=Sales", each("Fox,ou=Sales", "Ray,ou=Trade"))])
   edited = file([sales, fox]).replace("Sales", "Trade")
   expect refusal(original, edited, following) == (:original, 10, :early_reference)
   expect refusal(original, edited) is none
@@ -310,12 +292,12 @@ test "a reference that's already at a new name is only refused if the directory 
 test "a reference that isn't rewritten is still compared byte for byte" {
   twice = "{desk}member: CN=Ann Lee,ou=Sales,dc=x\n"
   expect counts(compare_with(desk, twice, following)) == "+0 ~1 -0 >0"
-  files = compare_with(ann, file([ann, twice]).replace("Lee", "Fox"), following)
+  files = compare_with(lee, file([lee, twice]).replace("Lee", "Fox"), following)
   expect files.changes.utf8_lossy().count("member: ") == 2
 }
 
 test "a move that changes a naming value's case needs no modification" {
-  files = compare(ann, ann.replace("Ann", "ANN").replace("Sales", "Legal"))
+  files = compare(lee, lee.replace("Ann", "ANN").replace("Sales", "Legal"))
   expect counts(files) == "+0 ~0 -0 >1"
   expect files.changes.ends_with(
     "newrdn: cn=ANN Lee\ndeleteoldrdn: 1\nnewsuperior: ou=Legal,dc=x\n"
@@ -324,7 +306,7 @@ test "a move that changes a naming value's case needs no modification" {
 }
 
 test "a rename can't add or drop a naming value that another rename rewrites" {
-  plain = file([ann, "{desk}entryUUID: 3\n"])
+  plain = file([lee, "{desk}entryUUID: 3\n"])
   named = plain.replace("cn=Desk", `member="cn=Ann Lee,ou=Sales,dc=x"`).replace("Lee", "Fox")
   expect refusal(plain, named, following) == (:edited, 6, :rewritten_naming)
   expect refusal(named, plain, following) == (:original, 6, :rewritten_naming)

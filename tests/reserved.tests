@@ -2,57 +2,36 @@
 
 import random { Rng }
 import /ldif { Options, compare, compare_with }
-import ./renaming { counts, refusal }
+import ./answers { counts, refusal }
 import ./reorganizing
+import ./samples { active_directory_user, ann, nothing }
 import ./spelling { pick }
 
-const nothing: Text = "version: 1\n"
-
-pub const user: Text = """
-  dn: CN=Ann Lee,DC=x
-  cn: Ann Lee
-  distinguishedName: CN=Ann Lee,DC=x
-  memberOf: CN=Desk,DC=x
-  name: Ann Lee
-  objectGUID:: AP8=
-  objectSid:: AQU=
-  pwdLastSet: 133
-  sAMAccountName: ann
-  whenCreated: 20200101000000.0Z
-
-  """
-
-const ann: Text = """
-  dn: cn=Ann Lee,ou=Sales,dc=x
-  entryUUID: 1
-  cn: Ann Lee
-  name: Annie
-  createTimestamp: 20200101000000Z
-
-  """
+const annie: Text = "{ann}name: Annie\ncreateTimestamp: 20200101000000Z\n"
 
 test "a leaver comes back to Active Directory with just what it lets an addition have" {
-  expect compare(user, nothing).undo.utf8_lossy()
+  expect compare(active_directory_user, nothing).undo.utf8_lossy()
     == "version: 1\n\ndn: CN=Ann Lee,DC=x\nchangetype: add\ncn: Ann Lee\nsAMAccountName: ann\n"
 }
 
 test "a rename by search and replace doesn't edit distinguishedName or name" {
-  expect counts(compare(user, user.replace("Lee", "Fox"))) == "+0 ~0 -0 >1"
+  expect counts(compare(active_directory_user, active_directory_user.replace("Lee", "Fox")))
+    == "+0 ~0 -0 >1"
 }
 
 test "pwdLastSet can still be edited, and put back" {
-  files = compare(user, user.replace("133", "0"))
+  files = compare(active_directory_user, active_directory_user.replace("133", "0"))
   expect counts(files) == "+0 ~1 -0 >0"
   expect files.undo.ends_with("add: pwdLastSet\npwdLastSet: 133\n-\n")
 }
 
 test "without an objectGUID, name is an ordinary attribute, but createTimestamp isn't" {
-  expect compare(ann, nothing).undo.ends_with("changetype: add\ncn: Ann Lee\nname: Annie\n")
-  expect counts(compare(ann, ann.replace("Annie", "Nan"))) == "+0 ~1 -0 >0"
+  expect compare(annie, nothing).undo.ends_with("changetype: add\ncn: Ann Lee\nname: Annie\n")
+  expect counts(compare(annie, annie.replace("Annie", "Nan"))) == "+0 ~1 -0 >0"
 }
 
 test "a leaver with nothing left to write is refused" {
-  bare = ann.replace("cn: Ann Lee\nname: Annie\n", "")
+  bare = annie.replace("cn: Ann Lee\nname: Annie\n", "")
   expect refusal(bare, nothing) == (:original, 1, :only_ids)
 }
 

@@ -4,13 +4,10 @@ import codec
 import random
 import /ldif { Options, compare }
 import /refusals { Problem }
-import ./renaming { counts, file, refusal }
+import ./answers { counts, refusal }
 import ./reserved { draw_spelling }
+import ./samples { ann, desk, file, sales }
 import ./spelling { pick }
-
-const ann: Text = "dn: cn=Ann Lee,ou=Sales,dc=x\nentryUUID: 1\ncn: Ann Lee\n"
-const sales: Text = "dn: ou=Sales,dc=x\nentryUUID: 2\nou: Sales\n"
-const desk: Text = "dn: cn=Desk,dc=x\ncn: Desk\nmember: cn=Ann Lee,ou=Sales,dc=x\n"
 
 fn each_option() -> Options {
   Options { follows_renames: each(false, true), deletions_first: each(false, true) }
