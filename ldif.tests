@@ -1,3 +1,4 @@
+import ./tests/records { headings }
 import ./tests/samples { ann, without_anns_id }
 
 expect same_name(`cn=Lee\, Ann,dc=example`, `CN=Lee\2c Ann, DC=example`) == true
@@ -281,11 +282,6 @@ test "a new entry may have a password" {
   expect files.added == 1 and files.changes.ends_with("userPassword: new\n")
 }
 
-// Returns the first part of each record's name, such as `cn=Desk`.
-fn order_of(file: [u8]) -> Text {
-  file.utf8_lossy().lines().filter_map(line => (try line.strip_prefix("dn: ")).cut(',').0).join(" ")
-}
-
 const team = """
   dn: cn=All,ou=Groups,dc=x
   member: cn=Desk,ou=Groups,dc=x
@@ -301,17 +297,21 @@ const team = """
 
   """
 
+const team_in_order: List<Text> = [
+  "uid=zoe,ou=People", "uid=ann,ou=People", "cn=Desk,ou=Groups", "cn=All,ou=Groups",
+]
+
 test "a group is added after its members, and a person after their manager" {
   files = compare("", team)
-  expect order_of(files.changes) == "uid=zoe uid=ann cn=Desk cn=All"
-  expect order_of(files.undo) == "cn=All cn=Desk uid=ann uid=zoe"
+  expect headings(files.changes) == team_in_order.map(name => "add {name}")
+  expect headings(files.undo) == team_in_order.reversed().map(name => "delete {name}")
   expect files.changes.contains("\nmember: UID=\\61nn, ou=People,dc=x\n")
 }
 
 test "a deleted team is put back with its members first" {
   files = compare(team, "version: 1\n")
-  expect order_of(files.changes) == "cn=All cn=Desk uid=ann uid=zoe"
-  expect order_of(files.undo) == "uid=zoe uid=ann cn=Desk cn=All"
+  expect headings(files.changes) == team_in_order.reversed().map(name => "delete {name}")
+  expect headings(files.undo) == team_in_order.map(name => "add {name}")
 }
 
 test "a group that names its own child comes before it, and after its other members" {
@@ -330,8 +330,8 @@ test "a group that names its own child comes before it, and after its other memb
     """
 
   files = compare("", edited)
-  expect order_of(files.changes) == "cn=C cn=A cn=B"
-  expect order_of(files.undo) == "cn=B cn=A cn=C"
+  expect headings(files.changes) == ["add cn=C", "add cn=A", "add cn=B,cn=A"]
+  expect headings(files.undo) == ["delete cn=B,cn=A", "delete cn=A", "delete cn=C"]
 }
 
 test "a sorted export is read" {

@@ -2,7 +2,7 @@
 
 import /ldif { ChangeFiles, Options, compare, compare_with }
 import ./answers { counts, refusal }
-import ./renaming { headings }
+import ./records { headings }
 import ./samples { ann, bob, desk, file, legal, sales }
 
 const ann_with_mail: Text = "{ann}mail: desk@x\n"

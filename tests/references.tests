@@ -5,7 +5,7 @@ import /ldif { Options }
 import /refusals { Refusal }
 import ./exports { plain_style }
 import ./plain_names { Pair, Place }
-import ./server
+import ./records { of_type, places_of, records_of }
 import ./spelling { pick }
 
 type Presence = export_only | copy_only | both
@@ -66,13 +66,6 @@ fn file_of(tree: Tree, presence: Presence) -> List<u8> {
   concat(["version: 1\n", entries.map(entry => entry.record).join("\n")])
 }
 
-// The names of the file's records of one type, in order.
-fn places_in(file: [u8], change_type: Str) -> List<Place> {
-  server.records_of(file).filter_map(record => {
-    if record.lines()[1] == "changetype: {change_type}" { server.place_of(record) } else { none }
-  })
-}
-
 // Whether a chain of these entries leads from one to another, each naming the next or under it.
 fn leads_to(tree: Tree, places: [Place], start: Place, goal: Place) -> Bool {
   var reached: List<Place> = [start]
@@ -100,10 +93,10 @@ fn can_be_added(tree: Tree, places: [Place]) -> Bool {
 type Outcome = plain | ring | reordered | ring_and_reordered
 
 fn check_order(tree: Tree, presence: Presence, adding: [u8], deleting: [u8]) -> Outcome {
-  added = places_in(adding, "add")
+  added = places_of(of_type(records_of(adding), "add"))
   by_name = tree.keys().filter(place => tree[place].presence == presence).sorted()
   expect added.sorted() == by_name and can_be_added(tree, added)
-  expect places_in(deleting, "delete") == added.reversed()
+  expect places_of(of_type(records_of(deleting), "delete")) == added.reversed()
 
   // Entries are only moved if the order of their names won't do.
   expect added == by_name or not can_be_added(tree, by_name)

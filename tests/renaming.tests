@@ -3,20 +3,12 @@
 import /ldif { Options, compare, compare_with }
 import /refusals { Refusal }
 import ./answers { counts, refusal }
+import ./records { headings }
 import ./samples { ann, bob, desk, file, legal, sales, without_anns_id }
 
 const lee: Text = "{ann}sn: Lee\n"
 const fox: Text = lee.replace("Lee", "Fox")
 const trade: Text = sales.replace("Sales", "Trade")
-
-// Returns the type and the name of each record.
-pub fn headings(changes: [u8]) -> List<Text> {
-  text = changes.utf8_lossy()
-  text.split_text("\n\n")[1..].map(record => {
-    lines = record.lines()
-    "{lines[1].trim_prefix("changetype: ")} {lines[0].trim_prefix("dn: ").trim_suffix(",dc=x")}"
-  })
-}
 
 const new_surname = """
   version: 1

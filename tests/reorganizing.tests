@@ -5,6 +5,7 @@ import random { Rng }
 import /ldif { Options }
 import /refusals { Problem }
 import ./plain_names { Pair, Place }
+import ./records { of_type, places_of, records_of }
 import ./server { Contents, Kind, Values, moved }
 import ./spelling { pick }
 
@@ -262,8 +263,8 @@ fn leads_to(start: Place, goal: Entry, added: [Entry]) -> Bool {
 
 fn expect_made_and_undone(forward: Way, back: Way, files: ldif.ChangeFiles, follows_renames: Bool) {
   added = back.start.filter(entry => back.is_missing(entry))
-  changes = server.records_of(files.changes)
-  undo = server.records_of(files.undo)
+  changes = records_of(files.changes)
+  undo = records_of(files.undo)
   expect files.added == added.size and undo.size == changes.size
   expect files.deleted == forward.start.count(entry => forward.is_missing(entry))
   expect files.renamed == forward.start.count(entry => forward.is_renamed(entry))
@@ -323,10 +324,6 @@ fn Way.waiting(self) -> Set<Place> {
   waiting
 }
 
-fn is_of_type(record: Str, change_types: Str) -> Bool {
-  change_types.words().has(record.lines()[1].trim_prefix("changetype: "))
-}
-
 // `usual` has the files that are written without the option.
 fn expect_deletions_first(forward: Way, files: ldif.ChangeFiles, usual: ldif.ChangeFiles) {
   waiting = forward.waiting()
@@ -334,19 +331,19 @@ fn expect_deletions_first(forward: Way, files: ldif.ChangeFiles, usual: ldif.Cha
     forward.is_missing(entry) and not waiting.has(forward.new_place(entry.place))
   })
 
-  changes = server.records_of(files.changes).map(record => copy record.trim_end())
-  records = server.records_of(usual.changes).map(record => copy record.trim_end())
-  arrivals = records.filter(record => is_of_type(record, "add modrdn"))
-  late =
-    records.filter(record => is_of_type(record, "delete") and waiting.has(server.place_of(record)))
+  changes = records_of(files.changes)
+  usual_changes = records_of(usual.changes)
+  arrivals = of_type(usual_changes, "add modrdn")
+  late = of_type(usual_changes, "delete").filter(record => waiting.has(record.place()))
   late_start = first.size + arrivals.size
   late_end = late_start + late.size
-  expect changes[..first.size].all(record => is_of_type(record, "delete"))
+  expect changes[..first.size].all(record => record.change_type == "delete")
   expect changes[first.size..late_start] == arrivals
-  expect changes[late_start..late_end].sorted() == late.sorted()
-  expect changes[late_end..] == records.filter(record => is_of_type(record, "modify"))
+  expect changes[late_start..late_end].sorted_by(record => record.text[..])
+    == late.sorted_by(record => record.text[..])
+  expect changes[late_end..] == of_type(usual_changes, "modify")
 
-  deleted = changes[..first.size].map(record => server.place_of(record))
+  deleted = places_of(changes[..first.size])
   expect deleted.sorted() == first.map(entry => entry.place).sorted()
   for i, place in deleted {
     for entry in first.filter(other => deleted[i + 1..].has(other.place)) {

@@ -5,6 +5,7 @@ import /ldif { Options }
 import /refusals { Problem, Refusal }
 import ./exports { Style, plain_style }
 import ./plain_names { Place, without_spacing }
+import ./records { records_of }
 import ./server { Contents, Kind, Values }
 import ./spelling { pick }
 
@@ -123,9 +124,9 @@ fn expect_made_and_undone(before: Contents, after: Contents, files: ldif.ChangeF
 // If only the first n changes were applied, the last n records of the reversal undo them. That's so
 // for every n if each record is undone by its own opposite.
 fn expect_partial_reversals(before: Contents, files: ldif.ChangeFiles) {
-  opposites = server.records_of(files.undo).reversed()
+  opposites = records_of(files.undo).reversed()
   var directory = copy before
-  for i, record in server.records_of(files.changes) {
+  for i, record in records_of(files.changes) {
     earlier = copy directory
     _ = server.apply_record(edit directory, record)
     var restored = copy directory

@@ -3,6 +3,7 @@
 
 import codec
 import ./plain_names { Place }
+import ./records { Line, Record, parse_name, records_of }
 
 pub table Kind | spelling: Str             | other_spelling: Str       | has_equality: Bool {
   class        | "objectClass"             | "objectclass"             | true
@@ -18,8 +19,6 @@ pub table Kind | spelling: Str             | other_spelling: Str       | has_equ
 pub type Values = Set<(Kind, List<u8>)>
 pub type Contents = Map<Place, Values>
 
-type Line = (Text, List<u8>)
-
 // Only an entry at the top of the tree can do without a parent.
 pub fn lacks_parent(contents: Contents, place: Place) -> Bool {
   place.size > 1 and not contents.has(place[..place.size - 1])
@@ -30,26 +29,19 @@ pub fn apply(edit contents: Contents, file: [u8]) -> List<Place> {
   records_of(file).map(record => apply_record(edit contents, record))
 }
 
-pub fn records_of(file: [u8]) -> List<Text> {
-  text = file.utf8() else panic("a change file has to be text")
-  expect text.bytes.all(byte => byte is '\n' | ' '..='~') and text.ends_with("\n")
-  expect text.lines().all(line => line.size <= 76)
-  records = text.replace("\n ", "").split_text("\n\n")
-  expect records[0].trim_end() == "version: 1"
-  records[1..].map(record => copy record)
-}
-
 // A server that follows renames keeps each member in a spelling of its own.
-pub fn apply_record(edit contents: Contents, record: Str, follows_renames: Bool = false) -> Place {
-  var lines = record.lines().map(parse_line)
-  if follows_renames { lines = with_own_spellings(lines) }
-  expect lines[0].0 == "dn" and lines[1].0 == "changetype"
-  place = place_of(record)
-  match lines[1].1.utf8_lossy() {
-    "add" => add(edit contents, place, lines[2..])
-    "modify" => modify(edit contents[place], lines[2..])
-    "modrdn" => rename(edit contents, place, lines[2..], follows_renames)
-    "delete" => delete(edit contents, place, lines[2..])
+pub fn apply_record(
+  edit contents: Contents,
+  record: Record,
+  follows_renames: Bool = false,
+) -> Place {
+  lines = if follows_renames { with_own_spellings(record.body) } else { copy record.body }
+  place = record.place()
+  match record.change_type {
+    "add" => add(edit contents, place, lines)
+    "modify" => modify(edit contents[place], lines)
+    "modrdn" => rename(edit contents, place, lines, follows_renames)
+    "delete" => delete(edit contents, place, lines)
     else => panic("unknown change type")
   }
 
@@ -74,30 +66,12 @@ fn with_own_spellings(lines: [Line]) -> List<Line> {
   respelled
 }
 
-pub fn place_of(record: Str) -> Place { parse_name(parse_line(record.cut('\n').0).1) }
-
-pub fn parse_name(name: [u8]) -> Place {
-  plain_names.parse(name.utf8_lossy()) else panic("bad name: {name.utf8_lossy()}")
-}
-
 pub fn own_spelling(place: Place) -> List<u8> {
   components = place.reversed().map(pairs => {
     pairs.map(pair => "{pair.kind}=#04{pair.value.size.hex(2)}{codec.hex(pair.value)}").join("+")
   })
 
   components.join(",").into_bytes()
-}
-
-fn parse_line(line: Str) -> Line {
-  (label, after_colon) = line.cut(':')
-  rest = after_colon else ""
-  if rest.strip_prefix(": ") is some(digits) {
-    return (label, codec.from_base64(digits) else panic("bad base64"))
-  }
-
-  plain = rest.trim()
-  expect not plain.starts_with(":") and not plain.starts_with("<")
-  (label, copy plain.bytes)
 }
 
 // The option `binary` says how values are sent, and not which attribute they're of (RFC 4522).
