@@ -5,9 +5,9 @@ import codec
 import random { Rng }
 import /ldif
 import /refusals { File, Problem, Refusal }
+import ./drawing { pick }
 import ./exports { Style, plain_style }
 import ./plain_reader { Entry }
-import ./spelling { pick }
 
 // Each piece of a file is a whole line with its folds. An entry begins at each of the `starts`.
 data Export { pieces: List<List<u8>> = [], starts: List<Int> = [] }
@@ -29,7 +29,7 @@ fn draw_export(style: Style, edit rng: Rng) -> Export {
   is_paged = rng.chance(0.3)
   for number in 0..count {
     if rng.chance(0.3) { file.add("# filter", "(objectClass=*)", style) }
-    name = spelling.spell([spelling.draw_component(edit rng)], edit rng)
+    name = drawing.spell([drawing.draw_component(edit rng)], edit rng)
     file.starts.push(file.pieces.size)
     file.add(pick(edit rng, ["dn", "DN"]), "{name},dc={number}", style)
     if rng.chance(0.2) { file.add("changetype", "add", style) }

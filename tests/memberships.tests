@@ -3,9 +3,8 @@
 import random { Rng }
 import /ldif { Options, compare, compare_with }
 import ./answers { counts, refusal }
-import ./reserved { draw_spelling }
+import ./drawing { draw_spelling, pick }
 import ./samples { active_directory_group, active_directory_user, file }
-import ./spelling { pick }
 
 const team: Text = file([active_directory_user, active_directory_group])
 const in_desk: Text = "memberOf: CN=Desk,DC=x\n"

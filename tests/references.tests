@@ -3,10 +3,10 @@
 import random { Rng }
 import /ldif { Options }
 import /refusals { Refusal }
+import ./drawing { pick }
 import ./exports { plain_style }
 import ./plain_names { Pair, Place }
 import ./records { of_type, places_of, records_of }
-import ./spelling { pick }
 
 type Presence = export_only | copy_only | both
 
@@ -43,7 +43,7 @@ fn draw_tree(edit rng: Rng, may_name_leavers: Bool = false) -> Tree {
   most_values = rng.between(1, 4)
   for place in tree.keys() {
     var entry = copy tree[place]
-    exports.add_line(edit entry.record, "dn", spelling.spell(place, edit rng), plain_style)
+    exports.add_line(edit entry.record, "dn", drawing.spell(place, edit rng), plain_style)
     exports.add_line(edit entry.record, "owner", pick(edit rng, non_names), plain_style)
     for _ in 0..rng.between(0, most_values) {
       other = pick(edit rng, places)
@@ -51,7 +51,7 @@ fn draw_tree(edit rng: Rng, may_name_leavers: Bool = false) -> Tree {
       if label == "memberOf" and entry.presence == :copy_only { continue }  // That's refused.
       is_slip = checked_labels.has(label) and is_leaver(tree, other) and not is_leaver(tree, place)
       if is_slip and not may_name_leavers { continue }
-      exports.add_line(edit entry.record, label, spelling.spell(other, edit rng), plain_style)
+      exports.add_line(edit entry.record, label, drawing.spell(other, edit rng), plain_style)
       if checked_labels.has(label) { entry.named.push(other) }
     }
 

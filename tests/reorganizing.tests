@@ -4,10 +4,10 @@
 import random { Rng }
 import /ldif { Options }
 import /refusals { Problem }
+import ./drawing { pick }
 import ./plain_names { Pair, Place }
 import ./records { of_type, places_of, records_of }
 import ./server { Contents, Kind, Values, moved }
-import ./spelling { pick }
 
 data Entry { place: Place, id: Int?, values: List<Pair>, members: List<Place> = [] }
 

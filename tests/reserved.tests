@@ -3,9 +3,9 @@
 import random { Rng }
 import /ldif { Options, compare, compare_with }
 import ./answers { counts, refusal }
+import ./drawing { draw_spelling, pick }
 import ./reorganizing
 import ./samples { active_directory_user, ann, nothing }
-import ./spelling { pick }
 
 const annie: Text = "{ann}name: Annie\ncreateTimestamp: 20200101000000Z\n"
 
@@ -53,12 +53,6 @@ const lookalikes: List<Text> = ["names", "memberOfClub", "description;name", "pw
 
 // One objectGUID is enough, even if it isn't its entry's ID.
 const domain: Text = "\ndn: dc=x\ndc: x\nentryUUID: x\nOBJECTGUID;binary:: AP8=\n"
-
-pub fn draw_spelling(attributes: [Text], edit rng: Rng) -> Text {
-  name = pick(edit rng, attributes)
-  pick(edit rng, [name.upper_ascii(), name.lower_ascii(), name])
-    + pick(edit rng, ["", "", ";binary", ";x-old;lang-fr"])
-}
 
 // Gives each entry of a drawn file some more lines.
 fn with_lines(file: Str, next_lines: fn() -> Text) -> Text {

@@ -3,11 +3,11 @@
 import random { Rng }
 import /ldif { Options }
 import /refusals { Problem, Refusal }
+import ./drawing { pick }
 import ./exports { Style, plain_style }
 import ./plain_names { Place, without_spacing }
 import ./records { records_of }
 import ./server { Contents, Kind, Values }
-import ./spelling { pick }
 
 // These names are chosen to be mistaken for one another.
 table Node     | parent_name: Str | spelling: Str               | other_spelling: Str {
@@ -218,7 +218,7 @@ fn draw_tree(edit rng: Rng) -> Tree {
       presence = tree[parent]
     }
 
-    tree[parent + [spelling.draw_component(edit rng)]] = presence
+    tree[parent + [drawing.draw_component(edit rng)]] = presence
   }
 
   // The files give no sign of an entry that's left out, unless one that's in them is under it.
@@ -253,7 +253,7 @@ fn draw_contents(tree: Tree, edit rng: Rng) -> (Contents, Contents) {
 
 fn partial_file(take contents: Contents, tree: Tree, style: Style, edit rng: Rng) -> List<u8> {
   contents.retain((place, _) => tree[place] is not none)
-  exports.file_of(contents, style, place => spelling.spell(place, edit rng))
+  exports.file_of(contents, style, place => drawing.spell(place, edit rng))
 }
 
 fn has_orphan(contents: Contents) -> Bool {

@@ -5,9 +5,8 @@ import random
 import /ldif { Options, compare }
 import /refusals { Problem }
 import ./answers { counts, refusal }
-import ./reserved { draw_spelling }
+import ./drawing { draw_spelling, pick }
 import ./samples { ann, desk, file, sales }
-import ./spelling { pick }
 
 fn each_option() -> Options {
   Options { follows_renames: each(false, true), deletions_first: each(false, true) }

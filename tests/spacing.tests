@@ -5,8 +5,8 @@ import codec
 import random { Rng }
 import /ldif
 import /refusals { Refusal }
+import ./drawing { pick }
 import ./plain_names { Pair, Place, without_spacing }
-import ./spelling { pick }
 
 // The last two aren't spacing, though they're blank.
 const gaps: List<Text> = ["", "", " ", " ", "  ", "\t", " \t ", "\n", "\u{a0}"]
@@ -31,7 +31,7 @@ fn respaced(place: Place, edit rng: Rng) -> Place {
 fn file_of(places: [Place], edit rng: Rng) -> Text {
   var file = "version: 1\n"
   for place in places {
-    file.add("\ndn:: {codec.base64(spelling.spell(place, edit rng))}\nobjectClass: top\n")
+    file.add("\ndn:: {codec.base64(drawing.spell(place, edit rng))}\nobjectClass: top\n")
   }
 
   file
@@ -41,7 +41,7 @@ fn file_of(places: [Place], edit rng: Rng) -> Text {
 fn check_drawn_spacing(seed: u32) -> Bool {
   var rng = random.new(seed)
   depth = rng.between(1, 2)  // They're all as deep, so none is under another.
-  names = List.filled_by(2, _ => List.filled_by(depth, _ => spelling.draw_component(edit rng)))
+  names = List.filled_by(2, _ => List.filled_by(depth, _ => drawing.draw_component(edit rng)))
   places = Set.of(List.filled_by(10, _ => respaced(pick(edit rng, names), edit rng))).keys()
   before = places.filter(_ => rng.chance(0.6))
   after = places.filter(_ => rng.chance(0.6))
