@@ -1,14 +1,9 @@
-import ./directories { Directory }
+import ./tests/words { directory_of }
 
 // Takes words such as `ou=a/cn=b`, which is an entry and its manager. Returns the names of the
 // first entry and its prerequisites.
 fn prerequisites(words: Str) -> Text {
-  records = words.words().map(word => {
-    (name, manager) = word.cut('/')
-    "dn: {name}\nmanager: {manager else "nobody"}\n\n"
-  })
-
-  directory = Directory.read(:original, records.join(""))
+  directory = directory_of(:original, "manager", words)
   first = directory.entries.filter(entry => entry.line == 1).map(entry => entry.name.key)
   keys = with_prerequisites(Set.of(first), directory.entries.map(entry => Step { entry }))
   directory.entries

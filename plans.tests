@@ -1,15 +1,6 @@
 import ./checks
 import ./refusals { Refusal }
-
-// Makes a directory from words such as `ou=a,dc=x/blue`, which is a name and a description.
-fn directory_of(file: refusals.File, words: Str) -> Directory {
-  records = words.words().map(word => {
-    (name, description) = word.cut('/')
-    "dn: {name}\ndescription: {description else ""}\n\n"
-  })
-
-  Directory.read(file, "{records.join("")}\n")
-}
+import ./tests/words { directory_of }
 
 fn Plan.steps(self) -> Text {
   (
@@ -21,8 +12,8 @@ fn Plan.steps(self) -> Text {
 
 // Returns the steps of the changes, and of their reversal.
 fn steps_between(before: Str, after: Str) -> (Text, Text) {
-  original = directory_of(:original, before)
-  edited = directory_of(:edited, after)
+  original = directory_of(:original, "description", before)
+  edited = directory_of(:edited, "description", after)
   renames = Renames.between(original, edited)
   checks.refuse_unsafe(original, edited, renames, renames.opposite(original, edited))
   plan = Plan.between(original, edited, renames)
@@ -98,9 +89,9 @@ test "a name may be added or deleted beside one that stays, whatever their spaci
 }
 
 test "stages are undone from the last to the first" {
-  first = directory_of(:original, "ou=a")
-  second = directory_of(:edited, "ou=b")
-  third = directory_of(:edited, "ou=b/red ou=c")
+  first = directory_of(:original, "description", "ou=a")
+  second = directory_of(:edited, "description", "ou=b")
+  third = directory_of(:edited, "description", "ou=b/red ou=c")
   renames = Renames.between(first, first)
   stages = [Plan.between(first, second, renames), Plan.between(second, third, renames)]
   expect stages.map(plan => plan.steps()) == ["+ou=b -ou=a", "+ou=c ~ou=b"]

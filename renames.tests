@@ -1,15 +1,11 @@
-// Makes a directory from words such as `ou=a,dc=x/1`, which is a name and an ID.
-fn directory_of(words: Str) -> Directory {
-  records = words.words().map(word => {
-    (name, id) = word.cut('/')
-    "dn: {name}\n{if id is none { "description" } else { "entryUUID" }}: {id else ""}\n\n"
-  })
+import ./tests/words { directory_of }
 
-  Directory.read(:original, records.join(""))
-}
-
+// Takes words such as `ou=a,dc=x/1`, which is a name and an ID.
 fn between(before: Str, after: Str) -> Renames {
-  Renames.between(directory_of(before), directory_of(after))
+  Renames.between(
+    directory_of(:original, "entryUUID", before),
+    directory_of(:edited, "entryUUID", after),
+  )
 }
 
 fn Renames.names(self) -> Text {
