@@ -1,14 +1,8 @@
 #!/bin/sh
 # Builds the library for C, and tests it through its header and through the small caller.
-set -e
-work=$(mktemp -d)
-trap 'rm -rf "$work"' EXIT
+. hosts/c/build_for_test.sh
 
-stet build --lib c ldif.stet -o "$work/c"
-for program in api_test ldifdiff; do
-  cc -O2 -Wall -Wextra -iquote "$work/c" "hosts/c/$program.c" "$work/c/libldif.a" -pthread -o "$work/$program"
-done
-
+compile api_test
 "$work/api_test"
 python3 hosts/c/readme_test.py "$work/c"
 python3 hosts/c/saving_test.py "$work/ldifdiff"
