@@ -4,7 +4,7 @@ import random { Rng }
 import /ldif { Options, compare, compare_with }
 import ./answers { counts, refusal }
 import ./drawing { draw_spelling, pick }
-import ./reorganizing
+import ./reorganizing/authors { draw_texts }
 import ./samples { active_directory_user, ann, nothing }
 
 const annie: Text = "{ann}name: Annie\ncreateTimestamp: 20200101000000Z\n"
@@ -73,7 +73,7 @@ fn with_drawn_values(file: Str, labels: [Text], edit rng: Rng) -> Text {
 
 test "the files are just what they'd be without the reserved values" (seed: u32, options: Options) {
   var rng = random.new(seed)
-  (original, edited) = reorganizing.draw_texts(seed)
+  (original, edited) = draw_texts(seed)
   for (ending, attributes) in [
     ("", reserved_everywhere),
     (domain, reserved_everywhere + reserved_by_active_directory),
@@ -100,7 +100,7 @@ test "any other attribute is written as roomNumber is, unless an addition can't 
   options: Options,
 ) {
   var rng = random.new(seed)
-  (original, edited) = reorganizing.draw_texts(seed)
+  (original, edited) = draw_texts(seed)
   before = with_drawn_values(original, ["roomNumber"], edit rng)
   after = with_drawn_values(edited, ["roomNumber"], edit rng)
   usual = compare_with(before, after, options)
