@@ -1,18 +1,19 @@
 // Draws a directory and reorganizes it, with or without mistakes. The files have to be refused just
 // if a plain reading of the rules says so, and otherwise have to work on the model of a server.
 
-import random
+import random { Rng }
 import /ldif { Options }
 import /refusals { Problem }
 import ./records { of_type, places_of, records_of }
 import ./reorganizing/authors { Author }
-import ./reorganizing/faults
-import ./reorganizing/files { contents_of, file_of, first_contents }
+import ./reorganizing/faults { Fault, first_fault, tidied_end }
+import ./reorganizing/files { contents_of, first_contents, start_file }
 import ./reorganizing/waiting { waiting_leavers }
-import ./reorganizing/ways { Entry, Way, has, leads_to }
+import ./reorganizing/ways { Way, has, leads_to }
 import ./server
 
-fn expect_made_and_undone(forward: Way, back: Way, files: ldif.ChangeFiles, follows_renames: Bool) {
+fn expect_made_and_undone(forward: Way, files: ldif.ChangeFiles, follows_renames: Bool) {
+  back = forward.back()
   added = back.start.filter(entry => back.is_missing(entry))
   changes = records_of(files.changes)
   undo = records_of(files.undo)
@@ -21,7 +22,7 @@ fn expect_made_and_undone(forward: Way, back: Way, files: ldif.ChangeFiles, foll
   expect files.renamed == forward.start.count(entry => forward.is_renamed(entry))
   expect files.modified == changes.size - files.added - files.deleted - files.renamed
 
-  first = first_contents(forward, back, follows_renames)
+  first = first_contents(forward, follows_renames)
   var directory = copy first
   for i, record in changes {
     place = server.apply_record(edit directory, record, follows_renames)
@@ -71,7 +72,8 @@ fn expect_deletions_first(forward: Way, files: ldif.ChangeFiles, usual: ldif.Cha
   }
 }
 
-fn expect_true_words(message: Str, forward: Way, back: Way) {
+fn expect_true_words(message: Str, forward: Way) {
+  back = forward.back()
   adds = back.start.any(entry => back.is_missing(entry))
   deletes = forward.start.any(entry => forward.is_missing(entry))
   match (message.contains(" add"), message.contains(" delete")) {
@@ -82,50 +84,45 @@ fn expect_true_words(message: Str, forward: Way, back: Way) {
   }
 }
 
-fn check_reorganization(seed: u32, is_careful: Bool, follows_renames: Bool) -> Problem? {
-  var author = Author { rng: random.new(seed), is_careful }
-  (before, after) = author.draw_files()
-  check_files(before, after, edit author, follows_renames)
-}
-
-// Returns the problem if the files were refused. A copy that's only refused for naming a leaver is
-// tidied, and tried again.
-fn check_files(
-  before: [Entry],
-  after: [Entry],
-  edit author: Author,
-  follows_renames: Bool,
-) -> Problem? {
-  forward = Way { start: before, end: after }
-  back = Way { start: after, end: before }
-  original =
-    file_of(before, edit author.rng, place => follows_renames and forward.new_place(place) != place)
-  edited =
-    file_of(after, edit author.rng, place => follows_renames and back.new_place(place) != place)
-
-  has_fault = faults.is_unsafe(forward, true) or faults.is_unsafe(back, follows_renames)
-  tidied = faults.tidied_end(forward)
+// Returns the problem if the files were refused.
+fn check_files(forward: Way, follows_renames: Bool, edit rng: Rng) -> Problem? {
+  original = start_file(forward, follows_renames, edit rng)
+  edited = start_file(forward.back(), follows_renames, edit rng)
+  fault = first_fault(forward, follows_renames)
   deleting_first = Options { follows_renames, deletions_first: true }
   files = ldif.compare_with(original, edited, Options { follows_renames }) catch refusal {
+    expect fault == Fault.of(refusal.problem)
     expect ldif.compare_with(original, edited, deleting_first) fails refusal
-    expect_true_words(refusal.message(), forward, back)
-    if refusal.problem == :names_leaver {
-      expect not has_fault and tidied != after
-      return check_files(before, tidied, edit author, follows_renames)
-    }
-
-    expect not author.is_careful and has_fault == (refusal.problem != :lost_id)
-    expect has_fault or (tidied == after and faults.loses_id(forward, follows_renames))
+    expect_true_words(refusal.message(), forward)
     return refusal.problem
   }
 
-  expect_made_and_undone(forward, back, files, follows_renames)
-  expect not has_fault and tidied == after and not faults.loses_id(forward, follows_renames)
+  expect fault is none
+  expect_made_and_undone(forward, files, follows_renames)
 
   reordered = ldif.compare_with(original, edited, deleting_first)
-  expect_made_and_undone(forward, back, reordered, follows_renames)
+  expect_made_and_undone(forward, reordered, follows_renames)
   expect_deletions_first(forward, reordered, files)
   none
+}
+
+// Even a careful author leaves a leaver in her groups, so a copy that's refused for that is tidied,
+// and tried again.
+fn check_work_of(edit author: Author, drawn: Way, follows_renames: Bool) -> Problem? {
+  var problem = check_files(drawn, follows_renames, edit author.rng)
+  if problem == :names_leaver {
+    tidied = tidied_end(drawn)
+    problem = check_files(Way { ..drawn, end: tidied }, follows_renames, edit author.rng)
+  }
+
+  expect problem is none or not author.is_careful
+  problem
+}
+
+fn check_reorganization(seed: u32, is_careful: Bool, follows_renames: Bool) -> Problem? {
+  var author = Author { rng: random.new(seed), is_careful }
+  (before, after) = author.draw_files()
+  check_work_of(edit author, Way { start: before, end: after }, follows_renames)
 }
 
 test "a careful reorganization is made, and undone from any point" (
@@ -160,8 +157,9 @@ test "most careless ones are accepted, and some are refused for each reason" {
 fn check_closures(seed: u32, follows_renames: Bool) -> Int {
   var author = Author { rng: random.new(seed), is_careful: true }
   (before, after) = author.draw_closures()
-  _ = check_files(before, after, edit author, follows_renames)
-  waiting_leavers(Way { start: before, end: after }).size
+  drawn = Way { start: before, end: after }
+  _ = check_work_of(edit author, drawn, follows_renames)
+  waiting_leavers(drawn).size
 }
 
 test "when units close, a leaver goes first unless it has to wait" (

@@ -1,8 +1,27 @@
 // A plain model of which reorganizations are refused, written from NOTES.md.
 
+import /refusals { Problem }
 import ./ways { Entry, Way, first_of, parent_of }
 
-pub fn is_unsafe(way: Way, checks_members: Bool) -> Bool {
+// The model doesn't tell apart the reasons why names or subtrees are unsafe.
+pub type Fault = unsafe | names_leaver | lost_id
+
+pub fn Fault.of(problem: Problem) -> Fault {
+  match problem {
+    :names_leaver => :names_leaver
+    :lost_id => :lost_id
+    else => :unsafe
+  }
+}
+
+// Returns the fault that the files have to be refused for, if they have one.
+pub fn first_fault(forward: Way, follows_renames: Bool) -> Fault? {
+  if is_unsafe(forward, true) or is_unsafe(forward.back(), follows_renames) { return :unsafe }
+  if tidied_end(forward) != forward.end { return :names_leaver }
+  if loses_id(forward, follows_renames) { :lost_id } else { none }
+}
+
+fn is_unsafe(way: Way, checks_members: Bool) -> Bool {
   way.start.any(entry => {
     above = way.start.filter(other => parent_of(entry.place).starts_with(other.place))
     if above.max_by(other => other.place.size) is some(nearest) {
@@ -38,7 +57,7 @@ pub fn tidied_end(way: Way) -> List<Entry> {
 }
 
 // Whether an entry would be modified to match one that lacks its ID.
-pub fn loses_id(way: Way, follows_renames: Bool) -> Bool {
+fn loses_id(way: Way, follows_renames: Bool) -> Bool {
   way.start.any(entry => {
     other =
       way.end.first_where(other => other.place == way.new_place(entry.place)) else return false

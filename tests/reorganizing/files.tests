@@ -30,6 +30,11 @@ pub fn file_of(entries: [Entry], edit rng: Rng, may_respell: fn(Place) -> Bool) 
   "version: 1\n{records.join("\n")}"
 }
 
+// Writes the way's first file. A reference is only spelled oddly if the directory will rewrite it.
+pub fn start_file(way: Way, follows_renames: Bool, edit rng: Rng) -> Text {
+  file_of(way.start, edit rng, place => follows_renames and way.new_place(place) != place)
+}
+
 // An entry whose ID is in both files gets a value that neither shows, so it can't be made anew.
 pub fn contents_of(way: Way, follows_renames: Bool) -> Contents {
   Map.of(way.start, entry => {
@@ -54,7 +59,8 @@ pub fn contents_of(way: Way, follows_renames: Bool) -> Contents {
 }
 
 // The directory also has the ancestors that either file implies. They have no values here.
-pub fn first_contents(forward: Way, back: Way, follows_renames: Bool) -> Contents {
+pub fn first_contents(forward: Way, follows_renames: Bool) -> Contents {
+  back = forward.back()
   var contents = contents_of(forward, follows_renames)
   for place in implied(forward.start) + implied(back.start).map(above => back.new_place(above)) {
     _ = contents.get_or_insert(place, Values())

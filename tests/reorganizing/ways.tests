@@ -13,6 +13,8 @@ pub fn has(entries: [Entry], place: Place) -> Bool { entries.any(entry => entry.
 // The way from one file to the other.
 pub data Way { start: [Entry], end: [Entry] }
 
+pub fn Way.back(self) -> Way { Way { start: @end, end: @start } }
+
 pub fn Way.new_place(self, place: Place) -> Place {
   id = @start.first_where(entry => entry.place == place)?.id
   if id is not none and @end.first_where(entry => entry.id == id) is some(same) {
