@@ -1,6 +1,7 @@
 // The entries of one file, indexed by name.
 
-import ./entries { Dialect, Entry, share_id }
+import ./attributes { Dialect }
+import ./entries { Entry, share_id }
 import ./lines { is_line_of }
 import ./names { Name }
 import ./reading

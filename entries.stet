@@ -1,119 +1,7 @@
 // A directory's entries, as they're held in memory.
 
-import ./lines { is_label }
+import ./attributes { Attribute, Dialect }
 import ./names { Name }
-
-// An attribute with its options, such as `cn` or `cn;lang-fr`.
-pub type Attribute {
-  // As its file spelled it.
-  pub readonly text: Text,
-  // The same for every spelling: in lower case, with the options sorted.
-  pub readonly key: Text,
-  // If it has the option `binary`, the key that it would have without that.
-  key_without_binary: Text?,
-  role: Role,
-}
-  claim is_label(@text)
-
-// Active Directory reserves more attributes for itself than other directories do.
-pub type Dialect = standard | active_directory
-
-// A directory may check that each value of a reference names an entry that it has. Only the
-// directory may write an attribute that's reserved.
-type Role =
-  | password
-  | text
-  | reference
-  | uuid
-  | guid
-  | member_of
-  | reserved
-  | reserved_by_active_directory
-  | other
-
-fn role_of(name: Str) -> Role {
-  match name {
-    "userpassword" => :password
-    "cn" | "sn" | "givenname" | "displayname" => :text
-    "member" | "uniquemember" | "manager" | "owner" | "managedby" => :reference
-    "entryuuid" => :uuid
-    "objectguid" => :guid
-    "memberof" => :member_of
-    _ if reserved_everywhere.has(name) => :reserved
-    _ if reserved_by_active_directory.has(name) => :reserved_by_active_directory
-    else => :other
-  }
-}
-
-const reserved_everywhere: List<Text> = [
-  "createtimestamp", "creatorsname", "entrycsn", "entrydn", "hassubordinates", "modifiersname",
-  "modifytimestamp", "numsubordinates", "pwdchangedtime", "structuralobjectclass",
-  "subschemasubentry",
-]
-
-const reserved_by_active_directory: List<Text> = [
-  "badpasswordtime", "badpwdcount", "directreports", "distinguishedname", "dscorepropagationdata",
-  "instancetype", "lastlogoff", "lastlogon", "lastlogontimestamp", "logoncount", "managedobjects",
-  "name", "objectsid", "samaccounttype", "usnchanged", "usncreated", "whenchanged", "whencreated",
-]
-
-// Active Directory lets these be edited, but sets them itself when an entry is added.
-const only_edited: List<Text> = ["lockouttime", "primarygroupid", "pwdlastset"]
-
-pub fn Dialect.allows_in_addition(self, attribute_key: Str) -> Bool {
-  self == :standard or not only_edited.has(attribute_key.cut(';').0)
-}
-
-const word_bytes = ascii_set_where(c => c.is_letter() or c.is_digit() or c is '-' | '.' | '_')
-
-// Returns none if it's malformed. That includes `member;range=0-1499`, by which Active Directory
-// says that it has left out some of the values.
-pub fn Attribute.parse(label: [u8]) -> Attribute? {
-  text = try label.utf8()
-  lower = text.lower_ascii()
-  var words = lower.split(';').list()
-  if not words.all(word => is_word(word)) { return none }
-  proof words_cover_the_text(lower)
-  prove every i in 0..text.size { ' ' <= text[i] <= '~' and text[i] != ':' }
-
-  words[1..].sort()
-  others = words[..1] + words[1..].filter(option => option != "binary")
-  Attribute {
-    text,
-    key: words.join(";"),
-    key_without_binary: if others.size < words.size { others.join(";") } else { none },
-    role: role_of(lower.cut(';').0),
-  }
-}
-
-// The standard schemas (RFC 4519, 2798, 2307 and 1274) give these attributes no equality rule.
-const without_equality: List<Text> = [
-  "audio", "bootparameter", "dsaquality", "enhancedsearchguide", "facsimiletelephonenumber",
-  "jpegphoto", "nisnetgrouptriple", "othermailbox", "personalsignature", "photo",
-  "preferreddeliverymethod", "searchguide", "singlelevelquality", "subtreemaximumquality",
-  "subtreeminimumquality", "teletexterminalidentifier", "telexnumber", "userpkcs12",
-  "usersmimecertificate",
-]
-
-// A directory can't look for one value of an attribute that it can't compare, so it refuses to add
-// or delete one. All the values have to be replaced together.
-pub fn is_replaced_whole(attribute_key: Str) -> Bool {
-  without_equality.has(attribute_key.cut(';').0)
-}
-
-fn is_word(word: [u8]) -> Bool {
-  first = word.first() else return false
-  (first.is_letter() or first.is_digit()) and word.skip(0, word_bytes) == word.size
-}
-
-proof fn words_cover_the_text(text: [u8]) {
-  require every word in text.parts(';') { word.skip(0, word_bytes) == word.size }
-  decreases text.size
-
-  claim every byte in text { byte == ';' or word_bytes.has(byte) }
-
-  if text.cut(';').1 is some(rest) { words_cover_the_text(rest) }
-}
 
 // One value of one attribute. All the fields that spell an attribute the same way share it.
 pub data Field { attribute: Frozen<Attribute>, value: List<u8> }
@@ -127,10 +15,7 @@ pub fn Field.is_garbled(self) -> Bool {
   @attribute.role is :password | :text and @value.utf8() is none
 }
 
-pub fn Field.is_reserved(self, dialect: Dialect) -> Bool {
-  @attribute.role is :member_of | :reserved
-    or (@attribute.role == :reserved_by_active_directory and dialect == :active_directory)
-}
+pub fn Field.is_reserved(self, dialect: Dialect) -> Bool { dialect.reserves(@attribute.role) }
 
 // The fields are in the file's order, and may repeat. Neither means anything to a directory.
 pub data Entry {
@@ -170,7 +55,7 @@ pub spec fn Entry.is_in_dialect(self, source: Entry, dialect: Dialect) -> Bool {
 }
 
 pub fn Entry.has_values_to_add(self) -> Bool {
-  @fields.any(field => @dialect.allows_in_addition(field.attribute.key))
+  @fields.any(field => @dialect.allows_in_addition(field.attribute.role))
 }
 
 // Returns its `entryUUID`, or else its `objectGUID`.

@@ -1,7 +1,8 @@
 // What a plan's change file has to hold, byte for byte. It's only for claims: writing.stet is
 // proved to write this, and mustn't share its code.
 
-import ./entries { Entry, Field, holds, is_replaced_whole }
+import ./attributes { is_replaced_whole, role_of }
+import ./entries { Entry, Field, holds }
 import ./lines { is_label, line_bytes }
 import ./modifications { Modification, turns }
 import ./names { Name }
@@ -31,7 +32,7 @@ pub spec fn heading_bytes(name: Name, change_type: Str) -> List<u8> {
 
 pub spec fn addition_bytes(entry: Entry) -> List<u8> {
   heading_bytes(entry.name, "add") + keys_of(entry.fields).flat_map(key => {
-    if not entry.dialect.allows_in_addition(key) { return [] }
+    if not entry.dialect.allows_in_addition(role_of(key)) { return [] }
     values_bytes(label_of(entry.fields, key), values_of(entry.fields, key))
   })
 }

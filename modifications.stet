@@ -1,6 +1,7 @@
 // The difference between two versions of one entry.
 
-import ./entries { Field, holds, is_replaced_whole, same_values }
+import ./attributes { is_replaced_whole }
+import ./entries { Field, holds, same_values }
 
 // Values to remove and then values to add. If an attribute is replaced whole and has changed, all
 // of its old values are removed, and all of its new ones are added.
@@ -53,7 +54,7 @@ fn add_replaced_keys(edit keys: Set<Text>, fields: [Field]) {
   }
 
   for field in fields {
-    if is_replaced_whole(field.attribute.key) { keys.add(field.attribute.key) }
+    if field.attribute.role == :replaced_whole { keys.add(field.attribute.key) }
   }
 }
 

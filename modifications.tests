@@ -1,4 +1,4 @@
-import ./entries { Attribute }
+import ./attributes { Attribute }
 
 // Makes fields from words such as `cn=Ann`.
 fn fields_of(text: Str) -> List<Field> {

@@ -1,6 +1,7 @@
 // Reads the entries of an export.
 
-import ./entries { Attribute, Entry, Field }
+import ./attributes { Attribute }
+import ./entries { Entry, Field }
 import ./lines { Line, is_line_of }
 import ./names { Name }
 import ./refusals { File, Problem, Refusal }

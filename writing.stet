@@ -1,6 +1,7 @@
 // Writes plans as an LDIF change file.
 
-import ./entries { Entry, Field, is_replaced_whole }
+import ./attributes { Attribute, Role, role_of }
+import ./entries { Entry, Field }
 import ./layout { keys_of, label_of, values_of }
 import ./lines
 import ./names { Name }
@@ -52,7 +53,9 @@ fn write_addition(edit out: List<u8>, entry: Entry) {
   for key, group in groups {
     prove group.label.bytes == label_of(entry.fields, key)
     prove group.added.keys() == values_of(entry.fields, key)
-    if entry.dialect.allows_in_addition(key) { write_values(edit out, group.label, group.added) }
+    if entry.dialect.allows_in_addition(group.role) {
+      write_values(edit out, group.label, group.added)
+    }
   }
 }
 
@@ -86,10 +89,12 @@ fn write_modification(edit out: List<u8>, entry: ModifiedEntry) {
 // Naming each value leaves alone whatever else the attribute has gained since the export. Deletions
 // come first, since the directory may think that an old value and its new one are equal.
 fn write_attribute(edit out: List<u8>, key: Str, group: Group) {
+  proved require group.role == role_of(key)
+
   claim out
     == old out + layout.attribute_bytes(key, group.label, group.removed.keys(), group.added.keys())
 
-  if is_replaced_whole(key) {
+  if group.role == :replaced_whole {
     write_operation(edit out, "replace", group.label, group.added)
     return
   }
@@ -117,7 +122,11 @@ fn write_values(edit out: List<u8>, label: Str, values: Set<[u8]>) {
 }
 
 // The values of one attribute. A directory refuses a record that gives the same value twice.
-type Group { label: Str, removed: Set<[u8]> = Set(), added: Set<[u8]> = Set() }
+type Group { label: Str, role: Role, removed: Set<[u8]> = Set(), added: Set<[u8]> = Set() }
+
+fn Group.new(attribute: Attribute) -> Group {
+  Group { label: attribute.text, role: attribute.role }
+}
 
 // Returns a group for each attribute's key, in the order that they first appear.
 fn by_attribute(removed: [Field], added: [Field]) -> Map<Str, Group> {
@@ -129,7 +138,7 @@ fn by_attribute(removed: [Field], added: [Field]) -> Map<Str, Group> {
     invariant groups.keys() == keys_of(removed[..i])
     invariant are_grouped(groups, removed[..i], [])
 
-    edit group = groups.get_or_insert(field.attribute.key, Group { label: field.attribute.text })
+    edit group = groups.get_or_insert(field.attribute.key, Group(field.attribute))
     group.removed.add(field.value)
   }
 
@@ -137,7 +146,7 @@ fn by_attribute(removed: [Field], added: [Field]) -> Map<Str, Group> {
     invariant groups.keys() == keys_of(removed + added[..i])
     invariant are_grouped(groups, removed, added[..i])
 
-    edit group = groups.get_or_insert(field.attribute.key, Group { label: field.attribute.text })
+    edit group = groups.get_or_insert(field.attribute.key, Group(field.attribute))
     group.added.add(field.value)
   }
 
@@ -147,6 +156,7 @@ fn by_attribute(removed: [Field], added: [Field]) -> Map<Str, Group> {
 spec fn are_grouped(groups: Map<Str, Group>, removed: [Field], added: [Field]) -> Bool {
   every key, group in groups {
     group.label.bytes == label_of(removed + added, key)
+      and group.role == role_of(key)
       and group.removed.keys() == values_of(removed, key)
       and group.added.keys() == values_of(added, key)
   }
