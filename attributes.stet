@@ -79,7 +79,7 @@ pub spec fn is_replaced_whole(key: Str) -> Bool { role_of(key) == :replaced_whol
 pub type Dialect = standard | active_directory
 
 pub fn Dialect.reserves(self, role: Role) -> Bool {
-  role is :member_of | :reserved
+  role is :uuid | :guid | :member_of | :reserved
     or (role == :reserved_by_active_directory and self == :active_directory)
 }
 

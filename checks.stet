@@ -169,7 +169,7 @@ fn refuse_only_ids(side: Side) fails Refusal {
   claim if fails refusal { side.own.is_blamed_by(refusal) }
 
   refuse_first(side.own, :only_ids, entry => {
-    not entry.has_values_to_add() and side.version_of(entry) is none
+    not entry.has_values_to_add(side.own.dialect) and side.version_of(entry) is none
   })
 }
 
@@ -350,7 +350,9 @@ spec fn has_unclear_id(directory: Directory) -> Bool {
 }
 
 spec fn deletes_only_ids(side: Side) -> Bool {
-  any entry in side.own.entries { not entry.has_values_to_add() and side.is_missing(entry) }
+  any entry in side.own.entries {
+    not entry.has_values_to_add(side.own.dialect) and side.is_missing(entry)
+  }
 }
 
 // Whether one entry gives up a name, and another gets it with other spacing.

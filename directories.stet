@@ -1,14 +1,18 @@
 // The entries of one file, indexed by name.
 
 import ./attributes { Dialect }
-import ./entries { Entry, share_id }
+import ./entries { Entry, RawEntry, share_id }
 import ./lines { is_line_of }
 import ./names { Name }
 import ./reading
 import ./refusals { File, Refusal }
 
 // The entries are sorted by key, so each is followed directly by all of its descendants.
-pub type Directory { pub readonly file: File, pub readonly entries: List<Entry> }
+pub type Directory {
+  pub readonly file: File,
+  pub readonly dialect: Dialect,
+  pub readonly entries: List<Entry>,
+}
   claim is_in_order(@entries)
 
 pub spec fn is_in_order(entries: [Entry]) -> Bool {
@@ -39,12 +43,16 @@ pub spec fn Directory.is_blamed_by(self, refusal: Refusal) -> Bool {
   refusal.file == @file and any entry in @entries { entry.line == refusal.line }
 }
 
-pub fn Directory.read(file: File, text: [u8]) -> Directory fails Refusal {
+// A copy is read in its export's dialect. If none is given, the file's own entries decide.
+pub fn Directory.read(file: File, text: [u8], given: Dialect? = none) -> Directory fails Refusal {
   // No entry is lost, and the only new reason to refuse the file is a name that's used twice.
   claim if reading.read_entries(file, text) fails refusal { fails refusal }
   claim if reading.read_entries(file, text) returns found {
-    succeeds == found.all_distinct(entry => entry.name.key)
-      and (fails or is_permutation(result.entries, found))
+    succeeds == found.all_distinct(raw => raw.name.key)
+      and if succeeds {
+        result.dialect == (given else dialect_of(found))
+          and is_permutation(result.entries, found.map(raw => Entry.of(raw, result.dialect)))
+      }
   }
 
   claim if fails refusal { refusal.file == file and is_line_of(text, refusal.line) }
@@ -52,13 +60,26 @@ pub fn Directory.read(file: File, text: [u8]) -> Directory fails Refusal {
     result.file == file and every entry in result.entries { is_line_of(text, entry.line) }
   }
 
-  Directory.of(file, reading.read_entries(file, text))
+  found = reading.read_entries(file, text)
+  dialect = given else dialect_of(found)
+  var entries = List<Entry>()
+  entries.reserve(found.size)
+  for raw in take found { entries.push(Entry.of(raw, dialect)) }
+  Directory.of(file, dialect, entries)
 }
 
-pub fn Directory.of(file: File, take entries: List<Entry>) -> Directory fails Refusal {
+fn dialect_of(entries: [RawEntry]) -> Dialect {
+  has_guid = entries.any(entry => entry.fields.any(field => field.attribute.role == :guid))
+  if has_guid { :active_directory } else { :standard }
+}
+
+pub fn Directory.of(file: File, dialect: Dialect, take entries: List<Entry>) -> Directory
+    fails Refusal {
   claim succeeds == (old entries).all_distinct(entry => entry.name.key)
   claim if succeeds {
-    result.file == file and is_permutation(result.entries, old entries)
+    result.file == file
+      and result.dialect == dialect
+      and is_permutation(result.entries, old entries)
   }
 
   claim if fails refusal {
@@ -72,45 +93,25 @@ pub fn Directory.of(file: File, take entries: List<Entry>) -> Directory fails Re
     }
   }
 
-  Directory { file, entries }
+  Directory { file, dialect, entries }
 }
 
 // Reads an export and its copy. It's the export that says which attributes are reserved in both.
 pub fn read_both(original: [u8], edited: [u8]) -> (Directory, Directory) fails Refusal {
   claim if Directory.read(:original, original) fails refusal { fails refusal }
-  claim if Directory.read(:original, original) succeeds
-      and Directory.read(:edited, edited) fails refusal {
+  claim if Directory.read(:original, original) returns was
+      and Directory.read(:edited, edited, was.dialect) fails refusal {
     fails refusal
   }
 
   claim if Directory.read(:original, original) returns was
-      and Directory.read(:edited, edited) returns wanted {
-    succeeds
-      and result.0.is_in_dialect(was, was.dialect())
-      and result.1.is_in_dialect(wanted, was.dialect())
+      and Directory.read(:edited, edited, was.dialect) returns wanted {
+    succeeds and result == (was, wanted)
   }
 
-  var before = Directory.read(:original, original), after = Directory.read(:edited, edited)
-  dialect = before.dialect()
-  before.set_dialect(dialect)
-  after.set_dialect(dialect)
+  before = Directory.read(:original, original)
+  after = Directory.read(:edited, edited, before.dialect)
   (before, after)
-}
-
-fn Directory.dialect(self) -> Dialect {
-  if @entries.any(entry => entry.has_guid()) { :active_directory } else { :standard }
-}
-
-fn Directory.set_dialect(edit self, dialect: Dialect) {
-  claim @is_in_dialect(old self, dialect)
-
-  for edit entry in @entries { entry.set_dialect(dialect) }
-}
-
-spec fn Directory.is_in_dialect(self, source: Directory, dialect: Dialect) -> Bool {
-  @file == source.file
-    and @entries.size == source.entries.size
-    and every i in 0..@entries.size { @entries[i].is_in_dialect(source.entries[i], dialect) }
 }
 
 pub fn Directory.into_entries(take self) -> List<Entry> { take @entries }

@@ -17,45 +17,41 @@ pub fn Field.is_garbled(self) -> Bool {
 
 pub fn Field.is_reserved(self, dialect: Dialect) -> Bool { dialect.reserves(@attribute.role) }
 
+pub fn Field.is_id(self) -> Bool { @attribute.role is :uuid | :guid }
+
+// An entry as its file has it. Which of its values are reserved isn't known until the whole export
+// has been read.
+pub data RawEntry { name: Name, line: Int, fields: List<Field> = [] }
+
 // The fields are in the file's order, and may repeat. Neither means anything to a directory.
 pub data Entry {
   name: Name,
   line: Int,
+  // The values that are compared and written.
   fields: List<Field>,
-  // `entryUUID` and `objectGUID` are kept apart, since the directory owns them.
-  id_fields: List<Field> = [],
-  // So are the reserved attributes, once the whole export has been read and its dialect is known.
+  // Those that only the directory may write, including the entry's ID.
   reserved_fields: List<Field> = [],
-  dialect: Dialect = :standard,
 }
 
-pub fn Entry.add(edit self, take field: Field) {
-  if field.attribute.role is :uuid | :guid { @id_fields.push(field) } else { @fields.push(field) }
-}
+pub fn Entry.of(take raw: RawEntry, dialect: Dialect) -> Entry {
+  claim result.name == old raw.name and result.line == old raw.line
+  claim result.fields == (old raw.fields).filter(field => not field.is_reserved(dialect))
+  claim result.reserved_fields == (old raw.fields).filter(field => field.is_reserved(dialect))
 
-pub fn Entry.is_empty(self) -> Bool { @fields.is_empty() and @id_fields.is_empty() }
+  RawEntry { name, line, fields: all } = take raw
+  if not all.any(field => field.is_reserved(dialect)) { return Entry { name, line, fields: all } }
 
-pub fn Entry.set_dialect(edit self, dialect: Dialect) {
-  claim @is_in_dialect(old self, dialect)
-
-  @dialect = dialect
-  if not @fields.any(field => field.is_reserved(dialect)) { return }
-  for field in take @fields.take() {
-    if field.is_reserved(dialect) { @reserved_fields.push(field) } else { @fields.push(field) }
+  var fields = List<Field>(), reserved_fields = List<Field>()
+  fields.reserve(all.size)
+  for field in take all {
+    if field.is_reserved(dialect) { reserved_fields.push(field) } else { fields.push(field) }
   }
+
+  Entry { name, line, fields, reserved_fields }
 }
 
-// Whether this is the entry that was read, with all of its values but the reserved ones.
-pub spec fn Entry.is_in_dialect(self, source: Entry, dialect: Dialect) -> Bool {
-  @name == source.name
-    and @line == source.line
-    and @id_fields == source.id_fields
-    and @fields == source.fields.filter(field => not field.is_reserved(dialect))
-    and @dialect == dialect
-}
-
-pub fn Entry.has_values_to_add(self) -> Bool {
-  @fields.any(field => @dialect.allows_in_addition(field.attribute.role))
+pub fn Entry.has_values_to_add(self, dialect: Dialect) -> Bool {
+  @fields.any(field => dialect.allows_in_addition(field.attribute.role))
 }
 
 // Returns its `entryUUID`, or else its `objectGUID`.
@@ -63,24 +59,27 @@ pub fn Entry.id(self) -> [u8]? { (try @id_field()).value[..] }
 
 pub spec fn share_id(a: Entry, b: Entry) -> Bool { a.id() is not none and a.id() == b.id() }
 
-pub fn Entry.has_guid(self) -> Bool { @id_fields.any(field => field.attribute.role == :guid) }
-
 pub fn Entry.has_two_ids(self) -> Bool {
   id = @id_field() else return false
-  @id_fields.any(field => field.attribute.role == id.attribute.role and field.value != id.value)
+  @reserved_fields.any(
+    field => field.attribute.role == id.attribute.role and field.value != id.value
+  )
 }
 
 fn Entry.id_field(self) -> read Field? {
-  @id_fields.first_where(field => field.attribute.role == :uuid) else @id_fields.first()
+  @reserved_fields.first_where(field => field.attribute.role == :uuid)
+    else @reserved_fields.first_where(field => field.attribute.role == :guid)
 }
 
 // Returns the fields that hold the values in its name's first component, byte for byte.
 pub fn Entry.naming_fields(self) -> List<Field> {
   pairs = @name.naming_pairs()
   wanted = Set.of(pairs.map(pair => (pair.kind[..], pair.value[..])))
-  @fields.filter(field => wanted.has((field.attribute.key[..], field.value[..])))
-    + @reserved_fields.filter(field => wanted.has((field.attribute.key[..], field.value[..])))
-    + @id_fields.filter(field => wanted.has((field.attribute.key[..], field.value[..])))
+  fields_among(@fields, wanted) + fields_among(@reserved_fields, wanted)
+}
+
+fn fields_among(fields: [Field], wanted: Set<(Str, [u8])>) -> List<Field> {
+  fields.filter(field => wanted.has((field.attribute.key[..], field.value[..])))
 }
 
 pub fn Entry.has_naming_values(self) -> Bool {

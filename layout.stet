@@ -1,7 +1,7 @@
 // What a plan's change file has to hold, byte for byte. It's only for claims: writing.stet is
 // proved to write this, and mustn't share its code.
 
-import ./attributes { is_replaced_whole, role_of }
+import ./attributes { Dialect, is_replaced_whole, role_of }
 import ./entries { Entry, Field, holds }
 import ./lines { is_label, line_bytes }
 import ./modifications { Modification, turns }
@@ -9,15 +9,15 @@ import ./names { Name }
 import ./plans { ModifiedEntry, Plan }
 import ./renames { Rename }
 
-pub spec fn file_bytes(stages: [Plan]) -> List<u8> {
-  line_bytes("version", "1") + stages.flat_map(plan_bytes)
+pub spec fn file_bytes(plans: [Plan], dialect: Dialect) -> List<u8> {
+  line_bytes("version", "1") + plans.flat_map(plan => plan_bytes(plan, dialect))
 }
 
 // There's one record for each step, in the plan's order.
-pub spec fn plan_bytes(plan: Plan) -> List<u8> {
+pub spec fn plan_bytes(plan: Plan, dialect: Dialect) -> List<u8> {
   plan.arriving.flat_map(step => match step.rename {
     some(at) => rename_bytes(plan.renames[at])
-    none => addition_bytes(step.entry)
+    none => addition_bytes(step.entry, dialect)
   })
     + plan.modified.flat_map(modification_bytes)
     + plan.leaving.flat_map(step => match step.rename {
@@ -30,9 +30,9 @@ pub spec fn heading_bytes(name: Name, change_type: Str) -> List<u8> {
   "\n".bytes + line_bytes("dn", name.text) + line_bytes("changetype", change_type)
 }
 
-pub spec fn addition_bytes(entry: Entry) -> List<u8> {
+pub spec fn addition_bytes(entry: Entry, dialect: Dialect) -> List<u8> {
   heading_bytes(entry.name, "add") + keys_of(entry.fields).flat_map(key => {
-    if not entry.dialect.allows_in_addition(role_of(key)) { return [] }
+    if not dialect.allows_in_addition(role_of(key)) { return [] }
     values_bytes(label_of(entry.fields, key), values_of(entry.fields, key))
   })
 }

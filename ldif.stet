@@ -60,8 +60,8 @@ export fn compare_with(original: [u8], edited: [u8], options: Options) -> Change
 
   // A file that can't be read is refused, for the reader's reason.
   claim if Directory.read(:original, original) fails refusal { fails refusal }
-  claim if Directory.read(:original, original) succeeds
-      and Directory.read(:edited, edited) fails refusal {
+  claim if Directory.read(:original, original) returns was
+      and Directory.read(:edited, edited, was.dialect) fails refusal {
     fails refusal
   }
 
@@ -102,8 +102,9 @@ export fn compare_with(original: [u8], edited: [u8], options: Options) -> Change
         forward,
       ) returns parts {
     steps.is_split_into(parts)
-      and result.changes == layout.file_bytes(parts)
-      and result.undo == layout.file_bytes(parts.reversed().map(part => part.reversed()))
+      and result.changes == layout.file_bytes(parts, was.dialect)
+      and result.undo
+        == layout.file_bytes(parts.reversed().map(part => part.reversed()), was.dialect)
       and plans.delete_each_leaver(parts[0], parts[1], was, wanted, forward)
       and parts[0].deletes_whole_subtrees(was)
       and steps.keeps_prerequisites_in(parts[1])
@@ -159,8 +160,8 @@ export fn compare_with(original: [u8], edited: [u8], options: Options) -> Change
   }
 
   ChangeFiles {
-    changes: writing.change_file(stages),
-    undo: writing.change_file(plans.reversal_of(stages)),
+    changes: writing.change_file(stages, after.dialect),
+    undo: writing.change_file(plans.reversal_of(stages), after.dialect),
     added,
     modified,
     deleted,
@@ -169,7 +170,7 @@ export fn compare_with(original: [u8], edited: [u8], options: Options) -> Change
 }
 
 spec fn is_change_file(file: [u8], plan: Plan, before: Directory, after: Directory) -> Bool {
-  file == layout.file_bytes([plan]) and plan.turns(before, after)
+  file == layout.file_bytes([plan], before.dialect) and plan.turns(before, after)
 }
 
 // Says whether two distinguished names are of the same entry. Returns none if either is malformed,

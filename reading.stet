@@ -1,16 +1,16 @@
 // Reads the entries of an export.
 
 import ./attributes { Attribute }
-import ./entries { Entry, Field }
+import ./entries { Field, RawEntry }
 import ./lines { Line, is_line_of }
 import ./names { Name }
 import ./refusals { File, Problem, Refusal }
 
 // Returns the entries in the file's order.
-pub fn read_entries(file: File, text: [u8]) -> List<Entry> fails Refusal {
+pub fn read_entries(file: File, text: [u8]) -> List<RawEntry> fails Refusal {
   claim if fails refusal { refusal.file == file and is_line_of(text, refusal.line) }
   claim if succeeds {
-    every entry in result { is_line_of(text, entry.line) and not entry.is_empty() }
+    every entry in result { is_line_of(text, entry.line) and not entry.fields.is_empty() }
   }
 
   claim if succeeds {
@@ -19,13 +19,15 @@ pub fn read_entries(file: File, text: [u8]) -> List<Entry> fails Refusal {
 
   refuse_if_cut_short(file, text)
 
-  var reader = lines.Reader.new(file, text), entries = List<Entry>(), attributes = Attributes()
+  var reader = lines.Reader.new(file, text), entries = List<RawEntry>(), attributes = Attributes()
   var promise_line: Int? = none  // Where the latest page of a search said that another follows.
   while not reader.is_at_end() {
     decreases reader.rest.size
     invariant reader.file == file and reader.text == text
     invariant if promise_line is some(number) { is_line_of(text, number) }
-    invariant every entry in entries { is_line_of(text, entry.line) and not entry.is_empty() }
+    invariant every entry in entries {
+      is_line_of(text, entry.line) and not entry.fields.is_empty()
+    }
 
     var record: Record = :not_begun
     reader.read_record(line => {
@@ -42,7 +44,7 @@ pub fn read_entries(file: File, text: [u8]) -> List<Entry> fails Refusal {
     })
 
     if take record is :entry(entry) {
-      if entry.is_empty() {
+      if entry.fields.is_empty() {
         fail Refusal { file, line: entry.line, problem: :no_attributes }
       }
 
@@ -70,7 +72,7 @@ type Attributes = Map<List<u8>, Frozen<Attribute>>
 
 // A record that's being read. Without -L, ldapsearch also writes notes about its search: referrals
 // to other servers, and the result.
-type Record = not_begun | entry(Entry) | search_note
+type Record = not_begun | entry(RawEntry) | search_note
 
 const search_note_labels: List<Text> = [
   "ref", "result", "text", "control", "pagedresults", "sortResult",
@@ -95,7 +97,7 @@ fn begin_record(line: Line) -> Record fails Problem {
   if is_labeled(line, "dn") {
     text = line.value.utf8() else fail :not_utf8
     name = Name.parse(text) else fail :bad_name
-    return :entry(Entry { name, line: line.number, fields: [] })
+    return :entry(RawEntry { name, line: line.number })
   }
 
   // Any record may have this before it, so that exports can be joined end to end.
@@ -108,10 +110,10 @@ fn begin_record(line: Line) -> Record fails Problem {
   fail :no_name
 }
 
-fn add_field(edit entry: Entry, line: Line, edit attributes: Attributes) fails Problem {
+fn add_field(edit entry: RawEntry, line: Line, edit attributes: Attributes) fails Problem {
   if is_labeled(line, "changetype") {
     // Active Directory's ldifde writes each entry of an export as an addition.
-    if entry.is_empty() and line.value.trim().equals_no_case_ascii("add") { return }
+    if entry.fields.is_empty() and line.value.trim().equals_no_case_ascii("add") { return }
     fail :change_record
   }
 
@@ -119,7 +121,7 @@ fn add_field(edit entry: Entry, line: Line, edit attributes: Attributes) fails P
     Frozen.of(Attribute.parse(line.label) else fail Problem.bad_attribute)
   })
 
-  entry.add(Field { attribute, value: line.value })
+  entry.fields.push(Field { attribute, value: line.value })
 }
 
 // Each page of a search but the last ends with a cookie, for asking for the next (RFC 2696).

@@ -20,7 +20,10 @@ fn Naming.of(take name: Name, entry: Entry, other: Entry) -> Naming {
   claim result.name == name
 
   left = missing_from(other.naming_fields(), entry.naming_fields())
-  dropped = missing_from(other.fields + other.reserved_fields + entry.id_fields, left)
+  lacked = missing_from(other.reserved_fields, missing_from(other.fields, left))
+
+  // A directory never lets go of an ID, even if the other file doesn't show it.
+  dropped = lacked.into_filtered(field => not field.is_id())
   Naming { name, keeps_value: not missing_from(dropped, left).is_empty(), dropped }
 }
 
@@ -218,7 +221,7 @@ pub fn Renames.applied_to(self, take directory: Directory, wanted: Directory) ->
 
   if @list.is_empty() { return directory }
 
-  file = directory.file
+  (file, dialect) = (directory.file, directory.dialect)
   var entries = List<Entry>()
   for i, entry in take directory.into_entries() {
     invariant entries.size == i
@@ -227,7 +230,7 @@ pub fn Renames.applied_to(self, take directory: Directory, wanted: Directory) ->
     entries.push(@renamed(entry, wanted))
   }
 
-  Directory.of(file, entries)
+  Directory.of(file, dialect, entries)
 }
 
 // Whether two entries would end up with one name. The checks refuse such files first.
@@ -247,7 +250,7 @@ fn Renames.renamed(self, take entry: Entry, wanted: Directory) -> Entry {
   claim @carry(old entry, result)
 
   if @find(entry.name) is some(rename) {
-    gained = rename.after.dropped.filter(field => not field.is_reserved(entry.dialect))
+    gained = rename.after.dropped.filter(field => not field.is_reserved(wanted.dialect))
     entry.fields = missing_from(rename.before.dropped, entry.fields) + gained
   }
 

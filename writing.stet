@@ -1,6 +1,6 @@
 // Writes plans as an LDIF change file.
 
-import ./attributes { Attribute, Role, role_of }
+import ./attributes { Attribute, Dialect, Role, role_of }
 import ./entries { Entry, Field }
 import ./layout { keys_of, label_of, values_of }
 import ./lines
@@ -8,22 +8,22 @@ import ./names { Name }
 import ./plans { ModifiedEntry, Plan }
 import ./renames { Rename }
 
-pub fn change_file(stages: [Plan]) -> List<u8> {
-  claim result == layout.file_bytes(stages)
+pub fn change_file(plans: [Plan], dialect: Dialect) -> List<u8> {
+  claim result == layout.file_bytes(plans, dialect)
 
   var out = List<u8>()
   lines.write(edit out, "version", "1")
-  for plan in stages { write_plan(edit out, plan) }
+  for plan in plans { write_plan(edit out, plan, dialect) }
   out
 }
 
-fn write_plan(edit out: List<u8>, plan: Plan) {
-  claim out == old out + layout.plan_bytes(plan)
+fn write_plan(edit out: List<u8>, plan: Plan, dialect: Dialect) {
+  claim out == old out + layout.plan_bytes(plan, dialect)
 
   for step in plan.arriving {
     match step.rename {
       some(at) => write_rename(edit out, plan.renames[at])
-      none => write_addition(edit out, step.entry)
+      none => write_addition(edit out, step.entry, dialect)
     }
   }
 
@@ -44,8 +44,8 @@ fn begin_record(edit out: List<u8>, name: Name, change_type: Str) {
   lines.write(edit out, "changetype", change_type)
 }
 
-fn write_addition(edit out: List<u8>, entry: Entry) {
-  claim out == old out + layout.addition_bytes(entry)
+fn write_addition(edit out: List<u8>, entry: Entry, dialect: Dialect) {
+  claim out == old out + layout.addition_bytes(entry, dialect)
 
   begin_record(edit out, entry.name, "add")
   groups = by_attribute([], entry.fields)
@@ -53,9 +53,7 @@ fn write_addition(edit out: List<u8>, entry: Entry) {
   for key, group in groups {
     prove group.label.bytes == label_of(entry.fields, key)
     prove group.added.keys() == values_of(entry.fields, key)
-    if entry.dialect.allows_in_addition(group.role) {
-      write_values(edit out, group.label, group.added)
-    }
+    if dialect.allows_in_addition(group.role) { write_values(edit out, group.label, group.added) }
   }
 }
 
