@@ -13,9 +13,9 @@ pub type Directory {
   pub readonly dialect: Dialect,
   pub readonly entries: List<Entry>,
 }
-  claim is_in_order(@entries)
+  claim is_sorted_by_name(@entries)
 
-pub spec fn is_in_order(entries: [Entry]) -> Bool {
+pub spec fn is_sorted_by_name(entries: [Entry]) -> Bool {
   every j in 0..entries.size {
     every i in 0..j { entries[i].name.key.less(entries[j].name.key) }
   }

@@ -82,9 +82,9 @@ export fn compare_with(original: [u8], edited: [u8], options: Options) -> Change
             (options.deletions_first
                 or (is_change_file(result.changes, steps, moved, wanted)
                   and is_change_file(result.undo, steps.reversed(), wanted, moved)))
-              and result.added == plans.missing_count(moved, wanted)
+              and result.added == plans.missing_count(wanted, moved)
               and result.modified == plans.modified_count(moved, wanted)
-              and result.deleted == plans.missing_count(wanted, moved)
+              and result.deleted == plans.missing_count(moved, wanted)
               and result.renamed == steps.arriving.size - result.added
           }
   }

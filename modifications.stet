@@ -15,8 +15,8 @@ pub fn Modification.between(before: [Field], after: [Field]) -> Modification? {
 
   if before == after { return none }  // Most entries aren't edited.
 
-  lost = missing_from(after, before)
-  gained = missing_from(before, after)
+  lost = without(before, after)
+  gained = without(after, before)
   if lost.is_empty() and gained.is_empty() { return none }
 
   var replaced = Set<Text>()
@@ -35,17 +35,17 @@ pub fn differ_in(keys: Set<Text>, a: [Field], b: [Field]) -> Bool {
     keys.has(field.attribute.key) and holds(a, field) != holds(b, field)
   }
 
-  (missing_from(a, b) + missing_from(b, a)).any(field => keys.has(field.attribute.key))
+  (without(b, a) + without(a, b)).any(field => keys.has(field.attribute.key))
 }
 
-// Returns the fields of `wanted` whose values `present` lacks.
-pub fn missing_from(present: [Field], wanted: [Field]) -> List<Field> {
+// Returns the fields whose values the others lack.
+pub fn without(fields: [Field], others: [Field]) -> List<Field> {
   claim every field: Field {
-    holds(result, field) == (holds(wanted, field) and not holds(present, field))
+    holds(result, field) == (holds(fields, field) and not holds(others, field))
   }
 
-  held = Set.of(present.map(field => (field.attribute.key[..], field.value[..])))
-  wanted.filter(field => not held.has((field.attribute.key[..], field.value[..])))
+  held = Set.of(others.map(field => (field.attribute.key[..], field.value[..])))
+  fields.filter(field => not held.has((field.attribute.key[..], field.value[..])))
 }
 
 fn add_replaced_keys(edit keys: Set<Text>, fields: [Field]) {

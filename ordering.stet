@@ -6,7 +6,8 @@ import ./entries { Entry }
 import ./outlines { Outline }
 import ./rings
 
-// An entry that gets its name, by an addition or a rename.
+// An entry that's added, deleted or renamed. Its place in a plan says which way it goes. Deletions
+// are ordered as the additions that undo them, and then reversed.
 pub data Step {
   entry: read Entry,
   // If it's renamed, the position of its rename in the plan.
@@ -34,7 +35,7 @@ pub fn for_adding(take steps: List<Step>) -> List<Step> {
 
   needed = needed_positions(steps)
   ranks = rings.ranks(needed)
-  order = if is_in_order(needed, ranks) {
+  order = if needs_no_sorting(needed, ranks) {
     List.filled_by(steps.size, i => i)
   } else {
     ranks.sorted_indexes((a, b) => a < b)
@@ -104,7 +105,7 @@ pub fn with_prerequisites(take keys: Set<List<u8>>, steps: [Step]) -> Set<List<u
 }
 
 // Sorting by rank gathers each ring together, which would move entries that are fine as they are.
-fn is_in_order(needed: [List<Int>], ranks: [Int]) -> Bool {
+fn needs_no_sorting(needed: [List<Int>], ranks: [Int]) -> Bool {
   proved require rings.is_graph(needed), ranks.size == needed.size
 
   claim result == every i in 0..needed.size {

@@ -2,7 +2,7 @@
 
 part proofs/plans
 
-import ./directories { Directory, is_in_order }
+import ./directories { Directory, is_sorted_by_name }
 import ./entries { Entry, same_values }
 import ./modifications { Modification, turns }
 import ./names { Name }
@@ -35,9 +35,9 @@ pub type Plan {
 // files have passed `checks.refuse_unsafe`.
 pub fn Plan.between(renamed: Directory, edited: Directory, renames: Renames) -> Plan {
   claim result.turns(renamed, edited)
-  claim result.added_count() == missing_count(renamed, edited)
+  claim result.added_count() == missing_count(edited, renamed)
   claim result.modified.size == modified_count(renamed, edited)
-  claim result.leaving.size == missing_count(edited, renamed)
+  claim result.leaving.size == missing_count(renamed, edited)
   claim rename_all(result.arriving, renames.list, edited)
   claim every step in result.leaving { step.rename is none }
   claim result.renames.size == renames.list.size
@@ -77,7 +77,7 @@ pub fn Plan.reversed(self) -> Plan {
 
 // Returns the export's entries that the copy lacks, as they are before any rename.
 pub fn leavers_of(original: Directory, edited: Directory, renames: Renames) -> List<Entry> {
-  claim are_leavers(result, original, edited, renames) and is_in_order(result)
+  claim are_leavers(result, original, edited, renames) and is_sorted_by_name(result)
 
   original.entries.filter(entry => edited.find(renames.new_name(entry.name)) is none)
 }
@@ -86,7 +86,7 @@ pub fn leavers_of(original: Directory, edited: Directory, renames: Renames) -> L
 // entry can't be deleted until those under it have moved out, so it waits for the renames. So do
 // the leavers that the reversal has to add before it.
 pub fn Plan.with_deletions_first(take self, leavers: [Entry], renames: Renames) -> List<Plan> {
-  proved require is_in_order(leavers)
+  proved require is_sorted_by_name(leavers)
 
   claim (old self).is_split_into(result)
   claim (old self).shares_leavers(result[0], result[1], leavers, renames)
@@ -130,7 +130,7 @@ fn occupied_keys(leavers: [Entry], renames: Renames) -> Set<List<u8>> {
 
 fn steps_that_go_first(leavers: [Entry], waiting: Set<List<u8>>, renames: Renames) -> List<Step> {
   from leavers
-  proved require is_in_order(leavers)
+  proved require is_sorted_by_name(leavers)
 
   claim is_sorted_by_key(result)
   claim every step in result { step.rename is none and leavers.has(step.entry) }
@@ -155,10 +155,10 @@ pub fn reversal_of(stages: [Plan]) -> List<Plan> {
 fn arriving_steps(renamed: Directory, edited: Directory, renames: Renames) -> List<Step> {
   from edited
 
-  claim add_all_missing(result, renamed, edited) and is_sorted_by_key(result)
+  claim cover_missing(result, edited, renamed) and is_sorted_by_key(result)
   claim rename_all(result, renames.list, edited)
   claim every step in result { step.also_named.is_empty() or not renames.list.is_empty() }
-  claim result.count(step => step.rename is none) == missing_count(renamed, edited)
+  claim result.count(step => step.rename is none) == missing_count(edited, renamed)
 
   positions = positions_by_new_key(renames.list)
   new_names = Outline.of(positions.keys().sorted())
@@ -196,10 +196,10 @@ fn units_named_by(entry: Entry, new_names: Outline) -> List<List<u8>> {
 fn leaving_steps(renamed: Directory, edited: Directory, renames: Renames) -> List<Step> {
   from renamed
 
-  claim add_all_missing(result, edited, renamed) and is_sorted_by_key(result)
+  claim cover_missing(result, renamed, edited) and is_sorted_by_key(result)
   claim every step in result { step.rename is none }
   claim every step in result { step.also_named.is_empty() or not renames.list.is_empty() }
-  claim result.size == missing_count(edited, renamed)
+  claim result.size == missing_count(renamed, edited)
 
   var steps = List<Step>()
   is_missing = renamed.missing_from(edited)
@@ -260,9 +260,9 @@ spec fn rename_all(steps: [Step], renames: [Rename], edited: Directory) -> Bool 
 
 // Whether the plan's other steps are exactly those that make `after` out of `before`.
 pub spec fn Plan.turns(self, before: Directory, after: Directory) -> Bool {
-  add_all_missing(@arriving, before, after)
+  cover_missing(@arriving, after, before)
     and are_all_modified(@modified, before, after)
-    and add_all_missing(@leaving, after, before)
+    and cover_missing(@leaving, before, after)
 }
 
 // Whether the stages have just deletions, then this plan's additions and renames and some of its
@@ -328,9 +328,9 @@ spec fn has_step_for(steps: [Step], key: [u8]) -> Bool {
   any step in steps { step.entry.name.key == key }
 }
 
-// The number of entries of `wanted` that `present` lacks.
-pub spec fn missing_count(present: Directory, wanted: Directory) -> Int {
-  wanted.entries.count(entry => not present.has(entry.name))
+// The number of the directory's entries that the other lacks.
+pub spec fn missing_count(directory: Directory, other: Directory) -> Int {
+  directory.entries.count(entry => not other.has(entry.name))
 }
 
 // The number of entries that are in both directories, with different values.
@@ -344,13 +344,13 @@ spec fn is_edited_in(directory: Directory, entry: Entry) -> Bool {
   }
 }
 
-// Whether the steps that aren't renames have just the entries of `wanted` that `present` lacks.
-spec fn add_all_missing(steps: [Step], present: Directory, wanted: Directory) -> Bool {
+// Whether the steps that aren't renames have just the directory's entries that the other lacks.
+spec fn cover_missing(steps: [Step], directory: Directory, other: Directory) -> Bool {
   (every step in steps {
-    wanted.entries.has(step.entry) and (step.rename is none) == not present.has(step.entry.name)
+    directory.entries.has(step.entry) and (step.rename is none) == not other.has(step.entry.name)
   })
-    and (every entry in wanted.entries {
-      present.has(entry.name) or any step in steps { step.entry == entry }
+    and (every entry in directory.entries {
+      other.has(entry.name) or any step in steps { step.entry == entry }
     })
 }
 

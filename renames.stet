@@ -2,7 +2,7 @@
 
 import ./directories { Directory }
 import ./entries { Entry, Field, share_id }
-import ./modifications { missing_from }
+import ./modifications { without }
 import ./names { Name }
 import ./outlines { Outline }
 import ./refusals { Refusal }
@@ -19,12 +19,12 @@ pub data Naming {
 fn Naming.of(take name: Name, entry: Entry, other: Entry) -> Naming {
   claim result.name == name
 
-  left = missing_from(other.naming_fields(), entry.naming_fields())
-  lacked = missing_from(other.reserved_fields, missing_from(other.fields, left))
+  left = without(entry.naming_fields(), other.naming_fields())
+  lacked = without(without(left, other.fields), other.reserved_fields)
 
   // A directory never lets go of an ID, even if the other file doesn't show it.
   dropped = lacked.into_filtered(field => not field.is_id())
-  Naming { name, keeps_value: not missing_from(dropped, left).is_empty(), dropped }
+  Naming { name, keeps_value: not without(left, dropped).is_empty(), dropped }
 }
 
 // `deleteoldrdn` either keeps all of the values that a rename leaves, or drops them all.
@@ -251,7 +251,7 @@ fn Renames.renamed(self, take entry: Entry, wanted: Directory) -> Entry {
 
   if @find(entry.name) is some(rename) {
     gained = rename.after.dropped.filter(field => not field.is_reserved(wanted.dialect))
-    entry.fields = missing_from(rename.before.dropped, entry.fields) + gained
+    entry.fields = without(entry.fields, rename.before.dropped) + gained
   }
 
   entry.name = @new_name(entry.name)

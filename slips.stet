@@ -5,7 +5,7 @@ part proofs/slips
 import ./checks { refuse_first }
 import ./directories { Directory }
 import ./entries { Entry, same_values }
-import ./modifications { Modification, missing_from }
+import ./modifications { Modification, without }
 import ./names { Name }
 import ./plans { Plan, is_leaver }
 import ./refusals { Refusal }
@@ -111,7 +111,7 @@ fn Edit.garbles_text_of(self, entry: Entry) -> Bool {
   garbled = entry.fields.filter(field => field.is_garbled())
   if garbled.is_empty() { return false }
   before = @renamed.find(entry.name) else return true
-  if not missing_from(before.fields, garbled).is_empty() { return true }
+  if not without(garbled, before.fields).is_empty() { return true }
 
   // `before` already has the values that its rename adds, which are those that the reversal drops.
   @back.find(entry.name) is some(undo) and undo.before.dropped.any(field => field.is_garbled())

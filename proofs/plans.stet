@@ -47,7 +47,7 @@ pub proof fn stages_delete_the_leavers(
 ) {
   require plan.is_split_into(stages), plan.shares_leavers(stages[0], stages[1], leavers, renames)
   require plan.keeps_prerequisites_in(stages[1]), are_leavers(leavers, original, edited, renames)
-  require add_all_missing(plan.leaving, edited, renamed),
+  require cover_missing(plan.leaving, renamed, edited),
     every step in plan.leaving { step.rename is none }
   require every was in original.entries {
     any now in renamed.entries { now.name.key == renames.new_key(was.name.key) }
