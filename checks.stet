@@ -1,25 +1,21 @@
 // Refuses a pair of files that can each be read, but have no safe plan.
 
+import ./comparisons { Comparison, Side, are_missing_or_renamed }
 import ./directories { Directory }
 import ./entries { Entry, mixed_binary_keys, share_id }
 import ./modifications { differ_in }
 import ./outlines { Outline, subtrees_are_contiguous }
 import ./refusals { Problem, Refusal }
-import ./renames { Renames }
 
-// One of the two files, with the other and the renames that lead to it.
-type Side { own: read Directory, other: read Directory, renames: read Renames }
+pub fn refuse_unsafe(comparison: Comparison) fails Refusal {
+  claim fails == has_no_plan(comparison)
+  claim if fails refusal {
+    comparison.original.is_blamed_by(refusal) or comparison.edited.is_blamed_by(refusal)
+  }
 
-pub fn refuse_unsafe(before: Directory, after: Directory, forward: Renames, back: Renames)
-    fails Refusal {
-  claim fails == has_no_plan(before, after, forward, back)
-  claim if fails refusal { before.is_blamed_by(refusal) or after.is_blamed_by(refusal) }
-
-  refuse_unclear_ids(before)
-  refuse_unclear_ids(after)
-
-  original = Side { own: before, other: after, renames: forward }
-  edited = Side { own: after, other: before, renames: back }
+  (original, edited) = comparison.sides()
+  refuse_unclear_ids(original.own)
+  refuse_unclear_ids(edited.own)
   refuse_unsafe_renames(original, edited)
   refuse_only_ids(original)
   refuse_only_ids(edited)
@@ -34,29 +30,6 @@ pub fn refuse_unsafe(before: Directory, after: Directory, forward: Renames, back
   refuse_partial_subtrees(arriving, edited, :ancestor_added)
   refuse_mixed_binary(original)
   refuse_mixed_binary(edited)
-}
-
-// Returns the same entry in the other file.
-fn Side.version_of(self, entry: Entry) -> read Entry? {
-  from self
-
-  claim (result is none) == @is_missing(entry)
-  claim if result is some(found) { @other.entries.has(found) and @matches(entry, found) }
-
-  if not @renames.changes(entry.name) { return @other.find(entry.name) }
-  @other.find(@renames.new_name(entry.name))
-}
-
-// Returns the entries that the other file lacks, and those that need a rename of their own.
-fn Side.missing_or_renamed(self) -> List<read Entry> {
-  claim are_missing_or_renamed(result, self)
-
-  var found = List<read Entry>()
-  for entry in @own.entries {
-    if @version_of(entry) is none or @renames.find(entry.name) is not none { found.push(entry) }
-  }
-
-  found
 }
 
 // Blames the first entry in the file that's at fault.
@@ -125,11 +98,11 @@ fn refuse_unsafe_renames(original: Side, edited: Side) fails Refusal {
     original.renames.are_followed and refers_under(entry, new_names)
   })
 
-  refuse_first(original.own, :no_naming_value, entry => original.lacks_naming_value(entry))
-  refuse_first(edited.own, :no_naming_value, entry => edited.lacks_naming_value(entry))
-  refuse_first(edited.own, :split_naming, entry => edited.splits_naming_values(entry))
-  refuse_first(original.own, :rewritten_naming, entry => original.rewrites_naming_value(entry))
-  refuse_first(edited.own, :rewritten_naming, entry => edited.rewrites_naming_value(entry))
+  refuse_first(original.own, :no_naming_value, entry => lacks_naming_value(original, entry))
+  refuse_first(edited.own, :no_naming_value, entry => lacks_naming_value(edited, entry))
+  refuse_first(edited.own, :split_naming, entry => splits_naming_values(edited, entry))
+  refuse_first(original.own, :rewritten_naming, entry => rewrites_naming_value(original, entry))
+  refuse_first(edited.own, :rewritten_naming, entry => rewrites_naming_value(edited, entry))
 }
 
 // Says whether an entry of the copy has a name that was another's, in full or within its parent.
@@ -145,21 +118,21 @@ fn refers_under(entry: Entry, names: Outline) -> Bool {
   entry.named_keys().any(key => names.covers(key))
 }
 
-fn Side.lacks_naming_value(self, entry: Entry) -> Bool {
-  @renames.find(entry.name) is not none and not entry.has_naming_values()
+fn lacks_naming_value(side: Side, entry: Entry) -> Bool {
+  side.renames.find(entry.name) is not none and not entry.has_naming_values()
 }
 
-fn Side.splits_naming_values(self, entry: Entry) -> Bool {
-  @renames.find(entry.name) is some(rename)
+fn splits_naming_values(side: Side, entry: Entry) -> Bool {
+  side.renames.find(entry.name) is some(rename)
     and (rename.before.is_split() or rename.after.is_split())
 }
 
 // Two renames would change the same value, so what's left would depend on their order.
-fn Side.rewrites_naming_value(self, entry: Entry) -> Bool {
-  @renames.are_followed
-    and @renames.find(entry.name) is some(rename)
+fn rewrites_naming_value(side: Side, entry: Entry) -> Bool {
+  side.renames.are_followed
+    and side.renames.find(entry.name) is some(rename)
     and rename.before.dropped.any(
-      field => field.reference() is some(name) and @renames.changes(name)
+      field => field.reference() is some(name) and side.renames.changes(name)
     )
 }
 
@@ -275,39 +248,9 @@ fn refuse_mixed_binary(side: Side) fails Refusal {
   }
 }
 
-spec fn Side.matches(self, entry: Entry, other: Entry) -> Bool {
-  other.name.key == @renames.new_key(entry.name.key)
-}
-
-spec fn Side.is_missing(self, entry: Entry) -> Bool {
-  every other in @other.entries { not @matches(entry, other) }
-}
-
-spec fn Side.is_missing_or_renamed(self, entry: Entry) -> Bool {
-  @is_missing(entry) or @renames.has(entry.name)
-}
-
-spec fn are_missing_or_renamed(found: [read Entry], side: Side) -> Bool {
-  (every entry in found {
-    side.own.entries.has(entry) and side.is_missing_or_renamed(entry)
-  })
-    and (every entry in side.own.entries {
-      not side.is_missing_or_renamed(entry) or any other in found { other == entry }
-    })
-    and (every j in 0..found.size {
-      every i in 0..j { found[i].name.key.less(found[j].name.key) }
-    })
-}
-
 // Whether the changes or their reversal would have to do something that isn't safe.
-pub spec fn has_no_plan(
-  before: Directory,
-  after: Directory,
-  forward: Renames,
-  back: Renames,
-) -> Bool {
-  original = Side { own: before, other: after, renames: forward }
-  edited = Side { own: after, other: before, renames: back }
+pub spec fn has_no_plan(comparison: Comparison) -> Bool {
+  (original, edited) = comparison.sides()
   is_unsafe(original)
     or is_unsafe(edited)
     or has_unsafe_rename(original, edited)
@@ -333,15 +276,15 @@ spec fn has_unsafe_rename(original: Side, edited: Side) -> Bool {
     takes_name(entry, original, edited)
       or old_names.covers(entry.name.key)
       or refers_under(entry, old_names)
-      or edited.lacks_naming_value(entry)
-      or edited.splits_naming_values(entry)
-      or edited.rewrites_naming_value(entry)
+      or lacks_naming_value(edited, entry)
+      or splits_naming_values(edited, entry)
+      or rewrites_naming_value(edited, entry)
   })
     or (any entry in original.own.entries {
       new_names.covers(entry.name.key)
         or (original.renames.are_followed and refers_under(entry, new_names))
-        or original.lacks_naming_value(entry)
-        or original.rewrites_naming_value(entry)
+        or lacks_naming_value(original, entry)
+        or rewrites_naming_value(original, entry)
     })
 }
 

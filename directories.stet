@@ -96,24 +96,6 @@ pub fn Directory.of(file: File, dialect: Dialect, take entries: List<Entry>) -> 
   Directory { file, dialect, entries }
 }
 
-// Reads an export and its copy. It's the export that says which attributes are reserved in both.
-pub fn read_both(original: [u8], edited: [u8]) -> (Directory, Directory) fails Refusal {
-  claim if Directory.read(:original, original) fails refusal { fails refusal }
-  claim if Directory.read(:original, original) returns was
-      and Directory.read(:edited, edited, was.dialect) fails refusal {
-    fails refusal
-  }
-
-  claim if Directory.read(:original, original) returns was
-      and Directory.read(:edited, edited, was.dialect) returns wanted {
-    succeeds and result == (was, wanted)
-  }
-
-  before = Directory.read(:original, original)
-  after = Directory.read(:edited, edited, before.dialect)
-  (before, after)
-}
-
 pub fn Directory.into_entries(take self) -> List<Entry> { take @entries }
 
 pub fn Directory.find(self, name: Name) -> read Entry? {

@@ -4,13 +4,13 @@
 must not panic
 
 import ./checks
-import ./directories { Directory, read_both }
+import ./comparisons { Comparison }
+import ./directories { Directory }
 import ./layout
 import ./lines
 import ./names { Name }
 import ./plans { Plan }
 import ./refusals { Refusal }
-import ./renames { Renames }
 import ./slips { Edit }
 import ./writing
 
@@ -68,23 +68,26 @@ export fn compare_with(original: [u8], edited: [u8], options: Options) -> Change
   // Two that can are only refused for a slip, or if there's no safe plan. Otherwise the changes are
   // a plan that makes the copy, the reversal is one that restores the export, and the counts are
   // exact.
-  claim if read_both(original, edited) returns (was, wanted)
-      and Renames.between(was, wanted, options.follows_renames) returns forward
-      and forward.opposite(was, wanted) returns back {
+  claim if Comparison.read(original, edited, options.follows_renames) returns comparison {
     fails
-        == (checks.has_no_plan(was, wanted, forward, back)
-          or forward.merge_entries_of(was)
-          or (forward.applied_to(was, wanted) returns renamed
-            and Edit { renamed, edited: wanted, forward, back }.has_slip()))
+        == (checks.has_no_plan(comparison)
+          or comparison.forward.merge_entries_of(comparison.original)
+          or (comparison.forward.applied_to(comparison.original, comparison.edited) returns renamed
+            and Edit {
+              renamed,
+              edited: comparison.edited,
+              forward: comparison.forward,
+              back: comparison.back,
+            }.has_slip()))
       and if succeeds
-          and forward.applied_to(was, wanted) returns moved
-          and Plan.between(moved, wanted, forward) returns steps {
+          and comparison.forward.applied_to(comparison.original, comparison.edited) returns moved
+          and Plan.between(moved, comparison.edited, comparison.forward) returns steps {
             (options.deletions_first
-                or (is_change_file(result.changes, steps, moved, wanted)
-                  and is_change_file(result.undo, steps.reversed(), wanted, moved)))
-              and result.added == plans.missing_count(wanted, moved)
-              and result.modified == plans.modified_count(moved, wanted)
-              and result.deleted == plans.missing_count(moved, wanted)
+                or (is_change_file(result.changes, steps, moved, comparison.edited)
+                  and is_change_file(result.undo, steps.reversed(), comparison.edited, moved)))
+              and result.added == plans.missing_count(comparison.edited, moved)
+              and result.modified == plans.modified_count(moved, comparison.edited)
+              and result.deleted == plans.missing_count(moved, comparison.edited)
               and result.renamed == steps.arriving.size - result.added
           }
   }
@@ -93,56 +96,62 @@ export fn compare_with(original: [u8], edited: [u8], options: Options) -> Change
   // none while another is under it. None waits, unless an entry moves out from under a leaver.
   claim if succeeds
       and options.deletions_first
-      and read_both(original, edited) returns (was, wanted)
-      and Renames.between(was, wanted, options.follows_renames) returns forward
-      and forward.applied_to(was, wanted) returns moved
-      and Plan.between(moved, wanted, forward) returns steps
+      and Comparison.read(original, edited, options.follows_renames) returns comparison
+      and comparison.forward.applied_to(comparison.original, comparison.edited) returns moved
+      and Plan.between(moved, comparison.edited, comparison.forward) returns steps
       and steps.with_deletions_first(
-        plans.leavers_of(was, wanted, forward),
-        forward,
+        plans.leavers_of(comparison.original, comparison.edited, comparison.forward),
+        comparison.forward,
       ) returns parts {
     steps.is_split_into(parts)
-      and result.changes == layout.file_bytes(parts, was.dialect)
-      and result.undo
-        == layout.file_bytes(parts.reversed().map(part => part.reversed()), was.dialect)
-      and plans.delete_each_leaver(parts[0], parts[1], was, wanted, forward)
-      and parts[0].deletes_whole_subtrees(was)
+      and result.changes == layout.file_bytes(parts, comparison.original.dialect)
+      and result.undo == layout.file_bytes(
+        parts.reversed().map(part => part.reversed()),
+        comparison.original.dialect,
+      )
+      and plans.delete_each_leaver(
+        parts[0],
+        parts[1],
+        comparison.original,
+        comparison.edited,
+        comparison.forward,
+      )
+      and parts[0].deletes_whole_subtrees(comparison.original)
       and steps.keeps_prerequisites_in(parts[1])
-      and (parts[1].leaving.is_empty() or any entry in was.entries {
-        plans.is_leaver(entry, wanted, forward) and plans.is_moved_out_of(entry, forward)
+      and (parts[1].leaving.is_empty() or any entry in comparison.original.entries {
+        plans.is_leaver(entry, comparison.edited, comparison.forward)
+          and plans.is_moved_out_of(entry, comparison.forward)
       })
   }
 
   // An entry whose ID is in both files is never added or deleted.
   claim if succeeds
-      and read_both(original, edited) returns (was, wanted)
-      and Renames.between(was, wanted, options.follows_renames) returns forward
-      and forward.applied_to(was, wanted) returns moved
-      and Plan.between(moved, wanted, forward) returns steps {
-    (every step in steps.arriving { step.rename is not none or not was.has_id_of(step.entry) })
-      and (every step in steps.leaving { not wanted.has_id_of(step.entry) })
+      and Comparison.read(original, edited, options.follows_renames) returns comparison
+      and comparison.forward.applied_to(comparison.original, comparison.edited) returns moved
+      and Plan.between(moved, comparison.edited, comparison.forward) returns steps {
+    (every step in steps.arriving {
+      step.rename is not none or not comparison.original.has_id_of(step.entry)
+    }) and (every step in steps.leaving { not comparison.edited.has_id_of(step.entry) })
   }
 
   // No entry in the copy names one that's deleted, and no account passes to someone without its ID.
   claim if succeeds
-      and read_both(original, edited) returns (was, wanted)
-      and Renames.between(was, wanted, options.follows_renames) returns forward
-      and forward.applied_to(was, wanted) returns moved
-      and Plan.between(moved, wanted, forward) returns steps {
-    slips.names_no_leaver(was, wanted, forward)
-      and slips.modifies_by_id(steps, was, wanted, forward)
+      and Comparison.read(original, edited, options.follows_renames) returns comparison
+      and comparison.forward.applied_to(comparison.original, comparison.edited) returns moved
+      and Plan.between(moved, comparison.edited, comparison.forward) returns steps {
+    slips.names_no_leaver(comparison.original, comparison.edited, comparison.forward)
+      and slips.modifies_by_id(steps, comparison.original, comparison.edited, comparison.forward)
   }
 
-  (before, after) = read_both(original, edited)
-  renames = Renames.between(before, after, options.follows_renames)
-  opposite = renames.opposite(before, after)
-  checks.refuse_unsafe(before, after, renames, opposite)
-  leavers = if options.deletions_first { plans.leavers_of(before, after, renames) } else { [] }
+  comparison = Comparison.read(original, edited, options.follows_renames)
+  checks.refuse_unsafe(comparison)
+  Comparison { original: before, edited: after, forward, back } = take comparison
+  leavers = if options.deletions_first { plans.leavers_of(before, after, forward) } else { [] }
   spec exported = before
-  moved = renames.applied_to(before, after)
-  edits = Edit { renamed: moved, edited: after, forward: renames, back: opposite }
+  moved = forward.applied_to(before, after)
+  edits = Edit { renamed: moved, edited: after, forward, back }
   edits.refuse_slips()
-  plan = Plan.between(moved, after, renames)
+  plan = Plan.between(moved, after, forward)
   proof edits.does_no_harm(plan, exported)
   added = plan.added_count()
   modified = plan.modified.size
@@ -150,13 +159,13 @@ export fn compare_with(original: [u8], edited: [u8], options: Options) -> Change
   renamed = plan.arriving.size - added
   spec whole = plan
   stages = if options.deletions_first {
-    plan.with_deletions_first(leavers, renames)
+    plan.with_deletions_first(leavers, forward)
   } else {
     [plan]
   }
 
   if options.deletions_first {
-    proof plans.stages_delete_the_leavers(stages, whole, leavers, exported, moved, after, renames)
+    proof plans.stages_delete_the_leavers(stages, whole, leavers, exported, moved, after, forward)
   }
 
   ChangeFiles {

@@ -1,4 +1,5 @@
 import ./checks
+import ./comparisons { Comparison }
 import ./refusals { Refusal }
 import ./tests/words { directory_of }
 
@@ -14,9 +15,9 @@ fn Plan.steps(self) -> Text {
 fn steps_between(before: Str, after: Str) -> (Text, Text) {
   original = directory_of(:original, "description", before)
   edited = directory_of(:edited, "description", after)
-  renames = Renames.between(original, edited)
-  checks.refuse_unsafe(original, edited, renames, renames.opposite(original, edited))
-  plan = Plan.between(original, edited, renames)
+  comparison = Comparison.of(original, edited)
+  checks.refuse_unsafe(comparison)
+  plan = Plan.between(comparison.original, comparison.edited, comparison.forward)
   (plan.steps(), plan.reversed().steps())
 }
 

@@ -89,11 +89,6 @@ pub spec fn Renames.lead_to(self, entries: [Entry], after: Directory) -> Bool {
   }
 }
 
-// Returns the renames that lead back from `after` to `before`.
-pub fn Renames.opposite(self, before: Directory, after: Directory) -> Renames {
-  if @list.is_empty() { self } else { Renames.between(after, before, @are_followed) }
-}
-
 fn Renames.add_if_needed(edit self, entry: Entry, other: Entry) {
   proved require every key in @old_names.keys { key.less(entry.name.key) }
 

@@ -1,0 +1,107 @@
+// An export and its copy, with their entries matched.
+
+import ./directories { Directory }
+import ./entries { Entry }
+import ./refusals { Refusal }
+import ./renames { Renames }
+
+pub data Comparison {
+  original: Directory,
+  edited: Directory,
+  // The renames that lead from the export to the copy, and those that lead back.
+  forward: Renames,
+  back: Renames,
+}
+
+// Reads both files. It's the export that says which attributes are reserved in both.
+pub fn Comparison.read(original: [u8], edited: [u8], follows_renames: Bool) -> Comparison
+    fails Refusal {
+  claim if Directory.read(:original, original) fails refusal { fails refusal }
+  claim if Directory.read(:original, original) returns first {
+    (if Directory.read(:edited, edited, first.dialect) fails refusal { fails refusal })
+      and if Directory.read(:edited, edited, first.dialect) returns second {
+        succeeds and result == Comparison.of(first, second, follows_renames)
+      }
+  }
+
+  first = Directory.read(:original, original)
+  second = Directory.read(:edited, edited, first.dialect)
+  Comparison.of(first, second, follows_renames)
+}
+
+pub fn Comparison.of(
+  take original: Directory,
+  take edited: Directory,
+  follows_renames: Bool = false,
+) -> Comparison {
+  claim result.original == old original and result.edited == old edited
+  claim result.forward == Renames.between(old original, old edited, follows_renames)
+
+  forward = Renames.between(original, edited, follows_renames)
+  back = if forward.list.is_empty() {
+    copy forward
+  } else {
+    Renames.between(edited, original, follows_renames)
+  }
+
+  Comparison { original, edited, forward, back }
+}
+
+// The two files as seen from one of them, with the renames that lead to the other. The reversal has
+// to be as safe as the changes, so most checks are made from each side.
+pub data Side { own: read Directory, other: read Directory, renames: read Renames }
+
+// Returns the export's side, and then the copy's.
+pub fn Comparison.sides(self) -> (Side, Side) {
+  (
+    Side { own: @original, other: @edited, renames: @forward },
+    Side { own: @edited, other: @original, renames: @back },
+  )
+}
+
+// Returns the same entry in the other file.
+pub fn Side.version_of(self, entry: Entry) -> read Entry? {
+  from self
+
+  claim (result is none) == @is_missing(entry)
+  claim if result is some(found) { @other.entries.has(found) and @matches(entry, found) }
+
+  if not @renames.changes(entry.name) { return @other.find(entry.name) }
+  @other.find(@renames.new_name(entry.name))
+}
+
+pub spec fn Side.matches(self, entry: Entry, other: Entry) -> Bool {
+  other.name.key == @renames.new_key(entry.name.key)
+}
+
+pub spec fn Side.is_missing(self, entry: Entry) -> Bool {
+  every other in @other.entries { not @matches(entry, other) }
+}
+
+// Returns the entries that the other file lacks, and those that need a rename of their own.
+pub fn Side.missing_or_renamed(self) -> List<read Entry> {
+  claim are_missing_or_renamed(result, self)
+
+  var found = List<read Entry>()
+  for entry in @own.entries {
+    if @version_of(entry) is none or @renames.find(entry.name) is not none { found.push(entry) }
+  }
+
+  found
+}
+
+pub spec fn are_missing_or_renamed(found: [read Entry], side: Side) -> Bool {
+  (every entry in found {
+    side.own.entries.has(entry) and side.is_missing_or_renamed(entry)
+  })
+    and (every entry in side.own.entries {
+      not side.is_missing_or_renamed(entry) or any other in found { other == entry }
+    })
+    and (every j in 0..found.size {
+      every i in 0..j { found[i].name.key.less(found[j].name.key) }
+    })
+}
+
+pub spec fn Side.is_missing_or_renamed(self, entry: Entry) -> Bool {
+  @is_missing(entry) or @renames.has(entry.name)
+}
