@@ -2,7 +2,7 @@
 
 part proofs/slips
 
-import ./checks { refuse_first }
+import ./checks/blame { refuse_first }
 import ./directories { Directory }
 import ./entries { Entry, same_values }
 import ./modifications { Modification, without }
