@@ -1,6 +1,6 @@
 // An export and its copy, with their entries matched.
 
-import ./directories { Directory }
+import ./directories { Directory, is_sorted_by_name }
 import ./entries { Entry }
 import ./refusals { Refusal }
 import ./renames { Renames }
@@ -11,6 +11,8 @@ pub data Comparison {
   // The renames that lead from the export to the copy, and those that lead back.
   forward: Renames,
   back: Renames,
+  // A leaver is an entry of the export that the copy lacks. These are their keys after the renames.
+  leaver_keys: Set<List<u8>>,
 }
 
 // Reads both files. It's the export that says which attributes are reserved in both.
@@ -36,6 +38,7 @@ pub fn Comparison.of(
 ) -> Comparison {
   claim result.original == old original and result.edited == old edited
   claim result.forward == Renames.between(old original, old edited, follows_renames)
+  claim result.knows_leavers()
 
   forward = Renames.between(original, edited, follows_renames)
   back = if forward.list.is_empty() {
@@ -44,7 +47,32 @@ pub fn Comparison.of(
     Renames.between(edited, original, follows_renames)
   }
 
-  Comparison { original, edited, forward, back }
+  leaver_keys = Side { own: original, other: edited, renames: forward }.missing_keys()
+  Comparison { original, edited, forward, back, leaver_keys }
+}
+
+pub spec fn Comparison.is_leaver(self, entry: Entry) -> Bool { @sides().0.is_missing(entry) }
+
+pub spec fn Comparison.knows_leavers(self) -> Bool {
+  every key: List<u8> {
+    @leaver_keys.has(key) == any entry in @original.entries {
+      @is_leaver(entry) and @forward.new_key(entry.name.key) == key
+    }
+  }
+}
+
+// Returns a copy of each leaver, as it is before any rename.
+pub fn Comparison.leavers(self) -> List<Entry> {
+  proved require @knows_leavers()
+
+  claim @are_leavers(result) and is_sorted_by_name(result)
+
+  @original.entries.filter(entry => @leaver_keys.has(@forward.renamed_key(entry.name.key)))
+}
+
+pub spec fn Comparison.are_leavers(self, leavers: [Entry]) -> Bool {
+  (every entry in leavers { @original.entries.has(entry) and @is_leaver(entry) })
+    and (every entry in @original.entries { leavers.has(entry) or not @is_leaver(entry) })
 }
 
 // The two files as seen from one of them, with the renames that lead to the other. The reversal has
@@ -66,8 +94,8 @@ pub fn Side.version_of(self, entry: Entry) -> read Entry? {
   claim (result is none) == @is_missing(entry)
   claim if result is some(found) { @other.entries.has(found) and @matches(entry, found) }
 
-  if not @renames.changes(entry.name) { return @other.find(entry.name) }
-  @other.find(@renames.new_name(entry.name))
+  if not @renames.changes(entry.name) { return @other.find(entry.name.key) }
+  @other.find(@renames.renamed_key(entry.name.key))
 }
 
 pub spec fn Side.matches(self, entry: Entry, other: Entry) -> Bool {
@@ -76,6 +104,22 @@ pub spec fn Side.matches(self, entry: Entry, other: Entry) -> Bool {
 
 pub spec fn Side.is_missing(self, entry: Entry) -> Bool {
   every other in @other.entries { not @matches(entry, other) }
+}
+
+// Returns the keys that the entries which the other file lacks would have there.
+fn Side.missing_keys(self) -> Set<List<u8>> {
+  claim every key: List<u8> {
+    result.has(key) == any entry in @own.entries {
+      @is_missing(entry) and @renames.new_key(entry.name.key) == key
+    }
+  }
+
+  var keys = Set<List<u8>>()
+  for entry in @own.entries {
+    if @version_of(entry) is none { keys.add(@renames.renamed_key(entry.name.key)) }
+  }
+
+  keys
 }
 
 // Returns the entries that the other file lacks, and those that need a rename of their own.

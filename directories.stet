@@ -98,14 +98,14 @@ pub fn Directory.of(file: File, dialect: Dialect, take entries: List<Entry>) -> 
 
 pub fn Directory.into_entries(take self) -> List<Entry> { take @entries }
 
-pub fn Directory.find(self, name: Name) -> read Entry? {
+pub fn Directory.find(self, key: [u8]) -> read Entry? {
   from self
 
-  claim (result is not none) == @has(name)
-  claim if result is some(found) { @entries.has(found) and found.name.key == name.key }
+  claim (result is not none) == any entry in @entries { entry.name.key == key }
+  claim if result is some(found) { @entries.has(found) and found.name.key == key }
 
-  entry = try @first_from(name.key)
-  if entry.name.key == name.key { entry } else { none }
+  entry = try @first_from(key)
+  if entry.name.key == key { entry } else { none }
 }
 
 // Says for each entry whether the other directory lacks it, in one pass over both.
@@ -143,8 +143,7 @@ pub fn Directory.first_in_subtree(self, name: Name) -> read Entry? {
 pub fn Directory.has_parent_of(self, name: Name) -> Bool {
   claim result == any entry in @entries { entry.name.key == name.parent_key() }
 
-  key = name.parent_key()
-  @first_from(key) is some(entry) and entry.name.key == key
+  @find(name.parent_key()) is not none
 }
 
 fn Directory.first_from(self, key: [u8]) -> read Entry? {

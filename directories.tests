@@ -12,8 +12,8 @@ test "entries are sorted with each subtree together" {
 
 test "an entry is found by any spelling of its name" {
   directory = directory_of([`cn=a\,b,dc=x`, "cn=c,dc=x"])
-  expect directory.find(name(`CN=a\2Cb, dc=x`))?.line == 1
-  expect directory.find(name(each("dc=x", "cn=a,dc=x", "cn=d,dc=x"))) is none
+  expect directory.find(name(`CN=a\2Cb, dc=x`).key)?.line == 1
+  expect directory.find(name(each("dc=x", "cn=a,dc=x", "cn=d,dc=x")).key) is none
 }
 
 test "a subtree is found even if its top is missing" {

@@ -78,10 +78,13 @@ export fn compare_with(original: [u8], edited: [u8], options: Options) -> Change
               edited: comparison.edited,
               forward: comparison.forward,
               back: comparison.back,
+              leaver_keys: comparison.leaver_keys,
             }.has_slip()))
       and if succeeds
           and comparison.forward.applied_to(comparison.original, comparison.edited) returns moved
-          and Plan.between(moved, comparison.edited, comparison.forward) returns steps {
+          and Plan.between(
+            moved, comparison.edited, comparison.forward, comparison.leaver_keys,
+          ) returns steps {
             (options.deletions_first
                 or (is_change_file(result.changes, steps, moved, comparison.edited)
                   and is_change_file(result.undo, steps.reversed(), comparison.edited, moved)))
@@ -98,11 +101,10 @@ export fn compare_with(original: [u8], edited: [u8], options: Options) -> Change
       and options.deletions_first
       and Comparison.read(original, edited, options.follows_renames) returns comparison
       and comparison.forward.applied_to(comparison.original, comparison.edited) returns moved
-      and Plan.between(moved, comparison.edited, comparison.forward) returns steps
-      and steps.with_deletions_first(
-        plans.leavers_of(comparison.original, comparison.edited, comparison.forward),
-        comparison.forward,
-      ) returns parts {
+      and Plan.between(
+        moved, comparison.edited, comparison.forward, comparison.leaver_keys,
+      ) returns steps
+      and steps.with_deletions_first(comparison.leavers(), comparison.forward) returns parts {
     steps.is_split_into(parts)
       and result.changes == layout.file_bytes(parts, comparison.original.dialect)
       and result.undo == layout.file_bytes(
@@ -128,7 +130,9 @@ export fn compare_with(original: [u8], edited: [u8], options: Options) -> Change
   claim if succeeds
       and Comparison.read(original, edited, options.follows_renames) returns comparison
       and comparison.forward.applied_to(comparison.original, comparison.edited) returns moved
-      and Plan.between(moved, comparison.edited, comparison.forward) returns steps {
+      and Plan.between(
+        moved, comparison.edited, comparison.forward, comparison.leaver_keys,
+      ) returns steps {
     (every step in steps.arriving {
       step.rename is not none or not comparison.original.has_id_of(step.entry)
     }) and (every step in steps.leaving { not comparison.edited.has_id_of(step.entry) })
@@ -138,20 +142,22 @@ export fn compare_with(original: [u8], edited: [u8], options: Options) -> Change
   claim if succeeds
       and Comparison.read(original, edited, options.follows_renames) returns comparison
       and comparison.forward.applied_to(comparison.original, comparison.edited) returns moved
-      and Plan.between(moved, comparison.edited, comparison.forward) returns steps {
+      and Plan.between(
+        moved, comparison.edited, comparison.forward, comparison.leaver_keys,
+      ) returns steps {
     slips.names_no_leaver(comparison.original, comparison.edited, comparison.forward)
       and slips.modifies_by_id(steps, comparison.original, comparison.edited, comparison.forward)
   }
 
   comparison = Comparison.read(original, edited, options.follows_renames)
   checks.refuse_unsafe(comparison)
-  Comparison { original: before, edited: after, forward, back } = take comparison
-  leavers = if options.deletions_first { plans.leavers_of(before, after, forward) } else { [] }
+  leavers = if options.deletions_first { comparison.leavers() } else { [] }
+  Comparison { original: before, edited: after, forward, back, leaver_keys } = take comparison
   spec exported = before
   moved = forward.applied_to(before, after)
-  edits = Edit { renamed: moved, edited: after, forward, back }
+  edits = Edit { renamed: moved, edited: after, forward, back, leaver_keys }
   edits.refuse_slips()
-  plan = Plan.between(moved, after, forward)
+  plan = Plan.between(moved, after, forward, leaver_keys)
   proof edits.does_no_harm(plan, exported)
   added = plan.added_count()
   modified = plan.modified.size

@@ -33,7 +33,14 @@ pub type Plan {
 
 // `renamed` is the export as it stands after the renames. A directory only accepts the plan if the
 // files have passed `checks.refuse_unsafe`.
-pub fn Plan.between(renamed: Directory, edited: Directory, renames: Renames) -> Plan {
+pub fn Plan.between(
+  renamed: Directory,
+  edited: Directory,
+  renames: Renames,
+  leaver_keys: Set<List<u8>>,
+) -> Plan {
+  proved require are_missing_keys(leaver_keys, renamed, edited)
+
   claim result.turns(renamed, edited)
   claim result.added_count() == missing_count(edited, renamed)
   claim result.modified.size == modified_count(renamed, edited)
@@ -53,7 +60,7 @@ pub fn Plan.between(renamed: Directory, edited: Directory, renames: Renames) -> 
     renames: renames.in_turn(arriving.filter_map(step => step.rename)),
     arriving,
     modified: modified_entries(renamed, edited),
-    leaving: for_deleting(leaving_steps(renamed, edited, renames)),
+    leaving: for_deleting(leaving_steps(renamed, edited, renames, leaver_keys)),
   }
 }
 
@@ -73,13 +80,6 @@ pub fn Plan.reversed(self) -> Plan {
     leaving: @arriving.reversed(),
     renames: @renames.map(rename => rename.reversed()),
   }
-}
-
-// Returns the export's entries that the copy lacks, as they are before any rename.
-pub fn leavers_of(original: Directory, edited: Directory, renames: Renames) -> List<Entry> {
-  claim are_leavers(result, original, edited, renames) and is_sorted_by_name(result)
-
-  original.entries.filter(entry => edited.find(renames.new_name(entry.name)) is none)
 }
 
 // Splits the plan into stages that begin with its deletions, and end with its modifications. An
@@ -124,7 +124,7 @@ fn occupied_keys(leavers: [Entry], renames: Renames) -> Set<List<u8>> {
   }
 
   Set.of(leavers.filter_map(entry => {
-    if renames.has_any_under(entry.name) { renames.new_name(entry.name).key } else { none }
+    if renames.has_any_under(entry.name) { renames.renamed_key(entry.name.key) } else { none }
   }))
 }
 
@@ -140,7 +140,7 @@ fn steps_that_go_first(leavers: [Entry], waiting: Set<List<u8>>, renames: Rename
   }
 
   leavers.filter_map(entry => {
-    if waiting.has(renames.new_name(entry.name).key) { none } else { Step { entry } }
+    if waiting.has(renames.renamed_key(entry.name.key)) { none } else { Step { entry } }
   })
 }
 
@@ -193,8 +193,14 @@ fn units_named_by(entry: Entry, new_names: Outline) -> List<List<u8>> {
 }
 
 // Returns a step for each entry that the copy lacks.
-fn leaving_steps(renamed: Directory, edited: Directory, renames: Renames) -> List<Step> {
+fn leaving_steps(
+  renamed: Directory,
+  edited: Directory,
+  renames: Renames,
+  leaver_keys: Set<List<u8>>,
+) -> List<Step> {
   from renamed
+  proved require are_missing_keys(leaver_keys, renamed, edited)
 
   claim cover_missing(result, renamed, edited) and is_sorted_by_key(result)
   claim every step in result { step.rename is none }
@@ -202,9 +208,8 @@ fn leaving_steps(renamed: Directory, edited: Directory, renames: Renames) -> Lis
   claim result.size == missing_count(renamed, edited)
 
   var steps = List<Step>()
-  is_missing = renamed.missing_from(edited)
-  for i, entry in renamed.entries {
-    if is_missing[i] {
+  for entry in renamed.entries {
+    if leaver_keys.has(entry.name.key) {
       steps.push(Step { entry, also_named: new_keys_named_by(entry, renames) })
     }
   }
@@ -230,12 +235,17 @@ fn modified_entries(original: Directory, edited: Directory) -> List<ModifiedEntr
   }
 
   original.entries.filter_map(before => {
-    after = try edited.find(before.name)
+    after = try edited.find(before.name.key)
     ModifiedEntry {
       name: before.name,
       modification: try Modification.between(before.fields, after.fields),
     }
   })
+}
+
+// Whether the keys pick out just the directory's entries that the other lacks.
+pub spec fn are_missing_keys(keys: Set<List<u8>>, directory: Directory, other: Directory) -> Bool {
+  every entry in directory.entries { keys.has(entry.name.key) == not other.has(entry.name) }
 }
 
 spec fn have_renames(steps: [Step], renames: [Rename]) -> Bool {

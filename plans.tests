@@ -11,13 +11,17 @@ fn Plan.steps(self) -> Text {
   ).join(" ")
 }
 
+fn plan_for(comparison: Comparison) -> Plan {
+  Plan.between(comparison.original, comparison.edited, comparison.forward, comparison.leaver_keys)
+}
+
 // Returns the steps of the changes, and of their reversal.
 fn steps_between(before: Str, after: Str) -> (Text, Text) {
   original = directory_of(:original, "description", before)
   edited = directory_of(:edited, "description", after)
   comparison = Comparison.of(original, edited)
   checks.refuse_unsafe(comparison)
-  plan = Plan.between(comparison.original, comparison.edited, comparison.forward)
+  plan = plan_for(comparison)
   (plan.steps(), plan.reversed().steps())
 }
 
@@ -93,8 +97,8 @@ test "stages are undone from the last to the first" {
   first = directory_of(:original, "description", "ou=a")
   second = directory_of(:edited, "description", "ou=b")
   third = directory_of(:edited, "description", "ou=b/red ou=c")
-  renames = Renames.between(first, first)
-  stages = [Plan.between(first, second, renames), Plan.between(second, third, renames)]
+  comparisons = [Comparison.of(first, second), Comparison.of(second, third)]
+  stages = [plan_for(comparisons[0]), plan_for(comparisons[1])]
   expect stages.map(plan => plan.steps()) == ["+ou=b -ou=a", "+ou=c ~ou=b"]
   expect reversal_of(stages).map(plan => plan.steps()) == ["~ou=b -ou=c", "+ou=a -ou=b"]
 }

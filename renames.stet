@@ -186,7 +186,15 @@ pub fn Renames.new_name(self, name: Name) -> Name {
   name.moved(@list[at].before.name.key, @list[at].after.name)
 }
 
-// Returns what it becomes by just the renames above it.
+// Returns the key of `new_name`, without the work of spelling it.
+pub fn Renames.renamed_key(self, key: [u8]) -> List<u8> {
+  claim result == @new_key(key)
+
+  at = @old_names.nearest(key) else return key
+  @list[at].after.name.key + key[@list[at].before.name.key.size..]
+}
+
+// Returns what a name becomes by just the renames above it.
 pub fn Renames.carried_name(self, name: Name) -> Name {
   at = @old_names.nearest(name.parent_key()) else return name
   if name.key.is_empty() { return name }  // The root is taken as its own parent.
@@ -266,7 +274,7 @@ fn Renames.rewrite_references(self, edit fields: List<Field>, holder: Name, want
   }
 
   if rewritten.is_empty() { return }
-  version = wanted.find(holder) else return
+  version = wanted.find(holder.key) else return
   kept = version.fields.filter(field => is_among(field, rewritten))
   respelled = Set.of(kept.filter_map(reference_key))
   fields.retain(field => not is_among(field, respelled))

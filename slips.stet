@@ -17,6 +17,7 @@ pub data Edit {
   edited: read Directory,
   forward: read Renames,
   back: read Renames,
+  leaver_keys: read Set<List<u8>>,
 }
 
 pub fn Edit.refuse_slips(self) fails Refusal {
@@ -40,7 +41,7 @@ pub spec fn Edit.has_slip(self) -> Bool {
 
 // `memberOf` is never written, so an edit to it would be lost with no sign.
 fn Edit.changes_groups_of(self, entry: Entry) -> Bool {
-  before = @renamed.find(entry.name)?.member_of() else []
+  before = @renamed.find(entry.name.key)?.member_of() else []
   after = entry.member_of()
   before != after and @groups_in(before) != @groups_in(after)
 }
@@ -63,36 +64,23 @@ fn Edit.refuse_named_leavers(self) fails Refusal {
   claim fails == any entry in @edited.entries { @names_leaver(entry) }
   claim if fails refusal { @edited.is_blamed_by(refusal) }
 
-  leavers = @leaver_keys()
-  if leavers.is_empty() { return }
-  refuse_first(@edited, :names_leaver, entry => entry.named_keys().any(key => leavers.has(key)))
-}
-
-fn Edit.leaver_keys(self) -> Set<List<u8>> {
-  claim every key: List<u8> { result.has(key) == @deletes(key) }
-
-  var keys = Set<List<u8>>()
-  is_missing = @renamed.missing_from(@edited)
-  for i, entry in @renamed.entries {
-    if is_missing[i] { keys.add(entry.name.key) }
-  }
-
-  keys
+  if @leaver_keys.is_empty() { return }
+  refuse_first(
+    @edited,
+    :names_leaver,
+    entry => entry.named_keys().any(key => @leaver_keys.has(key)),
+  )
 }
 
 spec fn Edit.names_leaver(self, entry: Entry) -> Bool {
-  any key in entry.named_keys() { @deletes(key) }
-}
-
-spec fn Edit.deletes(self, key: [u8]) -> Bool {
-  any entry in @renamed.entries { entry.name.key == key and not @edited.has(entry.name) }
+  any key in entry.named_keys() { @leaver_keys.has(key) }
 }
 
 // A joiner who's written under a leaver's name would get her account, along with its password.
 fn Edit.takes_over_account(self, entry: Entry) -> Bool {
   claim result == @modifies_without_id(entry)
 
-  before = @renamed.find(entry.name) else return false
+  before = @renamed.find(entry.name.key) else return false
   if before.id() is none or before.id() == entry.id() { return false }
   Modification.between(before.fields, entry.fields) is not none
 }
@@ -110,7 +98,7 @@ spec fn Edit.modifies_without_id(self, entry: Entry) -> Bool {
 fn Edit.garbles_text_of(self, entry: Entry) -> Bool {
   garbled = entry.fields.filter(field => field.is_garbled())
   if garbled.is_empty() { return false }
-  before = @renamed.find(entry.name) else return true
+  before = @renamed.find(entry.name.key) else return true
   if not without(garbled, before.fields).is_empty() { return true }
 
   // `before` already has the values that its rename adds, which are those that the reversal drops.

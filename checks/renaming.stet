@@ -62,7 +62,7 @@ pub fn refuse_unsafe_renames(original: Side, edited: Side) fails Refusal {
 // Says whether an entry of the copy has a name that was another's, in full or within its parent.
 fn takes_name(entry: Entry, original: Side, edited: Side) -> Bool {
   [entry.name, edited.renames.carried_name(entry.name)].any(name => {
-    if original.own.find(name) is none { return false }
+    if original.own.find(name.key) is none { return false }
     if edited.version_of(entry) is some(version) and version.name.key != name.key { return true }
     original.renames.find(name) is some(rename) and rename.after.name.key != entry.name.key
   })
