@@ -1,22 +1,27 @@
-// Refuses a pair of files that can each be read, but have no safe plan. The checks are in checks/,
-// each beside its specification, and this puts them in order.
+// Refuses a pair of files that can each be read, but have no safe plan or have a slip. The checks
+// are in checks/, each beside its specification, and this puts them in order.
 
 import ./checks/ids
 import ./checks/renaming
+import ./checks/slips
 import ./checks/spacing
 import ./checks/subtrees
 import ./checks/values
 import ./comparisons { Comparison, Side }
 import ./refusals { Refusal }
 
-// Whether the changes or their reversal would have to do something that isn't safe.
-pub spec fn has_no_plan(comparison: Comparison) -> Bool {
+// Whether the changes or their reversal would have to do something that isn't safe, or isn't meant.
+pub spec fn has_fault(comparison: Comparison) -> Bool {
   (original, edited) = comparison.sides()
   is_unsafe(original)
     or is_unsafe(edited)
     or renaming.has_unsafe_rename(original, edited)
     or spacing.respaces_name(original, edited)
     or values.adds_first_password(edited)
+    or slips.edits_member_of(original, edited)
+    or slips.names_leaver(edited, comparison.leaver_keys)
+    or slips.modifies_without_id(original)
+    or slips.garbles_text(edited)
 }
 
 // The faults that are the same in either direction.
@@ -28,8 +33,8 @@ spec fn is_unsafe(side: Side) -> Bool {
     or values.changes_mixed_binary(side)
 }
 
-pub fn refuse_unsafe(comparison: Comparison) fails Refusal {
-  claim fails == has_no_plan(comparison)
+pub fn refuse_faults(comparison: Comparison) fails Refusal {
+  claim fails == has_fault(comparison)
   claim if fails refusal {
     comparison.original.is_blamed_by(refusal) or comparison.edited.is_blamed_by(refusal)
   }
@@ -51,4 +56,9 @@ pub fn refuse_unsafe(comparison: Comparison) fails Refusal {
   subtrees.refuse_partial_subtrees(arriving, edited, :ancestor_added)
   values.refuse_mixed_binary(original)
   values.refuse_mixed_binary(edited)
+
+  slips.refuse_edited_member_of(original, edited)
+  slips.refuse_named_leavers(edited, comparison.leaver_keys)
+  slips.refuse_lost_ids(original)
+  slips.refuse_garbled_text(edited)
 }

@@ -11,7 +11,6 @@ import ./lines
 import ./names { Name }
 import ./plans { Plan }
 import ./refusals { Refusal }
-import ./slips { Edit }
 import ./writing
 
 pub data ChangeFiles {
@@ -70,16 +69,8 @@ export fn compare_with(original: [u8], edited: [u8], options: Options) -> Change
   // exact.
   claim if Comparison.read(original, edited, options.follows_renames) returns comparison {
     fails
-        == (checks.has_no_plan(comparison)
-          or comparison.forward.merge_entries_of(comparison.original)
-          or (comparison.forward.applied_to(comparison.original, comparison.edited) returns renamed
-            and Edit {
-              renamed,
-              edited: comparison.edited,
-              forward: comparison.forward,
-              back: comparison.back,
-              leaver_keys: comparison.leaver_keys,
-            }.has_slip()))
+        == (checks.has_fault(comparison)
+          or comparison.forward.merge_entries_of(comparison.original))
       and if succeeds
           and comparison.forward.applied_to(comparison.original, comparison.edited) returns moved
           and Plan.between(
@@ -145,20 +136,16 @@ export fn compare_with(original: [u8], edited: [u8], options: Options) -> Change
       and Plan.between(
         moved, comparison.edited, comparison.forward, comparison.leaver_keys,
       ) returns steps {
-    slips.names_no_leaver(comparison.original, comparison.edited, comparison.forward)
-      and slips.modifies_by_id(steps, comparison.original, comparison.edited, comparison.forward)
+    names_no_leaver(comparison) and modifies_by_id(steps, comparison)
   }
 
   comparison = Comparison.read(original, edited, options.follows_renames)
-  checks.refuse_unsafe(comparison)
+  checks.refuse_faults(comparison)
   leavers = if options.deletions_first { comparison.leavers() } else { [] }
-  Comparison { original: before, edited: after, forward, back, leaver_keys } = take comparison
+  Comparison { original: before, edited: after, forward, leaver_keys, .. } = take comparison
   spec exported = before
   moved = forward.applied_to(before, after)
-  edits = Edit { renamed: moved, edited: after, forward, back, leaver_keys }
-  edits.refuse_slips()
   plan = Plan.between(moved, after, forward, leaver_keys)
-  proof edits.does_no_harm(plan, exported)
   added = plan.added_count()
   modified = plan.modified.size
   deleted = plan.leaving.size
@@ -186,6 +173,28 @@ export fn compare_with(original: [u8], edited: [u8], options: Options) -> Change
 
 spec fn is_change_file(file: [u8], plan: Plan, before: Directory, after: Directory) -> Bool {
   file == layout.file_bytes([plan], before.dialect) and plan.turns(before, after)
+}
+
+spec fn names_no_leaver(comparison: Comparison) -> Bool {
+  every leaver in comparison.original.entries {
+    if comparison.is_leaver(leaver) {
+      key = comparison.forward.new_key(leaver.name.key)
+      every entry in comparison.edited.entries { not entry.named_keys().has(key) }
+    }
+  }
+}
+
+// Whether each entry with an ID is only modified to match one that has the same ID.
+spec fn modifies_by_id(plan: Plan, comparison: Comparison) -> Bool {
+  every step in plan.modified {
+    every entry in comparison.original.entries {
+      if entry.id() is not none and comparison.forward.new_key(entry.name.key) == step.name.key {
+        any other in comparison.edited.entries {
+          other.name.key == step.name.key and other.id() == entry.id()
+        }
+      }
+    }
+  }
 }
 
 // Says whether two distinguished names are of the same entry. Returns none if either is malformed,

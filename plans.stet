@@ -32,7 +32,7 @@ pub type Plan {
   }
 
 // `renamed` is the export as it stands after the renames. A directory only accepts the plan if the
-// files have passed `checks.refuse_unsafe`.
+// files have passed `checks.refuse_faults`.
 pub fn Plan.between(
   renamed: Directory,
   edited: Directory,

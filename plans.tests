@@ -20,7 +20,7 @@ fn steps_between(before: Str, after: Str) -> (Text, Text) {
   original = directory_of(:original, "description", before)
   edited = directory_of(:edited, "description", after)
   comparison = Comparison.of(original, edited)
-  checks.refuse_unsafe(comparison)
+  checks.refuse_faults(comparison)
   plan = plan_for(comparison)
   (plan.steps(), plan.reversed().steps())
 }

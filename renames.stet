@@ -215,10 +215,10 @@ pub fn Renames.applied_to(self, take directory: Directory, wanted: Directory) ->
   claim if succeeds and @list.is_empty() { result == old directory }
   claim if succeeds {
     (every was in (old directory).entries {
-      any now in result.entries { @carry(was, now) }
+      any now in result.entries { @carry(was, now, wanted) }
     })
       and (every now in result.entries {
-        any was in (old directory).entries { @carry(was, now) }
+        any was in (old directory).entries { @carry(was, now, wanted) }
       })
   }
 
@@ -228,7 +228,7 @@ pub fn Renames.applied_to(self, take directory: Directory, wanted: Directory) ->
   var entries = List<Entry>()
   for i, entry in take directory.into_entries() {
     invariant entries.size == i
-      and every k in 0..i { @carry((old directory).entries[k], entries[k]) }
+      and every k in 0..i { @carry((old directory).entries[k], entries[k], wanted) }
 
     entries.push(@renamed(entry, wanted))
   }
@@ -242,15 +242,28 @@ pub spec fn Renames.merge_entries_of(self, directory: Directory) -> Bool {
 }
 
 // Whether this is the same entry under its new name, with no values changed but by a rename.
-pub spec fn Renames.carry(self, was: Entry, now: Entry) -> Bool {
+pub spec fn Renames.carry(self, was: Entry, now: Entry, wanted: Directory) -> Bool {
   now.name.key == @new_key(was.name.key)
     and now.line == was.line
     and now.id() == was.id()
-    and (now.fields == was.fields or @has(was.name) or @are_followed)
+    and now.fields == @new_fields(was, wanted)
 }
 
-fn Renames.renamed(self, take entry: Entry, wanted: Directory) -> Entry {
-  claim @carry(old entry, result)
+pub spec fn Renames.new_fields(self, entry: Entry, wanted: Directory) -> List<Field> {
+  if @may_change_values_of(entry) { @renamed(entry, wanted).fields } else { entry.fields }
+}
+
+pub fn Renames.may_change_values_of(self, entry: Entry) -> Bool {
+  claim result == (@has(entry.name) or (@are_followed and not @list.is_empty()))
+
+  @find(entry.name) is not none or (@are_followed and not @list.is_empty())
+}
+
+// Returns the entry as it stands once all of the renames have been made.
+pub fn Renames.renamed(self, take entry: Entry, wanted: Directory) -> Entry {
+  claim result.name.key == @new_key(old entry.name.key)
+  claim result.line == old entry.line and result.id() == (old entry).id()
+  claim result.fields == old entry.fields or @has(old entry.name) or @are_followed
 
   if @find(entry.name) is some(rename) {
     gained = rename.after.dropped.filter(field => not field.is_reserved(wanted.dialect))
