@@ -9,7 +9,7 @@ import ./directories { Directory }
 import ./layout
 import ./lines
 import ./names { Name }
-import ./plans { Plan }
+import ./plans { Plan, Stages }
 import ./refusals { Refusal }
 import ./writing
 
@@ -86,7 +86,7 @@ export fn compare_with(original: [u8], edited: [u8], options: Options) -> Change
           }
   }
 
-  // With deletions first, that plan's steps are in three stages. The same entries are deleted, and
+  // With deletions first, that plan's steps are in stages. The same entries are deleted, and
   // none while another is under it. None waits, unless an entry moves out from under a leaver.
   claim if succeeds
       and options.deletions_first
@@ -95,26 +95,17 @@ export fn compare_with(original: [u8], edited: [u8], options: Options) -> Change
       and Plan.between(
         moved, comparison.edited, comparison.forward, comparison.leaver_keys,
       ) returns steps
-      and steps.with_deletions_first(comparison.leavers(), comparison.forward) returns parts {
-    steps.is_split_into(parts)
-      and result.changes == layout.file_bytes(parts, comparison.original.dialect)
+      and Stages.of(steps, comparison.leavers(), comparison.forward) returns parts {
+    parts.split(steps)
+      and result.changes == layout.file_bytes(parts.in_turn(), comparison.original.dialect)
       and result.undo == layout.file_bytes(
-        parts.reversed().map(part => part.reversed()),
+        parts.in_turn().reversed().map(part => part.reversed()),
         comparison.original.dialect,
       )
-      and plans.delete_each_leaver(
-        parts[0],
-        parts[1],
-        comparison.original,
-        comparison.edited,
-        comparison.forward,
-      )
-      and parts[0].deletes_whole_subtrees(comparison.original)
-      and steps.keeps_prerequisites_in(parts[1])
-      and (parts[1].leaving.is_empty() or any entry in comparison.original.entries {
-        plans.is_leaver(entry, comparison.edited, comparison.forward)
-          and plans.is_moved_out_of(entry, comparison.forward)
-      })
+      and parts.delete_each_leaver(comparison)
+      and parts.delete_whole_subtrees(comparison.original)
+      and parts.keep_prerequisites(steps)
+      and parts.only_wait_for_moves(comparison)
   }
 
   // An entry whose ID is in both files is never added or deleted.
@@ -142,23 +133,25 @@ export fn compare_with(original: [u8], edited: [u8], options: Options) -> Change
   comparison = Comparison.read(original, edited, options.follows_renames)
   checks.refuse_faults(comparison)
   leavers = if options.deletions_first { comparison.leavers() } else { [] }
+  spec matched = comparison
   Comparison { original: before, edited: after, forward, leaver_keys, .. } = take comparison
-  spec exported = before
   moved = forward.applied_to(before, after)
   plan = Plan.between(moved, after, forward, leaver_keys)
   added = plan.added_count()
   modified = plan.modified.size
   deleted = plan.leaving.size
   renamed = plan.arriving.size - added
-  spec whole = plan
   stages = if options.deletions_first {
-    plan.with_deletions_first(leavers, forward)
+    proof plans.stages_delete_the_leavers(
+      Stages.of(plan, leavers, forward),
+      plan,
+      leavers,
+      matched,
+      moved,
+    )
+    Stages.of(plan, leavers, forward).in_turn()
   } else {
     [plan]
-  }
-
-  if options.deletions_first {
-    proof plans.stages_delete_the_leavers(stages, whole, leavers, exported, moved, after, forward)
   }
 
   ChangeFiles {

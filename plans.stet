@@ -1,7 +1,8 @@
 // The steps that turn one directory into another, and their order.
 
-part proofs/plans
+part stages, proofs/stages
 
+import ./comparisons { Comparison }
 import ./directories { Directory, is_sorted_by_name }
 import ./entries { Entry, same_values }
 import ./modifications { Modification, turns }
@@ -82,30 +83,6 @@ pub fn Plan.reversed(self) -> Plan {
   }
 }
 
-// Splits the plan into stages that begin with its deletions, and end with its modifications. An
-// entry can't be deleted until those under it have moved out, so it waits for the renames. So do
-// the leavers that the reversal has to add before it.
-pub fn Plan.with_deletions_first(take self, leavers: [Entry], renames: Renames) -> List<Plan> {
-  proved require is_sorted_by_name(leavers)
-
-  claim (old self).is_split_into(result)
-  claim (old self).shares_leavers(result[0], result[1], leavers, renames)
-  claim (old self).keeps_prerequisites_in(result[1])
-
-  steps = (take @leaving).sorted_by(step => step.entry.name.key[..])
-  waiting = ordering.with_prerequisites(occupied_keys(leavers, renames), steps)
-  proof ordering.prerequisites_ignore_order(waiting, steps, old @leaving)
-  early = steps_that_go_first(leavers, waiting, renames)
-  late = steps.into_filtered(step => waiting.has(step.entry.name.key))
-  prove every step in old @leaving { late.has(step) == waiting.has(step.entry.name.key) }
-  prove every step in late { (old @leaving).has(step) }
-  [
-    Plan { leaving: for_deleting(early) },
-    Plan { arriving: take @arriving, leaving: for_deleting(late), renames: take @renames },
-    Plan { modified: take @modified },
-  ]
-}
-
 fn for_deleting(take steps: List<Step>) -> List<Step> {
   proved require is_sorted_by_key(steps)
 
@@ -116,39 +93,11 @@ fn for_deleting(take steps: List<Step>) -> List<Step> {
   ordering.for_adding(steps).reversed()
 }
 
-// Returns the keys, as they are after the renames, of the leavers that an entry moves out from.
-fn occupied_keys(leavers: [Entry], renames: Renames) -> Set<List<u8>> {
-  claim result.is_empty() or any entry in leavers { is_moved_out_of(entry, renames) }
-  claim every entry in leavers {
-    if is_moved_out_of(entry, renames) { result.has(renames.new_key(entry.name.key)) }
-  }
+// Takes plans that run one after another, and returns those that undo them.
+pub fn reversal_of(plans: [Plan]) -> List<Plan> {
+  claim result == plans.reversed().map(plan => plan.reversed())
 
-  Set.of(leavers.filter_map(entry => {
-    if renames.has_any_under(entry.name) { renames.renamed_key(entry.name.key) } else { none }
-  }))
-}
-
-fn steps_that_go_first(leavers: [Entry], waiting: Set<List<u8>>, renames: Renames) -> List<Step> {
-  from leavers
-  proved require is_sorted_by_name(leavers)
-
-  claim is_sorted_by_key(result)
-  claim every step in result { step.rename is none and leavers.has(step.entry) }
-  claim every step in result { not waiting.has(renames.new_key(step.entry.name.key)) }
-  claim every entry in leavers {
-    has_step_for(result, entry.name.key) != waiting.has(renames.new_key(entry.name.key))
-  }
-
-  leavers.filter_map(entry => {
-    if waiting.has(renames.renamed_key(entry.name.key)) { none } else { Step { entry } }
-  })
-}
-
-// Returns the stages that undo these, which are plans that run one after another.
-pub fn reversal_of(stages: [Plan]) -> List<Plan> {
-  claim result == stages.reversed().map(plan => plan.reversed())
-
-  List.filled_by(stages.size, i => stages[stages.size - 1 - i].reversed())
+  List.filled_by(plans.size, i => plans[plans.size - 1 - i].reversed())
 }
 
 // Returns a step for each entry of the copy that's new, or has a rename of its own.
@@ -273,69 +222,6 @@ pub spec fn Plan.turns(self, before: Directory, after: Directory) -> Bool {
   cover_missing(@arriving, after, before)
     and are_all_modified(@modified, before, after)
     and cover_missing(@leaving, before, after)
-}
-
-// Whether the stages have just deletions, then this plan's additions and renames and some of its
-// deletions, and then its modifications.
-pub spec fn Plan.is_split_into(self, stages: [Plan]) -> Bool {
-  [first, middle, last] = stages else return false
-  first.arriving.is_empty()
-    and first.modified.is_empty()
-    and (every step in first.leaving { step.rename is none })
-    and middle.arriving == @arriving
-    and middle.renames == @renames
-    and middle.modified.is_empty()
-    and (every step in middle.leaving { @leaving.has(step) })
-    and last.arriving.is_empty()
-    and last.modified == @modified
-    and last.leaving.is_empty()
-}
-
-// Whether the stage has each of this plan's deletions that has to follow one of its own.
-pub spec fn Plan.keeps_prerequisites_in(self, stage: Plan) -> Bool {
-  every step in stage.leaving {
-    every other in @leaving {
-      if ordering.is_prerequisite(other, step, @leaving) { stage.leaving.has(other) }
-    }
-  }
-}
-
-// Whether each entry that the copy lacks is deleted once, and no other is. That's either first, as
-// the export has it, or else under the name that it has after the renames.
-pub spec fn delete_each_leaver(
-  first: Plan,
-  middle: Plan,
-  original: Directory,
-  edited: Directory,
-  renames: Renames,
-) -> Bool {
-  (every step in first.leaving { original.entries.has(step.entry) })
-    and (every entry in original.entries {
-      Int(has_step_for(first.leaving, entry.name.key))
-          + Int(has_step_for(middle.leaving, renames.new_key(entry.name.key)))
-        == Int(is_leaver(entry, edited, renames))
-    })
-}
-
-// Whether all that's under an entry that it deletes is deleted too.
-pub spec fn Plan.deletes_whole_subtrees(self, directory: Directory) -> Bool {
-  every step in @leaving {
-    every entry in directory.entries {
-      if step.entry.name.is_above(entry.name) { has_step_for(@leaving, entry.name.key) }
-    }
-  }
-}
-
-pub spec fn is_leaver(entry: Entry, edited: Directory, renames: Renames) -> Bool {
-  every other in edited.entries { other.name.key != renames.new_key(entry.name.key) }
-}
-
-pub spec fn is_moved_out_of(entry: Entry, renames: Renames) -> Bool {
-  any rename in renames.list { entry.name.is_above(rename.before.name) }
-}
-
-spec fn has_step_for(steps: [Step], key: [u8]) -> Bool {
-  any step in steps { step.entry.name.key == key }
 }
 
 // The number of the directory's entries that the other lacks.

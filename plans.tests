@@ -93,12 +93,12 @@ test "a name may be added or deleted beside one that stays, whatever their spaci
   expect steps_between(`ou=a ou=a\20`, "ou=a") == (`-ou=a\20`, `+ou=a\20`)
 }
 
-test "stages are undone from the last to the first" {
+test "several plans are undone from the last to the first" {
   first = directory_of(:original, "description", "ou=a")
   second = directory_of(:edited, "description", "ou=b")
   third = directory_of(:edited, "description", "ou=b/red ou=c")
   comparisons = [Comparison.of(first, second), Comparison.of(second, third)]
-  stages = [plan_for(comparisons[0]), plan_for(comparisons[1])]
-  expect stages.map(plan => plan.steps()) == ["+ou=b -ou=a", "+ou=c ~ou=b"]
-  expect reversal_of(stages).map(plan => plan.steps()) == ["~ou=b -ou=c", "+ou=a -ou=b"]
+  in_turn = [plan_for(comparisons[0]), plan_for(comparisons[1])]
+  expect in_turn.map(plan => plan.steps()) == ["+ou=b -ou=a", "+ou=c ~ou=b"]
+  expect reversal_of(in_turn).map(plan => plan.steps()) == ["~ou=b -ou=c", "+ou=a -ou=b"]
 }
