@@ -3,6 +3,7 @@
 
 must not panic
 
+import ./attributes { Dialect }
 import ./checks
 import ./comparisons { Comparison }
 import ./directories { Directory }
@@ -45,6 +46,13 @@ export fn compare(original: [u8], edited: [u8]) -> ChangeFiles fails Refusal {
 
 export fn compare_with(original: [u8], edited: [u8], options: Options) -> ChangeFiles
     fails Refusal {
+  // These name each step from the two files to the answer, for the claims below.
+  spec comparison = Comparison.read(original, edited, options.follows_renames)
+  spec forward = comparison.forward
+  spec after_renames = forward.applied_to(comparison.original, comparison.edited)
+  spec plan = Plan.between(after_renames, comparison.edited, forward, comparison.leaver_keys)
+  spec stages = Stages.of(plan, comparison.leavers(), forward)
+
   claim terminates
 
   // A refusal gives a line that its file has.
@@ -59,104 +67,75 @@ export fn compare_with(original: [u8], edited: [u8], options: Options) -> Change
 
   // A file that can't be read is refused, for the reader's reason.
   claim if Directory.read(:original, original) fails refusal { fails refusal }
-  claim if Directory.read(:original, original) returns was
-      and Directory.read(:edited, edited, was.dialect) fails refusal {
+  claim if Directory.read(:original, original) returns first
+      and Directory.read(:edited, edited, first.dialect) fails refusal {
     fails refusal
   }
 
-  // Two that can are only refused for a slip, or if there's no safe plan. Otherwise the changes are
-  // a plan that makes the copy, the reversal is one that restores the export, and the counts are
-  // exact.
-  claim if Comparison.read(original, edited, options.follows_renames) returns comparison {
-    fails
-        == (checks.has_fault(comparison)
-          or comparison.forward.merge_entries_of(comparison.original))
-      and if succeeds
-          and comparison.forward.applied_to(comparison.original, comparison.edited) returns moved
-          and Plan.between(
-            moved, comparison.edited, comparison.forward, comparison.leaver_keys,
-          ) returns steps {
-            (options.deletions_first
-                or (is_change_file(result.changes, steps, moved, comparison.edited)
-                  and is_change_file(result.undo, steps.reversed(), comparison.edited, moved)))
-              and result.added == plans.missing_count(comparison.edited, moved)
-              and result.modified == plans.modified_count(moved, comparison.edited)
-              and result.deleted == plans.missing_count(moved, comparison.edited)
-              and result.renamed == steps.arriving.size - result.added
-          }
+  // Two that can are only refused for one of these faults.
+  claim if comparison succeeds {
+    fails == (checks.has_fault(comparison) or forward.merge_entries_of(comparison.original))
   }
 
-  // With deletions first, that plan's steps are in stages. The same entries are deleted, and
-  // none while another is under it. None waits, unless an entry moves out from under a leaver.
-  claim if succeeds
-      and options.deletions_first
-      and Comparison.read(original, edited, options.follows_renames) returns comparison
-      and comparison.forward.applied_to(comparison.original, comparison.edited) returns moved
-      and Plan.between(
-        moved, comparison.edited, comparison.forward, comparison.leaver_keys,
-      ) returns steps
-      and Stages.of(steps, comparison.leavers(), comparison.forward) returns parts {
-    parts.split(steps)
-      and result.changes == layout.file_bytes(parts.in_turn(), comparison.original.dialect)
-      and result.undo == layout.file_bytes(
-        parts.in_turn().reversed().map(part => part.reversed()),
-        comparison.original.dialect,
-      )
-      and parts.delete_each_leaver(comparison)
-      and parts.delete_whole_subtrees(comparison.original)
-      and parts.keep_prerequisites(steps)
-      and parts.only_wait_for_moves(comparison)
+  // The plan makes the copy, its opposite restores the export, and the counts are exact.
+  claim if succeeds {
+    plan.turns(after_renames, comparison.edited)
+      and plan.reversed().turns(comparison.edited, after_renames)
+      and result.added == plans.missing_count(comparison.edited, after_renames)
+      and result.modified == plans.modified_count(after_renames, comparison.edited)
+      and result.deleted == plans.missing_count(after_renames, comparison.edited)
+      and result.renamed == plan.arriving.size - result.added
   }
 
-  // An entry whose ID is in both files is never added or deleted.
-  claim if succeeds
-      and Comparison.read(original, edited, options.follows_renames) returns comparison
-      and comparison.forward.applied_to(comparison.original, comparison.edited) returns moved
-      and Plan.between(
-        moved, comparison.edited, comparison.forward, comparison.leaver_keys,
-      ) returns steps {
-    (every step in steps.arriving {
-      step.rename is not none or not comparison.original.has_id_of(step.entry)
-    }) and (every step in steps.leaving { not comparison.edited.has_id_of(step.entry) })
+  // The two files hold just those plans.
+  claim if succeeds and not options.deletions_first {
+    are_files_of(result, [plan], comparison.original.dialect)
   }
 
-  // No entry in the copy names one that's deleted, and no account passes to someone without its ID.
-  claim if succeeds
-      and Comparison.read(original, edited, options.follows_renames) returns comparison
-      and comparison.forward.applied_to(comparison.original, comparison.edited) returns moved
-      and Plan.between(
-        moved, comparison.edited, comparison.forward, comparison.leaver_keys,
-      ) returns steps {
-    names_no_leaver(comparison) and modifies_by_id(steps, comparison)
+  // With deletions first, they hold the plan's stages. The same entries are deleted, and none while
+  // another is under it. None waits, unless an entry moves out from under a leaver.
+  claim if succeeds and options.deletions_first {
+    are_files_of(result, stages.in_turn(), comparison.original.dialect)
+      and stages.split(plan)
+      and stages.delete_each_leaver(comparison)
+      and stages.delete_whole_subtrees(comparison.original)
+      and stages.keep_prerequisites(plan)
+      and stages.only_wait_for_moves(comparison)
+  } by {
+    plans.stages_delete_the_leavers(stages, plan, comparison.leavers(), comparison, after_renames)
   }
 
-  comparison = Comparison.read(original, edited, options.follows_renames)
+  // No account is made anew or passes to someone else, and no group is left naming a leaver.
+  claim if succeeds { keeps_entries_with_ids(plan, comparison) }
+  claim if succeeds { modifies_by_id(plan, comparison) }
+  claim if succeeds { names_no_leaver(comparison) }
+
+  files_for(Comparison.read(original, edited, options.follows_renames), options.deletions_first)
+}
+
+fn files_for(take comparison: Comparison, deletions_first: Bool) -> ChangeFiles fails Refusal {
+  proved require comparison.knows_leavers()
+
   checks.refuse_faults(comparison)
-  leavers = if options.deletions_first { comparison.leavers() } else { [] }
-  spec matched = comparison
-  Comparison { original: before, edited: after, forward, leaver_keys, .. } = take comparison
-  moved = forward.applied_to(before, after)
-  plan = Plan.between(moved, after, forward, leaver_keys)
+
+  // The renames are made in place, and an entry that's deleted first has to be as it was exported.
+  exported_leavers = if deletions_first { some(comparison.leavers()) } else { none }
+  Comparison { original, edited, forward, leaver_keys, .. } = take comparison
+  after_renames = forward.applied_to(original, edited)
+  plan = Plan.between(after_renames, edited, forward, leaver_keys)
+
   added = plan.added_count()
   modified = plan.modified.size
   deleted = plan.leaving.size
   renamed = plan.arriving.size - added
-  stages = if options.deletions_first {
-    proof plans.stages_delete_the_leavers(
-      Stages.of(plan, leavers, forward),
-      plan,
-      leavers,
-      matched,
-      moved,
-    )
-    Stages.of(plan, leavers, forward).in_turn()
-  } else {
-    [plan]
+  in_turn = match exported_leavers {
+    some(leavers) => Stages.of(plan, leavers, forward).in_turn()
+    none => [plan]
   }
 
   ChangeFiles {
-    changes: writing.change_file(stages, after.dialect),
-    undo: writing.change_file(plans.reversal_of(stages), after.dialect),
+    changes: writing.change_file(in_turn, edited.dialect),
+    undo: writing.change_file(plans.reversal_of(in_turn), edited.dialect),
     added,
     modified,
     deleted,
@@ -164,17 +143,17 @@ export fn compare_with(original: [u8], edited: [u8], options: Options) -> Change
   }
 }
 
-spec fn is_change_file(file: [u8], plan: Plan, before: Directory, after: Directory) -> Bool {
-  file == layout.file_bytes([plan], before.dialect) and plan.turns(before, after)
+// Whether the changes have these plans in turn, and the reversal has their opposites, last first.
+spec fn are_files_of(files: ChangeFiles, in_turn: [Plan], dialect: Dialect) -> Bool {
+  files.changes == layout.file_bytes(in_turn, dialect)
+    and files.undo == layout.file_bytes(in_turn.reversed().map(plan => plan.reversed()), dialect)
 }
 
-spec fn names_no_leaver(comparison: Comparison) -> Bool {
-  every leaver in comparison.original.entries {
-    if comparison.is_leaver(leaver) {
-      key = comparison.forward.new_key(leaver.name.key)
-      every entry in comparison.edited.entries { not entry.named_keys().has(key) }
-    }
-  }
+// Whether no entry whose ID is in both files is added or deleted.
+spec fn keeps_entries_with_ids(plan: Plan, comparison: Comparison) -> Bool {
+  (every step in plan.arriving {
+    step.rename is not none or not comparison.original.has_id_of(step.entry)
+  }) and (every step in plan.leaving { not comparison.edited.has_id_of(step.entry) })
 }
 
 // Whether each entry with an ID is only modified to match one that has the same ID.
@@ -186,6 +165,16 @@ spec fn modifies_by_id(plan: Plan, comparison: Comparison) -> Bool {
           other.name.key == step.name.key and other.id() == entry.id()
         }
       }
+    }
+  }
+}
+
+// Whether no entry in the copy names one that's deleted.
+spec fn names_no_leaver(comparison: Comparison) -> Bool {
+  every leaver in comparison.original.entries {
+    if comparison.is_leaver(leaver) {
+      key = comparison.forward.new_key(leaver.name.key)
+      every entry in comparison.edited.entries { not entry.named_keys().has(key) }
     }
   }
 }

@@ -32,20 +32,20 @@ pub type Plan {
     every i in 0..j { @modified[i].name.key != @modified[j].name.key }
   }
 
-// `renamed` is the export as it stands after the renames. A directory only accepts the plan if the
-// files have passed `checks.refuse_faults`.
+// `after_renames` is the export as it stands after the renames. A directory only accepts the plan
+// if the files have passed `checks.refuse_faults`.
 pub fn Plan.between(
-  renamed: Directory,
+  after_renames: Directory,
   edited: Directory,
   renames: Renames,
   leaver_keys: Set<List<u8>>,
 ) -> Plan {
-  proved require are_missing_keys(leaver_keys, renamed, edited)
+  proved require are_missing_keys(leaver_keys, after_renames, edited)
 
-  claim result.turns(renamed, edited)
-  claim result.added_count() == missing_count(edited, renamed)
-  claim result.modified.size == modified_count(renamed, edited)
-  claim result.leaving.size == missing_count(renamed, edited)
+  claim result.turns(after_renames, edited)
+  claim result.added_count() == missing_count(edited, after_renames)
+  claim result.modified.size == modified_count(after_renames, edited)
+  claim result.leaving.size == missing_count(after_renames, edited)
   claim rename_all(result.arriving, renames.list, edited)
   claim every step in result.leaving { step.rename is none }
   claim result.renames.size == renames.list.size
@@ -56,12 +56,12 @@ pub fn Plan.between(
     every step in result.arriving + result.leaving { step.also_named.is_empty() }
   }
 
-  arriving = ordering.for_adding(arriving_steps(renamed, edited, renames))
+  arriving = ordering.for_adding(arriving_steps(after_renames, edited, renames))
   Plan {
     renames: renames.in_turn(arriving.filter_map(step => step.rename)),
     arriving,
-    modified: modified_entries(renamed, edited),
-    leaving: for_deleting(leaving_steps(renamed, edited, renames, leaver_keys)),
+    modified: modified_entries(after_renames, edited),
+    leaving: for_deleting(leaving_steps(after_renames, edited, renames, leaver_keys)),
   }
 }
 
@@ -101,18 +101,18 @@ pub fn reversal_of(plans: [Plan]) -> List<Plan> {
 }
 
 // Returns a step for each entry of the copy that's new, or has a rename of its own.
-fn arriving_steps(renamed: Directory, edited: Directory, renames: Renames) -> List<Step> {
+fn arriving_steps(after_renames: Directory, edited: Directory, renames: Renames) -> List<Step> {
   from edited
 
-  claim cover_missing(result, edited, renamed) and is_sorted_by_key(result)
+  claim cover_missing(result, edited, after_renames) and is_sorted_by_key(result)
   claim rename_all(result, renames.list, edited)
   claim every step in result { step.also_named.is_empty() or not renames.list.is_empty() }
-  claim result.count(step => step.rename is none) == missing_count(edited, renamed)
+  claim result.count(step => step.rename is none) == missing_count(edited, after_renames)
 
   positions = positions_by_new_key(renames.list)
   new_names = Outline.of(positions.keys().sorted())
   var steps = List<Step>()
-  is_missing = edited.missing_from(renamed)
+  is_missing = edited.missing_from(after_renames)
   for i, entry in edited.entries {
     if is_missing[i] {
       steps.push(Step { entry, also_named: units_named_by(entry, new_names) })
@@ -143,21 +143,21 @@ fn units_named_by(entry: Entry, new_names: Outline) -> List<List<u8>> {
 
 // Returns a step for each entry that the copy lacks.
 fn leaving_steps(
-  renamed: Directory,
+  after_renames: Directory,
   edited: Directory,
   renames: Renames,
   leaver_keys: Set<List<u8>>,
 ) -> List<Step> {
-  from renamed
-  proved require are_missing_keys(leaver_keys, renamed, edited)
+  from after_renames
+  proved require are_missing_keys(leaver_keys, after_renames, edited)
 
-  claim cover_missing(result, renamed, edited) and is_sorted_by_key(result)
+  claim cover_missing(result, after_renames, edited) and is_sorted_by_key(result)
   claim every step in result { step.rename is none }
   claim every step in result { step.also_named.is_empty() or not renames.list.is_empty() }
-  claim result.size == missing_count(renamed, edited)
+  claim result.size == missing_count(after_renames, edited)
 
   var steps = List<Step>()
-  for entry in renamed.entries {
+  for entry in after_renames.entries {
     if leaver_keys.has(entry.name.key) {
       steps.push(Step { entry, also_named: new_keys_named_by(entry, renames) })
     }

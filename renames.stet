@@ -208,17 +208,17 @@ pub fn Renames.vacated(self) -> Outline {
 }
 
 // Returns the directory as it stands once all of the renames have been made.
-pub fn Renames.applied_to(self, take directory: Directory, wanted: Directory) -> Directory
+pub fn Renames.applied_to(self, take directory: Directory, edited: Directory) -> Directory
     fails Refusal {
   claim fails == @merge_entries_of(old directory)
   claim if fails refusal { (old directory).is_blamed_by(refusal) }
   claim if succeeds and @list.is_empty() { result == old directory }
   claim if succeeds {
     (every was in (old directory).entries {
-      any now in result.entries { @carry(was, now, wanted) }
+      any now in result.entries { @carry(was, now, edited) }
     })
       and (every now in result.entries {
-        any was in (old directory).entries { @carry(was, now, wanted) }
+        any was in (old directory).entries { @carry(was, now, edited) }
       })
   }
 
@@ -228,9 +228,9 @@ pub fn Renames.applied_to(self, take directory: Directory, wanted: Directory) ->
   var entries = List<Entry>()
   for i, entry in take directory.into_entries() {
     invariant entries.size == i
-      and every k in 0..i { @carry((old directory).entries[k], entries[k], wanted) }
+      and every k in 0..i { @carry((old directory).entries[k], entries[k], edited) }
 
-    entries.push(@renamed(entry, wanted))
+    entries.push(@renamed(entry, edited))
   }
 
   Directory.of(file, dialect, entries)
@@ -242,15 +242,15 @@ pub spec fn Renames.merge_entries_of(self, directory: Directory) -> Bool {
 }
 
 // Whether this is the same entry under its new name, with no values changed but by a rename.
-pub spec fn Renames.carry(self, was: Entry, now: Entry, wanted: Directory) -> Bool {
+pub spec fn Renames.carry(self, was: Entry, now: Entry, edited: Directory) -> Bool {
   now.name.key == @new_key(was.name.key)
     and now.line == was.line
     and now.id() == was.id()
-    and now.fields == @new_fields(was, wanted)
+    and now.fields == @new_fields(was, edited)
 }
 
-pub spec fn Renames.new_fields(self, entry: Entry, wanted: Directory) -> List<Field> {
-  if @may_change_values_of(entry) { @renamed(entry, wanted).fields } else { entry.fields }
+pub spec fn Renames.new_fields(self, entry: Entry, edited: Directory) -> List<Field> {
+  if @may_change_values_of(entry) { @renamed(entry, edited).fields } else { entry.fields }
 }
 
 pub fn Renames.may_change_values_of(self, entry: Entry) -> Bool {
@@ -260,23 +260,23 @@ pub fn Renames.may_change_values_of(self, entry: Entry) -> Bool {
 }
 
 // Returns the entry as it stands once all of the renames have been made.
-pub fn Renames.renamed(self, take entry: Entry, wanted: Directory) -> Entry {
+pub fn Renames.renamed(self, take entry: Entry, edited: Directory) -> Entry {
   claim result.name.key == @new_key(old entry.name.key)
   claim result.line == old entry.line and result.id() == (old entry).id()
   claim result.fields == old entry.fields or @has(old entry.name) or @are_followed
 
   if @find(entry.name) is some(rename) {
-    gained = rename.after.dropped.filter(field => not field.is_reserved(wanted.dialect))
+    gained = rename.after.dropped.filter(field => not field.is_reserved(edited.dialect))
     entry.fields = without(entry.fields, rename.before.dropped) + gained
   }
 
   entry.name = @new_name(entry.name)
-  if @are_followed { @rewrite_references(edit entry.fields, entry.name, wanted) }
+  if @are_followed { @rewrite_references(edit entry.fields, entry.name, edited) }
   entry
 }
 
 // The directory chooses how to spell a reference that it rewrites, so the copy's spelling will do.
-fn Renames.rewrite_references(self, edit fields: List<Field>, holder: Name, wanted: Directory) {
+fn Renames.rewrite_references(self, edit fields: List<Field>, holder: Name, edited: Directory) {
   var rewritten = Set<ReferenceKey>()
   for edit field in fields {
     name = field.reference() else continue
@@ -287,7 +287,7 @@ fn Renames.rewrite_references(self, edit fields: List<Field>, holder: Name, want
   }
 
   if rewritten.is_empty() { return }
-  version = wanted.find(holder.key) else return
+  version = edited.find(holder.key) else return
   kept = version.fields.filter(field => is_among(field, rewritten))
   respelled = Set.of(kept.filter_map(reference_key))
   fields.retain(field => not is_among(field, respelled))
