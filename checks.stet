@@ -9,6 +9,7 @@ import ./checks/subtrees
 import ./checks/values
 import ./comparisons { Comparison, Side }
 import ./refusals { Refusal }
+import ./renames { Renames }
 
 // Whether the changes or their reversal would have to do something that isn't safe, or isn't meant.
 pub spec fn has_fault(comparison: Comparison) -> Bool {
@@ -20,8 +21,6 @@ pub spec fn has_fault(comparison: Comparison) -> Bool {
     or values.adds_first_password(edited)
     or slips.edits_member_of(original, edited)
     or slips.names_leaver(edited, comparison.leaver_keys)
-    or slips.modifies_without_id(original)
-    or slips.garbles_text(edited)
 }
 
 // The faults that are the same in either direction.
@@ -59,6 +58,17 @@ pub fn refuse_faults(comparison: Comparison) fails Refusal {
 
   slips.refuse_edited_member_of(original, edited)
   slips.refuse_named_leavers(edited, comparison.leaver_keys)
-  slips.refuse_lost_ids(original)
-  slips.refuse_garbled_text(edited)
+}
+
+pub spec fn has_fault_after_renames(edited: Side, back: Renames) -> Bool {
+  slips.modifies_without_id(edited) or slips.garbles_text(edited, back)
+}
+
+// The last checks wait for the renames, since what those do to an entry isn't a modification.
+pub fn refuse_faults_after_renames(edited: Side, back: Renames) fails Refusal {
+  claim fails == has_fault_after_renames(edited, back)
+  claim if fails refusal { edited.own.is_blamed_by(refusal) }
+
+  slips.refuse_lost_ids(edited)
+  slips.refuse_garbled_text(edited, back)
 }

@@ -3,7 +3,7 @@
 import ./directories { Directory, is_sorted_by_name }
 import ./entries { Entry }
 import ./refusals { Refusal }
-import ./renames { Renames }
+import ./renames { Renames, no_renames }
 
 pub data Comparison {
   original: Directory,
@@ -85,6 +85,11 @@ pub fn Comparison.sides(self) -> (Side, Side) {
     Side { own: @original, other: @edited, renames: @forward },
     Side { own: @edited, other: @original, renames: @back },
   )
+}
+
+// Returns the copy's side once the export's renames have been made, so that none is left.
+pub fn Side.after_renames(edited: Directory, after_renames: Directory) -> Side {
+  Side { own: edited, other: after_renames, renames: no_renames }
 }
 
 // Returns the same entry in the other file.

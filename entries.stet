@@ -38,16 +38,9 @@ pub fn Entry.of(take raw: RawEntry, dialect: Dialect) -> Entry {
   claim result.fields == (old raw.fields).filter(field => not field.is_reserved(dialect))
   claim result.reserved_fields == (old raw.fields).filter(field => field.is_reserved(dialect))
 
-  RawEntry { name, line, fields: all } = take raw
-  if not all.any(field => field.is_reserved(dialect)) { return Entry { name, line, fields: all } }
-
-  var fields = List<Field>(), reserved_fields = List<Field>()
-  fields.reserve(all.size)
-  for field in take all {
-    if field.is_reserved(dialect) { reserved_fields.push(field) } else { fields.push(field) }
-  }
-
-  Entry { name, line, fields, reserved_fields }
+  reserved_fields = raw.fields.filter(field => field.is_reserved(dialect))
+  if not reserved_fields.is_empty() { raw.fields.retain(field => not field.is_reserved(dialect)) }
+  Entry { name: take raw.name, line: raw.line, fields: take raw.fields, reserved_fields }
 }
 
 pub fn Entry.has_values_to_add(self, dialect: Dialect) -> Bool {

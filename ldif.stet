@@ -5,7 +5,7 @@ must not panic
 
 import ./attributes { Dialect }
 import ./checks
-import ./comparisons { Comparison }
+import ./comparisons { Comparison, Side }
 import ./directories { Directory }
 import ./layout
 import ./lines
@@ -74,7 +74,13 @@ export fn compare_with(original: [u8], edited: [u8], options: Options) -> Change
 
   // Two that can are only refused for one of these faults.
   claim if comparison succeeds {
-    fails == (checks.has_fault(comparison) or forward.merge_entries_of(comparison.original))
+    fails
+      == (checks.has_fault(comparison)
+        or forward.merge_entries_of(comparison.original)
+        or checks.has_fault_after_renames(
+          Side.after_renames(comparison.edited, after_renames),
+          comparison.back,
+        ))
   }
 
   // The plan makes the copy, its opposite restores the export, and the counts are exact.
@@ -120,8 +126,9 @@ fn files_for(take comparison: Comparison, deletions_first: Bool) -> ChangeFiles 
 
   // The renames are made in place, and an entry that's deleted first has to be as it was exported.
   exported_leavers = if deletions_first { some(comparison.leavers()) } else { none }
-  Comparison { original, edited, forward, leaver_keys, .. } = take comparison
+  Comparison { original, edited, forward, back, leaver_keys } = take comparison
   after_renames = forward.applied_to(original, edited)
+  checks.refuse_faults_after_renames(Side.after_renames(edited, after_renames), back)
   plan = Plan.between(after_renames, edited, forward, leaver_keys)
 
   added = plan.added_count()

@@ -45,6 +45,8 @@ pub type Renames {
   claim @old_names.keys.size == @list.size
   claim every i in 0..@list.size { @old_names.keys[i] == @list[i].before.name.key }
 
+pub const no_renames = Renames { list: [], are_followed: false, old_names: Outline.of([]) }
+
 // Entries are visited from the root down, so the renames above each one are already known.
 pub fn Renames.between(before: Directory, after: Directory, are_followed: Bool = false) -> Renames {
   claim result.are_followed == are_followed
@@ -215,10 +217,10 @@ pub fn Renames.applied_to(self, take directory: Directory, edited: Directory) ->
   claim if succeeds and @list.is_empty() { result == old directory }
   claim if succeeds {
     (every was in (old directory).entries {
-      any now in result.entries { @carry(was, now, edited) }
+      any now in result.entries { @carry(was, now) }
     })
       and (every now in result.entries {
-        any was in (old directory).entries { @carry(was, now, edited) }
+        any was in (old directory).entries { @carry(was, now) }
       })
   }
 
@@ -228,7 +230,7 @@ pub fn Renames.applied_to(self, take directory: Directory, edited: Directory) ->
   var entries = List<Entry>()
   for i, entry in take directory.into_entries() {
     invariant entries.size == i
-      and every k in 0..i { @carry((old directory).entries[k], entries[k], edited) }
+      and every k in 0..i { @carry((old directory).entries[k], entries[k]) }
 
     entries.push(@renamed(entry, edited))
   }
@@ -242,28 +244,15 @@ pub spec fn Renames.merge_entries_of(self, directory: Directory) -> Bool {
 }
 
 // Whether this is the same entry under its new name, with no values changed but by a rename.
-pub spec fn Renames.carry(self, was: Entry, now: Entry, edited: Directory) -> Bool {
+pub spec fn Renames.carry(self, was: Entry, now: Entry) -> Bool {
   now.name.key == @new_key(was.name.key)
     and now.line == was.line
     and now.id() == was.id()
-    and now.fields == @new_fields(was, edited)
+    and (now.fields == was.fields or @has(was.name) or @are_followed)
 }
 
-pub spec fn Renames.new_fields(self, entry: Entry, edited: Directory) -> List<Field> {
-  if @may_change_values_of(entry) { @renamed(entry, edited).fields } else { entry.fields }
-}
-
-pub fn Renames.may_change_values_of(self, entry: Entry) -> Bool {
-  claim result == (@has(entry.name) or (@are_followed and not @list.is_empty()))
-
-  @find(entry.name) is not none or (@are_followed and not @list.is_empty())
-}
-
-// Returns the entry as it stands once all of the renames have been made.
-pub fn Renames.renamed(self, take entry: Entry, edited: Directory) -> Entry {
-  claim result.name.key == @new_key(old entry.name.key)
-  claim result.line == old entry.line and result.id() == (old entry).id()
-  claim result.fields == old entry.fields or @has(old entry.name) or @are_followed
+fn Renames.renamed(self, take entry: Entry, edited: Directory) -> Entry {
+  claim @carry(old entry, result)
 
   if @find(entry.name) is some(rename) {
     gained = rename.after.dropped.filter(field => not field.is_reserved(edited.dialect))

@@ -5,6 +5,7 @@ import /entries { Entry, same_values }
 import /modifications { Modification, without }
 import /names { Name }
 import /refusals { Refusal }
+import /renames { Renames }
 import ./blame { refuse_first }
 
 pub spec fn edits_member_of(original: Side, edited: Side) -> Bool {
@@ -58,63 +59,53 @@ pub fn refuse_named_leavers(edited: Side, leaver_keys: Set<List<u8>>) fails Refu
 }
 
 // Whether an entry would be modified to match one that lacks its ID.
-pub spec fn modifies_without_id(original: Side) -> Bool {
-  any a in original.own.entries {
-    any b in original.other.entries { original.matches(a, b) and is_taken_over(a, b, original) }
+pub spec fn modifies_without_id(edited: Side) -> Bool {
+  any entry in edited.own.entries { is_taken_over_by(entry, edited) }
+}
+
+spec fn is_taken_over_by(entry: Entry, edited: Side) -> Bool {
+  any before in edited.other.entries {
+    edited.matches(entry, before)
+      and before.id() is not none
+      and before.id() != entry.id()
+      and not same_values(before.fields, entry.fields)
   }
 }
 
 // A joiner who's written under a leaver's name would get her account, along with its password.
-pub fn refuse_lost_ids(original: Side) fails Refusal {
-  claim fails == modifies_without_id(original)
-  claim if fails refusal { original.other.is_blamed_by(refusal) }
+pub fn refuse_lost_ids(edited: Side) fails Refusal {
+  claim fails == modifies_without_id(edited)
+  claim if fails refusal { edited.own.is_blamed_by(refusal) }
 
-  lines = original.own.entries.filter_map(before => {
-    if before.id() is none { return none }
-    after = try original.version_of(before)
-    if takes_over(before, after, original) { after.line } else { none }
-  })
-
-  if lines.min() is some(line) {
-    fail Refusal { file: original.other.file, line, problem: :lost_id }
-  }
+  refuse_first(edited.own, :lost_id, entry => takes_over_account(entry, edited))
 }
 
-spec fn is_taken_over(before: Entry, after: Entry, original: Side) -> Bool {
-  before.id() is not none
-    and before.id() != after.id()
-    and not same_values(original.renames.new_fields(before, original.other), after.fields)
+fn takes_over_account(entry: Entry, edited: Side) -> Bool {
+  claim result == is_taken_over_by(entry, edited)
+
+  before = edited.version_of(entry) else return false
+  if before.id() is none or before.id() == entry.id() { return false }
+  Modification.between(before.fields, entry.fields) is not none
 }
 
-fn takes_over(before: Entry, after: Entry, original: Side) -> Bool {
-  claim result == is_taken_over(before, after, original)
-
-  if before.id() is none or before.id() == after.id() { return false }
-
-  // What a rename does to the values needs no modification.
-  if original.renames.may_change_values_of(before) {
-    renamed = original.renames.renamed(before, original.other)
-    return Modification.between(renamed.fields, after.fields) is not none
-  }
-
-  Modification.between(before.fields, after.fields) is not none
-}
-
-pub spec fn garbles_text(edited: Side) -> Bool {
-  any entry in edited.own.entries { gains_garbled_text(entry, edited) }
+pub spec fn garbles_text(edited: Side, back: Renames) -> Bool {
+  any entry in edited.own.entries { gains_garbled_text(entry, edited, back) }
 }
 
 // Any word of 4, 8 or 12 letters is valid base64, so text that's typed after `::` may decode.
-pub fn refuse_garbled_text(edited: Side) fails Refusal {
-  claim fails == garbles_text(edited)
+pub fn refuse_garbled_text(edited: Side, back: Renames) fails Refusal {
+  claim fails == garbles_text(edited, back)
   claim if fails refusal { edited.own.is_blamed_by(refusal) }
 
-  refuse_first(edited.own, :garbled_text, entry => gains_garbled_text(entry, edited))
+  refuse_first(edited.own, :garbled_text, entry => gains_garbled_text(entry, edited, back))
 }
 
-fn gains_garbled_text(entry: Entry, edited: Side) -> Bool {
+fn gains_garbled_text(entry: Entry, edited: Side, back: Renames) -> Bool {
   garbled = entry.fields.filter(field => field.is_garbled())
   if garbled.is_empty() { return false }
   before = edited.version_of(entry) else return true
-  not without(garbled, before.fields).is_empty()
+  if not without(garbled, before.fields).is_empty() { return true }
+
+  // `before` already has the values that its rename adds, which are those that the reversal drops.
+  back.find(entry.name) is some(undo) and undo.before.dropped.any(field => field.is_garbled())
 }
