@@ -1,6 +1,6 @@
 // Writes plans as an LDIF change file.
 
-import ./attributes { Attribute, Dialect, Role, role_of }
+import ./attributes { Attribute, Dialect }
 import ./entries { Entry, Field }
 import ./layout { keys_of, label_of, values_of }
 import ./lines
@@ -51,9 +51,11 @@ fn write_addition(edit out: List<u8>, entry: Entry, dialect: Dialect) {
   groups = by_attribute([], entry.fields)
   prove groups.keys() == keys_of(entry.fields)
   for key, group in groups {
-    prove group.label.bytes == label_of(entry.fields, key)
+    prove group.attribute.text.bytes == label_of(entry.fields, key)
     prove group.added.keys() == values_of(entry.fields, key)
-    if dialect.allows_in_addition(group.role) { write_values(edit out, group.label, group.added) }
+    if dialect.allows_in_addition(group.attribute.role) {
+      write_values(edit out, group.attribute.text, group.added)
+    }
   }
 }
 
@@ -77,32 +79,31 @@ fn write_modification(edit out: List<u8>, entry: ModifiedEntry) {
   groups = by_attribute(change.removed, change.added)
   prove groups.keys() == keys_of(change.removed + change.added)
   for key, group in groups {
-    prove group.label.bytes == label_of(change.removed + change.added, key)
+    prove group.attribute.text.bytes == label_of(change.removed + change.added, key)
     prove group.removed.keys() == values_of(change.removed, key)
     prove group.added.keys() == values_of(change.added, key)
-    write_attribute(edit out, key, group)
+    write_attribute(edit out, group)
   }
 }
 
 // Naming each value leaves alone whatever else the attribute has gained since the export. Deletions
 // come first, since the directory may think that an old value and its new one are equal.
-fn write_attribute(edit out: List<u8>, key: Str, group: Group) {
-  proved require group.role == role_of(key)
-
+fn write_attribute(edit out: List<u8>, group: Group) {
+  spec key = group.attribute.key
   claim out
-    == old out + layout.attribute_bytes(key, group.label, group.removed.keys(), group.added.keys())
+    == old out
+      + layout.attribute_bytes(key, group.attribute.text, group.removed.keys(), group.added.keys())
 
-  if group.role == :replaced_whole {
-    write_operation(edit out, "replace", group.label, group.added)
+  label = group.attribute.text[..]
+  if group.attribute.role == :replaced_whole {
+    write_operation(edit out, "replace", label, group.added)
     return
   }
 
   // A deletion that named no values would delete them all.
-  if not group.removed.is_empty() {
-    write_operation(edit out, "delete", group.label, group.removed)
-  }
+  if not group.removed.is_empty() { write_operation(edit out, "delete", label, group.removed) }
 
-  if not group.added.is_empty() { write_operation(edit out, "add", group.label, group.added) }
+  if not group.added.is_empty() { write_operation(edit out, "add", label, group.added) }
 }
 
 fn write_operation(edit out: List<u8>, operation: Str, label: Str, values: Set<[u8]>) {
@@ -119,12 +120,9 @@ fn write_values(edit out: List<u8>, label: Str, values: Set<[u8]>) {
   for value in values { lines.write(edit out, label, value) }
 }
 
-// The values of one attribute. A directory refuses a record that gives the same value twice.
-type Group { label: Str, role: Role, removed: Set<[u8]> = Set(), added: Set<[u8]> = Set() }
-
-fn Group.new(attribute: Attribute) -> Group {
-  Group { label: attribute.text, role: attribute.role }
-}
+// The values of one attribute, with its first spelling. A directory refuses a record that gives the
+// same value twice.
+type Group { attribute: read Attribute, removed: Set<[u8]> = Set(), added: Set<[u8]> = Set() }
 
 // Returns a group for each attribute's key, in the order that they first appear.
 fn by_attribute(removed: [Field], added: [Field]) -> Map<Str, Group> {
@@ -136,7 +134,7 @@ fn by_attribute(removed: [Field], added: [Field]) -> Map<Str, Group> {
     invariant groups.keys() == keys_of(removed[..i])
     invariant are_grouped(groups, removed[..i], [])
 
-    edit group = groups.get_or_insert(field.attribute.key, Group(field.attribute))
+    edit group = groups.get_or_insert(field.attribute.key, Group { attribute: field.attribute })
     group.removed.add(field.value)
   }
 
@@ -144,7 +142,7 @@ fn by_attribute(removed: [Field], added: [Field]) -> Map<Str, Group> {
     invariant groups.keys() == keys_of(removed + added[..i])
     invariant are_grouped(groups, removed, added[..i])
 
-    edit group = groups.get_or_insert(field.attribute.key, Group(field.attribute))
+    edit group = groups.get_or_insert(field.attribute.key, Group { attribute: field.attribute })
     group.added.add(field.value)
   }
 
@@ -153,8 +151,8 @@ fn by_attribute(removed: [Field], added: [Field]) -> Map<Str, Group> {
 
 spec fn are_grouped(groups: Map<Str, Group>, removed: [Field], added: [Field]) -> Bool {
   every key, group in groups {
-    group.label.bytes == label_of(removed + added, key)
-      and group.role == role_of(key)
+    group.attribute.text.bytes == label_of(removed + added, key)
+      and group.attribute.key == key
       and group.removed.keys() == values_of(removed, key)
       and group.added.keys() == values_of(added, key)
   }
