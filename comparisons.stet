@@ -111,6 +111,15 @@ pub spec fn Side.is_missing(self, entry: Entry) -> Bool {
   every other in @other.entries { not @matches(entry, other) }
 }
 
+// Says for each entry whether the other file lacks it.
+fn Side.missing(self) -> List<Bool> {
+  claim result.size == @own.entries.size
+  claim every i in 0..result.size { result[i] == @is_missing(@own.entries[i]) }
+
+  if @renames.list.is_empty() { return @own.missing_from(@other) }  // This needs no searching.
+  @own.entries.map(entry => @version_of(entry) is none)
+}
+
 // Returns the keys that the entries which the other file lacks would have there.
 fn Side.missing_keys(self) -> Set<List<u8>> {
   claim every key: List<u8> {
@@ -120,8 +129,9 @@ fn Side.missing_keys(self) -> Set<List<u8>> {
   }
 
   var keys = Set<List<u8>>()
-  for entry in @own.entries {
-    if @version_of(entry) is none { keys.add(@renames.renamed_key(entry.name.key)) }
+  is_missing = @missing()
+  for i, entry in @own.entries {
+    if is_missing[i] { keys.add(@renames.renamed_key(entry.name.key)) }
   }
 
   keys
@@ -132,8 +142,9 @@ pub fn Side.missing_or_renamed(self) -> List<read Entry> {
   claim are_missing_or_renamed(result, self)
 
   var found = List<read Entry>()
-  for entry in @own.entries {
-    if @version_of(entry) is none or @renames.find(entry.name) is not none { found.push(entry) }
+  is_missing = @missing()
+  for i, entry in @own.entries {
+    if is_missing[i] or @renames.find(entry.name) is not none { found.push(entry) }
   }
 
   found
