@@ -26,6 +26,12 @@ pub fn Comparison.read(original: [u8], edited: [u8], follows_renames: Bool) -> C
       }
   }
 
+  claim if succeeds {
+    (original.is_empty() or original.last() == '\n') and edited.last() == '\n'
+  }
+
+  claim if succeeds { result.edited.dialect == result.original.dialect }
+
   first = Directory.read(:original, original)
   second = Directory.read(:edited, edited, first.dialect)
   Comparison.of(first, second, follows_renames)
@@ -53,6 +59,7 @@ pub fn Comparison.of(
 
 pub spec fn Comparison.is_leaver(self, entry: Entry) -> Bool { @sides().0.is_missing(entry) }
 
+// Whether `leaver_keys` is right.
 pub spec fn Comparison.knows_leavers(self) -> Bool {
   every key: List<u8> {
     @leaver_keys.has(key) == any entry in @original.entries {

@@ -15,15 +15,21 @@ pub spec fn file_bytes(plans: [Plan], dialect: Dialect) -> List<u8> {
 
 // There's one record for each step, in the plan's order.
 pub spec fn plan_bytes(plan: Plan, dialect: Dialect) -> List<u8> {
+  arriving_bytes(plan, dialect) + plan.modified.flat_map(modification_bytes) + leaving_bytes(plan)
+}
+
+pub spec fn arriving_bytes(plan: Plan, dialect: Dialect) -> List<u8> {
   plan.arriving.flat_map(step => match step.rename {
     some(at) => rename_bytes(plan.renames[at])
     none => addition_bytes(step.entry, dialect)
   })
-    + plan.modified.flat_map(modification_bytes)
-    + plan.leaving.flat_map(step => match step.rename {
-      some(at) => rename_bytes(plan.renames[at])
-      none => heading_bytes(step.entry.name, "delete")
-    })
+}
+
+pub spec fn leaving_bytes(plan: Plan) -> List<u8> {
+  plan.leaving.flat_map(step => match step.rename {
+    some(at) => rename_bytes(plan.renames[at])
+    none => heading_bytes(step.entry.name, "delete")
+  })
 }
 
 pub spec fn heading_bytes(name: Name, change_type: Str) -> List<u8> {

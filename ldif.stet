@@ -3,8 +3,11 @@
 
 must not panic
 
+part proofs/ldif
+
 import ./attributes { Dialect }
 import ./checks
+import ./checks/slips
 import ./comparisons { Comparison, Side }
 import ./directories { Directory }
 import ./layout
@@ -112,9 +115,15 @@ export fn compare_with(original: [u8], edited: [u8], options: Options) -> Change
   }
 
   // No account is made anew or passes to someone else, and no group is left naming a leaver.
-  claim if succeeds { keeps_entries_with_ids(plan, comparison) }
-  claim if succeeds { modifies_by_id(plan, comparison) }
-  claim if succeeds { names_no_leaver(comparison) }
+  claim if succeeds { keeps_entries_with_ids(plan, comparison) } by {
+    no_account_is_made_anew(plan, comparison, after_renames)
+  }
+
+  claim if succeeds { modifies_by_id(plan, comparison) } by {
+    no_account_is_taken_over(plan, comparison, after_renames)
+  }
+
+  claim if succeeds { names_no_leaver(comparison) } by { no_leaver_is_named(comparison) }
 
   files_for(Comparison.read(original, edited, options.follows_renames), options.deletions_first)
 }

@@ -1,6 +1,6 @@
 // Writes plans as an LDIF change file.
 
-import ./attributes { Attribute, Dialect }
+import ./attributes { Attribute, Dialect, role_of }
 import ./entries { Entry, Field }
 import ./layout { keys_of, label_of, values_of }
 import ./lines
@@ -20,14 +20,25 @@ pub fn change_file(plans: [Plan], dialect: Dialect) -> List<u8> {
 fn write_plan(edit out: List<u8>, plan: Plan, dialect: Dialect) {
   claim out == old out + layout.plan_bytes(plan, dialect)
 
+  write_arriving(edit out, plan, dialect)
+  for entry in plan.modified { write_modification(edit out, entry) }
+  write_leaving(edit out, plan)
+}
+
+fn write_arriving(edit out: List<u8>, plan: Plan, dialect: Dialect) {
+  claim out == old out + layout.arriving_bytes(plan, dialect)
+
   for step in plan.arriving {
     match step.rename {
       some(at) => write_rename(edit out, plan.renames[at])
       none => write_addition(edit out, step.entry, dialect)
     }
   }
+}
 
-  for entry in plan.modified { write_modification(edit out, entry) }
+fn write_leaving(edit out: List<u8>, plan: Plan) {
+  claim out == old out + layout.leaving_bytes(plan)
+
   for step in plan.leaving {
     match step.rename {
       some(at) => write_rename(edit out, plan.renames[at])
@@ -51,6 +62,7 @@ fn write_addition(edit out: List<u8>, entry: Entry, dialect: Dialect) {
   groups = by_attribute([], entry.fields)
   prove groups.keys() == keys_of(entry.fields)
   for key, group in groups {
+    prove group.attribute.key == key and group.attribute.role == role_of(key)
     prove group.attribute.text.bytes == label_of(entry.fields, key)
     prove group.added.keys() == values_of(entry.fields, key)
     if dialect.allows_in_addition(group.attribute.role) {
@@ -79,6 +91,7 @@ fn write_modification(edit out: List<u8>, entry: ModifiedEntry) {
   groups = by_attribute(change.removed, change.added)
   prove groups.keys() == keys_of(change.removed + change.added)
   for key, group in groups {
+    prove group.attribute.key == key
     prove group.attribute.text.bytes == label_of(change.removed + change.added, key)
     prove group.removed.keys() == values_of(change.removed, key)
     prove group.added.keys() == values_of(change.added, key)
@@ -102,7 +115,6 @@ fn write_attribute(edit out: List<u8>, group: Group) {
 
   // A deletion that named no values would delete them all.
   if not group.removed.is_empty() { write_operation(edit out, "delete", label, group.removed) }
-
   if not group.added.is_empty() { write_operation(edit out, "add", label, group.added) }
 }
 

@@ -20,6 +20,10 @@ pub fn refuse_unclear_ids(directory: Directory) fails Refusal {
         and if directory.entries[order[k]].id() is some(earlier) { seen.has(earlier) }
     }
 
+    invariant every id in seen {
+      any k in 0..i { directory.entries[order[k]].id() == id }
+    }
+
     invariant every j in 0..i {
       every k in 0..j {
         not share_id(directory.entries[order[k]], directory.entries[order[j]])

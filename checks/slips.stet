@@ -1,4 +1,5 @@
 // Refuses a copy whose changes a directory would accept, though they don't do what staff meant.
+// The last two checks take `Side.after_renames`, whose export has had its renames.
 
 import /comparisons { Side }
 import /entries { Entry, same_values }
