@@ -82,6 +82,7 @@ fn Outline.nearest_before(self, end: Int, key: [u8]) -> Int? {
     prove every i in 0..at {
       if key.starts_with(@keys[i]) { @keys[at].starts_with(@keys[i]) }
     } by {
+      // A key that sorts between an ancestor and its descendant is under that ancestor too.
       subtrees_are_contiguous(@keys[i], @keys[at], key)
     }
 

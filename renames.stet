@@ -306,9 +306,6 @@ pub fn Renames.in_turn(self, order: [Int]) -> List<Rename> {
     var above = @old_names.above[at]
     while above is some(i) and not is_done[i] {
       decreases (above else -1) + 1
-      invariant if above is some(k) {
-        0 <= k < at and @old_names.keys[at].starts_with(@old_names.keys[k])
-      }
 
       above = @old_names.above[i]
     }

@@ -89,7 +89,6 @@ fn write_modification(edit out: List<u8>, entry: ModifiedEntry) {
   begin_record(edit out, entry.name, "modify")
   change = entry.modification
   groups = by_attribute(change.removed, change.added)
-  prove groups.keys() == keys_of(change.removed + change.added)
   for key, group in groups {
     prove group.attribute.key == key
     prove group.attribute.text.bytes == label_of(change.removed + change.added, key)

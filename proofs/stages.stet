@@ -49,6 +49,7 @@ pub proof fn stages_delete_the_leavers(
   claim stages.delete_each_leaver(comparison)
   claim stages.delete_whole_subtrees(original)
 
+  // The plan deletes just the leavers, under their new names.
   prove every entry in original.entries {
     has_step_for(plan.leaving, renames.new_key(entry.name.key)) == comparison.is_leaver(entry)
   }
@@ -59,6 +60,8 @@ pub proof fn stages_delete_the_leavers(
     }
   } by {
     renames.keeps_descendant(step.entry.name, entry.name)
+
+    // The lower entry stays under the upper one, so the copy can't have it.
     prove comparison.is_leaver(entry) and leavers.has(entry)
     prove not has_step_for(late, renames.new_key(step.entry.name.key))
 
