@@ -1,20 +1,62 @@
 # ldif
 
-A library that a C program calls with an LDIF export of a directory and an edited copy. It returns
-a change file that makes the edits, and a second file that undoes them. It opens no files or
-connections, and keeps no state between calls.
+LDIF is a text format for the entries of an LDAP directory, such as a company's accounts and groups.
+Each entry has a `dn:` line with its name, and then a line for each value of its attributes.
+
+This library lets service desk staff fix a directory by editing such a file. Their tool, written in
+C, passes in an *export* of the directory and an edited *copy* of it. The library returns the
+*changes*, an LDIF file of records that make those edits, and the *reversal*, a second file that
+undoes them. If the edits can't be made safely, it returns a *refusal* that gives the line at fault.
+The tool applies the files itself: the library opens no files or connections, and keeps no state.
+
+- To see it work, [try it](#try-it).
+- To build it into a tool, see [calling it from C](#call-it-from-c) and
+  [applying the files](#apply-the-files).
+- Staff need [the advice on editing a copy](#edit-a-copy).
+- Before you rely on it, read [its limits](#limits), [what's proved](#whats-proved) and
+  [what's only tested](#whats-only-tested).
+- [NOTES.md](NOTES.md) has the finer rules, and [AGENTS.md](AGENTS.md) has a map of the code.
 
 ## Try it
 
-    stet release ldif.stet --lib c -o dist/c
-    cc -O2 -iquote dist/c hosts/c/ldifdiff.c dist/c/libldif.a -pthread -o dist/ldifdiff
-    dist/ldifdiff examples/export.ldif examples/edited.ldif dist/changes.ldif dist/undo.ldif
+Run these commands in this folder, with `stet` and a C compiler. They build the library and a small
+caller, [ldifdiff](hosts/c/ldifdiff.c), and then correct one address.
 
-That prints `2 added, 2 modified, 1 deleted`, and writes the same files as
-[examples/changes.ldif](examples/changes.ldif) and [examples/undo.ldif](examples/undo.ldif). It
-won't overwrite a file.
+```sh
+stet build --lib c ldif.stet -o dist/c
+cc -O2 -iquote dist/c hosts/c/ldifdiff.c dist/c/libldif.a -pthread -o dist/ldifdiff
+cd dist
+printf 'dn: cn=Ann Lee,dc=example\ncn: Ann Lee\nmail: ann@exmaple.com\n' > export.ldif
+sed s/exmaple/example/ export.ldif > edited.ldif
+./ldifdiff export.ldif edited.ldif changes.ldif undo.ldif
+cat changes.ldif
+```
 
-## Call it
+After the build's own messages, they print the counts and the changes:
+
+```text
+0 added, 1 modified, 0 deleted
+version: 1
+
+dn: cn=Ann Lee,dc=example
+changetype: modify
+delete: mail
+mail: ann@exmaple.com
+-
+add: mail
+mail: ann@example.com
+-
+```
+
+The reversal, in undo.ldif, has the same record with the two addresses swapped. The caller won't
+overwrite a file, so remove both before you run it again. [examples/](examples) has a larger export
+and copy, along with the two files that come of them.
+
+## Call it from C
+
+To ship the library, build it with `stet release ldif.stet --lib c -o dist/c`, which first proves
+its claims and runs its tests. This whole program prints both files, or else says why there are
+none:
 
 ```c
 #include "ldif.h"
@@ -59,113 +101,162 @@ int main(void) {
 }
 ```
 
-- An entry that the copy leaves out is deleted, so a copy of just `version: 1` deletes everything.
-  A copy of no bytes is refused, and so is either file if its last line has no line break. But a cut
-  at a line's end can't be told from an edit, so show staff the counts `added`, `modified`,
-  `deleted` and `renamed` before you apply the changes.
-- Stop at the first record that the directory refuses. A later one may delete the entry that it was
-  meant to replace, since a directory matches some names that stay different here: an alias such as
-  `commonName` for `cn`, an accent that's typed as two characters, and rare hex encodings such as
-  BMPString. An edit of just a name's spacing is refused, unless it's a rename.
-- An entry is added after the new entries that it names in `member`, `uniqueMember`, `manager`,
-  `owner` or `managedBy`, and deleted before them. That can't be done in a *ring*, where the entries
-  that a file adds lead back to one another by those names and by their parents, as when two groups
-  name each other or one names its own child. Parents still come first, but the references within a
-  ring may be out of order, and a directory that checks them will refuse the record.
-- Remove a leaver from those five attributes throughout the copy, or the files are refused. That's
-  how the reversal knows to put her back in her groups. **Groups outside the export aren't
-  restored.** A reference to an entry that's in neither file is allowed.
-- The reversal is for a directory that has had all of the changes. If only the first n records were
-  applied, apply just its last n.
-- Set a password in the directory itself, unless the entry is new or the export shows its
-  `userPassword`. One that's typed into the copy is otherwise refused.
-- Plain text takes one colon, so tell staff to remove the second when they type over a base64 value.
-  A new `userPassword`, `cn`, `sn`, `givenName` or `displayName` is refused unless it's UTF-8.
-  **Typed text can still pass as base64,** in another attribute, or if it decodes to UTF-8.
-- A refusal has a `file`, a `line` and a `problem`. [refusals.stet](refusals.stet) lists them.
-- `ldif_same_name` says whether two names are of the same entry. It gives no answer if either is
-  malformed, or isn't UTF-8.
+- A refusal has a `file`, a `line` and a `problem`. [refusals.stet](refusals.stet) lists the
+  problems.
 - No result ends in a zero byte, so use its `size`.
 - `ldif_TRY` lets your tool carry on if memory runs out. Give each comparison a new heap, since a
   call that stops loses all that's in its own. **Free the heap, and not its results:** a bare
   `ldif_drop_ChangeFiles` or `ldif_drop_Text` on one of those would crash.
 - Without `ldif_TRY`, a call aborts the process if memory runs out, and you free its result with
-  those two functions, as [hosts/c/ldifdiff.c](hosts/c/ldifdiff.c) does.
+  those two functions, as the small caller does.
+- `ldif_same_name` says whether two names are of the same entry. It gives no answer if either is
+  malformed, or isn't UTF-8.
 
 Two files of 100,000 entries each, 83 MB in all, take a second and a half and 340 MB. Renaming every
-one of them takes about four seconds and 640 MB. [NOTES.md](NOTES.md) has the finer rules.
+one of them takes about four seconds and 640 MB.
 
-## What's left to the directory
+### Options
 
-Only the directory may write these *reserved* attributes. They're never written, in any case or with
-any options, and editing one isn't a change. The same goes for `entryUUID` and `objectGUID`.
+There are two options, which work alone or together. To set one, call `ldif_compare_with(original,
+edited, &(ldif_Options){.deletions_first = true})`. Always give an `ldif_Options` an initializer, so
+that the options that you leave out are off. The small caller takes them as `--follows-renames` and
+`--deletions-first`.
 
-- Always: `createTimestamp`, `modifyTimestamp`, `creatorsName`, `modifiersName`, `entryDN`,
-  `entryCSN`, `structuralObjectClass`, `subschemaSubentry`, `hasSubordinates`, `numSubordinates`,
-  `pwdChangedTime` and `memberOf`.
-- If the export has an `objectGUID` anywhere, as one from Active Directory does: `name`,
-  `distinguishedName`, `objectSid`, `instanceType`, `whenCreated`, `whenChanged`, `uSNCreated`,
-  `uSNChanged`, `sAMAccountType`, `badPwdCount`, `badPasswordTime`, `lastLogon`, `lastLogoff`,
-  `lastLogonTimestamp`, `logonCount`, `dSCorePropagationData`, `directReports` and `managedObjects`.
+- Set `follows_renames` if the directory rewrites `member` and the other references when it renames
+  an entry. Such a directory would refuse the same edit from us.
+- Set `deletions_first` if the directory keeps `mail` or `uid` unique, and a leaver's value passes
+  to someone else. A *leaver* is an entry that the copy leaves out.
+
+## Apply the files
+
+- **Show staff the counts first.** They're `added`, `modified`, `deleted` and `renamed`. A copy that
+  was cut short at a line's end can't be told from an edit, and only the counts reveal it.
+- **Stop at the first record that the directory refuses.** A later one may delete the entry that it
+  was meant to replace.
+- The reversal is for a directory that has had all of the changes. If only the first n records were
+  applied, apply just its last n.
+
+### The order of the records
+
+The changes have the additions and renames, then the modifications, and then the deletions. The
+reversal has the opposite steps, last first. Parents are added before their children, and deleted
+after them.
+
+An entry *names* another by a *reference*, which is a value of `member`, `uniqueMember`, `manager`,
+`owner` or `managedBy`. An entry is added once those that it names have been added or renamed, and
+is deleted before them. That can't be done in a *ring*, where entries lead back to one another by
+those names and by their parents. Two new groups that name each other are a ring, and so is a new
+unit whose manager moves into it. In a ring, parents still come first.
+
+With `deletions_first`, the deletions go first, and the reversal ends by adding the leavers back.
+But an entry can't be deleted until those under it have moved out, so it waits until just before the
+modifications. So do the leavers above one that waits, and those that it names outside a ring, such
+as a closed unit's manager from another unit.
+
+## Edit a copy
+
+Ask for each entry's ID when you export, since a rename needs it. The ID is the entry's `entryUUID`,
+or else its `objectGUID`, which is the one to ask for in Active Directory.
+
+    ldapsearch -b dc=example,dc=com '(objectClass=*)' '*' entryUUID > export.ldif
+
+Each file has to end with a line break, and a copy of no bytes is refused.
+
+### Add and delete entries
+
+- To add an entry, write it into the copy. **It must never keep someone else's ID,** so if you start
+  from another entry, remove its `entryUUID` and `objectGUID` lines. A repeated ID is refused, but
+  typing over a leaver's entry is a rename, which gives the new person her account and password.
+- To delete an entry, leave it out. Remove each reference to it too, or the files are refused.
+  That's how the reversal knows to put a leaver back in her groups. A reference to an entry that's
+  in neither file is allowed.
+- A joiner who's to have a leaver's whole name takes two runs: delete in one, and add in the next.
+
+### Change values
+
+- **An entry that you edit must keep its ID,** or it's refused. That can't be checked if the export
+  has no IDs.
+- To change someone's groups, edit the groups, and leave `memberOf` as it was exported. A copy that
+  changes which groups it names is refused, even if the group is edited to match or is deleted. So
+  is a new entry that has it.
+- Set a password in the directory itself, unless the entry is new or the export shows its
+  `userPassword`. One that's typed into the copy is otherwise refused.
+- Plain text takes one colon, so remove the second when you type over a base64 value. A new
+  `userPassword`, `cn`, `sn`, `givenName` or `displayName` is refused unless it's UTF-8.
+
+### Rename and move entries
+
+- Keep the entry's ID, and edit its `dn:` line. Edit the value that it's named by too, such as `cn`,
+  and the names of the entries under it, and the references to any of them.
+- Unless both files have the ID, a new name is an addition and a deletion, and the account loses its
+  password. An edit of just a name's spacing is refused, unless it's a rename.
+- A name can't pass from one entry to another in one run. Free it in one, and take it in the next.
+
+### What's left to the directory
+
+Only the directory may write the IDs and the following *reserved* attributes. They're never written,
+in any case or with any options, and editing one isn't a change.
+
+- These are always reserved: `createTimestamp`, `modifyTimestamp`, `creatorsName`, `modifiersName`,
+  `entryDN`, `entryCSN`, `structuralObjectClass`, `subschemaSubentry`, `hasSubordinates`,
+  `numSubordinates`, `pwdChangedTime` and `memberOf`.
+- These are reserved if the export has an `objectGUID` anywhere, as one from Active Directory does:
+  `name`, `distinguishedName`, `objectSid`, `instanceType`, `whenCreated`, `whenChanged`,
+  `uSNCreated`, `uSNChanged`, `sAMAccountType`, `badPwdCount`, `badPasswordTime`, `lastLogon`,
+  `lastLogoff`, `lastLogonTimestamp`, `logonCount`, `dSCorePropagationData`, `directReports` and
+  `managedObjects`.
 
 With such an export, `pwdLastSet`, `lockoutTime` and `primaryGroupID` can be edited, but are left
-out of additions. So a new entry, or one that the reversal adds back, starts with the directory's
-own values for them. Set others in a second run.
+out of additions, with no warning. So a new entry, or one that the reversal adds back, starts with
+the directory's own values for them. Set others in a second run.
 
-To change someone's groups, edit the groups, and leave `memberOf` as it was exported, even if a group
-is deleted. A copy that changes which groups it names is refused, and so is a new entry that has it.
+## Limits
 
-The lists are fixed, and haven't been tried on a server. A directory that reserves some other
-attribute will refuse a record that has it, so leave that out of the export.
+Some mistakes are read as edits, and aren't refused:
 
-## Rename and move entries
+- **A copy of one blank line or comment deletes everything,** as does one of just `version: 1`.
+- **With deletions first and no IDs, a mistyped name deletes the account before the addition
+  fails.** Without the option, the addition fails first, and you can stop there.
+- An edited ID turns a rename into an addition and a deletion. A space after the ID is enough, and
+  so is keeping just the `objectGUID` of an entry that has both kinds.
+- A stray leading space joins a line to the one above. If that one is a comment, the line is
+  dropped.
+- Text that's typed after `::` can still pass as base64, if it decodes to UTF-8 or its attribute
+  isn't checked.
+- `ß` and `SS` differ in a name, as do `ı` and `I`, though a directory may match them. The same goes
+  for an alias such as `commonName` for `cn`, an accent that's typed as two characters, and rare hex
+  encodings such as BMPString.
 
-An entry is only renamed if both files have its ID, which is its `entryUUID`, or else its
-`objectGUID`. Without one, a new name is an addition and a deletion, and the account loses its
-password. Most directories only export `entryUUID` if it's asked for:
+The library only knows what the export shows:
 
-    ldapsearch -LLL -b dc=example,dc=com '(objectClass=*)' '*' entryUUID > export.ldif
+- A hidden value of an attribute that's replaced whole is lost, and the reversal doesn't restore it.
+  Those are the standard attributes that a directory can't compare, such as `jpegPhoto` and
+  `facsimileTelephoneNumber`. [attributes.stet](attributes.stet) lists them.
+- A deleted entry comes back with a new ID, and without a password that the export left out.
+  **Its place in groups outside the export isn't restored.**
+- `ldapsearch -LLL` leaves out what the check for an incomplete search reads, which is the `result:`
+  and `pagedresults:` lines. With that flag, an export that stopped early looks whole.
 
-For Active Directory, ask for `objectGUID` instead.
+A directory may refuse a record:
 
-- **A new person's entry must never keep someone else's ID.** If you start from another entry,
-  remove its `entryUUID` and `objectGUID` lines. A repeated ID is refused, but typing over a leaver's
-  entry is a rename, which gives the new person the leaver's account and password.
-- **An entry that you edit must keep its ID,** or it's refused. So a joiner who's to have a leaver's
-  whole name takes two runs: delete in one, and add in the next. That can't be checked if the export
-  has no IDs.
-- To rename or move an entry, keep its ID and edit its `dn:` line. Edit the value that it's named by
-  too, such as `cn`, and the names of the entries under it, and the references to any of them.
-- A name can't pass from one entry to another in one run. Free it in one, and take it in the next.
-- IDs are never written, so a deleted entry comes back with a new one.
-- Renames are mixed with the additions. An entry is added once those that it names have their new
-  names, unless they're in a ring, as when a new unit names a manager who moves into it.
-- Some directories rewrite `member` and the other references on a rename, and would refuse the
-  same edit from us. For those, give the small caller `--follows-renames`, or call
-  `ldif_compare_with(original, edited, &(ldif_Options){.follows_renames = true})`.
-
-## Delete leavers first
-
-Deletions usually come last. So if the directory keeps `mail` or `uid` unique, and a leaver's
-address passes to someone else, it refuses the record that hands the address on. For such an edit,
-give the small caller `--deletions-first`, or call
-`ldif_compare_with(original, edited, &(ldif_Options){.deletions_first = true})`. The changes then
-have the deletions, the additions and renames, and the modifications, in that order. The reversal
-ends by adding the leavers back. It works with or without `follows_renames`. In C, always give an
-`ldif_Options` an initializer, so that the options that you leave out are off.
-
-- A group's modification still drops a member who has just been deleted. **A directory that drops
-  such references by itself will refuse that record.** And the reversal puts the member back in the
-  group before it adds their entry, which a directory that checks references will refuse. With
-  either kind, take leavers out of their groups in an earlier run.
-- An entry can't be deleted until those under it have moved out, so it waits until after the
-  additions and renames. So do the leavers above one that waits, and those that it names outside a
-  ring, such as a closed unit's manager from another unit. Their addresses are free for a
-  modification, but giving one to a new entry still takes two runs.
+- An address can't always pass between two people who stay. They're modified in the order of their
+  names, with either option, so one may gain it before the other loses it. Use two runs.
+- A leaver who has to wait frees her address for a modification, but not for a new entry. That takes
+  two runs too.
+- Without `follows_renames`, the reversal puts a reference back before the rename that restores its
+  name. A directory that checks references may refuse that, and may refuse an entry in a ring.
+- With deletions first, a group's modification still drops a member who has just been deleted, which
+  a directory that drops such references by itself will refuse. And the reversal puts her back in
+  the group before it adds her entry, which one that checks references will refuse. With either
+  kind, take leavers out of their groups in an earlier run.
+- The lists of reserved attributes are fixed. If your directory reserves another, leave that out of
+  the export. Nothing here has been tried on a real server.
 
 ## What's proved
 
-For any contents of the two files:
+Stet's prover checks these for every input, and the library can't be released unless they hold.
+
+These hold for any contents of the two files:
 
 - `ldif_compare` and `ldif_compare_with` don't panic or loop forever. Nor does `ldif_same_name`, for
   any two names.
@@ -173,7 +264,8 @@ For any contents of the two files:
   that file, or the export if neither can.
 - A file whose last line has no line break is refused, and so is a copy of no bytes.
 
-Given the entries that were read from them, with just their IDs and reserved values set aside:
+These hold for the entries that were read from them, with just their IDs and reserved values set
+aside:
 
 - An entry whose ID is in both files is never added or deleted. The renames, taken together, give it
   its name in the copy. No rename is guessed without an ID.
@@ -201,8 +293,8 @@ Given the entries that were read from them, with just their IDs and reserved val
   `deletions_first`:
   - One of them has a name twice, an ID twice, or an entry with two values for its ID.
   - An entry to be added or deleted has no value that an addition would write.
-  - There's a rename, and it fails one of the checks in NOTES.md or gives two entries one name. That
-    those checks find the right faults is only tested.
+  - There's a rename, and it has one of faults 2 to 7 in NOTES.md or gives two entries one name. That
+    the checks find just those faults is only tested.
   - A name that one entry gets and a name that another gives up differ only in spacing.
   - An entry that's in both has a password in the copy, and none in the export.
   - The changes or the reversal would delete an entry that still has another under it, as far as
@@ -215,7 +307,7 @@ Given the entries that were read from them, with just their IDs and reserved val
   - The copy gives an entry a new name or password that isn't UTF-8. That the check finds just those
     values is only tested.
 
-And for each line that's written:
+And this holds for each line that's written:
 
 - Any value, including binary data and leading spaces, is encoded in printable ASCII. The library's
   own reader unfolds that line to the same label and bytes, and stops just where it ends. So no
@@ -243,38 +335,40 @@ the reversal can't restore what the export left out, such as a deleted account's
 
 ## What's only tested
 
-- Names: which are the same, and which is another's parent. Drawn names, in all kinds of escaping
-  and with typing mistakes, are compared with a plain parser
-  ([tests/spelling.tests](tests/spelling.tests)).
-- Which names differ only in spacing, and that the first in the copy is blamed
+The tests use examples, and inputs that are drawn at random. None uses a real server.
+
+- A strict model of a server accepts the files, and the reversal's last n records undo the first n
+  changes, for drawn trees whose files leave out some ancestors
+  ([tests/round_trip.tests](tests/round_trip.tests)).
+- Each rename applies in its turn on the same model, and is undone from every point. That covers
+  `deleteoldrdn`, rewritten references, waiting for a member's unit, and which renames are refused
+  ([tests/reorganizing.tests](tests/reorganizing.tests)). Spellings and the lines that are blamed
+  have examples ([tests/renaming.tests](tests/renaming.tests)).
+- With `deletions_first`, each record applies in its turn, the directory ends up the same, and just
+  the right deletions wait. The drawn trees and reorganizations are run both ways, and so are drawn
+  closures of units. The model has no unique attributes, and doesn't drop or check references to a
+  deleted entry. [tests/deleting_first.tests](tests/deleting_first.tests) has examples.
+- A file is read into the right entries, or is refused at the right line. Drawn exports are damaged,
+  and compared with a plain reader ([tests/damage.tests](tests/damage.tests)).
+- Names are matched, and their parents are found, as a plain parser does it. They're drawn in all
+  kinds of escaping, and with typing mistakes ([tests/spelling.tests](tests/spelling.tests)).
+- Names that differ only in spacing are found, and the first in the copy is blamed
   ([tests/spacing.tests](tests/spacing.tests)).
-- Reading a file into entries, and refusing a malformed one at the right line. Drawn exports are
-  damaged, and compared with a plain reader ([tests/damage.tests](tests/damage.tests)). Damage that
-  leaves valid LDIF, such as a file that's cut short at a line's end, is read as an edit.
-- Which spellings of an attribute are the same, and finding those that mix `;binary`.
-- Which entries an entry names, and that records stay in the order of their names if that will do
-  ([tests/references.tests](tests/references.tests)).
-- Which attributes are passwords, and that the first entry to gain one is blamed
+- The entries that an entry names are found, and records stay in the order of their names if that
+  will do ([tests/references.tests](tests/references.tests)).
+- The spellings of one attribute are matched, those that mix `;binary` are found, and the listed
+  attributes are replaced whole. That list hasn't been checked against a schema.
+- Passwords are recognized, and the first entry to gain one is blamed
   ([tests/passwords.tests](tests/passwords.tests)).
-- That the listed attributes are replaced whole. The list hasn't been checked against a schema.
-- That a directory accepts the files as a whole, and that the reversal's last n records undo the
-  first n changes. They're applied to a strict model of a server, for drawn trees whose files leave
-  out some ancestors ([tests/round_trip.tests](tests/round_trip.tests)). They haven't been tried on
-  a real server.
-- Renames: that each record applies in its turn, `deleteoldrdn`, rewritten references, waiting for
-  a member's unit, and which renames are refused. Drawn reorganizations are applied to the same
-  model, and undone from every point ([tests/reorganizing.tests](tests/reorganizing.tests)).
-  Spellings and the lines that are blamed have examples ([tests/renaming.tests](tests/renaming.tests)).
-- With `deletions_first`: that each record applies in its turn, that the directory ends up the same,
-  and just which deletions wait. The drawn trees and reorganizations are run both ways, and so are
-  drawn closures of units. The model has no unique attributes, and doesn't drop or check references
-  to a deleted entry. [tests/deleting_first.tests](tests/deleting_first.tests) has examples.
-- Which value is an entry's ID, and that IDs are never written ([tests/ids.tests](tests/ids.tests)).
-- Which attributes are left to the directory, and that they're never written. Drawn reorganizations
-  give the same files with and without reserved values
-  ([tests/reserved.tests](tests/reserved.tests)).
-- Which edits of `memberOf` are refused ([tests/memberships.tests](tests/memberships.tests)).
-- Which binary names and passwords are refused, and which fault is blamed if a copy has several
-  ([tests/slips.tests](tests/slips.tests)).
-- The C interface, the sample above and the small caller, with several threads, a lack of memory,
-  large files and a kill while it saves (the scripts in [test/](test), which need cc and python3).
+- The right value is taken for an entry's ID, and IDs are never written
+  ([tests/ids.tests](tests/ids.tests)).
+- The right attributes are left to the directory, and are never written. Drawn reorganizations give
+  the same files with and without reserved values ([tests/reserved.tests](tests/reserved.tests)).
+- Just the right edits of `memberOf` are refused
+  ([tests/memberships.tests](tests/memberships.tests)).
+- Just the right binary names and passwords are refused, and the right fault is blamed if a copy has
+  several ([tests/slips.tests](tests/slips.tests)).
+- Most of the limits above have examples ([tests/limits.tests](tests/limits.tests)).
+- The scripts in [test/](test) run both of this page's examples, and try the C interface and the
+  small caller with several threads, a lack of memory, large files and a kill while it saves. They
+  need cc and python3.

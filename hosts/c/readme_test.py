@@ -1,11 +1,15 @@
-"""Compiles and runs the C sample in README.md, as a reader would. Usage: LIBRARY_FOLDER"""
+"""Runs the commands and the C sample in README.md, as a reader would. Usage: LIBRARY_FOLDER"""
 import re
 import subprocess
 import sys
 from pathlib import Path
 
 library = Path(sys.argv[1])
-[sample] = re.findall(r"```c\n(.*?)```", Path("README.md").read_text(), re.DOTALL)
+
+
+def block(language):
+    [text] = re.findall(rf"```{language}\n(.*?)```", Path("README.md").read_text(), re.DOTALL)
+    return text
 
 
 def replaced(source, pattern, text):
@@ -30,6 +34,12 @@ def change_file(old, new):
     )
 
 
+# The commands are run as shown, except that dist is kept out of the project.
+commands = block("sh").replace(" dist", f" {library}/dist")
+done = subprocess.run(["sh", "-ec", commands], check=True, stdout=subprocess.PIPE, text=True)
+assert done.stdout.endswith(block("text")), done.stdout
+
+sample = block("c")
 success = (0, change_file("old", "new") + change_file("new", "old"), "")
 assert (ending := run(sample)) == success, ending
 
