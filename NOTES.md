@@ -2,7 +2,7 @@
 
 ## Rules that must always hold
 1. With any options, applying the changes makes the directory match the edited copy, and touches
-   nothing else. This rule and the next don't cover the values that README.md leaves to the directory.
+   nothing else. Rules 1 and 2 don't cover the values that README.md leaves to the directory.
 2. Every record applies in its turn, and the reversal's last n records exactly undo the first n
    changes. So the whole reversal restores every value, including binary values and leading spaces.
 3. In both files, parents are added before their children and deleted after them, whatever the
@@ -57,7 +57,7 @@
 
 ### IDs and renames
 - An ID is just its bytes, even if there are none, whichever of `entryUUID` and `objectGUID` holds
-  it.
+  it. Those count in any case and with any options.
 - An entry whose ID isn't in the other file matches by name, allowing for renames above it.
 - An entry under a renamed one has a record of its own only if its first component or its parent
   changes too.
@@ -75,8 +75,8 @@ refusal gives that very line, even if it continues a folded one. A file in UTF-1
 as UTF-8, and a copy of no bytes is refused at line 1.
 
 Two files that can each be read are refused for the first of these faults. The refusal gives the
-first entry at fault in its file, and the export's if both have one. For 11 and 12, it's the first
-by name.
+first entry at fault in its file, and the export's if both have one. But 11 and 12 go by the
+order of names, and 11 looks at the deletions first.
 1. An entry repeats an earlier one's ID, or has two values for it.
 2. A name passes from one entry to another, even inside a renamed unit. The copy is blamed.
 3. The copy has an entry or a reference at or under an old name. If Sales becomes Trade and its Ann

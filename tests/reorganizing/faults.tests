@@ -1,4 +1,4 @@
-// A plain model of which reorganizations are refused, written from NOTES.md.
+// A plain model of which reorganizations are refused.
 
 import /refusals { Problem }
 import ./ways { Entry, Way, first_of, parent_of }

@@ -1,4 +1,4 @@
-// A plain model of which deletions wait under `deletions_first`, written from README.md.
+// A plain model of which deletions wait under `deletions_first`.
 
 import /tests/plain_names { Place }
 import ./ways { Entry, Way, leads_to }
