@@ -38,7 +38,14 @@ pub fn Entry.of(take raw: RawEntry, dialect: Dialect) -> Entry {
   claim result.fields == (old raw.fields).filter(field => not field.is_reserved(dialect))
   claim result.reserved_fields == (old raw.fields).filter(field => field.is_reserved(dialect))
 
-  reserved_fields = raw.fields.filter(field => field.is_reserved(dialect))
+  // The values are moved out, since copying them would slow down an export from Active Directory.
+  var reserved_fields = List<Field>()
+  for edit field in raw.fields {
+    if field.is_reserved(dialect) {
+      reserved_fields.push(Field { attribute: field.attribute, value: field.value.take() })
+    }
+  }
+
   if not reserved_fields.is_empty() { raw.fields.retain(field => not field.is_reserved(dialect)) }
   Entry { name: take raw.name, line: raw.line, fields: take raw.fields, reserved_fields }
 }

@@ -38,7 +38,7 @@ pub fn Plan.between(
   after_renames: Directory,
   edited: Directory,
   renames: Renames,
-  leaver_keys: Set<List<u8>>,
+  take leaver_keys: Set<List<u8>>,
 ) -> Plan {
   proved require are_missing_keys(leaver_keys, after_renames, edited)
 
