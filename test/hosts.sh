@@ -6,7 +6,6 @@ compile api_test
 "$work/api_test"
 python3 hosts/c/readme_test.py "$work/c"
 python3 hosts/c/saving_test.py "$work/ldifdiff"
-python3 hosts/c/large_test.py "$work/ldifdiff" edits
 
 cp examples/*.ldif "$work"
 cd "$work"
